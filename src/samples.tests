@@ -1,0 +1,24 @@
+// A small trail, and short ways to write the input for tests.
+import time { Date }
+import ./trail { Camp, Nights, Trail }
+
+pub fn july(day: Int) -> Date { Date.of(2027, 7, day) else panic("July has that day") }
+
+pub fn july_nights(first: Int, last: Int) -> Nights {
+  Nights { first: july(first), last: july(last) }
+}
+
+// Five camps for four people each, 10 km apart, which are open from July 1 to July 20.
+pub fn sample_trail() -> Trail {
+  Trail {
+    season: july_nights(1, 20),
+    trailheads: Map.of_pairs([("South", 0), ("North", 60)]),
+    camps: Map.of_pairs([
+      ("Alder", Camp { km: 10, capacity: 4 }),
+      ("Birch", Camp { km: 20, capacity: 4 }),
+      ("Cedar", Camp { km: 30, capacity: 4 }),
+      ("Dune", Camp { km: 40, capacity: 4 }),
+      ("Elm", Camp { km: 50, capacity: 4 }),
+    ]),
+  }
+}
