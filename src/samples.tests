@@ -1,5 +1,7 @@
 // A small trail, and short ways to write the input for tests.
 import time { Date }
+import ./crews { CrewStay }
+import ./ledger { Headcount }
 import ./trail { Camp, Nights, Trail }
 
 pub fn july(day: Int) -> Date { Date.of(2027, 7, day) else panic("July has that day") }
@@ -21,4 +23,8 @@ pub fn sample_trail() -> Trail {
       ("Elm", Camp { km: 50, capacity: 4 }),
     ]),
   }
+}
+
+pub fn crew_at(camp: Str, size: Headcount, first: Int, last: Int) -> CrewStay {
+  CrewStay { crew: "Saws", size, camp, nights: july_nights(first, last) }
 }

@@ -1,0 +1,26 @@
+// Counts the people who have room at each camp on each night.
+import time { Date }
+import ./trail { Trail }
+
+// A number of people who stay together.
+pub type Headcount = Size where it >= 1
+
+// Most camps are empty on most nights of the calendar, so only the others have an entry.
+pub type Ledger { people: Map<Text, Map<Date, Size>> }
+
+pub fn Ledger.new() -> Ledger { Ledger { people: Map() } }
+
+pub fn Ledger.people_at(self, camp: Str, night: Date) -> Size {
+  nights = @people.get(camp) else return 0
+  nights.get(night) else 0
+}
+
+pub fn Ledger.room_at(self, trail: Trail, camp: Str, night: Date) -> Int {
+  trail.camp(camp).capacity_on(night) - @people_at(camp, night)
+}
+
+pub fn Ledger.reserve(edit self, trail: Trail, camp: Str, night: Date, people: Headcount) {
+  require people <= @room_at(trail, camp, night)
+
+  @people.get_or_insert(camp, Map()).get_or_insert(night, 0) += people
+}
