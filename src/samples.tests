@@ -1,5 +1,6 @@
 // A small trail, and short ways to write the input for tests.
 import time { Date }
+import ./application { Application, CampNames, Trip, Trips }
 import ./crews { CrewStay }
 import ./ledger { Headcount }
 import ./trail { Camp, Nights, Trail }
@@ -27,4 +28,14 @@ pub fn sample_trail() -> Trail {
 
 pub fn crew_at(camp: Str, size: Headcount, first: Int, last: Int) -> CrewStay {
   CrewStay { crew: "Saws", size, camp, nights: july_nights(first, last) }
+}
+
+// A trip that starts and finishes at the South trailhead.
+pub fn trip_from(day: Int, take camps: CampNames) -> Trip {
+  Trip { start: "South", first_night: july(day), camps, finish: "South" }
+}
+
+// A party that can walk any distance on the sample trail.
+pub fn party_of(id: Str, party_size: Headcount, take trips: Trips) -> Application {
+  Application { id, party_size, max_daily_km: 60, trips }
 }

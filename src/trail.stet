@@ -44,3 +44,11 @@ pub fn Trail.camp(self, name: Str) -> read Camp {
 
   @camps.get(name) else panic("the camp's name has been checked")
 }
+
+pub fn Trail.trailhead_km(self, name: Str) -> Km {
+  @trailheads.get(name) else panic("the trailhead's name has been checked")
+}
+
+pub fn distance(a: Km, b: Km) -> Km {
+  if a < b { b - a } else { a - b }
+}

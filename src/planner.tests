@@ -1,0 +1,60 @@
+import ./crews { CrewStay, reserve_crews }
+import ./itinerary { Stay }
+import ./samples { crew_at, july, july_nights, party_of, sample_trail, trip_from }
+import ./trail { Km }
+
+// Plans a trip for two people, around these crews.
+fn plan_for_two(
+  trip: Trip,
+  crews: [CrewStay] = [],
+  max_daily_km: Km = 60,
+  trail: Trail = sample_trail(),
+) -> Plan {
+  booked = reserve_crews(trail, crews)
+  party = Application { ..party_of("a", 2, [trip]), max_daily_km }
+  Turn { trail, booked, party }.plan(trip)
+}
+
+// Returns a plan as "2: Alder Birch" for a trip from July 2, or as "full at Birch on 3".
+fn Plan.summary(self) -> Text {
+  match self {
+    :found(walk) => "{walk.stays[0].night.day}: {walk.stays.map(stay => stay.camp).join(" ")}"
+    :defeated(defeat) => "{defeat.obstacle.name} at {defeat.camp} on {defeat.night.day}"
+  }
+}
+
+test "a trip with room is laid out from trailhead to trailhead" {
+  trip = Trip { ..trip_from(2, ["Alder", "Cedar"]), finish: "North" }
+  expect plan_for_two(trip) == :found(Itinerary {
+    start: "South",
+    stays: [
+      Stay { night: july(2), camp: "Alder", km_walked: 10 },
+      Stay { night: july(3), camp: "Cedar", km_walked: 20 },
+    ],
+    finish: "North",
+    km_walked_out: 30,
+  })
+}
+
+test "a party may take the last places, but not more" {
+  trip = trip_from(2, ["Alder", "Birch", "Cedar"])
+  expect plan_for_two(trip, [crew_at("Birch", 2, 3, 3)]).summary() == "2: Alder Birch Cedar"
+  expect plan_for_two(trip, [crew_at("Birch", 3, 3, 3)]).summary() == "full at Birch on 3"
+}
+
+test "the first blocked night defeats a trip" {
+  var trail = sample_trail()
+  trail.camps["Birch"].closures.push(july_nights(3, 3))
+  trip = trip_from(2, ["Alder", "Birch", "Cedar"])
+  expect plan_for_two(trip, [crew_at("Cedar", 4, 4, 4)], trail: trail).summary()
+    == "closed at Birch on 3"
+}
+
+test "every night has to be in the season" {
+  expect plan_for_two(trip_from(19, ["Alder", "Birch"])).summary() == "19: Alder Birch"
+  expect plan_for_two(trip_from(20, ["Alder", "Birch"])).summary() == "out_of_season at Birch on 21"
+}
+
+test "a trip as asked may be longer than the party's daily limit" {
+  expect plan_for_two(trip_from(2, ["Elm"]), max_daily_km: 5).summary() == "2: Elm"
+}
