@@ -2,7 +2,8 @@
 import json { Json }
 import time { Date }
 import ./ledger { Headcount }
-import ./trail { Km }
+import ./problem { Problem }
+import ./trail { Km, Trail }
 
 pub type CampNames = List<Text> where not it.is_empty(), "a trip needs at least one night"
 
@@ -20,4 +21,23 @@ pub data Application is Json {
   party_size: Headcount,
   max_daily_km: Km,
   trips: Trips,  // alternatives, with the favorite first
+}
+
+// Fails at the first application that repeats an id, or names a place that isn't on the trail.
+pub fn check_applications(trail: Trail, applications: [Application]) {
+  var ids = Set<Text>()
+  for party in applications {
+    if not ids.add(party.id) { fail Problem.repeated_id(party.id) }
+    for trip in party.trips { check_places(trail, party.id, trip) }
+  }
+}
+
+fn check_places(trail: Trail, id: Str, trip: Trip) {
+  for name in [trip.start, trip.finish] {
+    if not trail.trailheads.has(name) { fail Problem.unknown_trailhead(id, name) }
+  }
+
+  for name in trip.camps {
+    if not trail.camps.has(name) { fail Problem.unknown_camp(id, name) }
+  }
 }

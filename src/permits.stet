@@ -1,0 +1,23 @@
+// The library's entry point: `draw` takes a season's input, and returns who won what.
+import json { Json }
+import ./allocation { Outcome, allocate }
+import ./application { Application, check_applications }
+import ./crews { CrewStay, reserve_crews }
+import ./trail { Trail }
+
+pub data Input is Json {
+  trail: Trail,
+  crew_plans: List<CrewStay> = [],
+  applications: List<Application>,  // in the order that they were received
+}
+
+pub data Results is Json {
+  drawn: List<Outcome>,  // in the order of the draw
+}
+
+// Fails with a Problem if the input has a mistake.
+pub fn draw(input: Input) -> Results {
+  check_applications(input.trail, input.applications)
+  booked = reserve_crews(input.trail, input.crew_plans)
+  Results { drawn: allocate(input.trail, booked, input.applications) }
+}
