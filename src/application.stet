@@ -19,6 +19,7 @@ pub type Trips = List<Trip> where not it.is_empty(), "an application needs at le
 pub data Application is Json {
   id: Text,
   party_size: Headcount,
+  earlier_losses: u16 = 0,  // draws that the party has lost, from the office's records
   max_daily_km: Km,
   trips: Trips,  // alternatives, with the favorite first
 }

@@ -3,6 +3,7 @@ import json { Json }
 import ./allocation { Outcome, allocate }
 import ./application { Application, check_applications }
 import ./crews { CrewStay, reserve_crews }
+import ./lottery { draw_order }
 import ./trail { Trail }
 
 pub data Input is Json {
@@ -15,9 +16,10 @@ pub data Results is Json {
   drawn: List<Outcome>,  // in the order of the draw
 }
 
-// Fails with a Problem if the input has a mistake.
-pub fn draw(input: Input) -> Results {
+// The same input and seed always give the same results. Fails with a Problem if the input has a
+// mistake.
+pub fn draw(input: Input, seed: Str) -> Results {
   check_applications(input.trail, input.applications)
   booked = reserve_crews(input.trail, input.crew_plans)
-  Results { drawn: allocate(input.trail, booked, input.applications) }
+  Results { drawn: allocate(input.trail, booked, draw_order(input.applications, seed)) }
 }

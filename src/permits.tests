@@ -3,7 +3,7 @@ import ./problem { Problem }
 import ./samples { crew_at, party_of, sample_trail, trip_from }
 
 fn draw_of(applications: [Application], crew_plans: [CrewStay] = []) -> Results {
-  draw(Input { trail: sample_trail(), crew_plans, applications })
+  draw(Input { trail: sample_trail(), crew_plans, applications }, "spring")
 }
 
 test "a draw may have no applications" { expect draw_of([]).drawn.is_empty() }
