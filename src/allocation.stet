@@ -1,6 +1,6 @@
 // Gives each party its turn, and reserves what it wins.
 import json { Json }
-import ./application { Application }
+import ./application { Application, People }
 import ./itinerary { Itinerary }
 import ./ledger { Headcount, Ledger }
 import ./planner { Defeat, Turn }
@@ -8,6 +8,7 @@ import ./trail { Trail }
 
 pub data Outcome is Json {
   application: Text,
+  people: People,
   party_size: Headcount,
   defeats: List<Defeat>,  // one for each trip that failed, in the party's order
   permit: Itinerary?,     // for the trip after those, or none if they all failed
@@ -29,6 +30,7 @@ fn choose_trip(turn: Turn) -> Outcome {
   party = turn.party
   var outcome = Outcome {
     application: party.id,
+    people: party.people,
     party_size: party.party_size,
     defeats: [],
     permit: none,

@@ -1,6 +1,7 @@
 // What a party asks for.
 import json { Json }
 import time { Date }
+import unicode
 import ./ledger { Headcount }
 import ./problem { Problem }
 import ./trail { Km, Trail }
@@ -16,13 +17,18 @@ pub data Trip is Json {
 
 pub type Trips = List<Trip> where not it.is_empty(), "an application needs at least one trip"
 
+// Whatever tells one hiker from another, such as a member number or an e-mail address.
+pub type Person = Text where not unicode.trim(it).is_empty(), "a person can't be blank"
+pub type People = List<Person> where not it.is_empty(), "an application needs at least one person"
+
 pub data Application is Json {
   id: Text,
+  people: People,
   party_size: Headcount,
   earlier_losses: u16 = 0,  // draws that the party has lost, from the office's records
   max_daily_km: Km,
   trips: Trips,  // alternatives, with the favorite first
-}
+} where people.size <= party_size, "more people are listed than the party's size"
 
 // Fails at the first application that repeats an id, or names a place that isn't on the trail.
 pub fn check_applications(trail: Trail, applications: [Application]) {

@@ -28,3 +28,17 @@ test "a mistake in any application stops the draw" {
     party_of("b", 1, [Trip { ..trip, finish: "West" }]),
   ]) fails Problem.unknown_trailhead("b", "West")
 }
+
+test "applying again changes nothing about the draw" (seed: Text, extra_losses: List<u8>) {
+  trail = sample_trail()
+  ann = party_of("ann", 4, [trip_from(2, ["Alder"])])
+  once: List<Application> = [ann, party_of("bo", 4, [trip_from(2, ["Alder"])])]
+  var again = copy once
+  for at, earlier_losses in extra_losses {
+    again.push(Application { ..ann, id: "ann {at}", earlier_losses })
+  }
+
+  results = draw(Input { trail, applications: again }, seed)
+  expect results.drawn == draw(Input { trail, applications: once }, seed).drawn
+  expect results.set_aside.size == extra_losses.size
+}

@@ -37,5 +37,5 @@ pub fn trip_from(day: Int, take camps: CampNames) -> Trip {
 
 // A party that can walk any distance on the sample trail.
 pub fn party_of(id: Str, party_size: Headcount, take trips: Trips) -> Application {
-  Application { id, party_size, max_daily_km: 60, trips }
+  Application { id, people: ["leader of {id}"], party_size, max_daily_km: 60, trips }
 }
