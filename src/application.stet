@@ -11,9 +11,16 @@ pub type CampNames = List<Text> where not it.is_empty(), "a trip needs at least 
 pub data Trip is Json {
   start: Text,  // the trailhead where the party walks in
   first_night: Date,
-  camps: CampNames,  // one for each night
-  finish: Text,      // the trailhead where it walks out
+  camps: CampNames,        // one for each night
+  finish: Text,            // the trailhead where it walks out
+  days_earlier: Size = 0,  // how far the whole trip may be moved
+  days_later: Size = 0,
 } where first_night.plus_days(camps.size - 1) is not none, "the trip ends after the year 9999"
+
+// Returns the night that's this many days after the first one that was asked for.
+pub fn Trip.night_after(self, days: Int) -> Date {
+  @first_night.plus_days(days) else panic("a trip is only moved within the season")
+}
 
 pub type Trips = List<Trip> where not it.is_empty(), "an application needs at least one trip"
 

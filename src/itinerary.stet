@@ -8,26 +8,31 @@ import ./trail { Km, Trail, distance }
 pub data Stay is Json { night: Date, camp: Text, km_walked: Km }
 
 pub data Itinerary is Json {
+  days_moved: Int,  // negative if the trip is earlier than was asked
   start: Text,
   stays: List<Stay>,
   finish: Text,
   km_walked_out: Km,  // on the day after the last night
 }
 
+pub fn Itinerary.has_no_day_over(self, limit: Km) -> Bool {
+  @stays.all(stay => stay.km_walked <= limit) and @km_walked_out <= limit
+}
+
 // Lays out a walk between the trip's trailheads that spends one night at each of `camps`.
-pub fn lay_out(trail: Trail, trip: Trip, first_night: Date, camps: [Text]) -> Itinerary {
+pub fn lay_out(trail: Trail, trip: Trip, days_moved: Int, camps: [Text]) -> Itinerary {
   var stays = List<Stay>(), here = trail.trailhead_km(trip.start)
   for day, camp in camps {
     there = trail.camp(camp).km
-    stays.push(Stay { night: night_of(first_night, day), camp, km_walked: distance(here, there) })
+    stays.push(Stay {
+      night: trip.night_after(days_moved + day),
+      camp,
+      km_walked: distance(here, there),
+    })
+
     here = there
   }
 
   km_walked_out = distance(here, trail.trailhead_km(trip.finish))
-  Itinerary { start: trip.start, stays, finish: trip.finish, km_walked_out }
-}
-
-// Returns the night that ends a trip's `day`, counting from 0.
-pub fn night_of(first_night: Date, day: Int) -> Date {
-  first_night.plus_days(day) else panic("a trip's nights are all on the calendar")
+  Itinerary { days_moved, start: trip.start, stays, finish: trip.finish, km_walked_out }
 }

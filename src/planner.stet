@@ -2,9 +2,9 @@
 import json { Json }
 import time { Date }
 import ./application { Application, Trip }
-import ./itinerary { Itinerary, lay_out, night_of }
+import ./itinerary { Itinerary, lay_out }
 import ./ledger { Ledger }
-import ./trail { Trail }
+import ./trail { Nights, Trail }
 
 // Why a party can't stay at a camp on a night.
 pub type Obstacle is Json =
@@ -20,14 +20,38 @@ pub type Plan = found(Itinerary) | defeated(Defeat)
 // One party's turn in the draw.
 pub data Turn { trail: read Trail, booked: read Ledger, party: read Application }
 
+// Tries the trip as it was asked for, and then on other dates.
 pub fn Turn.plan(self, trip: Trip) -> Plan {
-  if @first_blocked_night(trip) is some(defeat) { return :defeated(defeat) }
-  :found(lay_out(@trail, trip, trip.first_night, trip.camps))
+  as_asked = lay_out(@trail, trip, 0, trip.camps)
+  defeat = @first_blocked_night(trip, 0) else return :found(as_asked)
+
+  // A trip that's moved is altered, so the party's limit applies to it.
+  if as_asked.has_no_day_over(@party.max_daily_km) {
+    for shift in shifts(trip, @trail.season) {
+      if @first_blocked_night(trip, shift) is none {
+        return :found(lay_out(@trail, trip, shift, trip.camps))
+      }
+    }
+  }
+
+  :defeated(defeat)
 }
 
-fn Turn.first_blocked_night(self, trip: Trip) -> Defeat? {
+// Lists the numbers of days that a trip may move by without leaving the season. The smallest moves
+// come first, and earlier comes before later.
+fn shifts(trip: Trip, season: Nights) -> List<Int> {
+  last_night = trip.night_after(trip.camps.size - 1)
+  earliest = max(-trip.days_earlier, time.days_between(trip.first_night, season.first))
+  latest = min(trip.days_later, time.days_between(last_night, season.last))
+  var permitted = List<Int>()
+  for shift in earliest..=latest { permitted.push(shift) }
+  permitted.sort_by(shift => (shift.abs(), shift))
+  permitted
+}
+
+fn Turn.first_blocked_night(self, trip: Trip, shift: Int) -> Defeat? {
   for day, camp in trip.camps {
-    night = night_of(trip.first_night, day)
+    night = trip.night_after(shift + day)
     if @obstacle(camp, night) is some(obstacle) { return Defeat { night, camp, obstacle } }
   }
 

@@ -26,6 +26,7 @@ fn Plan.summary(self) -> Text {
 test "a trip with room is laid out from trailhead to trailhead" {
   trip = Trip { ..trip_from(2, ["Alder", "Cedar"]), finish: "North" }
   expect plan_for_two(trip) == :found(Itinerary {
+    days_moved: 0,
     start: "South",
     stays: [
       Stay { night: july(2), camp: "Alder", km_walked: 10 },
@@ -57,4 +58,32 @@ test "every night has to be in the season" {
 
 test "a trip as asked may be longer than the party's daily limit" {
   expect plan_for_two(trip_from(2, ["Elm"]), max_daily_km: 5).summary() == "2: Elm"
+}
+
+test "a blocked trip moves by the fewest days, and earlier on a tie" {
+  trip = Trip { ..trip_from(5, ["Alder", "Birch"]), days_earlier: 2, days_later: 2 }
+  expect plan_for_two(trip).summary() == "5: Alder Birch"
+  expect plan_for_two(trip, [crew_at("Alder", 4, 5, 5)]).summary() == "4: Alder Birch"
+  expect plan_for_two(trip, [crew_at("Alder", 4, 4, 5)]).summary() == "6: Alder Birch"
+  expect plan_for_two(trip, [crew_at("Alder", 4, 3, 6)]) is :found(Itinerary { days_moved: 2, .. })
+}
+
+test "a trip moves no further than it may, and is defeated on the dates that it asked for" {
+  trip = Trip { ..trip_from(5, ["Alder", "Birch"]), days_later: 1 }
+  expect plan_for_two(trip, [crew_at("Birch", 4, 6, 7)]).summary() == "full at Birch on 6"
+}
+
+test "a trip may move into the season, but not out of it" {
+  late = Trip { ..trip_from(22, ["Alder", "Birch"]), days_earlier: 3, days_later: 1 << 56 }
+  expect plan_for_two(late).summary() == "19: Alder Birch"
+  early = Trip { ..trip_from(1, ["Alder"]), days_earlier: 1 << 56 }
+  expect plan_for_two(early, [crew_at("Alder", 4, 1, 1)]).summary() == "full at Alder on 1"
+}
+
+test "a trip isn't moved if a day is over the limit, even the walk in or out" {
+  camps: List<Text> = each(["Birch", "Alder"], ["Alder", "Birch"])
+  trip = Trip { ..trip_from(5, camps), days_later: 1 }
+  crews = [crew_at(camps[0], 4, 5, 5)]
+  expect plan_for_two(trip, crews, max_daily_km: 20) is :found(_)
+  expect plan_for_two(trip, crews, max_daily_km: 19.999) is :defeated(_)
 }
