@@ -26,3 +26,7 @@
 7. The same input and seed give the same draw, and an earlier loss never counts against me.
 
 ## Other rules
+- Of the routes that change equally few camps, the draw takes the one whose last camp is nearest to
+  the one that was asked for, then the same for the night before, and so on. Of two camps that are
+  equally near, it takes the one at the lower kilometer, and then the first by name.
+- Camps at the same kilometer are neighbors of each other, and share their other neighbors.

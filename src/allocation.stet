@@ -3,8 +3,10 @@ import json { Json }
 import ./application { Application, People }
 import ./itinerary { Itinerary }
 import ./ledger { Headcount, Ledger }
-import ./planner { Defeat, Turn }
+import ./neighbors { Neighbors }
+import ./planner { Defeat, plan }
 import ./trail { Trail }
+import ./turn { Turn }
 
 pub data Outcome is Json {
   application: Text,
@@ -16,9 +18,10 @@ pub data Outcome is Json {
 
 // Returns an outcome for each party, in the same order.
 pub fn allocate(trail: Trail, take booked: Ledger, parties: [Application]) -> List<Outcome> {
+  neighbors = Neighbors.new(trail)
   var outcomes = List<Outcome>()
   for party in parties {
-    outcome = choose_trip(Turn { trail, booked, party })
+    outcome = choose_trip(Turn { trail, neighbors, booked, party })
     if outcome.permit is some(permit) { reserve_trip(edit booked, trail, permit, party.party_size) }
     outcomes.push(outcome)
   }
@@ -37,7 +40,7 @@ fn choose_trip(turn: Turn) -> Outcome {
   }
 
   for trip in party.trips {
-    match turn.plan(trip) {
+    match plan(turn, trip) {
       :found(permit) => return Outcome { ..outcome, permit }
       :defeated(defeat) => outcome.defeats.push(defeat)
     }

@@ -15,6 +15,7 @@ pub data Trip is Json {
   finish: Text,            // the trailhead where it walks out
   days_earlier: Size = 0,  // how far the whole trip may be moved
   days_later: Size = 0,
+  allows_neighbors: Bool = false,  // whether a camp may be changed for the next one along the trail
 } where first_night.plus_days(camps.size - 1) is not none, "the trip ends after the year 9999"
 
 // Returns the night that's this many days after the first one that was asked for.

@@ -5,7 +5,12 @@ import ./application { Trip }
 import ./trail { Km, Trail, distance }
 
 // A day's walk, and the night that follows it.
-pub data Stay is Json { night: Date, camp: Text, km_walked: Km }
+pub data Stay is Json {
+  night: Date,
+  camp: Text,
+  in_place_of: Text? = none,  // the camp that was asked for, if it's another
+  km_walked: Km,
+}
 
 pub data Itinerary is Json {
   days_moved: Int,  // negative if the trip is earlier than was asked
@@ -27,6 +32,7 @@ pub fn lay_out(trail: Trail, trip: Trip, days_moved: Int, camps: [Text]) -> Itin
     stays.push(Stay {
       night: trip.night_after(days_moved + day),
       camp,
+      in_place_of: if camp == trip.camps[day] { none } else { trip.camps[day] },
       km_walked: distance(here, there),
     })
 

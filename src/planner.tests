@@ -1,7 +1,9 @@
+import ./application { Application, CampNames }
 import ./crews { CrewStay, reserve_crews }
 import ./itinerary { Stay }
+import ./neighbors { Neighbors }
 import ./samples { crew_at, july, july_nights, party_of, sample_trail, trip_from }
-import ./trail { Km }
+import ./trail { Camp, Km, Trail }
 
 // Plans a trip for two people, around these crews.
 fn plan_for_two(
@@ -12,7 +14,7 @@ fn plan_for_two(
 ) -> Plan {
   booked = reserve_crews(trail, crews)
   party = Application { ..party_of("a", 2, [trip]), max_daily_km }
-  Turn { trail, booked, party }.plan(trip)
+  plan(Turn { trail, neighbors: Neighbors.new(trail), booked, party }, trip)
 }
 
 // Returns a plan as "2: Alder Birch" for a trip from July 2, or as "full at Birch on 3".
@@ -86,4 +88,62 @@ test "a trip isn't moved if a day is over the limit, even the walk in or out" {
   crews = [crew_at(camps[0], 4, 5, 5)]
   expect plan_for_two(trip, crews, max_daily_km: 20) is :found(_)
   expect plan_for_two(trip, crews, max_daily_km: 19.999) is :defeated(_)
+}
+
+// A trip from one end of the trail to the other, from July 5, that may use neighboring camps.
+fn flexible(take camps: CampNames) -> Trip {
+  Trip { ..trip_from(5, camps), finish: "North", allows_neighbors: true }
+}
+
+test "a blocked camp is changed for its nearest neighbor, and the rest are kept" {
+  var trail = sample_trail()
+  trail.camps["Fir"] = Camp { km: 33, capacity: 4 }
+  planned =
+    plan_for_two(flexible(["Alder", "Cedar", "Elm"]), [crew_at("Cedar", 4, 6, 6)], trail: trail)
+  expect planned.summary() == "5: Alder Fir Elm"
+  expect planned is :found(walk)
+    and walk.stays.map(stay => stay.in_place_of) == [none, "Cedar", none]
+}
+
+test "other dates come before other camps, and both may change" {
+  trip = Trip { ..flexible(["Alder"]), days_later: 1 }
+  expect plan_for_two(trip, [crew_at("Alder", 4, 5, 5)]).summary() == "6: Alder"
+  expect plan_for_two(trip, [crew_at("Alder", 4, 5, 6)]).summary() == "5: Birch"
+  expect plan_for_two(trip, [crew_at("Alder", 4, 5, 6), crew_at("Birch", 4, 5, 5)]).summary()
+    == "6: Birch"
+}
+
+test "a camp with room is changed too, if that keeps a day within the limit" {
+  trip = flexible(["Alder", "Cedar", "Elm"])
+  expect plan_for_two(trip, [crew_at("Cedar", 4, 6, 6)], max_daily_km: 20).summary()
+    == "5: Birch Dune Elm"
+  crews = [crew_at("Cedar", 4, 6, 6), crew_at("Dune", 4, 6, 6)]
+  expect plan_for_two(trip, crews, max_daily_km: 20).summary() == "5: Alder Birch Dune"
+}
+
+test "the limit covers the walks in and out" {
+  crews = [crew_at("Cedar", 4, 5, 5)]
+  expect plan_for_two(flexible(["Cedar"]), crews, max_daily_km: 40).summary() == "5: Birch"
+  expect plan_for_two(flexible(["Cedar"]), crews, max_daily_km: 39.999).summary()
+    == "full at Cedar on 5"
+}
+
+test "a party isn't sent backward, or kept at one camp for two nights" {
+  crews = [crew_at("Alder", 4, 5, 5), crew_at("Cedar", 4, 6, 6)]
+  expect plan_for_two(flexible(["Alder", "Birch"]), crews).summary() == "out_of_reach at Birch on 6"
+}
+
+test "a layover that was asked for moves as a whole" {
+  expect plan_for_two(flexible(["Elm", "Elm"]), [crew_at("Elm", 4, 6, 6)]).summary()
+    == "5: Dune Dune"
+}
+
+test "a night that a neighbor would have saved isn't blamed" {
+  crews = [crew_at("Alder", 4, 5, 5), crew_at("Dune", 4, 6, 6), crew_at("Elm", 4, 6, 6)]
+  expect plan_for_two(flexible(["Alder", "Elm"]), crews).summary() == "full at Elm on 6"
+}
+
+test "a long day that the party asked for isn't blamed" {
+  planned = plan_for_two(flexible(["Cedar", "Elm"]), [crew_at("Elm", 4, 6, 6)], max_daily_km: 15)
+  expect planned.summary() == "full at Elm on 6"
 }
