@@ -1,0 +1,63 @@
+// Writes a draw's results for people to read.
+import printf
+import ./allocation { Outcome }
+import ./itinerary { Itinerary }
+import ./permits { Results }
+import ./trail { Km }
+import ./turn { Obstacle }
+
+pub fn report(results: Results) -> Text {
+  var lines = List<Text>()
+  for at, outcome in results.drawn { lines.append(outcome_lines(at + 1, outcome)) }
+  for repeat in results.set_aside {
+    lines.push("{repeat.application}: set aside, as {repeat.person} entered on {repeat.entered_on}")
+  }
+
+  granted = results.drawn.count(outcome => outcome.permit is not none)
+  lines.push(
+    "{granted} granted, {results.drawn.size - granted} unsuccessful, {results.set_aside.size} set aside"
+  )
+
+  // Applicants write their own names, which mustn't be able to forge a line.
+  lines.map(line => "{printf.replace_control_chars(line)}\n").join("")
+}
+
+fn outcome_lines(place: Int, outcome: Outcome) -> List<Text> {
+  verdict = if outcome.permit is none { "unsuccessful" } else { "granted" }
+  var lines: List<Text> = [
+    "{place}. {outcome.application}, party of {outcome.party_size}: {verdict}",
+  ]
+  for at, defeat in outcome.defeats {
+    lines.push(
+      "  choice {at + 1}, defeated by {defeat.night}: {defeat.camp} {predicate(defeat.obstacle)}"
+    )
+  }
+
+  if outcome.permit is some(permit) { lines.append(permit_lines(outcome.defeats.size + 1, permit)) }
+  lines
+}
+
+fn permit_lines(choice: Int, permit: Itinerary) -> List<Text> {
+  var lines: List<Text> = ["  choice {choice}{move_note(permit.days_moved)}, from {permit.start}"]
+  for stay in permit.stays {
+    change = if stay.in_place_of is some(asked) { ", in place of {asked}" } else { "" }
+    lines.push("    {stay.night}  {km_text(stay.km_walked)} to {stay.camp}{change}")
+  }
+
+  lines.push("    next day    {km_text(permit.km_walked_out)} to {permit.finish}")
+  lines
+}
+
+fn move_note(days_moved: Int) -> Text {
+  if days_moved == 0 { return "" }
+  ", {days_moved.abs().with_noun("day", "days")} {if days_moved < 0 { "earlier" } else { "later" }}"
+}
+
+fn km_text(km: Km) -> Text { "{km.text().without_trailing_zeros()} km" }
+
+table predicate(obstacle: Obstacle) -> Str {
+  :out_of_season => "is out of season"
+  :closed        => "is closed"
+  :full          => "has too little room"
+  :out_of_reach  => "has room, but no permitted route leads through it"
+}
