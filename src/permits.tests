@@ -1,6 +1,7 @@
 import ./application { Trip }
+import ./model { model_draw }
 import ./problem { Problem }
-import ./samples { crew_at, party_of, sample_trail, trip_from }
+import ./samples { crew_at, party_of, random_input, sample_trail, trip_from }
 
 fn draw_of(applications: [Application], crew_plans: [CrewStay] = []) -> Results {
   draw(Input { trail: sample_trail(), crew_plans, applications }, "spring")
@@ -41,4 +42,28 @@ test "applying again changes nothing about the draw" (seed: Text, extra_losses: 
   results = draw(Input { trail, applications: again }, seed)
   expect results.drawn == draw(Input { trail, applications: once }, seed).drawn
   expect results.set_aside.size == extra_losses.size
+}
+
+test "the draw agrees with a model that tries everything" (input_seed: u32, seed: Text) {
+  input = random_input(input_seed)
+  expect draw(input, seed) == model_draw(input, seed)
+}
+
+test "the model's seasons reach every kind of outcome" {
+  var seen = Set<Text>()
+  for input_seed in 0..300 {
+    input = random_input(u32(input_seed))
+    results = draw(input, "spring")
+    expect results == model_draw(input, "spring")
+    if not results.set_aside.is_empty() { seen.add("set aside") }
+    for outcome in results.drawn {
+      for defeat in outcome.defeats { seen.add(defeat.obstacle.name) }
+      walk = outcome.permit else continue
+      changes = walk.stays.count(stay => stay.in_place_of is not none)
+      seen.add("moved {walk.days_moved.sign()}, changed {min(changes, 2)}")
+    }
+  }
+
+  // That's being set aside, four obstacles, and three kinds of date with three kinds of route.
+  expect seen.size == 1 + 4 + 3 * 3
 }

@@ -1,9 +1,11 @@
 // A small trail, and short ways to write the input for tests.
+import random
 import time { Date }
 import ./application { Application, CampNames, Trip, Trips }
 import ./crews { CrewStay }
 import ./ledger { Headcount }
-import ./trail { Camp, Nights, Trail }
+import ./permits { Input }
+import ./trail { Camp, Km, Nights, Trail }
 
 pub fn july(day: Int) -> Date { Date.of(2027, 7, day) else panic("July has that day") }
 
@@ -38,4 +40,63 @@ pub fn trip_from(day: Int, take camps: CampNames) -> Trip {
 // A party that can walk any distance on the sample trail.
 pub fn party_of(id: Str, party_size: Headcount, take trips: Trips) -> Application {
   Application { id, people: ["leader of {id}"], party_size, max_daily_km: 60, trips }
+}
+
+// A small, crowded season. Its camps are unsorted and may share a position, its trips may double
+// back or leave the season, and its people often apply twice. The crews always fit.
+pub fn random_input(seed: u32) -> Input {
+  var rng = random.new(seed)
+  var trail = Trail {
+    season: july_nights(4, 12),
+    trailheads: Map.of_pairs([("South", 0), ("North", 9)]),
+    camps: Map(),
+  }
+
+  var crew_plans = List<CrewStay>()
+  for number in 0..rng.between(1, 6) {
+    var camp = Camp { km: Km.units(1000 * rng.below(10)), capacity: rng.between(2, 5) }
+    if rng.chance(0.5) {
+      camp.nightly_capacity[july(rng.between(4, 12))] = rng.between(2, 7)
+    }
+
+    day = rng.between(3, 12)
+    if rng.chance(0.4) { camp.closures.push(july_nights(day, day + rng.below(3))) }
+    trail.camps["camp {number}"] = camp
+    for _ in 0..rng.below(3) {
+      first = rng.between(3, 12)
+      crew_plans.push(crew_at("camp {number}", 1, first, first + rng.below(4)))
+    }
+  }
+
+  camps = trail.camps.keys()
+  applications = List.filled_by(rng.below(16), number => random_party(edit rng, "{number}", camps))
+  Input { trail, crew_plans, applications }
+}
+
+fn random_party(edit rng: random.Rng, id: Str, camps: [Text]) -> Application {
+  party_size = rng.between(1, 3)
+  Application {
+    id,
+    people: List.filled_by(
+      rng.between(1, party_size),
+      _ => "{["p", "P"][rng.below(2)]}{rng.below(40)}",
+    ),
+    party_size,
+    earlier_losses: u16(rng.below(3)),
+    max_daily_km: Km.units(1000 * rng.between(3, 9)),
+    trips: List.filled_by(rng.between(1, 2), _ => random_trip(edit rng, camps)),
+  }
+}
+
+fn random_trip(edit rng: random.Rng, camps: [Text]) -> Trip {
+  trailheads = ["South", "North"]
+  Trip {
+    start: trailheads[rng.below(2)],
+    first_night: july(rng.between(3, 11)),
+    camps: List.filled_by(rng.between(1, 4), _ => camps[rng.below(camps.size)]),
+    finish: trailheads[rng.below(2)],
+    days_earlier: rng.below(3),
+    days_later: rng.below(3),
+    allows_neighbors: rng.chance(0.7),
+  }
 }

@@ -1,0 +1,165 @@
+// A slow and obvious draw, written from the rules in README.md. It tries every list of camps, and
+// shares only its types with the library.
+import codec
+import sha256
+import time { Date }
+import ./allocation { Outcome }
+import ./application { Application, Trip }
+import ./entries { SetAside }
+import ./itinerary { Itinerary, Stay }
+import ./permits { Input, Results }
+import ./planner { Defeat }
+import ./trail { Km }
+import ./turn { Obstacle }
+
+type Model { input: Input, drawn: List<Outcome> = [] }
+
+pub fn model_draw(input: Input, seed: Str) -> Results {
+  var entered = List<Application>(), set_aside = List<SetAside>()
+  for party in input.applications {
+    repeats = party.people.flat_map(person => {
+      entered
+        .filter(other => other.people.any(each => each.lower_ascii() == person.lower_ascii()))
+        .map(other => SetAside { application: party.id, person, entered_on: other.id })
+    })
+
+    if repeats.is_empty() { entered.push(party) } else { set_aside.push(repeats[0]) }
+  }
+
+  var drum = List<(Text, Application)>()
+  for party in entered {
+    for n in 0..=Int(party.earlier_losses) {
+      drum.push((codec.hex(sha256.sha256("{seed}:{party.id}:{n}")), party))
+    }
+  }
+
+  var model = Model { input }
+  for (_, party) in drum.sorted_by(ticket => ticket.0[..]) {
+    if model.drawn.any(outcome => outcome.application == party.id) { continue }
+    outcome = model.outcome(party)
+    model.drawn.push(outcome)
+  }
+
+  Results { drawn: model.drawn, set_aside }
+}
+
+fn Model.outcome(self, party: Application) -> Outcome {
+  var defeats = List<Defeat>(), permit: Itinerary? = none
+  for trip in party.trips {
+    permit = @best_itinerary(party, trip)
+    if permit is not none { break }
+    defeats.push(@defeat(party, trip))
+  }
+
+  Outcome {
+    application: party.id,
+    people: party.people,
+    party_size: party.party_size,
+    defeats,
+    permit,
+  }
+}
+
+fn Model.best_itinerary(self, party: Application, trip: Trip) -> Itinerary? {
+  var possible = List<Itinerary>()
+  for camps in @every_route(trip) {
+    for shift in -trip.days_earlier..=trip.days_later {
+      walk = @itinerary(trip, shift, camps)
+      if @nights_survived(party, trip, walk) == camps.size { possible.push(walk) }
+    }
+  }
+
+  possible.min_by(walk => {
+    changes = walk.stays.count(stay => stay.in_place_of is not none)
+    nearness = walk.stays.reversed().map(stay => {
+      asked = stay.in_place_of else stay.camp
+      (asked != stay.camp, (@km(stay.camp) - @km(asked)).abs(), @km(stay.camp), copy stay.camp)
+    })
+
+    (changes > 0, walk.days_moved.abs(), walk.days_moved, changes, nearness)
+  })
+}
+
+fn Model.defeat(self, party: Application, trip: Trip) -> Defeat {
+  day = @every_route(trip)
+      .map(camps => @nights_survived(party, trip, @itinerary(trip, 0, camps)))
+      .max()
+    else panic("the trip as asked is a route")
+  stay = @itinerary(trip, 0, trip.camps).stays[day]
+  Defeat { night: stay.night, camp: stay.camp, obstacle: @obstacle(party, stay) else :out_of_reach }
+}
+
+// Counts the nights before the first that rules a walk out. Walking out belongs to the last night.
+fn Model.nights_survived(self, party: Application, trip: Trip, walk: Itinerary) -> Int {
+  is_altered = walk.days_moved != 0 or walk.stays.any(stay => stay.in_place_of is not none)
+  for day, stay in walk.stays {
+    if @obstacle(party, stay) is not none { return day }
+    if is_altered and stay.km_walked > party.max_daily_km { return day }
+    if day > 0
+        and @heading(walk.stays[day - 1].camp, stay.camp)
+          != @heading(trip.camps[day - 1], trip.camps[day]) {
+      return day
+    }
+  }
+
+  walk.stays.size - Int(is_altered and walk.km_walked_out > party.max_daily_km)
+}
+
+fn Model.obstacle(self, party: Application, stay: Stay) -> Obstacle? {
+  (camp, night) = (@input.trail.camps[stay.camp], stay.night)
+  crew = @input.crew_plans
+    .filter(plan => plan.camp == stay.camp and plan.nights.first <= night <= plan.nights.last)
+    .sum(plan => Int(plan.size))
+  hikers = @drawn
+    .filter(
+      other => other.permit is some(walk)
+        and walk.stays.any(each => each.camp == stay.camp and each.night == night)
+    )
+    .sum(other => Int(other.party_size))
+  capacity = camp.nightly_capacity.get(night) else camp.capacity
+
+  if night < @input.trail.season.first or night > @input.trail.season.last { return :out_of_season }
+  if camp.closures.any(closure => closure.first <= night <= closure.last) { return :closed }
+  if crew + hikers + party.party_size > capacity { :full } else { none }
+}
+
+fn Model.every_route(self, trip: Trip) -> List<List<Text>> {
+  var routes: List<List<Text>> = [[]]
+  for asked in trip.camps {
+    choices = @input.trail.camps.keys()
+      .filter(camp => camp == asked or trip.allows_neighbors and @are_neighbors(camp, asked))
+    routes = routes.flat_map(route => choices.map(camp => route + [camp]))
+  }
+
+  routes
+}
+
+fn Model.itinerary(self, trip: Trip, days_moved: Int, camps: [Text]) -> Itinerary {
+  var marks: List<Km> = [@input.trail.trailheads[trip.start]]
+  for camp in camps { marks.push(@input.trail.camps[camp].km) }
+  marks.push(@input.trail.trailheads[trip.finish])
+  walks = List.filled_by(camps.size + 1, day => (marks[day + 1] - marks[day]).abs())
+  stays = List.filled_by(camps.size, day => Stay {
+    night: Date.from_day_number(trip.first_night.day_number() + days_moved + day),
+    camp: camps[day],
+    in_place_of: if camps[day] != trip.camps[day] { trip.camps[day] } else { none },
+    km_walked: walks[day],
+  })
+
+  Itinerary {
+    days_moved,
+    start: trip.start,
+    stays,
+    finish: trip.finish,
+    km_walked_out: walks[camps.size],
+  }
+}
+
+fn Model.are_neighbors(self, a: Str, b: Str) -> Bool {
+  not @input.trail.camps.keys()
+    .any(camp => @km(a) < @km(camp) < @km(b) or @km(b) < @km(camp) < @km(a))
+}
+
+fn Model.heading(self, a: Str, b: Str) -> (Bool, Int) { (a == b, (@km(b) - @km(a)).sign()) }
+
+fn Model.km(self, camp: Str) -> Int { @input.trail.camps[camp].km.units }
