@@ -1,0 +1,110 @@
+#!/usr/bin/env python3
+# Draws a large, oversubscribed season with the built program, and audits what it prints.
+# The number of applications can be given as an argument.
+import collections
+import datetime
+import hashlib
+import json
+import os
+import random
+import subprocess
+import sys
+
+APPLICATIONS = int(sys.argv[1]) if len(sys.argv) > 1 else 20_000
+CAMPS, NIGHTS, SEED = 300, 150, "large"
+rng = random.Random(1)
+
+
+def date(day):
+    return str(datetime.date(2027, 5, 1) + datetime.timedelta(day))
+
+
+def nights(first, count):
+    return {"first": date(first), "last": date(first + count - 1)}
+
+
+def make_trip():
+    length = 140 if rng.random() < 0.002 else rng.randint(2, 8)
+    at = rng.randrange(CAMPS - 2 * length)
+    camps = [f"camp {at + 2 * day}" for day in range(length)]
+    return {
+        "start": f"gate {at}",
+        "first_night": date(rng.randrange(NIGHTS - length)),
+        "camps": camps,
+        "finish": f"gate {at + 2 * length}",
+        "days_earlier": rng.randint(0, 7),
+        "days_later": rng.randint(0, 7),
+        "allows_neighbors": rng.random() < 0.7,
+    }
+
+
+camps = {
+    f"camp {n}": {
+        "km": 7 * n + rng.randint(1, 5),
+        "capacity": 6,
+        "nightly_capacity": {date(day): rng.randint(4, 10) for day in range(NIGHTS)},
+        "closures": [nights(rng.randrange(NIGHTS), 5)],
+    }
+    for n in range(CAMPS)
+}
+gates = {f"gate {n}": 7 * n for n in range(CAMPS)}
+crew_days = {camp: rng.randrange(NIGHTS - 7) for camp in camps}
+applications = {
+    str(n): {
+        "id": str(n),
+        "people": [f"hiker {rng.randrange(20 * APPLICATIONS)}" for _ in range(2)],
+        "party_size": rng.randint(2, 6),
+        "earlier_losses": 65535 if n == 0 else rng.randrange(5),
+        "max_daily_km": rng.randint(15, 30),
+        "trips": [make_trip() for _ in range(3)],
+    }
+    for n in range(APPLICATIONS)
+}
+with open("large.json", "w") as file:
+    json.dump({
+        "trail": {"season": nights(0, NIGHTS), "trailheads": gates, "camps": camps},
+        "crew_plans": [
+            {"crew": "saws", "size": 4, "camp": camp, "nights": nights(day, 7)}
+            for camp, day in crew_days.items()
+        ],
+        "applications": list(applications.values()),
+    }, file)
+
+command = [os.environ["PROGRAM"], "--seed", SEED, "--json", "large.json"]
+results = json.loads(subprocess.run(command, check=True, stdout=subprocess.PIPE).stdout)
+
+listed = [each["application"] for each in results["drawn"] + results["set_aside"]]
+assert sorted(listed) == sorted(applications), "every application is answered once"
+
+people = collections.Counter()
+for camp, first in crew_days.items():
+    people.update({(camp, date(day)): 4 for day in range(first, first + 7)})
+
+entered, tickets, granted = set(), [], 0
+for outcome in results["drawn"]:
+    party = applications[outcome["application"]]
+    assert entered.isdisjoint(party["people"]), "nobody has two chances"
+    entered.update(party["people"])
+    tickets.append(min(
+        hashlib.sha256(f"{SEED}:{party['id']}:{n}".encode()).digest()
+        for n in range(party["earlier_losses"] + 1)
+    ))
+    if "permit" not in outcome:
+        assert len(outcome["defeats"]) == len(party["trips"]), "every trip has its defeat"
+        continue
+
+    granted += 1
+    trip, permit = party["trips"][len(outcome["defeats"])], outcome["permit"]
+    route = [stay["camp"] for stay in permit["stays"]]
+    assert len(route) == len(trip["camps"]), "a permit has every night"
+    people.update({(stay["camp"], stay["night"]): party["party_size"] for stay in permit["stays"]})
+    if route != trip["camps"] or permit["stays"][0]["night"] != trip["first_night"]:
+        marks = [gates[trip["start"]], *(camps[camp]["km"] for camp in route), gates[trip["finish"]]]
+        longest = max(abs(a - b) for a, b in zip(marks, marks[1:]))
+        assert longest <= party["max_daily_km"], "an altered trip is within the limit"
+
+assert tickets == sorted(tickets), "parties go in the order of their tickets"
+for (camp, night), count in people.items():
+    assert count <= camps[camp]["nightly_capacity"][night], "no camp is over its capacity"
+assert 0 < granted < len(results["drawn"]), "some parties win, and some lose"
+print(f"{granted} of {len(results['drawn'])} parties won")
