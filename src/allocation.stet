@@ -1,10 +1,12 @@
 // Gives each party its turn, and reserves what it wins.
 import json { Json }
+import time { Date }
 import ./application { Application, People }
 import ./itinerary { Itinerary }
 import ./ledger { Headcount, Ledger }
 import ./neighbors { Neighbors }
 import ./planner { Defeat, plan }
+import ./rules { hiker_count, stays_at }
 import ./trail { Trail }
 import ./turn { Turn }
 
@@ -18,9 +20,24 @@ pub data Outcome is Json {
 
 // Returns an outcome for each party, in the same order.
 pub fn allocate(trail: Trail, take booked: Ledger, parties: [Application]) -> List<Outcome> {
+  proved require booked.is_within_capacity(trail)
+
+  claim every name, camp in trail.camps {
+    every night: Date {
+      (old booked).people_at(name, night) + hiker_count(result, name, night)
+        <= camp.capacity_on(night)
+    }
+  }
+
   neighbors = Neighbors.new(trail)
   var outcomes = List<Outcome>()
   for party in parties {
+    invariant booked.is_within_capacity(trail)
+    invariant every camp: Text, night: Date {
+      booked.people_at(camp, night)
+        >= (old booked).people_at(camp, night) + hiker_count(outcomes, camp, night)
+    }
+
     outcome = choose_trip(Turn { trail, neighbors, booked, party })
     if outcome.permit is some(permit) { reserve_trip(edit booked, trail, permit, party.party_size) }
     outcomes.push(outcome)
@@ -50,5 +67,12 @@ fn choose_trip(turn: Turn) -> Outcome {
 }
 
 fn reserve_trip(edit booked: Ledger, trail: Trail, permit: Itinerary, party_size: Headcount) {
+  claim if (old booked).is_within_capacity(trail) { booked.is_within_capacity(trail) }
+  claim every camp: Text, night: Date {
+    booked.people_at(camp, night)
+      >= (old booked).people_at(camp, night)
+        + if stays_at(permit.stays, camp, night) { party_size } else { 0 }
+  }
+
   for stay in permit.stays { booked.reserve(trail, stay.camp, stay.night, party_size) }
 }

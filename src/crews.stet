@@ -1,7 +1,9 @@
 // Reserves room for the maintenance crews, which come before every hiker.
 import json { Json }
+import time { Date }
 import ./ledger { Headcount, Ledger }
 import ./problem { Problem }
+import ./rules { crew_count, crew_in }
 import ./trail { Nights, Trail }
 
 // One line of a work plan. A crew that moves along the trail has a line for each camp.
@@ -10,14 +12,44 @@ pub data CrewStay is Json { crew: Text, size: Headcount, camp: Text, nights: Nig
 // Returns a ledger that holds only the crews. Closures and the season are for hikers, so a crew is
 // bound by capacity alone.
 pub fn reserve_crews(trail: Trail, plans: [CrewStay]) -> Ledger {
+  claim if succeeds { result.is_within_capacity(trail) }
+  claim if succeeds {
+    every camp: Text, night: Date {
+      result.people_at(camp, night) == crew_count(plans, camp, night)
+    }
+  }
+
   var booked = Ledger.new()
-  for stay in plans { reserve_stay(edit booked, trail, stay) }
+  for at, stay in plans {
+    invariant booked.is_within_capacity(trail)
+    invariant every camp: Text, night: Date {
+      booked.people_at(camp, night) == crew_count(plans[..at], camp, night)
+    }
+
+    reserve_stay(edit booked, trail, stay)
+  }
+
   booked
 }
 
 fn reserve_stay(edit booked: Ledger, trail: Trail, stay: CrewStay) {
+  claim if (old booked).is_within_capacity(trail) { booked.is_within_capacity(trail) }
+  claim if succeeds {
+    every camp: Text, night: Date {
+      booked.people_at(camp, night)
+        == (old booked).people_at(camp, night) + crew_in(stay, camp, night)
+    }
+  }
+
   if not trail.camps.has(stay.camp) { fail Problem.unknown_crew_camp(stay.crew, stay.camp) }
-  for night in stay.nights.first.through(stay.nights.last) {
+  nights = stay.nights.dates()
+  for at, night in nights {
+    invariant every camp: Text, date: Date {
+      booked.people_at(camp, date)
+        == (old booked).people_at(camp, date)
+          + if camp == stay.camp and nights[..at].has(date) { stay.size } else { 0 }
+    }
+
     if stay.size > booked.room_at(trail, stay.camp, night) {
       fail Problem.crew_does_not_fit(stay.crew, stay.camp, night)
     }

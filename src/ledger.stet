@@ -19,8 +19,20 @@ pub fn Ledger.room_at(self, trail: Trail, camp: Str, night: Date) -> Int {
   trail.camp(camp).capacity_on(night) - @people_at(camp, night)
 }
 
+pub spec fn Ledger.is_within_capacity(self, trail: Trail) -> Bool {
+  every name, camp in trail.camps {
+    every night: Date { @people_at(name, night) <= camp.capacity_on(night) }
+  }
+}
+
 pub fn Ledger.reserve(edit self, trail: Trail, camp: Str, night: Date, people: Headcount) {
   require people <= @room_at(trail, camp, night)
+
+  claim if (old self).is_within_capacity(trail) { @is_within_capacity(trail) }
+  claim every name: Text, date: Date {
+    @people_at(name, date)
+      == (old self).people_at(name, date) + if name == camp and date == night { people } else { 0 }
+  }
 
   @people.get_or_insert(camp, Map()).get_or_insert(night, 0) += people
 }

@@ -1,10 +1,12 @@
 // The library's entry point: `draw` takes a season's input, and returns who won what.
 import json { Json }
+import time { Date }
 import ./allocation { Outcome, allocate }
 import ./application { Application, check_applications }
 import ./crews { CrewStay, reserve_crews }
 import ./entries { SetAside, admit }
 import ./lottery { draw_order }
+import ./rules { crew_count, hiker_count }
 import ./trail { Trail }
 
 pub data Input is Json {
@@ -21,6 +23,16 @@ pub data Results is Json {
 // The same input and seed always give the same results. Fails with a Problem if the input has a
 // mistake.
 pub fn draw(input: Input, seed: Str) -> Results {
+  // No camp exceeds its capacity, with every crew that was planned there counted in full.
+  claim if succeeds {
+    every name, camp in input.trail.camps {
+      every night: Date {
+        crew_count(input.crew_plans, name, night) + hiker_count(result.drawn, name, night)
+          <= camp.capacity_on(night)
+      }
+    }
+  }
+
   check_applications(input.trail, input.applications)
   booked = reserve_crews(input.trail, input.crew_plans)
   entries = admit(input.applications)
