@@ -6,7 +6,7 @@ import ./itinerary { Itinerary }
 import ./ledger { Headcount, Ledger }
 import ./neighbors { Neighbors }
 import ./planner { Defeat, plan }
-import ./rules { hiker_count, stays_at }
+import ./rules { answers, hiker_count, stays_at }
 import ./trail { Trail }
 import ./turn { Turn }
 
@@ -22,6 +22,8 @@ pub data Outcome is Json {
 pub fn allocate(trail: Trail, take booked: Ledger, parties: [Application]) -> List<Outcome> {
   proved require booked.is_within_capacity(trail)
 
+  claim result.size == parties.size
+  claim every at, outcome in result { answers(trail, parties[at], outcome) }
   claim every name, camp in trail.camps {
     every night: Date {
       (old booked).people_at(name, night) + hiker_count(result, name, night)
@@ -31,7 +33,9 @@ pub fn allocate(trail: Trail, take booked: Ledger, parties: [Application]) -> Li
 
   neighbors = Neighbors.new(trail)
   var outcomes = List<Outcome>()
-  for party in parties {
+  for at, party in parties {
+    invariant outcomes.size == at
+    invariant every earlier, outcome in outcomes { answers(trail, parties[earlier], outcome) }
     invariant booked.is_within_capacity(trail)
     invariant every camp: Text, night: Date {
       booked.people_at(camp, night)
@@ -47,6 +51,11 @@ pub fn allocate(trail: Trail, take booked: Ledger, parties: [Application]) -> Li
 }
 
 fn choose_trip(turn: Turn) -> Outcome {
+  claim answers(turn.trail, turn.party, result)
+  claim if result.permit is some(permit) {
+    every stay in permit.stays { turn.can_stay(stay.camp, stay.night) }
+  }
+
   party = turn.party
   var outcome = Outcome {
     application: party.id,
@@ -67,6 +76,14 @@ fn choose_trip(turn: Turn) -> Outcome {
 }
 
 fn reserve_trip(edit booked: Ledger, trail: Trail, permit: Itinerary, party_size: Headcount) {
+  proved require every stay in permit.stays {
+    booked.has_room(trail, stay.camp, stay.night, party_size)
+  }
+
+  proved require every i, stay in permit.stays {
+    every j in 0..i { permit.stays[j].night != stay.night }
+  }
+
   claim if (old booked).is_within_capacity(trail) { booked.is_within_capacity(trail) }
   claim every camp: Text, night: Date {
     booked.people_at(camp, night)

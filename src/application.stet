@@ -20,7 +20,15 @@ pub data Trip is Json {
 
 // Returns the night that's this many days after the first one that was asked for.
 pub fn Trip.night_after(self, days: Int) -> Date {
+  claim result == @night_of(days)
+  claim time.epoch_day(result) == time.epoch_day(@first_night) + days
+
+  proof time.date_round_trip_from_day(time.epoch_day(@first_night) + days)
   @first_night.plus_days(days) else panic("a trip is only moved within the season")
+}
+
+pub spec fn Trip.night_of(self, days: Int) -> Date {
+  time.date_of_epoch_day(time.epoch_day(@first_night) + days)
 }
 
 pub type Trips = List<Trip> where not it.is_empty(), "an application needs at least one trip"

@@ -14,6 +14,8 @@ pub data Entries { entered: List<Application>, set_aside: List<SetAside> }
 // An application enters unless it shares a person with one that entered before it. One that's set
 // aside doesn't use up the chance of the others on it.
 pub fn admit(applications: [Application]) -> Entries {
+  claim every party in result.entered { applications.has(party) }
+
   var entered = List<Application>(), set_aside = List<SetAside>()
   var entered_on = Map<Text, Text>()  // an application's id, by the key of each person on it
   for party in applications {

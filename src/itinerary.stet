@@ -2,6 +2,7 @@
 import json { Json }
 import time { Date }
 import ./application { Trip }
+import ./rules { are_within, camp_km, has_every_night, is_within_limit }
 import ./trail { Km, Trail, distance }
 
 // A day's walk, and the night that follows it.
@@ -26,8 +27,33 @@ pub fn Itinerary.has_no_day_over(self, limit: Km) -> Bool {
 
 // Lays out a walk between the trip's trailheads that spends one night at each of `camps`.
 pub fn lay_out(trail: Trail, trip: Trip, days_moved: Int, camps: [Text]) -> Itinerary {
+  proved require camps.size == trip.camps.size
+
+  claim result.days_moved == days_moved and has_every_night(trip, result)
+  claim every day, stay in result.stays {
+    stay.camp == camps[day] and stay.night == trip.night_of(days_moved + day)
+  }
+
+  claim every limit: Km {
+    result.has_no_day_over(limit) == is_within_limit(trail, result, limit)
+  }
+
   var stays = List<Stay>(), here = trail.trailhead_km(trip.start)
   for day, camp in camps {
+    invariant stays.size == day
+    invariant every at, stay in stays {
+      stay.camp == camps[at]
+        and stay.night == trip.night_of(days_moved + at)
+        and time.epoch_day(stay.night) == time.epoch_day(trip.first_night) + days_moved + at
+    }
+
+    invariant position(trail, trip, camps, day) == here
+    invariant every at, stay in stays {
+      position(trail, trip, camps, at) is some(a)
+        and camp_km(trail, camps[at]) is some(b)
+        and stay.km_walked.units == (a.units - b.units).abs()
+    }
+
     there = trail.camp(camp).km
     stays.push(Stay {
       night: trip.night_after(days_moved + day),
@@ -41,4 +67,13 @@ pub fn lay_out(trail: Trail, trip: Trip, days_moved: Int, camps: [Text]) -> Itin
 
   km_walked_out = distance(here, trail.trailhead_km(trip.finish))
   Itinerary { days_moved, start: trip.start, stays, finish: trip.finish, km_walked_out }
+}
+
+// Where the party is on the morning of `day`.
+spec fn position(trail: Trail, trip: Trip, camps: [Text], day: Int) -> Km? {
+  if 0 < day <= camps.size {
+    camp_km(trail, camps[day - 1])
+  } else {
+    trail.trailheads.get(trip.start)
+  }
 }

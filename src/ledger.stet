@@ -19,6 +19,11 @@ pub fn Ledger.room_at(self, trail: Trail, camp: Str, night: Date) -> Int {
   trail.camp(camp).capacity_on(night) - @people_at(camp, night)
 }
 
+pub spec fn Ledger.has_room(self, trail: Trail, name: Str, night: Date, people: Int) -> Bool {
+  trail.camps.get(name) is some(camp)
+    and @people_at(name, night) + people <= camp.capacity_on(night)
+}
+
 pub spec fn Ledger.is_within_capacity(self, trail: Trail) -> Bool {
   every name, camp in trail.camps {
     every night: Date { @people_at(name, night) <= camp.capacity_on(night) }
@@ -26,7 +31,7 @@ pub spec fn Ledger.is_within_capacity(self, trail: Trail) -> Bool {
 }
 
 pub fn Ledger.reserve(edit self, trail: Trail, camp: Str, night: Date, people: Headcount) {
-  require people <= @room_at(trail, camp, night)
+  proved require @has_room(trail, camp, night, people)
 
   claim if (old self).is_within_capacity(trail) { @is_within_capacity(trail) }
   claim every name: Text, date: Date {

@@ -11,6 +11,8 @@ type Ticket = [u8; 32]
 data Entrant { ticket: Ticket, party: Application }
 
 pub fn draw_order(parties: [Application], seed: Str) -> List<Application> {
+  claim is_permutation(result, parties)
+
   var entrants = parties.map(party => Entrant {
     ticket: lowest_ticket(seed, party.id, party.earlier_losses),
     party,

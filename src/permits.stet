@@ -6,7 +6,7 @@ import ./application { Application, check_applications }
 import ./crews { CrewStay, reserve_crews }
 import ./entries { SetAside, admit }
 import ./lottery { draw_order }
-import ./rules { crew_count, hiker_count }
+import ./rules { answers, crew_count, hiker_count }
 import ./trail { Trail }
 
 pub data Input is Json {
@@ -30,6 +30,14 @@ pub fn draw(input: Input, seed: Str) -> Results {
         crew_count(input.crew_plans, name, night) + hiker_count(result.drawn, name, night)
           <= camp.capacity_on(night)
       }
+    }
+  }
+
+  // A party gets every night of one of its trips or none, at open camps. If the trip is altered,
+  // that was permitted, and no day is over the party's limit.
+  claim if succeeds {
+    every outcome in result.drawn {
+      any party in input.applications { answers(input.trail, party, outcome) }
     }
   }
 

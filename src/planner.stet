@@ -4,6 +4,7 @@ import time { Date }
 import ./application { Trip }
 import ./itinerary { Itinerary, lay_out }
 import ./routes { find_route }
+import ./rules { has_same_camps, is_fair_permit }
 import ./trail { Nights }
 import ./turn { Obstacle, Turn }
 
@@ -14,6 +15,16 @@ pub type Plan = found(Itinerary) | defeated(Defeat)
 
 // Tries the trip as it was asked for, then on other dates, and then through neighboring camps.
 pub fn plan(turn: Turn, trip: Trip) -> Plan {
+  claim if result is :found(permit) { is_fair_permit(turn.trail, turn.party, trip, permit) }
+  claim if result is :found(permit) {
+    every stay in permit.stays { turn.can_stay(stay.camp, stay.night) }
+  }
+
+  // A trip that has room is granted as it was asked for.
+  claim if has_room_throughout(turn, trip, 0) {
+    result is :found(permit) and permit.days_moved == 0 and has_same_camps(trip, permit)
+  }
+
   as_asked = lay_out(turn.trail, trip, 0, trip.camps)
   blocked_day = first_blocked_day(turn, trip, 0) else return :found(as_asked)
   shifts = permitted_shifts(trip, turn.trail.season)
@@ -48,6 +59,8 @@ pub fn plan(turn: Turn, trip: Trip) -> Plan {
 // Lists the numbers of days that a trip may move by without leaving the season. The smallest moves
 // come first, and earlier comes before later.
 fn permitted_shifts(trip: Trip, season: Nights) -> List<Int> {
+  claim every shift in result { -trip.days_earlier <= shift <= trip.days_later }
+
   last_night = trip.night_after(trip.camps.size - 1)
   earliest = max(-trip.days_earlier, time.days_between(trip.first_night, season.first))
   latest = min(trip.days_later, time.days_between(last_night, season.last))
@@ -60,7 +73,13 @@ fn permitted_shifts(trip: Trip, season: Nights) -> List<Int> {
   shifts
 }
 
+spec fn has_room_throughout(turn: Turn, trip: Trip, shift: Int) -> Bool {
+  every day, camp in trip.camps { turn.can_stay(camp, trip.night_of(shift + day)) }
+}
+
 fn first_blocked_day(turn: Turn, trip: Trip, shift: Int) -> Size? {
+  claim (result is none) == has_room_throughout(turn, trip, shift)
+
   for day, camp in trip.camps {
     if turn.obstacle(camp, trip.night_after(shift + day)) is not none { return day }
   }

@@ -3,6 +3,7 @@
 // A change of camp alters two days' walks, so it may force a change on the night before or after.
 // The search therefore goes night by night, and keeps the best way to each camp that it can reach.
 import ./application { Trip }
+import ./rules { are_within, camp_km }
 import ./trail { Km, Trail }
 import ./turn { Turn }
 
@@ -20,24 +21,46 @@ data Stop {
 
 // Finds the route that changes the fewest camps, with the trip moved by `shift` days.
 pub fn find_route(turn: Turn, trip: Trip, shift: Int) -> Route {
+  claim if result is :through(camps) { is_walkable(turn, trip, shift, camps) }
+
   var nights = List<List<Stop>>()
   for day in 0..trip.camps.size {
+    invariant nights.size == day
+    invariant every at, stops in nights {
+      every stop in stops { is_reached(turn, trip, shift, at, stop) }
+    }
+
+    invariant every at in 1..nights.size {
+      every stop in nights[at] { follows(turn, nights[at - 1], stop) }
+    }
+
     stops = reachable_stops(turn, trip, shift, nights)
     if stops.is_empty() { return :stuck(day) }
     nights.push(stops)
   }
 
-  :through(trace_back(nights))
+  path = trace_back(nights)
+  :through(List<Text>.filled_by(path.size, day => nights[day][path[day]].camp))
 }
 
 // Lists the stops for the night that follows `nights`.
 fn reachable_stops(turn: Turn, trip: Trip, shift: Int, nights: [List<Stop>]) -> List<Stop> {
   from turn
 
+  claim every stop in result { is_reached(turn, trip, shift, nights.size, stop) }
+  claim if nights.size > 0 {
+    every stop in result { follows(turn, nights[nights.size - 1], stop) }
+  }
+
   day = nights.size
   night = trip.night_after(shift + day)
   var stops = List<Stop>()
   for camp in turn.neighbors.choices_for(trip.camps[day]) {
+    invariant every stop in stops { is_reached(turn, trip, shift, day, stop) }
+    invariant if day > 0 {
+      every stop in stops { follows(turn, nights[day - 1], stop) }
+    }
+
     if turn.obstacle(camp, night) is not none { continue }
     km = turn.trail.camp(camp).km
     if day == trip.camps.size - 1 and not turn.can_walk(km, turn.trail.trailhead_km(trip.finish)) {
@@ -64,9 +87,13 @@ fn reachable_stops(turn: Turn, trip: Trip, shift: Int, nights: [List<Stop>]) -> 
 
 // Finds the suitable stop with the fewest changes. On a tie it's the first, which is the nearest to
 // the camp that was asked for.
-fn best_stop(stops: [Stop], is_suitable: fn(Stop) -> Bool) -> Size? {
+fn best_stop(stops: [Stop], is_suitable: pure fn(Stop) -> Bool) -> Size? {
+  claim if result is some(at) { at < stops.size and is_suitable(stops[at]) }
+
   var best: Size? = none
   for at, stop in stops {
+    invariant if best is some(other) { other < stops.size and is_suitable(stops[other]) }
+
     if best is some(other) and stops[other].changes <= stop.changes { continue }
     if is_suitable(stop) { best = at }
   }
@@ -74,15 +101,28 @@ fn best_stop(stops: [Stop], is_suitable: fn(Stop) -> Bool) -> Size? {
   best
 }
 
-fn trace_back(nights: [List<Stop>]) -> List<Text> {
-  var camps = List<Text>.filled(nights.size, "")
+// Returns the best way through all of the nights, as one stop from each.
+fn trace_back(nights: [List<Stop>]) -> List<Size> {
+  claim result.size == nights.size
+  claim every day, at in result { at < nights[day].size }
+  claim every day in 1..nights.size { result[day - 1] == nights[day][result[day]].previous }
+
+  var path = List<Size>.filled(nights.size, 0)
   var at = best_stop(nights[nights.size - 1], _ => true) else panic("every night has a stop")
   for day, stops in reverse nights {
-    camps[day] = stops[at].camp
+    invariant path.size == nights.size
+    invariant every later in day..nights.size { path[later] < nights[later].size }
+    invariant every later in day + 1..nights.size {
+      path[later - 1] == nights[later][path[later]].previous
+    }
+
+    invariant if day < nights.size { at == nights[day][path[day]].previous }
+
+    path[day] = at
     at = stops[at].previous
   }
 
-  camps
+  path
 }
 
 // An altered day keeps its heading, so that a party is never sent back the way that it came, or
@@ -93,4 +133,29 @@ fn heading(trail: Trail, from_camp: Str, to_camp: Str) -> Heading {
   if from_camp == to_camp { return :layover }
   (from_km, to_km) = (trail.camp(from_camp).km, trail.camp(to_camp).km)
   if from_km < to_km { :up_trail } else if from_km > to_km { :down_trail } else { :across }
+}
+
+// Every night has room, and every day is within the party's limit.
+pub spec fn is_walkable(turn: Turn, trip: Trip, shift: Int, camps: [Text]) -> Bool {
+  (trail, limit) = (turn.trail, turn.party.max_daily_km)
+  camps.size == trip.camps.size
+    and (every day, camp in camps { turn.can_stay(camp, trip.night_of(shift + day)) })
+    and are_within(trail.trailheads.get(trip.start), camp_km(trail, camps[0]), limit)
+    and (every day in 1..camps.size {
+      are_within(camp_km(trail, camps[day - 1]), camp_km(trail, camps[day]), limit)
+    })
+    and are_within(camp_km(trail, camps[camps.size - 1]), trail.trailheads.get(trip.finish), limit)
+}
+
+spec fn is_reached(turn: Turn, trip: Trip, shift: Int, day: Int, stop: Stop) -> Bool {
+  (trail, limit) = (turn.trail, turn.party.max_daily_km)
+  turn.can_stay(stop.camp, trip.night_of(shift + day))
+    and camp_km(trail, stop.camp) == stop.km
+    and (day > 0 or are_within(trail.trailheads.get(trip.start), stop.km, limit))
+    and (day < trip.camps.size - 1 or are_within(stop.km, trail.trailheads.get(trip.finish), limit))
+}
+
+spec fn follows(turn: Turn, before: [Stop], stop: Stop) -> Bool {
+  stop.previous < before.size
+    and are_within(before[stop.previous].km, stop.km, turn.party.max_daily_km)
 }

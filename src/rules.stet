@@ -2,8 +2,10 @@
 // are kept apart from the code that they judge.
 import time { Date }
 import ./allocation { Outcome }
+import ./application { Application, Trip }
 import ./crews { CrewStay }
-import ./itinerary { Stay }
+import ./itinerary { Itinerary, Stay }
+import ./trail { Km, Trail }
 
 pub spec fn crew_count(plans: [CrewStay], camp: Str, night: Date) -> Int {
   plans.sum(stay => crew_in(stay, camp, night))
@@ -27,4 +29,74 @@ pub spec fn hikers_in(outcome: Outcome, camp: Str, night: Date) -> Int {
 
 pub spec fn stays_at(stays: [Stay], camp: Str, night: Date) -> Bool {
   any stay in stays { stay.camp == camp and stay.night == night }
+}
+
+// The outcome is this party's. It has a defeat for each trip up to the one that's granted, or for
+// all of them.
+pub spec fn answers(trail: Trail, party: Application, outcome: Outcome) -> Bool {
+  outcome.application == party.id
+    and outcome.people == party.people
+    and outcome.party_size == party.party_size
+    and if outcome.permit is some(permit) {
+      party.trips.get(outcome.defeats.size) is some(trip)
+        and is_fair_permit(trail, party, trip, permit)
+    } else {
+      outcome.defeats.size == party.trips.size
+    }
+}
+
+pub spec fn is_fair_permit(
+  trail: Trail,
+  party: Application,
+  trip: Trip,
+  permit: Itinerary,
+) -> Bool {
+  has_every_night(trip, permit)
+    and (every stay in permit.stays { is_open(trail, stay.camp, stay.night) })
+    and -trip.days_earlier <= permit.days_moved <= trip.days_later
+    and (trip.allows_neighbors or has_same_camps(trip, permit))
+    and (permit.days_moved == 0 and has_same_camps(trip, permit)
+      or is_within_limit(trail, permit, party.max_daily_km))
+}
+
+pub spec fn has_every_night(trip: Trip, permit: Itinerary) -> Bool {
+  permit.start == trip.start
+    and permit.finish == trip.finish
+    and permit.stays.size == trip.camps.size
+    and every day, stay in permit.stays {
+      time.epoch_day(stay.night) == time.epoch_day(trip.first_night) + permit.days_moved + day
+    }
+}
+
+pub spec fn has_same_camps(trip: Trip, permit: Itinerary) -> Bool {
+  every day, stay in permit.stays { day < trip.camps.size and stay.camp == trip.camps[day] }
+}
+
+// Distances are taken from the trail, and not from what the permit says that they are.
+pub spec fn is_within_limit(trail: Trail, permit: Itinerary, limit: Km) -> Bool {
+  stays = permit.stays
+  stays.size > 0
+    and are_within(trail.trailheads.get(permit.start), camp_km(trail, stays[0].camp), limit)
+    and (every day in 1..stays.size {
+      are_within(camp_km(trail, stays[day - 1].camp), camp_km(trail, stays[day].camp), limit)
+    })
+    and are_within(
+      camp_km(trail, stays[stays.size - 1].camp),
+      trail.trailheads.get(permit.finish),
+      limit,
+    )
+}
+
+pub spec fn are_within(here: Km?, there: Km?, limit: Km) -> Bool {
+  here is some(a) and there is some(b) and -limit.units <= a.units - b.units <= limit.units
+}
+
+pub spec fn camp_km(trail: Trail, name: Str) -> Km? {
+  if trail.camps.get(name) is some(camp) { camp.km } else { none }
+}
+
+pub spec fn is_open(trail: Trail, name: Str, night: Date) -> Bool {
+  trail.season.first <= night <= trail.season.last
+    and trail.camps.get(name) is some(camp)
+    and not any closure in camp.closures { closure.first <= night <= closure.last }
 }
