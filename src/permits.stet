@@ -6,7 +6,7 @@ import ./application { Application, check_applications }
 import ./crews { CrewStay, reserve_crews }
 import ./entries { SetAside, admit }
 import ./lottery { draw_order }
-import ./rules { answers, crew_count, hiker_count }
+import ./rules { answers, crew_count, hiker_count, share_a_person }
 import ./trail { Trail }
 
 pub data Input is Json {
@@ -39,6 +39,24 @@ pub fn draw(input: Input, seed: Str) -> Results {
     every outcome in result.drawn {
       any party in input.applications { answers(input.trail, party, outcome) }
     }
+  }
+
+  // Nobody has two places in the draw.
+  claim if succeeds {
+    every i, a in result.drawn {
+      every j, b in result.drawn { i == j or not share_a_person(a.people, b.people) }
+    }
+  }
+
+  // Every application is in the draw, or lists someone who is.
+  claim if succeeds {
+    every party in input.applications {
+      any outcome in result.drawn { share_a_person(party.people, outcome.people) }
+    }
+  }
+
+  claim if succeeds {
+    result.drawn.size + result.set_aside.size == input.applications.size
   }
 
   check_applications(input.trail, input.applications)

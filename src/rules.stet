@@ -1,6 +1,7 @@
 // The terms in which the draw's claims are stated. They read only the input and the results, and
 // are kept apart from the code that they judge.
 import time { Date }
+import unicode
 import ./allocation { Outcome }
 import ./application { Application, Trip }
 import ./crews { CrewStay }
@@ -99,4 +100,10 @@ pub spec fn is_open(trail: Trail, name: Str, night: Date) -> Bool {
   trail.season.first <= night <= trail.season.last
     and trail.camps.get(name) is some(camp)
     and not any closure in camp.closures { closure.first <= night <= closure.last }
+}
+
+pub spec fn share_a_person(some_people: [Text], others: [Text]) -> Bool {
+  any person in some_people {
+    any other in others { unicode.name_key(person) == unicode.name_key(other) }
+  }
 }
