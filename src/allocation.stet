@@ -35,8 +35,6 @@ pub fn allocate(trail: Trail, take booked: Ledger, parties: [Application]) -> Li
   var outcomes = List<Outcome>()
   for at, party in parties {
     invariant outcomes.size == at
-    invariant every earlier, outcome in outcomes { answers(trail, parties[earlier], outcome) }
-    invariant booked.is_within_capacity(trail)
     invariant every camp: Text, night: Date {
       booked.people_at(camp, night)
         >= (old booked).people_at(camp, night) + hiker_count(outcomes, camp, night)

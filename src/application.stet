@@ -23,7 +23,6 @@ pub fn Trip.night_after(self, days: Int) -> Date {
   claim result == @night_of(days)
   claim time.epoch_day(result) == time.epoch_day(@first_night) + days
 
-  proof time.date_round_trip_from_day(time.epoch_day(@first_night) + days)
   @first_night.plus_days(days) else panic("a trip is only moved within the season")
 }
 

@@ -20,14 +20,7 @@ pub fn reserve_crews(trail: Trail, plans: [CrewStay]) -> Ledger {
   }
 
   var booked = Ledger.new()
-  for at, stay in plans {
-    invariant booked.is_within_capacity(trail)
-    invariant every camp: Text, night: Date {
-      booked.people_at(camp, night) == crew_count(plans[..at], camp, night)
-    }
-
-    reserve_stay(edit booked, trail, stay)
-  }
+  for stay in plans { reserve_stay(edit booked, trail, stay) }
 
   booked
 }

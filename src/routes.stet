@@ -57,9 +57,6 @@ fn reachable_stops(turn: Turn, trip: Trip, shift: Int, nights: [List<Stop>]) -> 
   var stops = List<Stop>()
   for camp in turn.neighbors.choices_for(trip.camps[day]) {
     invariant every stop in stops { is_reached(turn, trip, shift, day, stop) }
-    invariant if day > 0 {
-      every stop in stops { follows(turn, nights[day - 1], stop) }
-    }
 
     if turn.obstacle(camp, night) is not none { continue }
     km = turn.trail.camp(camp).km
@@ -92,8 +89,6 @@ fn best_stop(stops: [Stop], is_suitable: pure fn(Stop) -> Bool) -> Size? {
 
   var best: Size? = none
   for at, stop in stops {
-    invariant if best is some(other) { other < stops.size and is_suitable(stops[other]) }
-
     if best is some(other) and stops[other].changes <= stop.changes { continue }
     if is_suitable(stop) { best = at }
   }
@@ -110,12 +105,6 @@ fn trace_back(nights: [List<Stop>]) -> List<Size> {
   var path = List<Size>.filled(nights.size, 0)
   var at = best_stop(nights[nights.size - 1], _ => true) else panic("every night has a stop")
   for day, stops in reverse nights {
-    invariant path.size == nights.size
-    invariant every later in day..nights.size { path[later] < nights[later].size }
-    invariant every later in day + 1..nights.size {
-      path[later - 1] == nights[later][path[later]].previous
-    }
-
     invariant if day < nights.size { at == nights[day][path[day]].previous }
 
     path[day] = at

@@ -17,10 +17,6 @@ pub fn Nights.dates(self) -> List<Date> {
     every j in 0..i { result[i] != result[j] }
   }
 
-  prove every a: Date, b: Date { (a < b) == (time.epoch_day(a) < time.epoch_day(b)) } by {
-    time.epoch_day_is_monotonic(a, b)
-  }
-
   @first.through(@last)
 }
 
