@@ -2,6 +2,7 @@ import ./application { Trip }
 import ./model { model_draw }
 import ./problem { Problem }
 import ./samples { crew_at, party_of, random_input, sample_trail, trip_from }
+import ./trail { Camp, Km, Nights }
 
 fn draw_of(applications: [Application], crew_plans: [CrewStay] = []) -> Results {
   draw(Input { trail: sample_trail(), crew_plans, applications }, "spring")
@@ -66,4 +67,30 @@ test "the model's seasons reach every kind of outcome" {
 
   // That's being set aside, four obstacles, and three kinds of date with three kinds of route.
   expect seen.size == 1 + 4 + 3 * 3
+}
+
+test "the ends of the calendar and the largest numbers are drawn like any others" {
+  (first, last) = (try Date.of(0, 1, 1), try Date.of(9999, 12, 31))
+  (night, inward) = each((first, 1), (last, -1))
+  next = try night.plus_days(inward)
+  far = Km.units(Int.max_value())
+  trail = Trail {
+    season: Nights { first: min(night, next), last: max(night, next) },
+    trailheads: Map.of_pairs([("South", 0)]),
+    camps: Map.of_pairs([("Far", Camp { km: far, capacity: 1 << 56 })]),
+  }
+
+  trip = Trip {
+    ..trip_from(1, ["Far"]),
+    first_night: night,
+    days_earlier: 1 << 56,
+    days_later: 1 << 56,
+    allows_neighbors: true,
+  }
+
+  applications =
+    ["a", "b", "c"].map(id => Application { ..party_of(id, 1 << 56, [trip]), max_daily_km: far })
+  drawn = draw(Input { trail, applications }, "spring").drawn
+  expect drawn.map(outcome => outcome.permit?.days_moved) == [0, inward, none]
+  expect drawn[2].defeats[0].night == night
 }
