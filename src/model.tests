@@ -89,12 +89,19 @@ fn Model.defeat(self, party: Application, trip: Trip) -> Defeat {
   Defeat { night: stay.night, camp: stay.camp, obstacle: @obstacle(party, stay) else :out_of_reach }
 }
 
-// Counts the nights before the first that rules a walk out. Walking out belongs to the last night.
+// Counts the nights before the first that rules a walk out. Walking in belongs to the first night,
+// and walking out to the last.
 fn Model.nights_survived(self, party: Application, trip: Trip, walk: Itinerary) -> Int {
   is_altered = walk.days_moved != 0 or walk.stays.any(stay => stay.in_place_of is not none)
   for day, stay in walk.stays {
     if @obstacle(party, stay) is not none { return day }
     if is_altered and stay.km_walked > party.max_daily_km { return day }
+    if day == 0 and @are_on_opposite_sides(trip.start, stay.camp, trip.camps[day]) { return day }
+    if day == walk.stays.size - 1
+        and @are_on_opposite_sides(trip.finish, stay.camp, trip.camps[day]) {
+      return day
+    }
+
     if day > 0
         and @heading(walk.stays[day - 1].camp, stay.camp)
           != @heading(trip.camps[day - 1], trip.camps[day]) {
@@ -158,6 +165,11 @@ fn Model.itinerary(self, trip: Trip, days_moved: Int, camps: [Text]) -> Itinerar
 fn Model.are_neighbors(self, a: Str, b: Str) -> Bool {
   not @input.trail.camps.keys()
     .any(camp => @km(a) < @km(camp) < @km(b) or @km(b) < @km(camp) < @km(a))
+}
+
+fn Model.are_on_opposite_sides(self, trailhead: Str, a: Str, b: Str) -> Bool {
+  km = @input.trail.trailheads[trailhead].units
+  (@km(a) - km).sign() * (@km(b) - km).sign() == -1
 }
 
 fn Model.heading(self, a: Str, b: Str) -> (Bool, Int) { (a == b, (@km(b) - @km(a)).sign()) }

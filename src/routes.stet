@@ -3,7 +3,7 @@
 // A change of camp alters two days' walks, so it may force a change on the night before or after.
 // The search therefore goes night by night, and keeps the best way to each camp that it can reach.
 import ./application { Trip }
-import ./rules { are_within, camp_km }
+import ./rules { are_within, camp_km, turns_no_day_around }
 import ./trail { Km, Trail }
 import ./turn { Turn }
 
@@ -22,6 +22,7 @@ data Stop {
 // Finds the route that changes the fewest camps, with the trip moved by `shift` days.
 pub fn find_route(turn: Turn, trip: Trip, shift: Int) -> Route {
   claim if result is :through(camps) { is_walkable(turn, trip, shift, camps) }
+  claim if result is :through(camps) { turns_no_day_around(turn.trail, trip, camps) }
 
   var nights = List<List<Stop>>()
   for day in 0..trip.camps.size {

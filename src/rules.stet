@@ -58,6 +58,7 @@ pub spec fn is_fair_permit(
     and (trip.allows_neighbors or has_same_camps(trip, permit))
     and (permit.days_moved == 0 and has_same_camps(trip, permit)
       or is_within_limit(trail, permit, party.max_daily_km))
+    and turns_no_day_around(trail, trip, permit.stays.map(stay => stay.camp))
 }
 
 pub spec fn has_every_night(trip: Trip, permit: Itinerary) -> Bool {
@@ -90,6 +91,36 @@ pub spec fn is_within_limit(trail: Trail, permit: Itinerary, limit: Km) -> Bool 
 
 pub spec fn are_within(here: Km?, there: Km?, limit: Km) -> Bool {
   here is some(a) and there is some(b) and -limit.units <= a.units - b.units <= limit.units
+}
+
+// No day's walk, from the walk in to the walk out, goes the opposite way from the one asked for.
+pub spec fn turns_no_day_around(trail: Trail, trip: Trip, camps: [Text]) -> Bool {
+  every day in 0..=camps.size {
+    not are_opposite(progress(trail, trip, trip.camps, day), progress(trail, trip, camps, day))
+  }
+}
+
+pub spec fn are_opposite(a: Int, b: Int) -> Bool { a < 0 < b or b < 0 < a }
+
+// The meters that `day` takes a party up the trail, which are negative if it goes down.
+pub spec fn progress(trail: Trail, trip: Trip, camps: [Text], day: Int) -> Int {
+  morning = if camps.get(day - 1) is some(camp) {
+    camp_km(trail, camp)
+  } else {
+    trail.trailheads.get(trip.start)
+  }
+
+  evening = if camps.get(day) is some(camp) {
+    camp_km(trail, camp)
+  } else {
+    trail.trailheads.get(trip.finish)
+  }
+
+  meters_up(morning, evening)
+}
+
+pub spec fn meters_up(here: Km?, there: Km?) -> Int {
+  if here is some(a) and there is some(b) { b.units - a.units } else { 0 }
 }
 
 pub spec fn camp_km(trail: Trail, name: Str) -> Km? {

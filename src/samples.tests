@@ -42,13 +42,18 @@ pub fn party_of(id: Str, party_size: Headcount, take trips: Trips) -> Applicatio
   Application { id, people: ["leader of {id}"], party_size, max_daily_km: 60, trips }
 }
 
-// A small, crowded season. Its camps are unsorted and may share a position, its trips may double
-// back or leave the season, and its people often apply twice. The crews always fit.
+// A small, crowded season. Its camps are unsorted, may share a position, and may lie at a trailhead
+// or on either side of one. Its trips may double back or leave the season, and its people often
+// apply twice. The crews always fit.
 pub fn random_input(seed: u32) -> Input {
   var rng = random.new(seed)
   var trail = Trail {
     season: july_nights(4, 12),
-    trailheads: Map.of_pairs([("South", 0), ("North", 9)]),
+    trailheads: Map.of_pairs([
+      ("South", 0),
+      ("Middle", Km.units(1000 * rng.between(2, 7))),
+      ("North", 9),
+    ]),
     camps: Map(),
   }
 
@@ -89,12 +94,12 @@ fn random_party(edit rng: random.Rng, id: Str, camps: [Text]) -> Application {
 }
 
 fn random_trip(edit rng: random.Rng, camps: [Text]) -> Trip {
-  trailheads = ["South", "North"]
+  trailheads = ["South", "Middle", "North"]
   Trip {
-    start: trailheads[rng.below(2)],
+    start: trailheads[rng.below(trailheads.size)],
     first_night: july(rng.between(3, 11)),
     camps: List.filled_by(rng.between(1, 4), _ => camps[rng.below(camps.size)]),
-    finish: trailheads[rng.below(2)],
+    finish: trailheads[rng.below(trailheads.size)],
     days_earlier: rng.below(3),
     days_later: rng.below(3),
     allows_neighbors: rng.chance(0.7),

@@ -38,6 +38,12 @@ def make_trip():
     }
 
 
+# Each day's kilometers, from the walk in to the walk out. They're negative going down the trail.
+def walks(trip, route):
+    marks = [gates[trip["start"]], *(camps[camp]["km"] for camp in route), gates[trip["finish"]]]
+    return [b - a for a, b in zip(marks, marks[1:])]
+
+
 camps = {
     f"camp {n}": {
         "km": 7 * n + rng.randint(1, 5),
@@ -99,9 +105,9 @@ for outcome in results["drawn"]:
     assert len(route) == len(trip["camps"]), "a permit has every night"
     people.update({(stay["camp"], stay["night"]): party["party_size"] for stay in permit["stays"]})
     if route != trip["camps"] or permit["stays"][0]["night"] != trip["first_night"]:
-        marks = [gates[trip["start"]], *(camps[camp]["km"] for camp in route), gates[trip["finish"]]]
-        longest = max(abs(a - b) for a, b in zip(marks, marks[1:]))
-        assert longest <= party["max_daily_km"], "an altered trip is within the limit"
+        asked, given = walks(trip, trip["camps"]), walks(trip, route)
+        assert max(map(abs, given)) <= party["max_daily_km"], "an altered trip is within the limit"
+        assert all(a * b >= 0 for a, b in zip(asked, given)), "no day is turned around"
 
 assert tickets == sorted(tickets), "parties go in the order of their tickets"
 for (camp, night), count in people.items():
