@@ -3,7 +3,7 @@
 // A change of camp alters two days' walks, so it may force a change on the night before or after.
 // The search therefore goes night by night, and keeps the best way to each camp that it can reach.
 import ./application { Trip }
-import ./rules { are_within, camp_km, turns_no_day_around }
+import ./rules { are_opposite, are_within, camp_km, meters_up, progress, turns_no_day_around }
 import ./trail { Km, Trail }
 import ./turn { Turn }
 
@@ -32,7 +32,7 @@ pub fn find_route(turn: Turn, trip: Trip, shift: Int) -> Route {
     }
 
     invariant every at in 1..nights.size {
-      every stop in nights[at] { follows(turn, nights[at - 1], stop) }
+      every stop in nights[at] { follows(turn, trip, at, nights[at - 1], stop) }
     }
 
     stops = reachable_stops(turn, trip, shift, nights)
@@ -48,9 +48,15 @@ pub fn find_route(turn: Turn, trip: Trip, shift: Int) -> Route {
 fn reachable_stops(turn: Turn, trip: Trip, shift: Int, nights: [List<Stop>]) -> List<Stop> {
   from turn
 
+  proved require every at, stops in nights {
+    every stop in stops { is_reached(turn, trip, shift, at, stop) }
+  }
+
   claim every stop in result { is_reached(turn, trip, shift, nights.size, stop) }
   claim if nights.size > 0 {
-    every stop in result { follows(turn, nights[nights.size - 1], stop) }
+    every stop in result {
+      follows(turn, trip, nights.size, nights[nights.size - 1], stop)
+    }
   }
 
   day = nights.size
@@ -61,13 +67,13 @@ fn reachable_stops(turn: Turn, trip: Trip, shift: Int, nights: [List<Stop>]) -> 
 
     if turn.obstacle(camp, night) is not none { continue }
     km = turn.trail.camp(camp).km
-    if day == trip.camps.size - 1 and not turn.can_walk(km, turn.trail.trailhead_km(trip.finish)) {
+    if day == trip.camps.size - 1 and not suits_trailhead(turn, trip.finish, trip.camps[day], km) {
       continue
     }
 
     changes = Int(camp != trip.camps[day])
     if day == 0 {
-      if not turn.can_walk(turn.trail.trailhead_km(trip.start), km) { continue }
+      if not suits_trailhead(turn, trip.start, trip.camps[day], km) { continue }
       stops.push(Stop { camp, km, changes, previous: 0 })
     } else {
       asked = heading(turn.trail, trip.camps[day - 1], trip.camps[day])
@@ -81,6 +87,15 @@ fn reachable_stops(turn: Turn, trip: Trip, shift: Int, nights: [List<Stop>]) -> 
   }
 
   stops
+}
+
+// Whether a camp at `km` will do for the walk in or out. It has to be within the party's limit, and
+// not across the trailhead from the camp that was asked for. A camp at the trailhead is on neither
+// side, which is why this doesn't compare headings.
+fn suits_trailhead(turn: Turn, trailhead: Str, asked_camp: Str, km: Km) -> Bool {
+  (trailhead_km, asked_km) = (turn.trail.trailhead_km(trailhead), turn.trail.camp(asked_camp).km)
+  is_across = km < trailhead_km < asked_km or asked_km < trailhead_km < km
+  turn.can_walk(trailhead_km, km) and not is_across
 }
 
 // Finds the suitable stop with the fewest changes. On a tie it's the first, which is the nearest to
@@ -138,14 +153,19 @@ pub spec fn is_walkable(turn: Turn, trip: Trip, shift: Int, camps: [Text]) -> Bo
 }
 
 spec fn is_reached(turn: Turn, trip: Trip, shift: Int, day: Int, stop: Stop) -> Bool {
-  (trail, limit) = (turn.trail, turn.party.max_daily_km)
+  (start, finish) = (turn.trail.trailheads.get(trip.start), turn.trail.trailheads.get(trip.finish))
   turn.can_stay(stop.camp, trip.night_of(shift + day))
-    and camp_km(trail, stop.camp) == stop.km
-    and (day > 0 or are_within(trail.trailheads.get(trip.start), stop.km, limit))
-    and (day < trip.camps.size - 1 or are_within(stop.km, trail.trailheads.get(trip.finish), limit))
+    and camp_km(turn.trail, stop.camp) == stop.km
+    and (day > 0 or is_fair_walk(turn, trip, 0, start, stop.km))
+    and (day < trip.camps.size - 1 or is_fair_walk(turn, trip, trip.camps.size, stop.km, finish))
 }
 
-spec fn follows(turn: Turn, before: [Stop], stop: Stop) -> Bool {
-  stop.previous < before.size
-    and are_within(before[stop.previous].km, stop.km, turn.party.max_daily_km)
+spec fn follows(turn: Turn, trip: Trip, day: Int, before: [Stop], stop: Stop) -> Bool {
+  stop.previous < before.size and is_fair_walk(turn, trip, day, before[stop.previous].km, stop.km)
+}
+
+// A walk on `day` is within the party's limit, and isn't turned around.
+spec fn is_fair_walk(turn: Turn, trip: Trip, day: Int, here: Km?, there: Km?) -> Bool {
+  are_within(here, there, turn.party.max_daily_km)
+    and not are_opposite(progress(turn.trail, trip, trip.camps, day), meters_up(here, there))
 }
