@@ -5,7 +5,7 @@ import ./application { Application, People }
 import ./itinerary { Itinerary }
 import ./ledger { Headcount, Ledger }
 import ./neighbors { Neighbors }
-import ./planner { Defeat, plan }
+import ./planner { Defeat, has_no_way, plan }
 import ./rules { answers, hiker_count, stays_at }
 import ./trail { Trail }
 import ./turn { Turn }
@@ -52,6 +52,11 @@ fn choose_trip(turn: Turn) -> Outcome {
   claim answers(turn.trail, turn.party, result)
   claim if result.permit is some(permit) {
     every stay in permit.stays { turn.can_stay(stay.camp, stay.night) }
+  }
+
+  // A trip is only defeated if no way that the party permitted has room.
+  claim every at, trip in turn.party.trips {
+    if at < result.defeats.size { has_no_way(turn, trip) }
   }
 
   party = turn.party

@@ -24,6 +24,10 @@ pub fn Neighbors.choices_for(self, camp: Str) -> [Text] {
   @choices.get(camp) else panic("the camp's name has been checked")
 }
 
+pub spec fn Neighbors.offers(self, asked: Str, camp: Text) -> Bool {
+  @choices.get(asked) is some(camps) and camps.has(camp)
+}
+
 fn nearest_first(home: Site, sites: [Site]) -> List<Text> {
   sites
     .sorted_by(site => (site.name != home.name, distance(home.km, site.km), site.km, site.name[..]))

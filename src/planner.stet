@@ -3,7 +3,7 @@ import json { Json }
 import time { Date }
 import ./application { Trip }
 import ./itinerary { Itinerary, lay_out }
-import ./routes { find_route }
+import ./routes { find_route, is_open_route, is_walkable }
 import ./rules { has_same_camps, is_fair_permit }
 import ./trail { Nights }
 import ./turn { Obstacle, Turn }
@@ -24,6 +24,8 @@ pub fn plan(turn: Turn, trip: Trip) -> Plan {
   claim if has_room_throughout(turn, trip, 0) {
     result is :found(permit) and permit.days_moved == 0 and has_same_camps(trip, permit)
   }
+
+  claim if result is :defeated(_) { has_no_way(turn, trip) }
 
   as_asked = lay_out(turn.trail, trip, 0, trip.camps)
   blocked_day = first_blocked_day(turn, trip, 0) else return :found(as_asked)
@@ -60,6 +62,9 @@ pub fn plan(turn: Turn, trip: Trip) -> Plan {
 // come first, and earlier comes before later.
 fn permitted_shifts(trip: Trip, season: Nights) -> List<Int> {
   claim every shift in result { -trip.days_earlier <= shift <= trip.days_later }
+  claim every shift: Int {
+    if shift != 0 and may_move(trip, season, shift) { result.has(shift) }
+  }
 
   last_night = trip.night_after(trip.camps.size - 1)
   earliest = max(-trip.days_earlier, time.days_between(trip.first_night, season.first))
@@ -71,6 +76,27 @@ fn permitted_shifts(trip: Trip, season: Nights) -> List<Int> {
 
   shifts.sort_by(shift => (shift.abs(), shift))
   shifts
+}
+
+// Nothing that the party permitted has room: not the trip as asked, other dates or other camps.
+pub spec fn has_no_way(turn: Turn, trip: Trip) -> Bool {
+  not has_room_throughout(turn, trip, 0)
+    and (every shift: Int {
+      not (may_move(trip, turn.trail.season, shift) and is_walkable(turn, trip, shift, trip.camps))
+    })
+    and every shift: Int, camps: List<Text> {
+      not (trip.allows_neighbors
+        and may_move(trip, turn.trail.season, shift)
+        and is_open_route(turn, trip, shift, camps))
+    }
+}
+
+// The party permitted this move, and it leaves every night in the season.
+spec fn may_move(trip: Trip, season: Nights, shift: Int) -> Bool {
+  first = time.epoch_day(trip.first_night) + shift
+  -trip.days_earlier <= shift <= trip.days_later
+    and time.epoch_day(season.first) <= first
+    and first + trip.camps.size - 1 <= time.epoch_day(season.last)
 }
 
 spec fn has_room_throughout(turn: Turn, trip: Trip, shift: Int) -> Bool {

@@ -23,6 +23,9 @@ data Stop {
 pub fn find_route(turn: Turn, trip: Trip, shift: Int) -> Route {
   claim if result is :through(camps) { is_walkable(turn, trip, shift, camps) }
   claim if result is :through(camps) { turns_no_day_around(turn.trail, trip, camps) }
+  claim if result is :stuck(_) {
+    every camps: List<Text> { not is_open_route(turn, trip, shift, camps) }
+  }
 
   var nights = List<List<Stop>>()
   for day in 0..trip.camps.size {
@@ -33,6 +36,12 @@ pub fn find_route(turn: Turn, trip: Trip, shift: Int) -> Route {
 
     invariant every at in 1..nights.size {
       every stop in nights[at] { follows(turn, trip, at, nights[at - 1], stop) }
+    }
+
+    invariant every camps: List<Text> {
+      if day > 0 and is_open_route(turn, trip, shift, camps) {
+        has_stop(nights[day - 1], camps[day - 1])
+      }
     }
 
     stops = reachable_stops(turn, trip, shift, nights)
@@ -59,11 +68,27 @@ fn reachable_stops(turn: Turn, trip: Trip, shift: Int, nights: [List<Stop>]) -> 
     }
   }
 
+  // No way onward is missed.
+  claim every camps: List<Text> {
+    if is_open_route(turn, trip, shift, camps)
+        and (nights.size == 0 or has_stop(nights[nights.size - 1], camps[nights.size - 1])) {
+      has_stop(result, camps[nights.size])
+    }
+  }
+
   day = nights.size
   night = trip.night_after(shift + day)
   var stops = List<Stop>()
-  for camp in turn.neighbors.choices_for(trip.camps[day]) {
+  choices = turn.neighbors.choices_for(trip.camps[day])
+  for at, camp in choices {
     invariant every stop in stops { is_reached(turn, trip, shift, day, stop) }
+    invariant every camps: List<Text> {
+      if is_open_route(turn, trip, shift, camps)
+          and (day == 0 or has_stop(nights[day - 1], camps[day - 1]))
+          and choices[..at].has(camps[day]) {
+        has_stop(stops, camps[day])
+      }
+    }
 
     if turn.obstacle(camp, night) is not none { continue }
     km = turn.trail.camp(camp).km
@@ -102,6 +127,9 @@ fn suits_trailhead(turn: Turn, trailhead: Str, asked_camp: Str, km: Km) -> Bool 
 // the camp that was asked for.
 fn best_stop(stops: [Stop], is_suitable: pure fn(Stop) -> Bool) -> Size? {
   claim if result is some(at) { at < stops.size and is_suitable(stops[at]) }
+  claim if result is none {
+    every stop in stops { not is_suitable(stop) }
+  }
 
   var best: Size? = none
   for at, stop in stops {
@@ -150,6 +178,23 @@ pub spec fn is_walkable(turn: Turn, trip: Trip, shift: Int, camps: [Text]) -> Bo
       are_within(camp_km(trail, camps[day - 1]), camp_km(trail, camps[day]), limit)
     })
     and are_within(camp_km(trail, camps[camps.size - 1]), trail.trailheads.get(trip.finish), limit)
+}
+
+// A route through neighboring camps that has room, and that the rules permit. Between camps, it
+// neither makes nor breaks a layover or a walk of 0 km.
+pub spec fn is_open_route(turn: Turn, trip: Trip, shift: Int, camps: [Text]) -> Bool {
+  is_walkable(turn, trip, shift, camps)
+    and turns_no_day_around(turn.trail, trip, camps)
+    and (every day, camp in camps { turn.neighbors.offers(trip.camps[day], camp) })
+    and every day in 1..camps.size {
+      (camps[day - 1] == camps[day]) == (trip.camps[day - 1] == trip.camps[day])
+        and (progress(turn.trail, trip, camps, day) == 0)
+          == (progress(turn.trail, trip, trip.camps, day) == 0)
+    }
+}
+
+spec fn has_stop(stops: [Stop], camp: Str) -> Bool {
+  any stop in stops { stop.camp == camp }
 }
 
 spec fn is_reached(turn: Turn, trip: Trip, shift: Int, day: Int, stop: Stop) -> Bool {
