@@ -1,20 +1,7 @@
 # Notes
 
 ## Open questions about the spec
-1. **Which application counts when a person is on several?** The one received first. The later ones
-   are set aside before the draw, since leaving them in would raise that person's odds. So someone
-   can knock out another's application by listing them first, and the office should confirm that
-   people agreed to be listed.
-2. **Must a party list everyone?** No: at least one person, and no more than its size. The draw can't
-   tell that two applications share someone who isn't listed.
-3. **Whose earlier losses count, and how much?** Each application has one number, which the office
-   supplies. It gets one ticket, and one more for each loss.
-4. **Does the daily limit bind a trip that's granted exactly as asked?** No, since the party chose
-   those days and the spec limits altered trips. A trip that's only moved to other dates is altered.
-5. **May a party ask for the same camp two nights running?** Yes. The spec speaks of a different camp
-   each night, and the draw never makes a layover, but it keeps one that was asked for.
-6. **What does a closure close?** A camp, to hikers. Crews may stay there, as they may be the reason
-   for it, and hikers may walk past. A closed stretch of trail can't be expressed.
+None.
 
 ## Rules that must always hold
 1. My party gets every night of a trip, or none.
@@ -24,9 +11,26 @@
 5. Being listed on several applications gets me only one chance.
 6. If I lose, no trip that I permitted had room when my turn came, and I'm told which night it was.
 7. The same input and seed give the same draw, and an earlier loss never counts against me.
+8. No change of camp turns any of my days around, including my walks in and out.
 
 ## Other rules
+- When a person is on several applications, the one received first counts. The later ones are set
+  aside before the draw, and don't use up the chance of the others on them. So someone can knock out
+  another's application by listing them first, and the office should confirm that people agreed to
+  be listed.
+- A party lists at least one person, and no more than its size. The draw can't tell that two
+  applications share someone who isn't listed.
+- Each application has one number of earlier losses, which the office supplies. It gets one ticket,
+  and one more for each loss.
+- The daily limit doesn't bind a trip that's granted exactly as asked. A trip that's only moved to
+  other dates is altered, so the limit binds it.
+- A party may ask for the same camp two nights running. The draw never makes a layover, but it keeps
+  one that was asked for.
+- A closure closes a camp, to hikers. Crews may stay there, and hikers may walk past. A stretch of
+  trail can't be closed.
 - Of the routes that change equally few camps, the draw takes the one whose last camp is nearest to
   the one that was asked for, then the same for the night before, and so on. Of two camps that are
   equally near, it takes the one at the lower kilometer, and then the first by name.
 - Camps at the same kilometer are neighbors of each other, and share their other neighbors.
+- Unlike a walk in or out, a day between two camps is 0 km after a change only if it was asked for
+  as 0 km, and then it stays so.
