@@ -87,14 +87,17 @@ so that the mistake can be mended before anyone has won.
    that it asked for and then on the others. Nearer dates come first, and earlier before later. On
    those dates, as few camps change as possible.
    - A neighbor is the next camp up or down the trail. A change never turns a day's walk around, or
-     makes or breaks a layover.
+     makes or breaks a layover. A party may still ask to double back.
+   - That includes the walks in and out: a changed first or last camp is never on the opposite side
+     of its trailhead from the one that was asked for. A walk in or out of 0 km, whether asked for
+     or given, has no direction.
    - If the dates or any camp change, every day has to be within `max_daily_km`, including the walks
      in and out.
 5. **Each trip that failed** is reported with the night that defeated it: the first night, on the
-   dates that it asked for, that no permitted route gets past. The walk out counts as part of the
-   last night. The reason is about the camp that was asked for, and is `out_of_season`, `closed`,
-   `full` (for a party of this size) or `out_of_reach` (it has room, but no permitted route leads
-   through it).
+   dates that it asked for, that no permitted route gets past. The walk in counts as part of the
+   first night, and the walk out as part of the last. The reason is about the camp that was asked
+   for, and is `out_of_season`, `closed`, `full` (for a party of this size) or `out_of_reach` (it
+   has room, but no permitted route leads through it).
 
 NOTES.md has the choices that were made where the spec is silent.
 
@@ -106,13 +109,19 @@ Proved of every result that `draw` returns:
   a defeat for each trip.
 - Dates move only as far as the party permitted, and camps change only if it allowed that.
 - No day of an altered trip is longer than the party's limit.
+- No change of camp turns a day around, including the walks in and out.
 - Nobody is listed on two applications in the draw. Every application is in the draw, or lists
   someone who is. That two spellings count as one person is only tested.
 
+Proved of each party's turn: a trip is defeated only if, given the bookings so far, it has no room as
+asked, on any permitted dates, or on any permitted route through the neighbors that were found.
+
 Only tested, mostly against a slow model that tries every route:
-- That valid input is accepted, and that a party loses only when nothing that it permitted would fit.
-- That the best alteration is chosen, that a changed camp is a neighbor, and that a day keeps its
-  direction.
+- That valid input is accepted.
+- Finding each camp's neighbors, and that the bookings at a party's turn hold only the crews and the
+  earlier winners.
+- That the best alteration is chosen, that a changed camp is a neighbor, and that no layover or
+  other 0 km day between camps is made or broken.
 - Which night and reason a defeat names, and which of a person's applications enters.
 - The order of the draw and its weights, and that applying again doesn't improve anyone's odds.
 - Reading the JSON, and printing the results.
