@@ -2,7 +2,7 @@
 import json { Json }
 import time { Date }
 import ./application { Trip }
-import ./rules { are_within, camp_km, has_every_night, is_within_limit }
+import ./rules { are_within, camp_km, has_every_night, is_within_limit, reads_true }
 import ./trail { Km, Trail, distance }
 
 // A day's walk, and the night that follows it.
@@ -30,6 +30,7 @@ pub fn lay_out(trail: Trail, trip: Trip, days_moved: Int, camps: [Text]) -> Itin
   proved require camps.size == trip.camps.size
 
   claim result.days_moved == days_moved and has_every_night(trip, result)
+  claim reads_true(trail, trip, result)
   claim every day, stay in result.stays {
     stay.camp == camps[day] and stay.night == trip.night_of(days_moved + day)
   }
@@ -45,6 +46,10 @@ pub fn lay_out(trail: Trail, trip: Trip, days_moved: Int, camps: [Text]) -> Itin
       stay.camp == camps[at]
         and stay.night == trip.night_of(days_moved + at)
         and time.epoch_day(stay.night) == time.epoch_day(trip.first_night) + days_moved + at
+    }
+
+    invariant every at, stay in stays {
+      stay.in_place_of == if camps[at] == trip.camps[at] { none } else { trip.camps[at] }
     }
 
     invariant position(trail, trip, camps, day) == here

@@ -34,7 +34,8 @@ pub fn draw(input: Input, seed: Str) -> Results {
   }
 
   // A party gets every night of one of its trips or none, at open camps. If the trip is altered,
-  // that was permitted, and no day is over the party's limit or turned around.
+  // that was permitted, and no day is over the party's limit or turned around. The permit shows
+  // the real distances, and which camps were changed.
   claim if succeeds {
     every outcome in result.drawn {
       any party in input.applications { answers(input.trail, party, outcome) }

@@ -53,6 +53,7 @@ pub spec fn is_fair_permit(
   permit: Itinerary,
 ) -> Bool {
   has_every_night(trip, permit)
+    and reads_true(trail, trip, permit)
     and (every stay in permit.stays { is_open(trail, stay.camp, stay.night) })
     and -trip.days_earlier <= permit.days_moved <= trip.days_later
     and (trip.allows_neighbors or has_same_camps(trip, permit))
@@ -67,6 +68,18 @@ pub spec fn has_every_night(trip: Trip, permit: Itinerary) -> Bool {
     and permit.stays.size == trip.camps.size
     and every day, stay in permit.stays {
       time.epoch_day(stay.night) == time.epoch_day(trip.first_night) + permit.days_moved + day
+    }
+}
+
+// The permit shows each day's real distance, and names the camp that was asked for on just the
+// nights that have another.
+pub spec fn reads_true(trail: Trail, trip: Trip, permit: Itinerary) -> Bool {
+  camps = permit.stays.map(stay => stay.camp)
+  permit.km_walked_out.units == progress(trail, trip, camps, camps.size).abs()
+    and every day, stay in permit.stays {
+      stay.km_walked.units == progress(trail, trip, camps, day).abs()
+        and trip.camps.get(day) is some(asked)
+        and if stay.camp == asked { stay.in_place_of is none } else { stay.in_place_of == asked }
     }
 }
 
