@@ -140,6 +140,15 @@ pub spec fn camp_km(trail: Trail, name: Str) -> Km? {
   if trail.camps.get(name) is some(camp) { camp.km } else { none }
 }
 
+// Both camps are on the trail, and no camp lies between them. A camp is its own neighbor.
+pub spec fn are_neighbors(trail: Trail, one: Str, other: Str) -> Bool {
+  camp_km(trail, one) is some(a)
+    and camp_km(trail, other) is some(b)
+    and every _, camp in trail.camps { not is_between(a, camp.km, b) }
+}
+
+pub spec fn is_between(a: Km, middle: Km, b: Km) -> Bool { a < middle < b or b < middle < a }
+
 pub spec fn is_open(trail: Trail, name: Str, night: Date) -> Bool {
   trail.season.first <= night <= trail.season.last
     and trail.camps.get(name) is some(camp)
