@@ -2,13 +2,15 @@
 import json { Json }
 import time { Date }
 import ./application { Application, People }
+import ./crews { CrewStay, reserve_crews }
 import ./itinerary { Itinerary }
 import ./ledger { Headcount, Ledger }
 import ./neighbors { Neighbors }
-import ./planner { Defeat, has_no_way, plan }
-import ./rules { answers, hiker_count, stays_at }
+import ./planner { Defeat, plan }
+import ./rules { crew_count, hiker_count, stays_at }
 import ./trail { Trail }
 import ./turn { Turn }
+import ./turn_rules { Situation }
 
 pub data Outcome is Json {
   application: Text,
@@ -18,29 +20,42 @@ pub data Outcome is Json {
   permit: Itinerary?,     // for the trip after those, or none if they all failed
 }
 
-// Returns an outcome for each party, in the same order.
-pub fn allocate(trail: Trail, take booked: Ledger, parties: [Application]) -> List<Outcome> {
-  proved require booked.is_within_capacity(trail)
+// Reserves the crews' room first, and then returns an outcome for each party, in the same order.
+pub fn allocate(trail: Trail, crew_plans: [CrewStay], parties: [Application]) -> List<Outcome> {
+  claim if succeeds { result.size == parties.size }
+  claim if succeeds {
+    every at, outcome in result {
+      Situation { trail, crew_plans, earlier: result[..at], party: parties[at] }.is_served_by(
+        outcome
+      )
+    }
+  }
 
-  claim result.size == parties.size
-  claim every at, outcome in result { answers(trail, parties[at], outcome) }
-  claim every name, camp in trail.camps {
-    every night: Date {
-      (old booked).people_at(name, night) + hiker_count(result, name, night)
-        <= camp.capacity_on(night)
+  claim if succeeds {
+    every name, camp in trail.camps {
+      every night: Date {
+        crew_count(crew_plans, name, night) + hiker_count(result, name, night)
+          <= camp.capacity_on(night)
+      }
     }
   }
 
   neighbors = Neighbors.new(trail)
-  var outcomes = List<Outcome>()
+  var booked = reserve_crews(trail, crew_plans), outcomes = List<Outcome>()
   for at, party in parties {
     invariant outcomes.size == at
-    invariant every camp: Text, night: Date {
-      booked.people_at(camp, night)
-        >= (old booked).people_at(camp, night) + hiker_count(outcomes, camp, night)
+    invariant booked.holds_only(crew_plans, outcomes)
+    invariant booked.is_within_capacity(trail)
+    invariant every place, outcome in outcomes {
+      Situation {
+        trail,
+        crew_plans,
+        earlier: outcomes[..place],
+        party: parties[place],
+      }.is_served_by(outcome)
     }
 
-    outcome = choose_trip(Turn { trail, neighbors, booked, party })
+    outcome = choose_trip(Turn(trail, neighbors, booked, party, crew_plans, outcomes))
     if outcome.permit is some(permit) { reserve_trip(edit booked, trail, permit, party.party_size) }
     outcomes.push(outcome)
   }
@@ -49,14 +64,9 @@ pub fn allocate(trail: Trail, take booked: Ledger, parties: [Application]) -> Li
 }
 
 fn choose_trip(turn: Turn) -> Outcome {
-  claim answers(turn.trail, turn.party, result)
+  claim turn.situation().is_served_by(result)
   claim if result.permit is some(permit) {
-    every stay in permit.stays { turn.can_stay(stay.camp, stay.night) }
-  }
-
-  // A trip is only defeated if no way that the party permitted has room.
-  claim every at, trip in turn.party.trips {
-    if at < result.defeats.size { has_no_way(turn, trip) }
+    every stay in permit.stays { turn.situation().can_stay(stay.camp, stay.night) }
   }
 
   party = turn.party
@@ -90,7 +100,7 @@ fn reserve_trip(edit booked: Ledger, trail: Trail, permit: Itinerary, party_size
   claim if (old booked).is_within_capacity(trail) { booked.is_within_capacity(trail) }
   claim every camp: Text, night: Date {
     booked.people_at(camp, night)
-      >= (old booked).people_at(camp, night)
+      == (old booked).people_at(camp, night)
         + if stays_at(permit.stays, camp, night) { party_size } else { 0 }
   }
 

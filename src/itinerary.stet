@@ -2,7 +2,7 @@
 import json { Json }
 import time { Date }
 import ./application { Trip }
-import ./rules { are_within, camp_km, has_every_night, is_within_limit, reads_true }
+import ./rules { are_within, camp_km, camps_of, has_every_night, is_within_limit, reads_true }
 import ./trail { Km, Trail, distance }
 
 // A day's walk, and the night that follows it.
@@ -30,13 +30,13 @@ pub fn lay_out(trail: Trail, trip: Trip, days_moved: Int, camps: [Text]) -> Itin
   proved require camps.size == trip.camps.size
 
   claim result.days_moved == days_moved and has_every_night(trip, result)
-  claim reads_true(trail, trip, result)
+  claim identical(camps_of(result), camps) and reads_true(trail, trip, result)
   claim every day, stay in result.stays {
     stay.camp == camps[day] and stay.night == trip.night_of(days_moved + day)
   }
 
   claim every limit: Km {
-    result.has_no_day_over(limit) == is_within_limit(trail, result, limit)
+    result.has_no_day_over(limit) == is_within_limit(trail, trip, camps, limit)
   }
 
   var stays = List<Stay>(), here = trail.trailhead_km(trip.start)

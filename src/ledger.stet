@@ -1,5 +1,8 @@
 // Counts the people who have room at each camp on each night.
 import time { Date }
+import ./allocation { Outcome }
+import ./crews { CrewStay }
+import ./rules { crew_count, hiker_count }
 import ./trail { Trail }
 
 // A number of people who stay together.
@@ -27,6 +30,14 @@ pub spec fn Ledger.has_room(self, trail: Trail, name: Str, night: Date, people: 
 pub spec fn Ledger.is_within_capacity(self, trail: Trail) -> Bool {
   every name, camp in trail.camps {
     every night: Date { @people_at(name, night) <= camp.capacity_on(night) }
+  }
+}
+
+// Room is held for these crews and winners, and for nobody else.
+pub spec fn Ledger.holds_only(self, crew_plans: [CrewStay], outcomes: [Outcome]) -> Bool {
+  every camp: Text, night: Date {
+    @people_at(camp, night)
+      == crew_count(crew_plans, camp, night) + hiker_count(outcomes, camp, night)
   }
 }
 

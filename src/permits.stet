@@ -3,11 +3,12 @@ import json { Json }
 import time { Date }
 import ./allocation { Outcome, allocate }
 import ./application { Application, check_applications }
-import ./crews { CrewStay, reserve_crews }
+import ./crews { CrewStay }
 import ./entries { SetAside, admit }
 import ./lottery { draw_order }
 import ./rules { answers, crew_count, hiker_count, share_a_person }
 import ./trail { Trail }
+import ./turn_rules { Situation }
 
 pub data Input is Json {
   trail: Trail,
@@ -42,6 +43,16 @@ pub fn draw(input: Input, seed: Str) -> Results {
     }
   }
 
+  // A trip is only defeated if no way that the party permitted has room, counting just the crews
+  // and the earlier winners.
+  claim if succeeds {
+    every at, outcome in result.drawn {
+      any party in input.applications {
+        input.situation(result.drawn[..at], party).is_served_by(outcome)
+      }
+    }
+  }
+
   // Nobody has two places in the draw.
   claim if succeeds {
     every i, a in result.drawn {
@@ -61,8 +72,11 @@ pub fn draw(input: Input, seed: Str) -> Results {
   }
 
   check_applications(input.trail, input.applications)
-  booked = reserve_crews(input.trail, input.crew_plans)
   entries = admit(input.applications)
-  drawn = allocate(input.trail, booked, draw_order(entries.entered, seed))
+  drawn = allocate(input.trail, input.crew_plans, draw_order(entries.entered, seed))
   Results { drawn, set_aside: entries.set_aside }
+}
+
+spec fn Input.situation(self, earlier: [Outcome], party: Application) -> Situation {
+  Situation { trail: @trail, crew_plans: @crew_plans, earlier, party }
 }

@@ -3,10 +3,11 @@ import json { Json }
 import time { Date }
 import ./application { Trip }
 import ./itinerary { Itinerary, lay_out }
-import ./routes { find_route, is_open_route, is_walkable }
+import ./routes { find_route }
 import ./rules { has_same_camps, is_fair_permit }
 import ./trail { Nights }
 import ./turn { Obstacle, Turn }
+import ./turn_rules { may_move }
 
 // The night that a trip couldn't get past, and the camp that was asked for on that night.
 pub data Defeat is Json { night: Date, camp: Text, obstacle: Obstacle }
@@ -17,15 +18,15 @@ pub type Plan = found(Itinerary) | defeated(Defeat)
 pub fn plan(turn: Turn, trip: Trip) -> Plan {
   claim if result is :found(permit) { is_fair_permit(turn.trail, turn.party, trip, permit) }
   claim if result is :found(permit) {
-    every stay in permit.stays { turn.can_stay(stay.camp, stay.night) }
+    every stay in permit.stays { turn.situation().can_stay(stay.camp, stay.night) }
   }
 
   // A trip that has room is granted as it was asked for.
-  claim if has_room_throughout(turn, trip, 0) {
+  claim if turn.situation().has_room_throughout(trip, 0) {
     result is :found(permit) and permit.days_moved == 0 and has_same_camps(trip, permit)
   }
 
-  claim if result is :defeated(_) { has_no_way(turn, trip) }
+  claim if result is :defeated(_) { turn.situation().has_no_way(trip) }
 
   as_asked = lay_out(turn.trail, trip, 0, trip.camps)
   blocked_day = first_blocked_day(turn, trip, 0) else return :found(as_asked)
@@ -78,33 +79,8 @@ fn permitted_shifts(trip: Trip, season: Nights) -> List<Int> {
   shifts
 }
 
-// Nothing that the party permitted has room: not the trip as asked, other dates or other camps.
-pub spec fn has_no_way(turn: Turn, trip: Trip) -> Bool {
-  not has_room_throughout(turn, trip, 0)
-    and (every shift: Int {
-      not (may_move(trip, turn.trail.season, shift) and is_walkable(turn, trip, shift, trip.camps))
-    })
-    and every shift: Int, camps: List<Text> {
-      not (trip.allows_neighbors
-        and may_move(trip, turn.trail.season, shift)
-        and is_open_route(turn, trip, shift, camps))
-    }
-}
-
-// The party permitted this move, and it leaves every night in the season.
-spec fn may_move(trip: Trip, season: Nights, shift: Int) -> Bool {
-  first = time.epoch_day(trip.first_night) + shift
-  -trip.days_earlier <= shift <= trip.days_later
-    and time.epoch_day(season.first) <= first
-    and first + trip.camps.size - 1 <= time.epoch_day(season.last)
-}
-
-spec fn has_room_throughout(turn: Turn, trip: Trip, shift: Int) -> Bool {
-  every day, camp in trip.camps { turn.can_stay(camp, trip.night_of(shift + day)) }
-}
-
 fn first_blocked_day(turn: Turn, trip: Trip, shift: Int) -> Size? {
-  claim (result is none) == has_room_throughout(turn, trip, shift)
+  claim (result is none) == turn.situation().has_room_throughout(trip, shift)
 
   for day, camp in trip.camps {
     if turn.obstacle(camp, trip.night_after(shift + day)) is not none { return day }

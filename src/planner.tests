@@ -14,7 +14,7 @@ fn plan_for_two(
 ) -> Plan {
   booked = reserve_crews(trail, crews)
   party = Application { ..party_of("a", 2, [trip]), max_daily_km }
-  plan(Turn { trail, neighbors: Neighbors.new(trail), booked, party }, trip)
+  plan(Turn(trail, Neighbors.new(trail), booked, party, crews, []), trip)
 }
 
 // Returns a plan as "2: Alder Birch" for a trip from July 2, or as "full at Birch on 3".

@@ -21,10 +21,10 @@ data Stop {
 
 // Finds the route that changes the fewest camps, with the trip moved by `shift` days.
 pub fn find_route(turn: Turn, trip: Trip, shift: Int) -> Route {
-  claim if result is :through(camps) { is_walkable(turn, trip, shift, camps) }
+  claim if result is :through(camps) { turn.situation().is_walkable(trip, shift, camps) }
   claim if result is :through(camps) { turns_no_day_around(turn.trail, trip, camps) }
   claim if result is :stuck(_) {
-    every camps: List<Text> { not is_open_route(turn, trip, shift, camps) }
+    every camps: List<Text> { not turn.situation().is_open_route(trip, shift, camps) }
   }
 
   var nights = List<List<Stop>>()
@@ -39,7 +39,7 @@ pub fn find_route(turn: Turn, trip: Trip, shift: Int) -> Route {
     }
 
     invariant every camps: List<Text> {
-      if day > 0 and is_open_route(turn, trip, shift, camps) {
+      if day > 0 and turn.situation().is_open_route(trip, shift, camps) {
         has_stop(nights[day - 1], camps[day - 1])
       }
     }
@@ -70,7 +70,7 @@ fn reachable_stops(turn: Turn, trip: Trip, shift: Int, nights: [List<Stop>]) -> 
 
   // No way onward is missed.
   claim every camps: List<Text> {
-    if is_open_route(turn, trip, shift, camps)
+    if turn.situation().is_open_route(trip, shift, camps)
         and (nights.size == 0 or has_stop(nights[nights.size - 1], camps[nights.size - 1])) {
       has_stop(result, camps[nights.size])
     }
@@ -83,7 +83,7 @@ fn reachable_stops(turn: Turn, trip: Trip, shift: Int, nights: [List<Stop>]) -> 
   for at, camp in choices {
     invariant every stop in stops { is_reached(turn, trip, shift, day, stop) }
     invariant every camps: List<Text> {
-      if is_open_route(turn, trip, shift, camps)
+      if turn.situation().is_open_route(trip, shift, camps)
           and (day == 0 or has_stop(nights[day - 1], camps[day - 1]))
           and choices[..at].has(camps[day]) {
         has_stop(stops, camps[day])
@@ -168,38 +168,13 @@ fn heading(trail: Trail, from_camp: Str, to_camp: Str) -> Heading {
   if from_km < to_km { :up_trail } else if from_km > to_km { :down_trail } else { :across }
 }
 
-// Every night has room, and every day is within the party's limit.
-pub spec fn is_walkable(turn: Turn, trip: Trip, shift: Int, camps: [Text]) -> Bool {
-  (trail, limit) = (turn.trail, turn.party.max_daily_km)
-  camps.size == trip.camps.size
-    and (every day, camp in camps { turn.can_stay(camp, trip.night_of(shift + day)) })
-    and are_within(trail.trailheads.get(trip.start), camp_km(trail, camps[0]), limit)
-    and (every day in 1..camps.size {
-      are_within(camp_km(trail, camps[day - 1]), camp_km(trail, camps[day]), limit)
-    })
-    and are_within(camp_km(trail, camps[camps.size - 1]), trail.trailheads.get(trip.finish), limit)
-}
-
-// A route through neighboring camps that has room, and that the rules permit. Between camps, it
-// neither makes nor breaks a layover or a walk of 0 km.
-pub spec fn is_open_route(turn: Turn, trip: Trip, shift: Int, camps: [Text]) -> Bool {
-  is_walkable(turn, trip, shift, camps)
-    and turns_no_day_around(turn.trail, trip, camps)
-    and (every day, camp in camps { turn.neighbors.offers(trip.camps[day], camp) })
-    and every day in 1..camps.size {
-      (camps[day - 1] == camps[day]) == (trip.camps[day - 1] == trip.camps[day])
-        and (progress(turn.trail, trip, camps, day) == 0)
-          == (progress(turn.trail, trip, trip.camps, day) == 0)
-    }
-}
-
 spec fn has_stop(stops: [Stop], camp: Str) -> Bool {
   any stop in stops { stop.camp == camp }
 }
 
 spec fn is_reached(turn: Turn, trip: Trip, shift: Int, day: Int, stop: Stop) -> Bool {
   (start, finish) = (turn.trail.trailheads.get(trip.start), turn.trail.trailheads.get(trip.finish))
-  turn.can_stay(stop.camp, trip.night_of(shift + day))
+  turn.situation().can_stay(stop.camp, trip.night_of(shift + day))
     and camp_km(turn.trail, stop.camp) == stop.km
     and (day > 0 or is_fair_walk(turn, trip, 0, start, stop.km))
     and (day < trip.camps.size - 1 or is_fair_walk(turn, trip, trip.camps.size, stop.km, finish))

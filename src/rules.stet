@@ -58,9 +58,11 @@ pub spec fn is_fair_permit(
     and -trip.days_earlier <= permit.days_moved <= trip.days_later
     and (trip.allows_neighbors or has_same_camps(trip, permit))
     and (permit.days_moved == 0 and has_same_camps(trip, permit)
-      or is_within_limit(trail, permit, party.max_daily_km))
-    and turns_no_day_around(trail, trip, permit.stays.map(stay => stay.camp))
+      or is_within_limit(trail, trip, camps_of(permit), party.max_daily_km))
+    and turns_no_day_around(trail, trip, camps_of(permit))
 }
+
+pub spec fn camps_of(permit: Itinerary) -> List<Text> { permit.stays.map(stay => stay.camp) }
 
 pub spec fn has_every_night(trip: Trip, permit: Itinerary) -> Bool {
   permit.start == trip.start
@@ -74,7 +76,8 @@ pub spec fn has_every_night(trip: Trip, permit: Itinerary) -> Bool {
 // The permit shows each day's real distance, and names the camp that was asked for on just the
 // nights that have another.
 pub spec fn reads_true(trail: Trail, trip: Trip, permit: Itinerary) -> Bool {
-  camps = permit.stays.map(stay => stay.camp)
+  opaque
+  camps = camps_of(permit)
   permit.km_walked_out.units == progress(trail, trip, camps, camps.size).abs()
     and every day, stay in permit.stays {
       stay.km_walked.units == progress(trail, trip, camps, day).abs()
@@ -88,18 +91,14 @@ pub spec fn has_same_camps(trip: Trip, permit: Itinerary) -> Bool {
 }
 
 // Distances are taken from the trail, and not from what the permit says that they are.
-pub spec fn is_within_limit(trail: Trail, permit: Itinerary, limit: Km) -> Bool {
-  stays = permit.stays
-  stays.size > 0
-    and are_within(trail.trailheads.get(permit.start), camp_km(trail, stays[0].camp), limit)
-    and (every day in 1..stays.size {
-      are_within(camp_km(trail, stays[day - 1].camp), camp_km(trail, stays[day].camp), limit)
+pub spec fn is_within_limit(trail: Trail, trip: Trip, camps: [Text], limit: Km) -> Bool {
+  opaque
+  camps.size > 0
+    and are_within(trail.trailheads.get(trip.start), camp_km(trail, camps[0]), limit)
+    and (every day in 1..camps.size {
+      are_within(camp_km(trail, camps[day - 1]), camp_km(trail, camps[day]), limit)
     })
-    and are_within(
-      camp_km(trail, stays[stays.size - 1].camp),
-      trail.trailheads.get(permit.finish),
-      limit,
-    )
+    and are_within(camp_km(trail, camps[camps.size - 1]), trail.trailheads.get(trip.finish), limit)
 }
 
 pub spec fn are_within(here: Km?, there: Km?, limit: Km) -> Bool {

@@ -1,17 +1,50 @@
 // What a party finds on the trail when its turn comes.
 import json { Json }
 import time { Date }
+import ./allocation { Outcome }
 import ./application { Application }
+import ./crews { CrewStay }
 import ./ledger { Ledger }
 import ./neighbors { Neighbors }
-import ./rules { is_open }
 import ./trail { Km, Trail, distance }
+import ./turn_rules { Situation }
 
-pub data Turn {
-  trail: read Trail,
-  neighbors: read Neighbors,
-  booked: read Ledger,
-  party: read Application,
+pub type Turn {
+  pub readonly trail: read Trail,
+  pub readonly neighbors: read Neighbors,
+  pub readonly booked: read Ledger,
+  pub readonly party: read Application,
+  crew_plans: ProofOnly<List<CrewStay>>,
+  earlier: ProofOnly<List<Outcome>>,
+}
+  claim @neighbors.are_those_of(@trail)
+  claim @booked.holds_only(@crew_plans, @earlier)
+
+pub fn Turn.new(
+  trail: Trail,
+  neighbors: Neighbors,
+  booked: Ledger,
+  party: Application,
+  crew_plans: [CrewStay],
+  earlier: [Outcome],
+) -> Turn {
+  from trail, neighbors, booked, party
+
+  proved require neighbors.are_those_of(trail)
+  proved require booked.holds_only(crew_plans, earlier)
+
+  Turn {
+    trail,
+    neighbors,
+    booked,
+    party,
+    crew_plans: proof_only(crew_plans),
+    earlier: proof_only(earlier),
+  }
+}
+
+pub spec fn Turn.situation(self) -> Situation {
+  Situation { trail: @trail, crew_plans: @crew_plans, earlier: @earlier, party: @party }
 }
 
 // Why a party can't stay at a camp on a night.
@@ -21,13 +54,9 @@ pub type Obstacle is Json =
   | full          // too few places are left for the whole party
   | out_of_reach  // there's room, but no permitted route leads through it
 
-pub spec fn Turn.can_stay(self, camp: Str, night: Date) -> Bool {
-  is_open(@trail, camp, night) and @booked.has_room(@trail, camp, night, @party.party_size)
-}
-
 // Looks at the camp alone, and not at the way there.
 pub fn Turn.obstacle(self, camp: Str, night: Date) -> Obstacle? {
-  claim (result is none) == @can_stay(camp, night)
+  claim (result is none) == @situation().can_stay(camp, night)
 
   if not @trail.season.has(night) { return :out_of_season }
   if @trail.camp(camp).is_closed(night) { return :closed }

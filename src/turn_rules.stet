@@ -1,0 +1,82 @@
+// The terms in which claims say what a party is owed at its turn. Like those in rules.stet, they
+// read only the input and the results, and not the ledger or the lists of neighbors.
+import time { Date }
+import ./allocation { Outcome }
+import ./application { Application, Trip }
+import ./crews { CrewStay }
+import ./rules {
+  answers, are_neighbors, is_within_limit, crew_count, hiker_count, is_open, progress,
+  turns_no_day_around,
+}
+import ./trail { Nights, Trail }
+
+// A party's turn, which comes after the crews and the `earlier` outcomes.
+pub spec data Situation {
+  trail: Trail,
+  crew_plans: List<CrewStay>,
+  earlier: List<Outcome>,
+  party: Application,
+}
+
+// The party is given the first of its trips that any permitted way has room for.
+pub spec fn Situation.is_served_by(self, outcome: Outcome) -> Bool {
+  answers(@trail, @party, outcome)
+    and (every at, trip in @party.trips {
+      if at < outcome.defeats.size { @has_no_way(trip) }
+    })
+}
+
+pub spec fn Situation.people_at(self, camp: Str, night: Date) -> Int {
+  crew_count(@crew_plans, camp, night) + hiker_count(@earlier, camp, night)
+}
+
+pub spec fn Situation.can_stay(self, name: Str, night: Date) -> Bool {
+  is_open(@trail, name, night)
+    and @trail.camps.get(name) is some(camp)
+    and @people_at(name, night) + @party.party_size <= camp.capacity_on(night)
+}
+
+pub spec fn Situation.has_room_throughout(self, trip: Trip, shift: Int) -> Bool {
+  every day, camp in trip.camps { @can_stay(camp, trip.night_of(shift + day)) }
+}
+
+// Nothing that the party permitted has room: not the trip as asked, other dates or other camps.
+pub spec fn Situation.has_no_way(self, trip: Trip) -> Bool {
+  not @has_room_throughout(trip, 0)
+    and (every shift: Int {
+      not (may_move(trip, @trail.season, shift) and @is_walkable(trip, shift, trip.camps))
+    })
+    and every shift: Int, camps: List<Text> {
+      not (trip.allows_neighbors
+        and may_move(trip, @trail.season, shift)
+        and @is_open_route(trip, shift, camps))
+    }
+}
+
+// The party permitted this move, and it leaves every night in the season.
+pub spec fn may_move(trip: Trip, season: Nights, shift: Int) -> Bool {
+  first = time.epoch_day(trip.first_night) + shift
+  -trip.days_earlier <= shift <= trip.days_later
+    and time.epoch_day(season.first) <= first
+    and first + trip.camps.size - 1 <= time.epoch_day(season.last)
+}
+
+// Every night has room, and every day is within the party's limit.
+pub spec fn Situation.is_walkable(self, trip: Trip, shift: Int, camps: [Text]) -> Bool {
+  camps.size == trip.camps.size
+    and (every day, camp in camps { @can_stay(camp, trip.night_of(shift + day)) })
+    and is_within_limit(@trail, trip, camps, @party.max_daily_km)
+}
+
+// A route through neighboring camps that has room, and that the rules permit. Between camps, it
+// neither makes nor breaks a layover or a walk of 0 km.
+pub spec fn Situation.is_open_route(self, trip: Trip, shift: Int, camps: [Text]) -> Bool {
+  @is_walkable(trip, shift, camps)
+    and turns_no_day_around(@trail, trip, camps)
+    and (every day, camp in camps { are_neighbors(@trail, trip.camps[day], camp) })
+    and every day in 1..camps.size {
+      (camps[day - 1] == camps[day]) == (trip.camps[day - 1] == trip.camps[day])
+        and (progress(@trail, trip, camps, day) == 0)
+          == (progress(@trail, trip, trip.camps, day) == 0)
+    }
+}
