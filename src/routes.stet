@@ -3,9 +3,10 @@
 // A change of camp alters two days' walks, so it may force a change on the night before or after.
 // The search therefore goes night by night, and keeps the best way to each camp that it can reach.
 import ./application { Trip }
-import ./rules { are_opposite, are_within, camp_km, meters_up, progress, turns_no_day_around }
-import ./trail { Km, Trail }
+import ./rules { are_neighbors, camp_km }
+import ./trail { Km }
 import ./turn { Turn }
+import ./turn_rules { open_night_by_night }
 
 pub type Route =
   | through(camps: List<Text>)
@@ -21,10 +22,22 @@ data Stop {
 
 // Finds the route that changes the fewest camps, with the trip moved by `shift` days.
 pub fn find_route(turn: Turn, trip: Trip, shift: Int) -> Route {
-  claim if result is :through(camps) { turn.situation().is_walkable(trip, shift, camps) }
-  claim if result is :through(camps) { turns_no_day_around(turn.trail, trip, camps) }
+  claim if result is :through(camps) { turn.situation().is_open_route(trip, shift, camps) }
   claim if result is :stuck(_) {
     every camps: List<Text> { not turn.situation().is_open_route(trip, shift, camps) }
+  }
+
+  claim if result is :stuck(day) {
+    day < trip.camps.size
+      and every camps: List<Text> { not turn.situation().gets_past(trip, shift, camps, day + 1) }
+  }
+
+  prove every camps: List<Text> {
+    turn.situation().is_open_route(trip, shift, camps)
+      == (camps.size == trip.camps.size
+        and turn.situation().gets_past(trip, shift, camps, camps.size))
+  } by {
+    if camps.size == trip.camps.size { open_night_by_night(turn.situation(), trip, shift, camps) }
   }
 
   var nights = List<List<Stop>>()
@@ -39,7 +52,7 @@ pub fn find_route(turn: Turn, trip: Trip, shift: Int) -> Route {
     }
 
     invariant every camps: List<Text> {
-      if day > 0 and turn.situation().is_open_route(trip, shift, camps) {
+      if day > 0 and turn.situation().gets_past(trip, shift, camps, day) {
         has_stop(nights[day - 1], camps[day - 1])
       }
     }
@@ -70,54 +83,82 @@ fn reachable_stops(turn: Turn, trip: Trip, shift: Int, nights: [List<Stop>]) -> 
 
   // No way onward is missed.
   claim every camps: List<Text> {
-    if turn.situation().is_open_route(trip, shift, camps)
+    if turn.situation().gets_past(trip, shift, camps, nights.size + 1)
         and (nights.size == 0 or has_stop(nights[nights.size - 1], camps[nights.size - 1])) {
       has_stop(result, camps[nights.size])
     }
   }
 
   day = nights.size
-  night = trip.night_after(shift + day)
   var stops = List<Stop>()
   choices = turn.neighbors.choices_for(trip.camps[day])
   for at, camp in choices {
     invariant every stop in stops { is_reached(turn, trip, shift, day, stop) }
     invariant every camps: List<Text> {
-      if turn.situation().is_open_route(trip, shift, camps)
+      if turn.situation().gets_past(trip, shift, camps, day + 1)
           and (day == 0 or has_stop(nights[day - 1], camps[day - 1]))
           and choices[..at].has(camps[day]) {
         has_stop(stops, camps[day])
       }
     }
 
-    if turn.obstacle(camp, night) is not none { continue }
-    km = turn.trail.camp(camp).km
-    if day == trip.camps.size - 1 and not suits_trailhead(turn, trip.finish, trip.camps[day], km) {
-      continue
+    if not suits_night(turn, trip, shift, day, camp) { continue }
+    var stop = Stop {
+      camp,
+      km: turn.trail.camp(camp).km,
+      changes: Int(camp != trip.camps[day]),
+      previous: 0,
     }
 
-    changes = Int(camp != trip.camps[day])
-    if day == 0 {
-      if not suits_trailhead(turn, trip.start, trip.camps[day], km) { continue }
-      stops.push(Stop { camp, km, changes, previous: 0 })
-    } else {
-      asked = heading(turn.trail, trip.camps[day - 1], trip.camps[day])
-      before = nights[day - 1]
-      previous = best_stop(
-        before,
-        stop => turn.can_walk(stop.km, km) and heading(turn.trail, stop.camp, camp) == asked,
-      ) else continue
-      stops.push(Stop { camp, km, changes: before[previous].changes + changes, previous })
+    if day > 0 {
+      stop.previous = best_way_to(turn, trip, day, nights[day - 1], camp) else continue
+      stop.changes += nights[day - 1][stop.previous].changes
     }
+
+    stops.push(stop)
   }
 
   stops
 }
 
-// Whether a camp at `km` will do for the walk in or out. It has to be within the party's limit, and
+// Whether a neighboring camp will do for the night, leaving aside the walk from the camp before.
+fn suits_night(turn: Turn, trip: Trip, shift: Int, day: Size, camp: Str) -> Bool {
+  proved require day < trip.camps.size and are_neighbors(turn.trail, trip.camps[day], camp)
+
+  claim result == turn.situation().may_stop(trip, shift, day, camp)
+
+  turn.obstacle(camp, trip.night_after(shift + day)) is none
+    and (day > 0 or suits_trailhead(turn, trip.start, trip.camps[day], camp))
+    and (day < trip.camps.size - 1 or suits_trailhead(turn, trip.finish, trip.camps[day], camp))
+}
+
+// Finds which of the stops on the night before is the best to walk to `camp` from.
+fn best_way_to(turn: Turn, trip: Trip, day: Size, before: [Stop], camp: Str) -> Size? {
+  proved require every stop in before { camp_km(turn.trail, stop.camp) == stop.km }
+
+  claim if result is some(at) {
+    at < before.size and turn.situation().may_walk(trip, day, before[at].camp, camp)
+  }
+
+  claim if result is none {
+    every stop in before { not turn.situation().may_walk(trip, day, stop.camp, camp) }
+  }
+
+  (asked_from, asked_to) = (trip.camps[day - 1], trip.camps[day])
+  asked =
+    heading(asked_from, turn.trail.camp(asked_from).km, asked_to, turn.trail.camp(asked_to).km)
+  km = turn.trail.camp(camp).km
+  best_stop(
+    before,
+    stop => turn.can_walk(stop.km, km) and heading(stop.camp, stop.km, camp, km) == asked,
+  )
+}
+
+// Whether a camp will do for the walk in or out. It has to be within the party's limit, and
 // not across the trailhead from the camp that was asked for. A camp at the trailhead is on neither
 // side, which is why this doesn't compare headings.
-fn suits_trailhead(turn: Turn, trailhead: Str, asked_camp: Str, km: Km) -> Bool {
+fn suits_trailhead(turn: Turn, trailhead: Str, asked_camp: Str, camp: Str) -> Bool {
+  km = turn.trail.camp(camp).km
   (trailhead_km, asked_km) = (turn.trail.trailhead_km(trailhead), turn.trail.camp(asked_camp).km)
   is_across = km < trailhead_km < asked_km or asked_km < trailhead_km < km
   turn.can_walk(trailhead_km, km) and not is_across
@@ -162,9 +203,8 @@ fn trace_back(nights: [List<Stop>]) -> List<Size> {
 // kept at one camp for a second night, unless it asked for that.
 type Heading = up_trail | down_trail | across | layover
 
-fn heading(trail: Trail, from_camp: Str, to_camp: Str) -> Heading {
+fn heading(from_camp: Str, from_km: Km, to_camp: Str, to_km: Km) -> Heading {
   if from_camp == to_camp { return :layover }
-  (from_km, to_km) = (trail.camp(from_camp).km, trail.camp(to_camp).km)
   if from_km < to_km { :up_trail } else if from_km > to_km { :down_trail } else { :across }
 }
 
@@ -173,19 +213,11 @@ spec fn has_stop(stops: [Stop], camp: Str) -> Bool {
 }
 
 spec fn is_reached(turn: Turn, trip: Trip, shift: Int, day: Int, stop: Stop) -> Bool {
-  (start, finish) = (turn.trail.trailheads.get(trip.start), turn.trail.trailheads.get(trip.finish))
-  turn.situation().can_stay(stop.camp, trip.night_of(shift + day))
+  turn.situation().may_stop(trip, shift, day, stop.camp)
     and camp_km(turn.trail, stop.camp) == stop.km
-    and (day > 0 or is_fair_walk(turn, trip, 0, start, stop.km))
-    and (day < trip.camps.size - 1 or is_fair_walk(turn, trip, trip.camps.size, stop.km, finish))
 }
 
 spec fn follows(turn: Turn, trip: Trip, day: Int, before: [Stop], stop: Stop) -> Bool {
-  stop.previous < before.size and is_fair_walk(turn, trip, day, before[stop.previous].km, stop.km)
-}
-
-// A walk on `day` is within the party's limit, and isn't turned around.
-spec fn is_fair_walk(turn: Turn, trip: Trip, day: Int, here: Km?, there: Km?) -> Bool {
-  are_within(here, there, turn.party.max_daily_km)
-    and not are_opposite(progress(turn.trail, trip, trip.camps, day), meters_up(here, there))
+  before.get(stop.previous) is some(previous)
+    and turn.situation().may_walk(trip, day, previous.camp, stop.camp)
 }

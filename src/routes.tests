@@ -3,7 +3,7 @@ import ./application { Application, CampNames, Trips }
 import ./permits { Input, draw }
 import ./report { report }
 import ./samples { july, july_nights, party_of }
-import ./trail { Camp }
+import ./trail { Camp, Trail }
 
 // Each closure is a camp, and its first and last nights in July.
 fn trail_closing(closures: [(Str, Int, Int)], has_ford: Bool = false) -> Trail {

@@ -59,7 +59,7 @@ pub spec fn is_fair_permit(
     and (trip.allows_neighbors or has_same_camps(trip, permit))
     and (permit.days_moved == 0 and has_same_camps(trip, permit)
       or is_within_limit(trail, trip, camps_of(permit), party.max_daily_km))
-    and turns_no_day_around(trail, trip, camps_of(permit))
+    and keeps_to_the_trip(trail, trip, camps_of(permit))
 }
 
 pub spec fn camps_of(permit: Itinerary) -> List<Text> { permit.stays.map(stay => stay.camp) }
@@ -103,6 +103,20 @@ pub spec fn is_within_limit(trail: Trail, trip: Trip, camps: [Text], limit: Km) 
 
 pub spec fn are_within(here: Km?, there: Km?, limit: Km) -> Bool {
   here is some(a) and there is some(b) and -limit.units <= a.units - b.units <= limit.units
+}
+
+// Each camp is the one that was asked for, or a neighbor of it. No day is turned around, and no
+// layover or other day of 0 km between camps is made or broken.
+pub spec fn keeps_to_the_trip(trail: Trail, trip: Trip, camps: [Text]) -> Bool {
+  opaque
+  camps.size == trip.camps.size
+    and (every day, camp in camps { are_neighbors(trail, trip.camps[day], camp) })
+    and turns_no_day_around(trail, trip, camps)
+    and every day in 1..camps.size {
+      (camps[day - 1] == camps[day]) == (trip.camps[day - 1] == trip.camps[day])
+        and (progress(trail, trip, camps, day) == 0)
+          == (progress(trail, trip, trip.camps, day) == 0)
+    }
 }
 
 // No day's walk, from the walk in to the walk out, goes the opposite way from the one asked for.

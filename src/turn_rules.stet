@@ -5,10 +5,10 @@ import ./allocation { Outcome }
 import ./application { Application, Trip }
 import ./crews { CrewStay }
 import ./rules {
-  answers, are_neighbors, is_within_limit, crew_count, hiker_count, is_open, progress,
-  turns_no_day_around,
+  answers, are_neighbors, are_opposite, are_within, camp_km, crew_count, hiker_count, is_open,
+  is_within_limit, keeps_to_the_trip, meters_up, progress,
 }
-import ./trail { Nights, Trail }
+import ./trail { Km, Nights, Trail }
 
 // A party's turn, which comes after the crews and the `earlier` outcomes.
 pub spec data Situation {
@@ -68,15 +68,53 @@ pub spec fn Situation.is_walkable(self, trip: Trip, shift: Int, camps: [Text]) -
     and is_within_limit(@trail, trip, camps, @party.max_daily_km)
 }
 
-// A route through neighboring camps that has room, and that the rules permit. Between camps, it
-// neither makes nor breaks a layover or a walk of 0 km.
+// A route through neighboring camps that has room, and that the rules permit.
 pub spec fn Situation.is_open_route(self, trip: Trip, shift: Int, camps: [Text]) -> Bool {
-  @is_walkable(trip, shift, camps)
-    and turns_no_day_around(@trail, trip, camps)
-    and (every day, camp in camps { are_neighbors(@trail, trip.camps[day], camp) })
-    and every day in 1..camps.size {
-      (camps[day - 1] == camps[day]) == (trip.camps[day - 1] == trip.camps[day])
-        and (progress(@trail, trip, camps, day) == 0)
-          == (progress(@trail, trip, trip.camps, day) == 0)
-    }
+  @is_walkable(trip, shift, camps) and keeps_to_the_trip(@trail, trip, camps)
+}
+
+// The same rule a night at a time: an altered trip through `camps` gets past this many nights.
+pub spec fn Situation.gets_past(self, trip: Trip, shift: Int, camps: [Text], nights: Int) -> Bool {
+  nights <= camps.size
+    and (every day in 0..nights { @may_stop(trip, shift, day, camps[day]) })
+    and every day in 1..nights { @may_walk(trip, day, camps[day - 1], camps[day]) }
+}
+
+// The walk in counts as part of the first night, and the walk out as part of the last.
+pub spec fn Situation.may_stop(self, trip: Trip, shift: Int, day: Int, camp: Str) -> Bool {
+  opaque
+  (start, finish) = (@trail.trailheads.get(trip.start), @trail.trailheads.get(trip.finish))
+  trip.camps.get(day) is some(asked)
+    and are_neighbors(@trail, asked, camp)
+    and @can_stay(camp, trip.night_of(shift + day))
+    and (day > 0 or @is_fair_walk(trip, 0, start, camp_km(@trail, camp)))
+    and (day < trip.camps.size - 1 or @is_fair_walk(trip, day + 1, camp_km(@trail, camp), finish))
+}
+
+pub spec fn Situation.may_walk(self, trip: Trip, day: Int, from_camp: Str, to_camp: Str) -> Bool {
+  opaque
+  (here, there) = (camp_km(@trail, from_camp), camp_km(@trail, to_camp))
+  0 < day < trip.camps.size
+    and @is_fair_walk(trip, day, here, there)
+    and (from_camp == to_camp) == (trip.camps[day - 1] == trip.camps[day])
+    and (meters_up(here, there) == 0) == (progress(@trail, trip, trip.camps, day) == 0)
+}
+
+// A walk on `day` is within the party's limit, and isn't turned around.
+spec fn Situation.is_fair_walk(self, trip: Trip, day: Int, here: Km?, there: Km?) -> Bool {
+  are_within(here, there, @party.max_daily_km)
+    and not are_opposite(progress(@trail, trip, trip.camps, day), meters_up(here, there))
+}
+
+// A route is open just when it gets past every night.
+pub proof fn open_night_by_night(situation: Situation, trip: Trip, shift: Int, camps: [Text]) {
+  require camps.size == trip.camps.size
+
+  claim if situation.is_open_route(trip, shift, camps) {
+    situation.gets_past(trip, shift, camps, camps.size)
+  }
+
+  claim if situation.gets_past(trip, shift, camps, camps.size) {
+    situation.is_open_route(trip, shift, camps)
+  }
 }
