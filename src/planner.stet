@@ -27,6 +27,7 @@ pub fn plan(turn: Turn, trip: Trip) -> Plan {
   }
 
   claim if result is :defeated(_) { turn.situation().has_no_way(trip) }
+  claim if result is :defeated(defeat) { turn.situation().is_explained_by(trip, defeat) }
 
   as_asked = lay_out(turn.trail, trip, 0, trip.camps)
   blocked_day = first_blocked_day(turn, trip, 0) else return :found(as_asked)
@@ -81,6 +82,11 @@ fn permitted_shifts(trip: Trip, season: Nights) -> List<Int> {
 
 fn first_blocked_day(turn: Turn, trip: Trip, shift: Int) -> Size? {
   claim (result is none) == turn.situation().has_room_throughout(trip, shift)
+  claim if result is some(day) {
+    day < trip.camps.size
+      and turn.situation().has_room_for(trip, shift, day)
+      and not turn.situation().has_room_for(trip, shift, day + 1)
+  }
 
   for day, camp in trip.camps {
     if turn.obstacle(camp, trip.night_after(shift + day)) is not none { return day }
@@ -90,6 +96,11 @@ fn first_blocked_day(turn: Turn, trip: Trip, shift: Int) -> Size? {
 }
 
 fn defeat_on(turn: Turn, trip: Trip, day: Size) -> Defeat {
+  proved require turn.situation().has_way_past(trip, day)
+  proved require not turn.situation().has_way_past(trip, day + 1)
+
+  claim turn.situation().is_explained_by(trip, result)
+
   (camp, night) = (trip.camps[day], trip.night_after(day))
   Defeat { night, camp, obstacle: turn.obstacle(camp, night) else :out_of_reach }
 }

@@ -29,6 +29,7 @@ pub fn find_route(turn: Turn, trip: Trip, shift: Int) -> Route {
 
   claim if result is :stuck(day) {
     day < trip.camps.size
+      and (any camps: List<Text> { turn.situation().gets_past(trip, shift, camps, day) })
       and every camps: List<Text> { not turn.situation().gets_past(trip, shift, camps, day + 1) }
   }
 
@@ -43,14 +44,7 @@ pub fn find_route(turn: Turn, trip: Trip, shift: Int) -> Route {
   var nights = List<List<Stop>>()
   for day in 0..trip.camps.size {
     invariant nights.size == day
-    invariant every at, stops in nights {
-      every stop in stops { is_reached(turn, trip, shift, at, stop) }
-    }
-
-    invariant every at in 1..nights.size {
-      every stop in nights[at] { follows(turn, trip, at, nights[at - 1], stop) }
-    }
-
+    invariant are_linked(turn, trip, shift, nights)
     invariant every camps: List<Text> {
       if day > 0 and turn.situation().gets_past(trip, shift, camps, day) {
         has_stop(nights[day - 1], camps[day - 1])
@@ -58,7 +52,11 @@ pub fn find_route(turn: Turn, trip: Trip, shift: Int) -> Route {
     }
 
     stops = reachable_stops(turn, trip, shift, nights)
-    if stops.is_empty() { return :stuck(day) }
+    if stops.is_empty() {
+      proof way_gets_past(turn, trip, shift, nights, 0)
+      return :stuck(day)
+    }
+
     nights.push(stops)
   }
 
@@ -220,4 +218,34 @@ spec fn is_reached(turn: Turn, trip: Trip, shift: Int, day: Int, stop: Stop) -> 
 spec fn follows(turn: Turn, trip: Trip, day: Int, before: [Stop], stop: Stop) -> Bool {
   before.get(stop.previous) is some(previous)
     and turn.situation().may_walk(trip, day, previous.camp, stop.camp)
+}
+
+// Every night has a stop, and each can be walked to from the one that it names on the night before.
+spec fn are_linked(turn: Turn, trip: Trip, shift: Int, nights: [List<Stop>]) -> Bool {
+  (every day, stops in nights {
+    stops.size > 0 and every stop in stops { is_reached(turn, trip, shift, day, stop) }
+  })
+    and every day in 1..nights.size {
+      every stop in nights[day] { follows(turn, trip, day, nights[day - 1], stop) }
+    }
+}
+
+// The camps that lead to stop `at` on the last of `nights`.
+spec fn way_to(nights: [List<Stop>], at: Int) -> List<Text> {
+  stops = nights.last() else return []
+  stop = stops.get(at) else return []
+  way_to(nights[..nights.size - 1], stop.previous) + [stop.camp]
+}
+
+proof fn way_gets_past(turn: Turn, trip: Trip, shift: Int, nights: [List<Stop>], at: Int) {
+  require are_linked(turn, trip, shift, nights)
+  require nights.size == 0 or 0 <= at < nights[nights.size - 1].size
+
+  claim way_to(nights, at).size == nights.size
+  claim turn.situation().gets_past(trip, shift, way_to(nights, at), nights.size)
+  claim if nights.last() is some(stops) { way_to(nights, at)[nights.size - 1] == stops[at].camp }
+
+  if nights.last() is some(stops) {
+    way_gets_past(turn, trip, shift, nights[..nights.size - 1], stops[at].previous)
+  }
 }

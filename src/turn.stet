@@ -57,6 +57,7 @@ pub type Obstacle is Json =
 // Looks at the camp alone, and not at the way there.
 pub fn Turn.obstacle(self, camp: Str, night: Date) -> Obstacle? {
   claim (result is none) == @situation().can_stay(camp, night)
+  claim (result else :out_of_reach) == @situation().obstacle_at(camp, night)
 
   if not @trail.season.has(night) { return :out_of_season }
   if @trail.camp(camp).is_closed(night) { return :closed }

@@ -4,11 +4,13 @@ import time { Date }
 import ./allocation { Outcome }
 import ./application { Application, Trip }
 import ./crews { CrewStay }
+import ./planner { Defeat }
 import ./rules {
   answers, are_neighbors, are_opposite, are_within, camp_km, crew_count, hiker_count, is_open,
   is_within_limit, keeps_to_the_trip, meters_up, progress,
 }
 import ./trail { Km, Nights, Trail }
+import ./turn { Obstacle }
 
 // A party's turn, which comes after the crews and the `earlier` outcomes.
 pub spec data Situation {
@@ -18,11 +20,14 @@ pub spec data Situation {
   party: Application,
 }
 
-// The party is given the first of its trips that any permitted way has room for.
+// The party is given the first of its trips that any permitted way has room for, and is told
+// what defeated each one before it.
 pub spec fn Situation.is_served_by(self, outcome: Outcome) -> Bool {
   answers(@trail, @party, outcome)
     and (every at, trip in @party.trips {
-      if at < outcome.defeats.size { @has_no_way(trip) }
+      if at < outcome.defeats.size {
+        @has_no_way(trip) and @is_explained_by(trip, outcome.defeats[at])
+      }
     })
 }
 
@@ -40,6 +45,10 @@ pub spec fn Situation.has_room_throughout(self, trip: Trip, shift: Int) -> Bool 
   every day, camp in trip.camps { @can_stay(camp, trip.night_of(shift + day)) }
 }
 
+pub spec fn Situation.has_room_for(self, trip: Trip, shift: Int, nights: Int) -> Bool {
+  every day, camp in trip.camps { day >= nights or @can_stay(camp, trip.night_of(shift + day)) }
+}
+
 // Nothing that the party permitted has room: not the trip as asked, other dates or other camps.
 pub spec fn Situation.has_no_way(self, trip: Trip) -> Bool {
   not @has_room_throughout(trip, 0)
@@ -51,6 +60,30 @@ pub spec fn Situation.has_no_way(self, trip: Trip) -> Bool {
         and may_move(trip, @trail.season, shift)
         and @is_open_route(trip, shift, camps))
     }
+}
+
+// The defeat names the first night, on the dates that were asked for, that no permitted route gets
+// past. Its camp is the one that was asked for on that night, and its reason is true of that camp.
+pub spec fn Situation.is_explained_by(self, trip: Trip, defeat: Defeat) -> Bool {
+  opaque
+  day = time.epoch_day(defeat.night) - time.epoch_day(trip.first_night)
+  trip.camps.get(day) == defeat.camp
+    and @has_way_past(trip, day)
+    and not @has_way_past(trip, day + 1)
+    and defeat.obstacle == @obstacle_at(defeat.camp, defeat.night)
+}
+
+// On the dates that were asked for, some permitted route gets past this many nights. The trip as
+// asked only needs room, since the daily limit doesn't bind it.
+pub spec fn Situation.has_way_past(self, trip: Trip, nights: Int) -> Bool {
+  @has_room_for(trip, 0, nights)
+    or trip.allows_neighbors and any camps: List<Text> { @gets_past(trip, 0, camps, nights) }
+}
+
+pub spec fn Situation.obstacle_at(self, camp: Str, night: Date) -> Obstacle {
+  if night < @trail.season.first or night > @trail.season.last { return :out_of_season }
+  if not is_open(@trail, camp, night) { return :closed }
+  if @can_stay(camp, night) { :out_of_reach } else { :full }
 }
 
 // The party permitted this move, and it leaves every night in the season.
