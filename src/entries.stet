@@ -5,6 +5,7 @@
 import json { Json }
 import unicode
 import ./application { Application }
+import ./entry_rules { are_notices_for, entrants, is_notice_for, is_repeat }
 import ./rules { share_a_person }
 
 // An application that lists someone who had already entered on an earlier one.
@@ -15,6 +16,8 @@ pub data Entries { entered: List<Application>, set_aside: List<SetAside> }
 // An application enters unless it shares a person with one that entered before it. One that's set
 // aside doesn't use up the chance of the others on it.
 pub fn admit(applications: [Application]) -> Entries {
+  claim identical(result.entered, entrants(applications))
+  claim are_notices_for(applications, result.set_aside)
   claim every party in result.entered { applications.has(party) }
   claim result.entered.size + result.set_aside.size == applications.size
   claim are_apart(result.entered)
@@ -28,14 +31,16 @@ pub fn admit(applications: [Application]) -> Entries {
   var entered_on = Map<Text, Text>()  // an application's id, by the key of each person on it
   for at, party in applications {
     invariant entered.size + set_aside.size == at
+    invariant identical(entered, entrants(applications[..at]))
+    invariant are_notices_for(applications[..at], set_aside)
     invariant are_apart(entered)
     invariant every entrant in entered {
       every person in entrant.people { entered_on.has(person_key(person)) }
     }
 
-    invariant every key, _ in entered_on {
+    invariant every key, id in entered_on {
       any entrant in entered {
-        any person in entrant.people { person_key(person) == key }
+        entrant.id == id and any person in entrant.people { person_key(person) == key }
       }
     }
 
@@ -44,8 +49,10 @@ pub fn admit(applications: [Application]) -> Entries {
     }
 
     if find_repeat(entered_on, party) is some(repeat) {
+      proof repeat_is_set_aside(applications, at, set_aside, repeat)
       set_aside.push(repeat)
     } else {
+      proof newcomer_enters(applications, at, set_aside)
       record_people(edit entered_on, party)
       entered.push(party)
     }
@@ -56,6 +63,11 @@ pub fn admit(applications: [Application]) -> Entries {
 
 fn find_repeat(entered_on: Map<Text, Text>, party: Application) -> SetAside? {
   claim (result is not none) == any person in party.people { entered_on.has(person_key(person)) }
+  claim if result is some(repeat) {
+    repeat.application == party.id
+      and (any person in party.people { person == repeat.person })
+      and entered_on.get(person_key(repeat.person)) == repeat.entered_on
+  }
 
   for person in party.people {
     if entered_on.get(person_key(person)) is some(id) {
@@ -68,8 +80,12 @@ fn find_repeat(entered_on: Map<Text, Text>, party: Application) -> SetAside? {
 
 fn record_people(edit entered_on: Map<Text, Text>, party: Application) {
   claim every key: Text {
-    entered_on.has(key)
-      == ((old entered_on).has(key) or any person in party.people { person_key(person) == key })
+    entered_on.get(key)
+      == if any person in party.people { person_key(person) == key } {
+        party.id
+      } else {
+        (old entered_on).get(key)
+      }
   }
 
   for person in party.people { entered_on[person_key(person)] = party.id }
@@ -83,3 +99,33 @@ pub spec fn are_apart(parties: [Application]) -> Bool {
 
 // Changing the case of a name, or putting spaces around it, doesn't make a new person.
 fn person_key(person: Str) -> Text { unicode.name_key(person) }
+
+proof fn repeat_is_set_aside(
+  applications: [Application],
+  at: Int,
+  notices: [SetAside],
+  notice: SetAside,
+) {
+  require 0 <= at < applications.size, are_notices_for(applications[..at], notices)
+  require is_repeat(applications[at], entrants(applications[..at]))
+  require is_notice_for(applications[at], entrants(applications[..at]), notice)
+
+  claim identical(entrants(applications[..at + 1]), entrants(applications[..at]))
+  claim are_notices_for(applications[..at + 1], notices + [notice])
+
+  prove identical(applications[..at + 1][..at], applications[..at])
+  prove identical((notices + [notice])[..notices.size], notices)
+}
+
+proof fn newcomer_enters(applications: [Application], at: Int, notices: [SetAside]) {
+  require 0 <= at < applications.size, are_notices_for(applications[..at], notices)
+  require not is_repeat(applications[at], entrants(applications[..at]))
+
+  claim identical(
+    entrants(applications[..at + 1]),
+    entrants(applications[..at]) + [applications[at]],
+  )
+  claim are_notices_for(applications[..at + 1], notices)
+
+  prove identical(applications[..at + 1][..at], applications[..at])
+}

@@ -5,6 +5,7 @@ import ./allocation { Outcome, allocate }
 import ./application { Application, check_applications }
 import ./crews { CrewStay }
 import ./entries { SetAside, admit }
+import ./entry_rules { are_notices_for, entrants }
 import ./lottery { draw_order }
 import ./rules { answers, crew_count, hiker_count, share_a_person }
 import ./trail { Trail }
@@ -60,6 +61,17 @@ pub fn draw(input: Input, seed: Str) -> Results {
     }
   }
 
+  // Of a person's applications, the first that can enter is the one that's drawn. Each of the
+  // others is told who had entered, and on which application.
+  claim if succeeds {
+    is_permutation(
+      result.drawn.map(outcome => outcome.application),
+      entrants(input.applications).map(party => party.id),
+    )
+  }
+
+  claim if succeeds { are_notices_for(input.applications, result.set_aside) }
+
   // Every application is in the draw, or lists someone who is.
   claim if succeeds {
     every party in input.applications {
@@ -73,7 +85,10 @@ pub fn draw(input: Input, seed: Str) -> Results {
 
   check_applications(input.trail, input.applications)
   entries = admit(input.applications)
-  drawn = allocate(input.trail, input.crew_plans, draw_order(entries.entered, seed))
+  parties = draw_order(entries.entered, seed)
+  drawn = allocate(input.trail, input.crew_plans, parties)
+  prove identical(drawn.map(outcome => outcome.application), parties.map(party => party.id))
+  proof permutation_map(parties, entries.entered, party => party.id)
   Results { drawn, set_aside: entries.set_aside }
 }
 
