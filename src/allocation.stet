@@ -7,7 +7,7 @@ import ./itinerary { Itinerary }
 import ./ledger { Headcount, Ledger }
 import ./neighbors { Neighbors }
 import ./planner { Defeat, plan }
-import ./rules { crew_count, hiker_count, stays_at }
+import ./rules { crew_count, crews_fit, hiker_count, stays_at }
 import ./trail { Trail }
 import ./turn { Turn }
 import ./turn_rules { Situation }
@@ -22,6 +22,7 @@ pub data Outcome is Json {
 
 // Reserves the crews' room first, and then returns an outcome for each party, in the same order.
 pub fn allocate(trail: Trail, crew_plans: [CrewStay], parties: [Application]) -> List<Outcome> {
+  claim succeeds == crews_fit(trail, crew_plans)
   claim if succeeds { result.size == parties.size }
   claim if succeeds {
     every at, outcome in result {

@@ -4,6 +4,7 @@ import time { Date }
 import unicode
 import ./ledger { Headcount }
 import ./problem { Problem }
+import ./rules { are_valid, is_on_trail }
 import ./trail { Km, Trail }
 
 pub type CampNames = List<Text> where not it.is_empty(), "a trip needs at least one night"
@@ -47,14 +48,23 @@ pub data Application is Json {
 
 // Fails at the first application that repeats an id, or names a place that isn't on the trail.
 pub fn check_applications(trail: Trail, applications: [Application]) {
+  claim succeeds == are_valid(trail, applications)
+
   var ids = Set<Text>()
-  for party in applications {
+  for at, party in applications {
+    invariant are_valid(trail, applications[..at])
+    invariant every id: Text {
+      ids.has(id) == any earlier in applications[..at] { earlier.id == id }
+    }
+
     if not ids.add(party.id) { fail Problem.repeated_id(party.id) }
     for trip in party.trips { check_places(trail, party.id, trip) }
   }
 }
 
 fn check_places(trail: Trail, id: Str, trip: Trip) {
+  claim succeeds == is_on_trail(trail, trip)
+
   for name in [trip.start, trip.finish] {
     if not trail.trailheads.has(name) { fail Problem.unknown_trailhead(id, name) }
   }

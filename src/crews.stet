@@ -3,7 +3,7 @@ import json { Json }
 import time { Date }
 import ./ledger { Headcount, Ledger }
 import ./problem { Problem }
-import ./rules { crew_count, crew_in }
+import ./rules { crew_count, crew_in, crews_fit }
 import ./trail { Nights, Trail }
 
 // One line of a work plan. A crew that moves along the trail has a line for each camp.
@@ -12,6 +12,7 @@ pub data CrewStay is Json { crew: Text, size: Headcount, camp: Text, nights: Nig
 // Returns a ledger that holds only the crews. Closures and the season are for hikers, so a crew is
 // bound by capacity alone.
 pub fn reserve_crews(trail: Trail, plans: [CrewStay]) -> Ledger {
+  claim succeeds == crews_fit(trail, plans)
   claim if succeeds { result.is_within_capacity(trail) }
   claim if succeeds {
     every camp: Text, night: Date {
@@ -20,12 +21,30 @@ pub fn reserve_crews(trail: Trail, plans: [CrewStay]) -> Ledger {
   }
 
   var booked = Ledger.new()
-  for stay in plans { reserve_stay(edit booked, trail, stay) }
+  for at, stay in plans {
+    invariant every camp: Text, night: Date {
+      booked.people_at(camp, night) == crew_count(plans[..at], camp, night)
+    }
+
+    prove every camp: Text, night: Date {
+      booked.people_at(camp, night) + crew_in(stay, camp, night) <= crew_count(plans, camp, night)
+    }
+
+    reserve_stay(edit booked, trail, stay)
+  }
 
   booked
 }
 
 fn reserve_stay(edit booked: Ledger, trail: Trail, stay: CrewStay) {
+  claim if succeeds { trail.camps.has(stay.camp) }
+  claim if fails and trail.camps.get(stay.camp) is some(camp) {
+    any night: Date {
+      (old booked).people_at(stay.camp, night) + crew_in(stay, stay.camp, night)
+        > camp.capacity_on(night)
+    }
+  }
+
   claim if (old booked).is_within_capacity(trail) { booked.is_within_capacity(trail) }
   claim if succeeds {
     every camp: Text, night: Date {

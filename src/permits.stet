@@ -7,7 +7,7 @@ import ./crews { CrewStay }
 import ./entries { SetAside, admit }
 import ./entry_rules { are_notices_for, entrants }
 import ./lottery { draw_order }
-import ./rules { answers, crew_count, hiker_count, share_a_person }
+import ./rules { answers, are_valid, crew_count, crews_fit, hiker_count, share_a_person }
 import ./trail { Trail }
 import ./turn_rules { Situation }
 
@@ -25,6 +25,10 @@ pub data Results is Json {
 // The same input and seed always give the same results. Fails with a Problem if the input has a
 // mistake.
 pub fn draw(input: Input, seed: Str) -> Results {
+  // The input is refused just when it has a mistake.
+  claim succeeds
+    == (are_valid(input.trail, input.applications) and crews_fit(input.trail, input.crew_plans))
+
   // No camp exceeds its capacity, with every crew that was planned there counted in full.
   claim if succeeds {
     every name, camp in input.trail.camps {

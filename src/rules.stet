@@ -8,6 +8,26 @@ import ./crews { CrewStay }
 import ./itinerary { Itinerary, Stay }
 import ./trail { Km, Trail }
 
+// No two applications have the same id, and every place that they name is on the trail.
+pub spec fn are_valid(trail: Trail, applications: [Application]) -> Bool {
+  applications.all_distinct(party => party.id) and every party in applications {
+    every trip in party.trips { is_on_trail(trail, trip) }
+  }
+}
+
+pub spec fn is_on_trail(trail: Trail, trip: Trip) -> Bool {
+  trail.trailheads.has(trip.start)
+    and trail.trailheads.has(trip.finish)
+    and every camp in trip.camps { trail.camps.has(camp) }
+}
+
+// Every crew's camp is on the trail, and the crews alone overfill none.
+pub spec fn crews_fit(trail: Trail, plans: [CrewStay]) -> Bool {
+  (every stay in plans { trail.camps.has(stay.camp) }) and every name, camp in trail.camps {
+    every night: Date { crew_count(plans, name, night) <= camp.capacity_on(night) }
+  }
+}
+
 pub spec fn crew_count(plans: [CrewStay], camp: Str, night: Date) -> Int {
   plans.sum(stay => crew_in(stay, camp, night))
 }
