@@ -1,5 +1,6 @@
-// The terms in which claims say who enters the draw. Like those in rules.stet, they read only the
-// input and the results.
+// The terms in which claims say who enters the draw, and in what order. Like those in rules.stet,
+// they read only the input and the results.
+import sha256
 import ./application { Application }
 import ./entries { SetAside }
 import ./rules { share_a_person }
@@ -35,4 +36,32 @@ pub spec fn is_notice_for(party: Application, entered: [Application], notice: Se
     and any entrant in entered {
       entrant.id == notice.entered_on and share_a_person([notice.person], entrant.people)
     }
+}
+
+// The party holds a ticket that's as low as any of its rival's.
+pub spec fn may_go_before(seed: Str, party: Application, rival: Application) -> Bool {
+  opaque
+  any mine in 0..=Int(party.earlier_losses) {
+    every theirs in 0..=Int(rival.earlier_losses) {
+      not published_ticket(seed, rival.id, theirs).less(published_ticket(seed, party.id, mine))
+    }
+  }
+}
+
+// The SHA-256 digest of "SEED:ID:N".
+pub spec fn published_ticket(seed: Str, id: Str, number: Int) -> List<u8> {
+  opaque
+  sha256.sha256_of(seed.bytes + [':'] + id.bytes + [':'] + signed_decimal(number))
+}
+
+// More losses never put a party behind a rival that it was ahead of.
+pub proof fn a_loss_never_hurts(
+  seed: Str,
+  party: Application,
+  unluckier: Application,
+  rival: Application,
+) {
+  require unluckier.id == party.id, unluckier.earlier_losses >= party.earlier_losses
+
+  claim if may_go_before(seed, rival, unluckier) { may_go_before(seed, rival, party) }
 }

@@ -5,7 +5,7 @@ import ./allocation { Outcome, allocate }
 import ./application { Application, check_applications }
 import ./crews { CrewStay }
 import ./entries { SetAside, admit }
-import ./entry_rules { are_notices_for, entrants }
+import ./entry_rules { are_notices_for, entrants, may_go_before }
 import ./lottery { draw_order }
 import ./rules { answers, are_valid, crew_count, crews_fit, hiker_count, share_a_person }
 import ./trail { Trail }
@@ -76,6 +76,15 @@ pub fn draw(input: Input, seed: Str) -> Results {
 
   claim if succeeds { are_notices_for(input.applications, result.set_aside) }
 
+  // Parties go in the order of their lowest tickets.
+  claim if succeeds {
+    every j, later in result.drawn {
+      every i in 0..j {
+        input.may_order(seed, result.drawn[i].application, later.application)
+      }
+    }
+  }
+
   // Every application is in the draw, or lists someone who is.
   claim if succeeds {
     every party in input.applications {
@@ -92,10 +101,26 @@ pub fn draw(input: Input, seed: Str) -> Results {
   parties = draw_order(entries.entered, seed)
   drawn = allocate(input.trail, input.crew_plans, parties)
   prove identical(drawn.map(outcome => outcome.application), parties.map(party => party.id))
+  prove every party in parties {
+    any received in input.applications { identical(received, party) }
+  }
+
+  prove every j, later in parties {
+    every i in 0..j { input.may_order(seed, parties[i].id, later.id) }
+  }
+
   proof permutation_map(parties, entries.entered, party => party.id)
   Results { drawn, set_aside: entries.set_aside }
 }
 
 spec fn Input.situation(self, earlier: [Outcome], party: Application) -> Situation {
   Situation { trail: @trail, crew_plans: @crew_plans, earlier, party }
+}
+
+spec fn Input.may_order(self, seed: Str, first_id: Str, second_id: Str) -> Bool {
+  every first in @applications {
+    every second in @applications {
+      if first.id == first_id and second.id == second_id { may_go_before(seed, first, second) }
+    }
+  }
 }
