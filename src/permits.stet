@@ -24,7 +24,7 @@ pub data Results is Json {
 
 // The same input and seed always give the same results. Fails with a Problem if the input has a
 // mistake.
-pub fn draw(input: Input, seed: Str) -> Results {
+pub fn draw(input: Input, seed: Str) -> Results uses nothing {
   // The input is refused just when it has a mistake.
   claim succeeds
     == (are_valid(input.trail, input.applications) and crews_fit(input.trail, input.crew_plans))
@@ -40,16 +40,16 @@ pub fn draw(input: Input, seed: Str) -> Results {
   }
 
   // A party gets every night of one of its trips or none, at open camps. If the trip is altered,
-  // that was permitted, and no day is over the party's limit or turned around. The permit shows
-  // the real distances, and which camps were changed.
+  // that was permitted, a changed camp is a neighbor, layovers are kept, and no day is over the
+  // party's limit or turned around. The permit shows the real distances, and which camps changed.
   claim if succeeds {
     every outcome in result.drawn {
       any party in input.applications { answers(input.trail, party, outcome) }
     }
   }
 
-  // A trip is only defeated if no way that the party permitted has room, counting just the crews
-  // and the earlier winners.
+  // Counting just the crews and the earlier winners, a trip is only altered if it's blocked, and
+  // only defeated if no permitted way has room. A defeat names the night that no route gets past.
   claim if succeeds {
     every at, outcome in result.drawn {
       any party in input.applications {

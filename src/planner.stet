@@ -4,7 +4,7 @@ import time { Date }
 import ./application { Trip }
 import ./itinerary { Itinerary, lay_out }
 import ./routes { find_route }
-import ./rules { has_same_camps, is_fair_permit }
+import ./rules { is_fair_permit }
 import ./trail { Nights }
 import ./turn { Obstacle, Turn }
 import ./turn_rules { may_move }
@@ -21,11 +21,7 @@ pub fn plan(turn: Turn, trip: Trip) -> Plan {
     every stay in permit.stays { turn.situation().can_stay(stay.camp, stay.night) }
   }
 
-  // A trip that has room is granted as it was asked for.
-  claim if turn.situation().has_room_throughout(trip, 0) {
-    result is :found(permit) and permit.days_moved == 0 and has_same_camps(trip, permit)
-  }
-
+  claim if result is :found(permit) { turn.situation().alters_only_if_blocked(trip, permit) }
   claim if result is :defeated(_) { turn.situation().has_no_way(trip) }
   claim if result is :defeated(defeat) { turn.situation().is_explained_by(trip, defeat) }
 
@@ -35,11 +31,21 @@ pub fn plan(turn: Turn, trip: Trip) -> Plan {
 
   // A trip that's moved is altered, so the party's limit applies to it.
   if as_asked.has_no_day_over(turn.party.max_daily_km) {
-    for shift in shifts {
+    for at, shift in shifts {
+      invariant every tried in shifts[..at] {
+        not turn.situation().has_room_throughout(trip, tried)
+      }
+
       if first_blocked_day(turn, trip, shift) is none {
         return :found(lay_out(turn.trail, trip, shift, trip.camps))
       }
     }
+  }
+
+  // No other dates will do for the camps that were asked for.
+  prove every shift: Int {
+    not (may_move(trip, turn.trail.season, shift)
+      and turn.situation().is_walkable(trip, shift, trip.camps))
   }
 
   if not trip.allows_neighbors { return :defeated(defeat_on(turn, trip, blocked_day)) }
@@ -49,7 +55,11 @@ pub fn plan(turn: Turn, trip: Trip) -> Plan {
     :stuck(day) => day
   }
 
-  for shift in shifts {
+  for at, shift in shifts {
+    invariant every tried in shifts[..at] {
+      every camps: List<Text> { not turn.situation().is_open_route(trip, tried, camps) }
+    }
+
     if find_route(turn, trip, shift) is :through(camps) {
       return :found(lay_out(turn.trail, trip, shift, camps))
     }

@@ -4,10 +4,11 @@ import time { Date }
 import ./allocation { Outcome }
 import ./application { Application, Trip }
 import ./crews { CrewStay }
+import ./itinerary { Itinerary }
 import ./planner { Defeat }
 import ./rules {
-  answers, are_neighbors, are_opposite, are_within, camp_km, crew_count, hiker_count, is_open,
-  is_within_limit, keeps_to_the_trip, meters_up, progress,
+  answers, are_neighbors, are_opposite, are_within, camp_km, crew_count, has_same_camps,
+  hiker_count, is_open, is_within_limit, keeps_to_the_trip, meters_up, progress,
 }
 import ./trail { Km, Nights, Trail }
 import ./turn { Obstacle }
@@ -29,6 +30,14 @@ pub spec fn Situation.is_served_by(self, outcome: Outcome) -> Bool {
         @has_no_way(trip) and @is_explained_by(trip, outcome.defeats[at])
       }
     })
+    and if outcome.permit is some(permit) and @party.trips.get(outcome.defeats.size) is some(trip) {
+      @alters_only_if_blocked(trip, permit)
+    }
+}
+
+// A trip that has room is granted as it was asked for.
+pub spec fn Situation.alters_only_if_blocked(self, trip: Trip, permit: Itinerary) -> Bool {
+  not @has_room_throughout(trip, 0) or permit.days_moved == 0 and has_same_camps(trip, permit)
 }
 
 pub spec fn Situation.people_at(self, camp: Str, night: Date) -> Int {
@@ -103,6 +112,7 @@ pub spec fn Situation.is_walkable(self, trip: Trip, shift: Int, camps: [Text]) -
 
 // A route through neighboring camps that has room, and that the rules permit.
 pub spec fn Situation.is_open_route(self, trip: Trip, shift: Int, camps: [Text]) -> Bool {
+  opaque
   @is_walkable(trip, shift, camps) and keeps_to_the_trip(@trail, trip, camps)
 }
 
