@@ -39,6 +39,11 @@ test "a mistake in the input exits with 1, and says where it is" with scenarios 
       == refusal(`crew "Bridge repair": "Cedar Pass" has too little room on 2027-07-09`)
     expect run_changed(`["Dipper Lake"]`, `["Diper Lake"]`)
       == refusal(`application "A-2": there's no camp "Diper Lake"`)
+    expect run_changed(`"camp": "Cedar Pass"`, `"camp": "Cedar"`)
+      == refusal(`crew "Bridge repair": there's no camp "Cedar"`)
+    expect run_changed(`"North Gate":`, `"North":`)
+      == refusal(`application "A-1": there's no trailhead "North Gate"`)
+    expect run_changed(`"A-4"`, `"A-2"`) == refusal(`two applications have the id "A-2"`)
     expect run_changed(`["Dipper Lake"]`, "[]")
       == refusal(`"applications[1].trips[0].camps": a trip needs at least one night`)
     expect run_changed(`"party_size": 4`, `"party_size": 1`)

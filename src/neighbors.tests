@@ -10,6 +10,12 @@ test "a camp's neighbors are the next ones up and down the trail, nearest first"
   expect neighbors.choices_for("Dune") == ["Dune", "Cedar", "Elm"]
 }
 
+test "of equally near camps, the lower comes first, and then the first by name" {
+  var trail = sample_trail()
+  trail.camps["Aspen"] = Camp { km: 30, capacity: 4 }
+  expect Neighbors.new(trail).choices_for("Birch") == ["Birch", "Alder", "Aspen", "Cedar"]
+}
+
 // The test takes cubic time.
 type Positions = List<u8> where it.size <= 12
 

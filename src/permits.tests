@@ -50,6 +50,19 @@ test "the draw agrees with a model that tries everything" (input_seed: u32, seed
   expect draw(input, seed) == model_draw(input, seed)
 }
 
+// The random seasons list their camps by name, which would hide a tie that went by the listing.
+test "the order that camps and crews are listed in doesn't matter" (input_seed: u32, seed: Text) {
+  input = random_input(input_seed)
+  camps = Map.of_pairs(input.trail.camps.map((name, camp) => (copy name, camp)).reversed())
+  relisted = Input {
+    ..input,
+    trail: Trail { ..input.trail, camps },
+    crew_plans: input.crew_plans.reversed(),
+  }
+
+  expect draw(relisted, seed) == draw(input, seed)
+}
+
 test "the model's seasons reach every kind of outcome" {
   var seen = Set<Text>()
   for input_seed in 0..300 {

@@ -104,8 +104,12 @@ for outcome in results["drawn"]:
     route = [stay["camp"] for stay in permit["stays"]]
     assert len(route) == len(trip["camps"]), "a permit has every night"
     people.update({(stay["camp"], stay["night"]): party["party_size"] for stay in permit["stays"]})
+    asked, given = walks(trip, trip["camps"]), walks(trip, route)
+    shown = [*(stay["km_walked"] for stay in permit["stays"]), permit["km_walked_out"]]
+    assert list(map(float, shown)) == list(map(abs, given)), "a permit shows the real distances"
+    wanted = [stay.get("in_place_of", stay["camp"]) for stay in permit["stays"]]
+    assert wanted == trip["camps"], "a permit shows which camps were changed"
     if route != trip["camps"] or permit["stays"][0]["night"] != trip["first_night"]:
-        asked, given = walks(trip, trip["camps"]), walks(trip, route)
         assert max(map(abs, given)) <= party["max_daily_km"], "an altered trip is within the limit"
         assert all(a * b >= 0 for a, b in zip(asked, given)), "no day is turned around"
 
