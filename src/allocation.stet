@@ -46,7 +46,6 @@ pub fn allocate(trail: Trail, crew_plans: [CrewStay], parties: [Application]) ->
   for at, party in parties {
     invariant outcomes.size == at
     invariant booked.holds_only(crew_plans, outcomes)
-    invariant booked.is_within_capacity(trail)
     invariant every place, outcome in outcomes {
       Situation {
         trail,

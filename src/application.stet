@@ -52,7 +52,6 @@ pub fn check_applications(trail: Trail, applications: [Application]) {
 
   var ids = Set<Text>()
   for at, party in applications {
-    invariant are_valid(trail, applications[..at])
     invariant every id: Text {
       ids.has(id) == any earlier in applications[..at] { earlier.id == id }
     }

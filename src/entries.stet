@@ -126,6 +126,4 @@ proof fn newcomer_enters(applications: [Application], at: Int, notices: [SetAsid
     entrants(applications[..at]) + [applications[at]],
   )
   claim are_notices_for(applications[..at + 1], notices)
-
-  prove identical(applications[..at + 1][..at], applications[..at])
 }

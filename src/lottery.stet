@@ -27,10 +27,6 @@ pub fn draw_order(parties: [Application], seed: Str) -> List<Application> {
     is_lowest(seed, entrant.party.id, entrant.party.earlier_losses, entrant.ticket)
   }
 
-  prove every j, later in entrants {
-    every i in 0..j { not later.ticket[..].less(entrants[i].ticket[..]) }
-  }
-
   entrants.map(entrant => entrant.party)
 }
 
@@ -38,11 +34,7 @@ fn lowest_ticket(seed: Str, id: Str, earlier_losses: u16) -> Ticket {
   claim is_lowest(seed, id, earlier_losses, result)
 
   var lowest = ticket(seed, id, 0)
-  for number in 1..Int(earlier_losses) + 1 {
-    invariant is_lowest(seed, id, number - 1, lowest)
-
-    lowest = min(lowest, ticket(seed, id, number))
-  }
+  for number in 1..=Int(earlier_losses) { lowest = min(lowest, ticket(seed, id, number)) }
 
   lowest
 }

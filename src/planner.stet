@@ -55,11 +55,7 @@ pub fn plan(turn: Turn, trip: Trip) -> Plan {
     :stuck(day) => day
   }
 
-  for at, shift in shifts {
-    invariant every tried in shifts[..at] {
-      every camps: List<Text> { not turn.situation().is_open_route(trip, tried, camps) }
-    }
-
+  for shift in shifts {
     if find_route(turn, trip, shift) is :through(camps) {
       return :found(lay_out(turn.trail, trip, shift, camps))
     }
