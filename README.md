@@ -103,30 +103,53 @@ NOTES.md has the choices that were made where the spec is silent.
 
 ## What's proved, and what's tested
 
-Proved of every result that `draw` returns:
+The claims are on `draw`, in src/permits.stet. Their terms are in src/rules.stet,
+src/turn_rules.stet and src/entry_rules.stet, and read only the input and the results.
+
+Proved of every call of `draw` that doesn't panic:
+- The input is refused just when it repeats an id, names a place that isn't on the trail, or has
+  crews that overfill a camp.
 - No camp exceeds its capacity on any night, counting the hikers and every planned crew in full.
-- A party gets every night of one of its trips, in the season and at open camps, or gets none and has
-  a defeat for each trip.
+- A party gets every night of one of its trips, in the season and at open camps, or gets none.
 - Dates move only as far as the party permitted, and camps change only if it allowed that.
+- A changed camp is a neighbor of the one that was asked for. No change turns a day around,
+  including the walks in and out, or makes or breaks a layover or other 0 km day between camps.
 - No day of an altered trip is longer than the party's limit.
-- No change of camp turns a day around, including the walks in and out.
-- Nobody is listed on two applications in the draw. Every application is in the draw, or lists
-  someone who is. That two spellings count as one person is only tested.
+- A permit has each day's real distance, and names the camp that was asked for on just the nights
+  that were changed.
+- A party gets the first of its trips that has room in any way that it permitted, counting only the
+  crews and the earlier winners. If that trip has room as asked, it isn't altered.
+- Each trip before that one, or every trip if the party loses, has a defeat with the night, the camp
+  and the reason that step 5 describes.
+- Nobody is listed on two applications in the draw. An application is in it just when it shares
+  nobody with one that was received earlier and entered. Each of the others has one notice, in the
+  order received, which names someone on it and the earlier application that they entered on.
+- Parties go in the order of their lowest tickets, which are as step 3 describes.
 
-Proved of each party's turn: a trip is defeated only if, given the bookings so far, it has no room as
-asked, on any permitted dates, or on any permitted route through the neighbors that were found.
+It's also proved that more losses never put a party's lowest ticket behind a rival's that it was
+ahead of. The compiler checks that `draw` uses no clock, file or random numbers.
 
-Only tested, mostly against a slow model that tries every route:
-- That valid input is accepted.
-- Finding each camp's neighbors, and that the bookings at a party's turn hold only the crews and the
-  earlier winners.
-- That the best alteration is chosen, that a changed camp is a neighbor, and that no layover or
-  other 0 km day between camps is made or broken.
-- Which night and reason a defeat names, and which of a person's applications enters.
-- The order of the draw and its weights, and that applying again doesn't improve anyone's odds.
+Where the proofs stop:
+- They don't show that `draw` never panics or runs out of memory. Its lookups by name, its dates and
+  its sums are checked at run time.
+- They rely on the claims of Stet's libraries, such as for SHA-256, dates and sorting, and assume
+  nothing about this project's own code.
+- Two names are one person if `unicode.name_key` gives them the same key.
+- They end at the `Results`, and say nothing about what the command reads or prints.
+
+Only tested:
+- Which alteration is chosen when several have room: other dates before other camps, the nearest
+  dates, the fewest changes, and the ties. This is compared with a slow model that tries every route.
+- That case, surrounding spaces and how an accent was typed don't make a new person.
+- That a party's chance is its share of the tickets, and that applying again changes nothing about
+  the draw.
+- That the order in which camps and crews are listed doesn't matter.
+- Which mistake a refusal names.
+- That damaged input and the largest numbers don't cause a panic.
 - Reading the JSON, and printing the results.
 
-Checked at run time: the ranges of the input's numbers, and that its names exist.
+Checked at run time, as the input is read: the ranges of its numbers and dates, and that no party or
+trip is empty.
 
 A season of 100,000 applications, with three trips each among 300 camps, takes about 2 seconds and
 550 MB. test/large.py audits a smaller one from the command's output.
