@@ -139,7 +139,7 @@ Where the proofs stop:
 
 Only tested:
 - Which alteration is chosen when several have room: other dates before other camps, the nearest
-  dates, the fewest changes, and the ties. This is compared with a slow model that tries every route.
+  dates, the fewest changes, and the ties. A slow model that tries every route checks this.
 - That case, surrounding spaces and how an accent was typed don't make a new person.
 - That a party's chance is its share of the tickets, and that applying again changes nothing about
   the draw.
