@@ -23,6 +23,11 @@ test "another spelling of a name isn't another chance" {
   expect admit([listing("a", ["Zoé"]), listing("b", [respelled])]).ids() == ["a"]
 }
 
+test "a name that looks just the same isn't another chance" {
+  disguised = each("Ann Lee\u{200b}", "\u{feff}Ann Lee", "An\u{ad}n Lee", "Ann\u{a0}Lee")
+  expect admit([listing("a", ["Ann Lee"]), listing("b", [disguised])]).ids() == ["a"]
+}
+
 test "a person who is listed twice on one application still enters" {
   expect admit([listing("a", ["ann", "Ann"])]).ids() == ["a"]
 }

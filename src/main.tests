@@ -50,6 +50,8 @@ test "a mistake in the input exits with 1, and says where it is" with scenarios 
       == refusal(`"applications[0]": more people are listed than the party's size`)
     expect run_changed(`"ann"`, `" "`)
       == refusal(`"applications[0].people[0]": a person can't be blank`)
+    expect run_changed(`"ann"`, `"\u200b"`)
+      == refusal(`"applications[0].people[0]": a person can't be blank`)
     expect run_changed(`"2027-07-10", "camps"`, `"9999-12-31", "camps"`)
       == refusal(`"applications[0].trips[0]": the trip ends after the year 9999`)
     expect run_changed(`"Birch Creek": {`, `"Alder Flat": {`)
