@@ -1,4 +1,4 @@
-import ./application { People }
+import ./application { People, Person }
 import ./samples { party_of, trip_from }
 
 fn listing(id: Str, take people: People) -> Application {
@@ -26,6 +26,44 @@ test "another spelling of a name isn't another chance" {
 test "a name that looks just the same isn't another chance" {
   disguised = each("Ann Lee\u{200b}", "\u{feff}Ann Lee", "An\u{ad}n Lee", "Ann\u{a0}Lee")
   expect admit([listing("a", ["Ann Lee"]), listing("b", [disguised])]).ids() == ["a"]
+}
+
+fn are_one_person(one: Person, other: Person) -> Bool {
+  admit([listing("a", [one]), listing("b", [other])]).ids() == ["a"]
+}
+
+// Lists the characters that have one of Unicode's properties.
+fn chars_with(property: Str) -> List<Char> {
+  ranges = unicode.property_ranges(property) else panic("Unicode has that property")
+  var chars = List<Char>()
+  for range in ranges.chunks(2) {
+    for code in range[0]..=range[1] { chars.push(Char.of(u32(code)) else panic("not a surrogate")) }
+  }
+
+  chars
+}
+
+test "no character that shows nothing makes a new person, or a name by itself" {
+  for unseen in chars_with("Default_Ignorable_Code_Point") + chars_with("Cc") {
+    expect Person.of(" {unseen} ") is none
+    expect are_one_person("Zoé Lee", "{unseen} Zoé {unseen} Lee {unseen}")
+    if not unseen.is_space() { expect are_one_person("Zoé", "Z{unseen}oe{unseen}\u{301}") }
+  }
+}
+
+test "no kind or number of spaces between words makes a new person" {
+  for space in chars_with("White_Space") {
+    expect are_one_person("Ann Lee", "Ann{space}Lee")
+    expect are_one_person("Ann Lee", "Ann{space}{space}Lee")
+    expect not are_one_person("Ann Ali", "Anna{space}Li")
+  }
+}
+
+test "a letter, digit, accent or sign that shows makes another person" (extra: Char) {
+  for mark in [extra, 'a', '0', '.', '-', '\u{301}', '李'] {
+    if mark.is_space() or not unicode.is_printable(mark) { continue }
+    expect are_one_person("Ann", "An{mark}n") == unicode.is_default_ignorable(mark)
+  }
 }
 
 test "a person who is listed twice on one application still enters" {
