@@ -68,10 +68,13 @@ fn main() {
 | trip | `start` and `finish` trailheads, `first_night`, `camps` (one for each night), *`days_earlier`*, *`days_later`*, *`allows_neighbors`* |
 | nights | `first` and `last`, both included |
 
-The trail is one line, and each place is at a kilometer along it, with up to three decimals. A person
-is any text that identifies them, such as a member number, and case and surrounding spaces are
-ignored. An unknown field or place, a repeated id, or crews that overfill a camp stop the whole draw,
-so that the mistake can be mended before anyone has won.
+The trail is one line, and each place is at a kilometer along it, with up to three decimals. An
+unknown field or place, a repeated id, or crews that overfill a camp stop the whole draw, so that the
+mistake can be mended before anyone has won.
+
+A person is any text that identifies them, and a member number is safest. Case, invisible characters
+and surrounding spaces are ignored, and any run of spaces between words counts as one. Any other
+spelling is another person. Case follows Unicode's default rules, so "Işık" and "IŞIK" are two.
 
 ## How the draw goes
 
@@ -134,13 +137,15 @@ Where the proofs stop:
   its sums are checked at run time.
 - They rely on the claims of Stet's libraries, such as for SHA-256, dates and sorting, and assume
   nothing about this project's own code.
-- Two names are one person if `unicode.name_key` gives them the same key.
+- Two names are one person if `person_key`, in src/application.stet, gives them the same key. The
+  claims share that function with the code, so they don't check it.
 - They end at the `Results`, and say nothing about what the command reads or prints.
 
 Only tested:
 - Which alteration is chosen when several have room: other dates before other camps, the nearest
   dates, the fewest changes, and the ties. A slow model that tries every route checks this.
-- That case, surrounding spaces and how an accent was typed don't make a new person.
+- That case, spacing, invisible characters and how an accent was typed don't make a new person, and
+  that a visible difference does.
 - That a party's chance is its share of the tickets, and that applying again changes nothing about
   the draw.
 - That the order in which camps and crews are listed doesn't matter.

@@ -34,8 +34,23 @@ pub spec fn Trip.night_of(self, days: Int) -> Date {
 pub type Trips = List<Trip> where not it.is_empty(), "an application needs at least one trip"
 
 // Whatever tells one hiker from another, such as a member number or an e-mail address.
-pub type Person = Text where not unicode.trim(it).is_empty(), "a person can't be blank"
+pub type Person = Text where it.chars.any(c => is_visible(c)), "a person can't be blank"
 pub type People = List<Person> where not it.is_empty(), "an application needs at least one person"
+
+// Two names are one person if they have the same key. It ignores case, how an accent was typed,
+// and what the office couldn't see: invisible characters, and the kind and number of spaces.
+pub fn person_key(person: Str) -> Text {
+  var shown = ""
+  for c in person.chars {
+    if is_visible(c) or c.is_space() { shown.push_char(c) }
+  }
+
+  unicode.name_key(unicode.words(shown).join(" "))
+}
+
+fn is_visible(c: Char) -> Bool {
+  not (c.is_space() or unicode.is_default_ignorable(c) or unicode.category(c) is :control)
+}
 
 pub data Application is Json {
   id: Text,

@@ -3,8 +3,7 @@
 // This comes before the lottery. Skipping a person's other applications as they were drawn would
 // still give that person the earliest of several places.
 import json { Json }
-import unicode
-import ./application { Application }
+import ./application { Application, person_key }
 import ./entry_rules { are_notices_for, entrants, is_notice_for, is_repeat }
 import ./rules { share_a_person }
 
@@ -96,9 +95,6 @@ pub spec fn are_apart(parties: [Application]) -> Bool {
     every j, b in parties { i == j or not share_a_person(a.people, b.people) }
   }
 }
-
-// Changing the case of a name, or putting spaces around it, doesn't make a new person.
-fn person_key(person: Str) -> Text { unicode.name_key(person) }
 
 proof fn repeat_is_set_aside(
   applications: [Application],

@@ -1,3 +1,4 @@
+import unicode
 import ./application { People, Person }
 import ./samples { party_of, trip_from }
 

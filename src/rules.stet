@@ -1,9 +1,8 @@
 // The terms in which the draw's claims are stated. They read only the input and the results, and
 // are kept apart from the code that they judge.
 import time { Date }
-import unicode
 import ./allocation { Outcome }
-import ./application { Application, Trip }
+import ./application { Application, Trip, person_key }
 import ./crews { CrewStay }
 import ./itinerary { Itinerary, Stay }
 import ./trail { Km, Trail }
@@ -190,6 +189,6 @@ pub spec fn is_open(trail: Trail, name: Str, night: Date) -> Bool {
 
 pub spec fn share_a_person(some_people: [Text], others: [Text]) -> Bool {
   any person in some_people {
-    any other in others { unicode.name_key(person) == unicode.name_key(other) }
+    any other in others { person_key(person) == person_key(other) }
   }
 }
