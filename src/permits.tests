@@ -1,7 +1,9 @@
+import tasks
+import time { Date }
 import ./application { Trip }
 import ./model { model_draw }
 import ./problem { Problem }
-import ./samples { crew_at, party_of, random_input, sample_trail, trip_from }
+import ./samples { crew_at, july, party_of, random_input, sample_trail, trip_from }
 import ./trail { Camp, Km, Nights }
 
 fn draw_of(applications: [Application], crew_plans: [CrewStay] = []) -> Results {
@@ -106,4 +108,22 @@ test "the ends of the calendar and the largest numbers are drawn like any others
   drawn = draw(Input { trail, applications }, "spring").drawn
   expect drawn.map(outcome => outcome.permit?.days_moved) == [0, inward, none]
   expect drawn[2].defeats[0].night == night
+}
+
+// Each input that's given to this is under a megabyte. The test fails if its draw needs 64.
+fn draw_in_little_memory(input: Input) -> Results {
+  tasks.isolated(limits: tasks.Limits { memory: 64 << 20 }, () => draw(input, "spring"))
+}
+
+test "a crew may stay until the end of the calendar" {
+  forever_on = Nights { first: july(2), last: try Date.of(9999, 12, 31) }
+  input = Input {
+    trail: sample_trail(),
+    crew_plans: [CrewStay { crew: "Caretakers", size: 3, camp: "Alder", nights: forever_on }],
+    applications: [party_of("a", 2, [trip_from(20, ["Alder"]), trip_from(1, ["Alder"])])],
+  }
+
+  outcome = draw_in_little_memory(input).drawn[0]
+  expect outcome.defeats.map(defeat => defeat.obstacle) == [:full]
+  expect outcome.permit is not none
 }
