@@ -1,3 +1,4 @@
+import random
 import ./samples { crew_at, july, july_nights, sample_trail }
 
 test "crews that share a camp add up, night by night" {
@@ -36,4 +37,32 @@ test "a crew's camp has to exist" {
     "Saws",
     "Fir",
   )
+}
+
+test "a refusal names the first crew and night that don't fit" (seed: u32) {
+  var rng = random.new(seed), trail = sample_trail()
+  camps = ["Alder", "Birch"]
+  for _ in 0..rng.below(8) {
+    trail.camps[camps[rng.below(2)]].nightly_capacity[july(rng.between(1, 9))] = rng.below(9)
+  }
+
+  plans = List.filled_by(rng.below(6), number => {
+    first = rng.between(1, 6)
+    stay = crew_at(camps[rng.below(2)], rng.between(1, 5), first, first + rng.below(4))
+    CrewStay { ..stay, crew: "crew {number}" }
+  })
+
+  var people = Map<(Text, Date), Int>()
+  for stay in plans {
+    for night in stay.nights.first.through(stay.nights.last) {
+      people.get_or_insert((stay.camp, night), 0) += stay.size
+      if people[(stay.camp, night)] > (trail.camps[stay.camp].nightly_capacity.get(night) else 4) {
+        expected = Problem.crew_does_not_fit(stay.crew, stay.camp, night)
+        expect reserve_crews(trail, plans) fails problem and problem == expected
+        return
+      }
+    }
+  }
+
+  expect reserve_crews(trail, plans) succeeds
 }

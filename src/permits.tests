@@ -1,9 +1,11 @@
+import random
 import tasks
-import time { Date }
 import ./application { Trip }
 import ./model { model_draw }
 import ./problem { Problem }
-import ./samples { crew_at, july, party_of, random_input, sample_trail, trip_from }
+import ./samples {
+  crew_at, first_date, july, last_date, party_of, random_input, sample_trail, trip_from,
+}
 import ./trail { Camp, Km, Nights }
 
 fn draw_of(applications: [Application], crew_plans: [CrewStay] = []) -> Results {
@@ -85,8 +87,7 @@ test "the model's seasons reach every kind of outcome" {
 }
 
 test "the ends of the calendar and the largest numbers are drawn like any others" {
-  (first, last) = (try Date.of(0, 1, 1), try Date.of(9999, 12, 31))
-  (night, inward) = each((first, 1), (last, -1))
+  (night, inward) = each((first_date(), 1), (last_date(), -1))
   next = try night.plus_days(inward)
   far = Km.units(Int.max_value())
   trail = Trail {
@@ -116,7 +117,7 @@ fn draw_in_little_memory(input: Input) -> Results {
 }
 
 test "a crew may stay until the end of the calendar" {
-  forever_on = Nights { first: july(2), last: try Date.of(9999, 12, 31) }
+  forever_on = Nights { first: july(2), last: last_date() }
   input = Input {
     trail: sample_trail(),
     crew_plans: [CrewStay { crew: "Caretakers", size: 3, camp: "Alder", nights: forever_on }],
@@ -126,4 +127,23 @@ test "a crew may stay until the end of the calendar" {
   outcome = draw_in_little_memory(input).drawn[0]
   expect outcome.defeats.map(defeat => defeat.obstacle) == [:full]
   expect outcome.permit is not none
+}
+
+test "a run of nights takes no more memory for being long" (input_seed: u32, stretched: u32) {
+  var input = random_input(input_seed), rng = random.new(stretched)
+  input.trail.season = stretch(edit rng, input.trail.season)
+  for edit stay in input.crew_plans { stay.nights = stretch(edit rng, stay.nights) }
+  for _, edit camp in input.trail.camps {
+    for edit closure in camp.closures { closure = stretch(edit rng, closure) }
+  }
+
+  expect draw_in_little_memory(input) == model_draw(input, "spring")
+}
+
+// May move either end of the nights to that end of the calendar.
+fn stretch(edit rng: random.Rng, nights: Nights) -> Nights {
+  Nights {
+    first: if rng.chance(0.5) { first_date() } else { nights.first },
+    last: if rng.chance(0.5) { last_date() } else { nights.last },
+  }
 }

@@ -9,6 +9,9 @@ import ./trail { Camp, Km, Nights, Trail }
 
 pub fn july(day: Int) -> Date { Date.of(2027, 7, day) else panic("July has that day") }
 
+pub fn first_date() -> Date { Date.of(0, 1, 1) else panic("the calendar starts then") }
+pub fn last_date() -> Date { Date.of(9999, 12, 31) else panic("the calendar ends then") }
+
 pub fn july_nights(first: Int, last: Int) -> Nights {
   Nights { first: july(first), last: july(last) }
 }
