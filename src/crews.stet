@@ -30,42 +30,13 @@ pub fn reserve_crews(trail: Trail, plans: [CrewStay]) -> Ledger {
       booked.people_at(camp, night) + crew_in(stay, camp, night) <= crew_count(plans, camp, night)
     }
 
-    reserve_stay(edit booked, trail, stay)
-  }
-
-  booked
-}
-
-fn reserve_stay(edit booked: Ledger, trail: Trail, stay: CrewStay) {
-  claim if succeeds { trail.camps.has(stay.camp) }
-  claim if fails and trail.camps.get(stay.camp) is some(camp) {
-    any night: Date {
-      (old booked).people_at(stay.camp, night) + crew_in(stay, stay.camp, night)
-        > camp.capacity_on(night)
-    }
-  }
-
-  claim if (old booked).is_within_capacity(trail) { booked.is_within_capacity(trail) }
-  claim if succeeds {
-    every camp: Text, night: Date {
-      booked.people_at(camp, night)
-        == (old booked).people_at(camp, night) + crew_in(stay, camp, night)
-    }
-  }
-
-  if not trail.camps.has(stay.camp) { fail Problem.unknown_crew_camp(stay.crew, stay.camp) }
-  nights = stay.nights.dates()
-  for at, night in nights {
-    invariant every camp: Text, date: Date {
-      booked.people_at(camp, date)
-        == (old booked).people_at(camp, date)
-          + if camp == stay.camp and nights[..at].has(date) { stay.size } else { 0 }
-    }
-
-    if stay.size > booked.room_at(trail, stay.camp, night) {
+    if not trail.camps.has(stay.camp) { fail Problem.unknown_crew_camp(stay.crew, stay.camp) }
+    if booked.first_night_too_full(trail, stay) is some(night) {
       fail Problem.crew_does_not_fit(stay.crew, stay.camp, night)
     }
 
-    booked.reserve(trail, stay.camp, night, stay.size)
+    booked.reserve_stay(trail, stay)
   }
+
+  booked
 }

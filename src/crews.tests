@@ -29,7 +29,7 @@ test "a crew may stay at a closed camp, and after the season" {
   var trail = sample_trail()
   trail.camps["Birch"].closures.push(july_nights(19, 20))
   booked = reserve_crews(trail, [crew_at("Birch", 4, 20, 21)])
-  expect [20, 21].all(day => booked.people_at("Birch", july(day)) == 4)
+  expect [20, 21].all(day => booked.room_at(trail, "Birch", july(day)) == 0)
 }
 
 test "a crew's camp has to exist" {

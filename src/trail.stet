@@ -11,15 +11,6 @@ pub data Nights is Json { first: Date, last: Date }
 
 pub fn Nights.has(self, night: Date) -> Bool { @first <= night <= @last }
 
-pub fn Nights.dates(self) -> List<Date> {
-  claim every night: Date { result.has(night) == (@first <= night <= @last) }
-  claim every i in 0..result.size {
-    every j in 0..i { result[i] != result[j] }
-  }
-
-  @first.through(@last)
-}
-
 pub data Camp is Json {
   km: Km,
   capacity: Size,                             // people, on a usual night
