@@ -1,6 +1,6 @@
 import random
 import tasks
-import ./application { Trip }
+import ./application { Person, Trip }
 import ./model { model_draw }
 import ./problem { Problem }
 import ./samples {
@@ -146,4 +146,11 @@ fn stretch(edit rng: random.Rng, nights: Nights) -> Nights {
     first: if rng.chance(0.5) { first_date() } else { nights.first },
     last: if rng.chance(0.5) { last_date() } else { nights.last },
   }
+}
+
+test "a long id on a long list of people doesn't fill the memory" {
+  people = List<Person>.filled_by(5000, number => "person {number}")
+  party = Application { ..party_of("x".repeat(50_000), 5000, [trip_from(2, ["Alder"])]), people }
+  input = Input { trail: sample_trail(), applications: [party] }
+  expect draw_in_little_memory(input).drawn[0].people == people
 }
