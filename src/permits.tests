@@ -154,3 +154,30 @@ test "a long id on a long list of people doesn't fill the memory" {
   input = Input { trail: sample_trail(), applications: [party] }
   expect draw_in_little_memory(input).drawn[0].people == people
 }
+
+type LongText = id | person | trailhead
+type LongList = people | trips | nights | rivals
+
+test "no long text in an application is kept once for each item of a long list" {
+  (text, list) = (each(LongText.all), each(LongList.all))
+  (long, many) = ("x".repeat(50_000), 2000)
+  var trail = sample_trail(), trip = trip_from(2, ["Alder"]), rivals = List<Application>()
+  var party = party_of("a", many + 1, [trip])
+  match list {
+    :people =>
+      party.people = party.people + List<Person>.filled_by(many, number => "person {number}")
+    :trips => party.trips = List.filled(many, trip)
+    :nights => party.trips = [trip_from(2, List<Text>.filled(many, "Alder"))]
+    :rivals => rivals = List.filled_by(many, number => party_of("{number}", 1, [trip]))
+  }
+
+  trail.trailheads[long] = 0
+  match text {
+    :id => party.id = long
+    :person => party.people[0] = long
+    :trailhead => party.trips[0].start = long
+  }
+
+  input = Input { trail, applications: rivals + [party] }
+  expect draw_in_little_memory(input).drawn.size == input.applications.size
+}
