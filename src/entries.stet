@@ -27,7 +27,7 @@ pub fn admit(applications: [Application]) -> Entries {
   }
 
   var entered = List<Application>(), set_aside = List<SetAside>()
-  var entered_on = Map<Text, Text>()  // an application's id, by the key of each person on it
+  var entered_on = Map<Text, Str>()  // an application's id, by the key of each person on it
   for at, party in applications {
     invariant entered.size + set_aside.size == at
     invariant identical(entered, entrants(applications[..at]))
@@ -60,7 +60,7 @@ pub fn admit(applications: [Application]) -> Entries {
   Entries { entered, set_aside }
 }
 
-fn find_repeat(entered_on: Map<Text, Text>, party: Application) -> SetAside? {
+fn find_repeat(entered_on: Map<Text, Str>, party: Application) -> SetAside? {
   claim (result is not none) == any person in party.people { entered_on.has(person_key(person)) }
   claim if result is some(repeat) {
     repeat.application == party.id
@@ -77,7 +77,9 @@ fn find_repeat(entered_on: Map<Text, Text>, party: Application) -> SetAside? {
   none
 }
 
-fn record_people(edit entered_on: Map<Text, Text>, party: Application) {
+fn record_people(edit entered_on: Map<Text, Str>, party: Application) {
+  from party
+
   claim every key: Text {
     entered_on.get(key)
       == if any person in party.people { person_key(person) == key } {
