@@ -1,6 +1,9 @@
 // These tests run the real main on a simulated machine.
+import sha256
+import shlex
 import server/scenarios { CommandResult, run_command }
 import ./permits { Results }
+import ./samples { party_of, sample_trail, trip_from }
 
 const season: [u8] = embed "../examples/season.json"
 const season_report: [u8] = embed "../examples/season.txt"
@@ -30,6 +33,23 @@ test "--json prints what the library returns" with scenarios {
   with_tool(() => {
     printed = run_command("--seed spring --json season.json").stdout
     expect json.decode<Results>(printed) == permits.draw(json.decode<Input>(season), "spring")
+  })
+}
+
+test "the order comes from the very bytes of the seed, or it's refused" (text: Text, last_byte: u8)
+    with scenarios {
+  seed = concat([" Spring ", text, [last_byte]]).filter(byte => byte != 0)
+  ids = List.filled_by(8, number => "{number}")
+  applications = ids.map(id => party_of(id, 1, [trip_from(2, ["Alder"])]))
+  input = json.encode(Input { trail: sample_trail(), applications })
+  with_tool(() => {
+    run = run_command(shlex.join(["--json", "--seed", system.decode_file_name(seed)]), input: input)
+    if seed.utf8() is none {
+      expect run.exit_code == 2
+    } else {
+      expect json.decode<Results>(run.stdout).drawn.map(outcome => outcome.application)
+        == ids.sorted_by(id => sha256.sha256(concat([seed, ":{id}:0"])))
+    }
   })
 }
 
