@@ -26,13 +26,17 @@ const lost_output: u8 = 3
 
 fn main() -> u8 {
   options = cli.read<Options>("permit-draw") catch e { return cli.report(e) }
+
+  // Anyone may check a ticket, so the bytes that are hashed have to be those that were typed.
+  seed = system.raw_name_bytes(options.seed).into_text()
+    else return cli.report(cli.invalid("permit-draw", "--seed: has to be UTF-8"))
   source = io.reader_or_stdin(options.file?.path()).read_all() catch e {
     return report_error(unreadable_input, "{e}")
   }
 
   // A misspelled field is refused, since skipping it could drop a closure or a crew.
   input = json.decode_strict<Input>(source) catch e { return report_error(bad_input, "{e}") }
-  results = permits.draw(input, options.seed) catch e { return report_error(bad_input, "{e}") }
+  results = permits.draw(input, seed) catch e { return report_error(bad_input, "{e}") }
   output = if options.as_json { json.pretty(json.encode(results)) + "\n" } else { report(results) }
   io.with_stdout(printer => printer(output)) catch e {
     return report_error(lost_output, "the output is incomplete: {e}")
