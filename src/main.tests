@@ -81,6 +81,25 @@ test "a mistake in the input exits with 1, and says where it is" with scenarios 
   })
 }
 
+test "an empty party or application, or a negative distance, is refused" with scenarios {
+  with_tool(() => {
+    expect run_changed(`"size": 5`, `"size": 0`)
+      == refusal(`"crew_plans[0].size": must be at least 1`)
+    expect run_changed(`["cy"]`, "[]")
+      == refusal(`"applications[1].people": an application needs at least one person`)
+    expect run_changed(`"max_daily_km": 16`, `"max_daily_km": -0.001`)
+      == refusal(`"applications[1].max_daily_km": must be at least 0`)
+    no_trips = `{"id": "A-0", "people": ["hal"], "party_size": 1, "max_daily_km": 9, "trips": []},`
+    expect run_changed(`"applications": [`, `"applications": [` + no_trips)
+      == refusal(`"applications[0].trips": an application needs at least one trip`)
+  })
+}
+
+test "an application that leaves out its losses has none" {
+  expect json.decode_strict<Input>(season).applications.map(party => party.earlier_losses)
+    == [2, 0, 0, 0]
+}
+
 test "a missing file or seed exits with 2" with scenarios {
   with_tool(() => {
     expect run_command("--seed spring x")

@@ -48,6 +48,19 @@ test "a report gives every reason, distance to the meter, change and notice" {
   ]
 }
 
+test "a permit's choice is the one after all of the defeats" {
+  defeat = Defeat { night: july(3), camp: "Elm", obstacle: :full }
+  outcome = outcome_of("a", List.filled(3, defeat), permit_moved(0))
+  expect report(Results { drawn: [outcome], set_aside: [] }).lines()[4] == "  choice 4, from South"
+}
+
+test "a name can't move the cursor, or turn a line around" {
+  control = each('\r', '\u{8}', '\u{1b}', '\u{85}', '\u{2028}', '\u{202e}')
+  notice = SetAside { application: "b", person: "an{control}n", entered_on: "a" }
+  expect report(Results { drawn: [], set_aside: [notice] }).lines()[0]
+    == "b: set aside, as an\u{fffd}n entered on a"
+}
+
 test move_note {
   -1 => ", 1 day earlier"
   0  => ""
