@@ -22,6 +22,7 @@ pub fn reserve_crews(trail: Trail, plans: [CrewStay]) -> Ledger {
 
   var booked = Ledger.new()
   for at, stay in plans {
+    // The ledger holds just the crews so far, so a stay that doesn't fit is the plans' own fault.
     invariant every camp: Text, night: Date {
       booked.people_at(camp, night) == crew_count(plans[..at], camp, night)
     }
