@@ -1,7 +1,22 @@
 # Notes
 
 ## Open questions about the spec
-None.
+1. **Are people known by name, or by a number that the office checks?** Any text is accepted. So a
+   look-alike letter (Cyrillic о for o), a curly apostrophe, Turkish capitals or 00123 for 123 gets
+   a second chance, and two people with the same name share one. Matching more loosely would set
+   more strangers aside. The alternative is to accept only member numbers in one fixed form.
+2. **Who chooses an application's id?** It's trusted as the office's: any text, even empty or huge.
+   An applicant who chose it could make a set-aside notice begin like a winner's line, or swell the
+   results, which repeat it in each notice that names it. The alternative is a short, fixed form.
+3. **Who is to call the library?** Only code in this project can, since `stet add` finds no package
+   here. The alternative is a top-level module that exports `draw` and its types.
+4. **Are two lines for the same crew, camp and night one crew or two?** Both are counted, so a line
+   that's repeated takes room from hikers. The alternative is to refuse the overlap.
+5. **Is a closure or a nightly capacity outside the season a mistake?** It's accepted, so a closure
+   with the wrong year closes nothing. The alternative is to refuse one that affects no hiker or crew.
+6. **Is there a limit on how far a trip may move?** Only the season. If that's entered as ending in
+   9999, a trip that permits any date and never fits takes about 0.15 s. The alternative is a limit
+   on `days_earlier` and `days_later`, or on the season's length.
 
 ## Rules that must always hold
 1. My party gets every night of a trip, or none.

@@ -32,11 +32,14 @@ A-4: set aside, as bo entered on A-1
 
 `--json` prints the same results as JSON. With no file, it reads standard input. It exits with 1 for
 a mistake in the input, 2 for a wrong option or a file that can't be read, and 3 if output was lost.
+A pipe that's closed early, as by `head`, ends it quietly with 141. The seed is any UTF-8 text that
+isn't empty.
 
 ## The library
 
 `draw(input, seed)` in src/permits.stet returns the `Results`, or fails with a `Problem`. It uses no
-files, clock or other source of chance. From a file in src/:
+files, clock or other source of chance. It isn't yet a package that another project can add, so call
+it from a file in src/:
 
 ```stet
 import json
@@ -151,10 +154,13 @@ Only tested:
 - That the order in which camps and crews are listed doesn't matter.
 - Which mistake a refusal names.
 - That damaged input and the largest numbers don't cause a panic.
-- Reading the JSON, and printing the results.
+- That long runs of nights, and an application with long texts and lists, take little memory.
+- Reading the JSON and the seed, and printing the results.
 
 Checked at run time, as the input is read: the ranges of its numbers and dates, and that no party or
 trip is empty.
 
 A season of 100,000 applications, with three trips each among 300 camps, takes about 2 seconds and
-550 MB. test/large.py audits a smaller one from the command's output.
+550 MB. test/large.py audits a smaller one from the command's output. The time grows with the dates
+that a blocked trip may move to, and with the crew plans and closures at each camp. The memory grows
+with the square of the number of camps that share one kilometer.
