@@ -13,7 +13,7 @@
 4. **Are two lines for the same crew, camp and night one crew or two?** Both are counted, so a line
    that's repeated takes room from hikers. The alternative is to refuse the overlap.
 5. **Is a closure or a nightly capacity outside the season a mistake?** It's accepted, so a closure
-   with the wrong year closes nothing. The alternative is to refuse one that affects no hiker or crew.
+   with the wrong year closes nothing. The alternative is to refuse one that affects nobody.
 6. **Is there a limit on how far a trip may move?** Only the season. If that's entered as ending in
    9999, a trip that permits any date and never fits takes about 0.15 s. The alternative is a limit
    on `days_earlier` and `days_later`, or on the season's length.

@@ -72,12 +72,13 @@ fn main() {
 | nights | `first` and `last`, both included |
 
 The trail is one line, and each place is at a kilometer along it, with up to three decimals. An
-unknown field or place, a repeated id, or crews that overfill a camp stop the whole draw, so that the
-mistake can be mended before anyone has won.
+unknown field or place, a repeated id, or crews that overfill a camp stop the whole draw, so that
+the mistake can be mended before anyone has won.
 
-A person is any text that identifies them, and a member number is safest. Case, invisible characters
-and surrounding spaces are ignored, and any run of spaces between words counts as one. Any other
-spelling is another person. Case follows Unicode's default rules, so "Işık" and "IŞIK" are two.
+A person is any text that identifies them, and a member number is safest. Case, invisible characters,
+surrounding spaces and how an accent was typed are ignored, and any run of spaces between words
+counts as one. Any other spelling is another person. Case follows Unicode's default rules, so "Işık"
+and "IŞIK" are two people.
 
 ## How the draw goes
 
