@@ -17,15 +17,16 @@ fn run_changed(original: Str, replacement: Str) -> CommandResult {
   run_command("--seed spring", input: season.replace(original, replacement))
 }
 
+fn usual_draw() -> CommandResult { CommandResult { stdout: season_report.utf8_lossy() } }
+
 fn refusal(message: Str) -> CommandResult {
   CommandResult { exit_code: 1, stderr: "permit-draw: {message}\n" }
 }
 
 test "the example is drawn from a file or from standard input" with scenarios {
   with_tool(() => {
-    expected = CommandResult { stdout: season_report.utf8_lossy() }
-    expect run_command("--seed spring season.json") == expected
-    expect run_command("--seed spring", input: season) == expected
+    expect run_command("--seed spring season.json") == usual_draw()
+    expect run_command("--seed spring", input: season) == usual_draw()
   })
 }
 
@@ -78,6 +79,75 @@ test "a mistake in the input exits with 1, and says where it is" with scenarios 
       == refusal(`"trail.camps.*, line 7": appears twice`)
     expect run_changed("closures", "closure")
       == refusal(`"trail.camps.*": line 9: closure isn't allowed here. Did you mean closures?`)
+  })
+}
+
+// Runs the draw on the example, with more crew lines and more nightly capacities for Birch Creek.
+fn run_with(crew_lines: [Text], capacities: Str = "") -> CommandResult {
+  input = season
+    .replace(`"crew_plans": [`, `"crew_plans": [` + crew_lines.map(line => "{line},").join(""))
+    .replace(`"nightly_capacity": {`, `"nightly_capacity": {` + capacities)
+  run_command("--seed spring", input: input)
+}
+
+fn crew_line(crew: Str, size: Int, camp: Str, first: Str, last: Str) -> Text {
+  nights = json.object().put("first", first).put("last", last).finish()
+  "\{\"crew\": \"{crew}\", \"size\": {size}, \"camp\": \"{camp}\", \"nights\": {nights}}"
+}
+
+test "a closure has to share a night with the season" with scenarios {
+  with_tool(() => {
+    expect run_changed(`"2027-07-01", "last": "2027-07-10"`, `"2026-07-01", "last": "2026-07-10"`)
+      == refusal(`camp "Dipper Lake": the closure from 2026-07-01 has no night in the season`)
+    autumn = `{"first": "2027-09-16", "last": "2027-10-31"}`
+    expect run_changed(`"km": 11,`, `"km": 11, "closures": [` + autumn + "],")
+      == refusal(`camp "Alder Flat": the closure from 2027-09-16 has no night in the season`)
+    winters =
+      `{"first": "2026-11-01", "last": "2027-07-01"}, {"first": "2027-09-15", "last": "2028-05-31"}`
+    expect run_changed(`"km": 11,`, `"km": 11, "closures": [` + winters + "],") == usual_draw()
+  })
+}
+
+test "a nightly capacity outside the season has to be for a crew at that camp" with scenarios {
+  with_tool(() => {
+    june = `"2027-06-30": 8,`
+    expect run_with([crew_line("Saws", 2, "Alder Flat", "2027-06-28", "2027-06-30")], june)
+      == refusal(
+        `camp "Birch Creek": the capacity for 2027-06-30 is outside the season, with no crew there`
+      )
+    expect run_with([crew_line("Saws", 8, "Birch Creek", "2027-06-30", "2027-06-30")], june)
+      == usual_draw()
+  })
+}
+
+test "a crew line has to have a night in a year of the season" with scenarios {
+  with_tool(() => {
+    expect run_changed(`"2027-07-09", "last": "2027-07-11"`, `"2026-07-09", "last": "2026-07-11"`)
+      == refusal(
+        `crew "Bridge repair": the stay from 2026-07-09 has no night in any year of the season`
+      )
+    run = run_with([
+      crew_line("Snow", 2, "Alder Flat", "2026-12-20", "2027-01-01"),
+      crew_line("Roof", 2, "Alder Flat", "2027-12-31", "2028-01-10"),
+      crew_line("Warden", 1, "Dipper Lake", "2027-07-12", "2027-07-12"),
+    ])
+    stdout = """
+      1. A-3, party of 3: unsuccessful
+        choice 1, defeated by 2027-07-12: Birch Creek has too little room
+      2. A-1, party of 4: unsuccessful
+        choice 1, defeated by 2027-07-12: Dipper Lake has too little room
+      3. A-2, party of 2: granted
+        choice 1, defeated by 2027-07-08: Dipper Lake is closed
+        choice 2, 1 day later, from South Gate
+          2027-07-11  11 km to Alder Flat
+          2027-07-12  15 km to Cedar Pass
+          2027-07-13  12.2 km to Dipper Lake
+          next day    13.8 km to North Gate
+      A-4: set aside, as bo entered on A-1
+      1 granted, 2 unsuccessful, 1 set aside
+
+      """
+    expect run == CommandResult { stdout }
   })
 }
 
