@@ -9,7 +9,8 @@ import ./entries { SetAside }
 import ./itinerary { Itinerary, Stay }
 import ./permits { Input, Results }
 import ./planner { Defeat }
-import ./trail { Km }
+import ./problem { Problem }
+import ./trail { Km, Nights }
 import ./turn { Obstacle }
 
 type Model { input: Input, drawn: List<Outcome> = [] }
@@ -42,6 +43,38 @@ pub fn model_draw(input: Input, seed: Str) -> Results {
 
   Results { drawn: model.drawn, set_aside }
 }
+
+// Lists every date that doesn't suit the season. It goes through each run of nights one by one.
+pub fn model_date_mistakes(input: Input) -> List<Problem> {
+  season = Set.of(each_night(input.trail.season))
+  years = Set.of(season.map(night => night.year))
+  var mistakes = List<Problem>()
+  for name, camp in input.trail.camps {
+    for closure in camp.closures {
+      if not each_night(closure).any(night => season.has(night)) {
+        mistakes.push(:closure_out_of_season(name, closure.first))
+      }
+    }
+
+    crew_nights =
+      input.crew_plans.filter(plan => plan.camp == name).flat_map(plan => each_night(plan.nights))
+    for night, _ in camp.nightly_capacity {
+      if not season.has(night) and not crew_nights.has(night) {
+        mistakes.push(:capacity_out_of_season(name, night))
+      }
+    }
+  }
+
+  for plan in input.crew_plans {
+    if not each_night(plan.nights).any(night => years.has(night.year)) {
+      mistakes.push(:crew_in_wrong_year(plan.crew, plan.nights.first))
+    }
+  }
+
+  mistakes
+}
+
+fn each_night(nights: Nights) -> List<Date> { nights.first.through(nights.last) }
 
 fn Model.outcome(self, party: Application) -> Outcome {
   var defeats = List<Defeat>(), permit: Itinerary? = none

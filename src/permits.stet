@@ -7,8 +7,10 @@ import ./crews { CrewStay }
 import ./entries { SetAside, admit }
 import ./entry_rules { are_notices_for, entrants, may_go_before }
 import ./lottery { draw_order }
-import ./rules { answers, are_valid, crew_count, crews_fit, hiker_count, share_a_person }
-import ./trail { Trail }
+import ./rules {
+  answers, are_valid, crew_count, crews_fit, dates_suit_season, hiker_count, share_a_person,
+}
+import ./trail { Nights, Trail }
 import ./turn_rules { Situation }
 
 pub data Input is Json {
@@ -27,7 +29,21 @@ pub data Results is Json {
 pub fn draw(input: Input, seed: Str) -> Results uses nothing {
   // The input is refused just when it has a mistake.
   claim succeeds
-    == (are_valid(input.trail, input.applications) and crews_fit(input.trail, input.crew_plans))
+    == (are_valid(input.trail, input.applications)
+      and crews_fit(input.trail, input.crew_plans)
+      and dates_suit_season(input.trail, input.crew_plans))
+
+  // A closure or a crew that was left in an earlier year, or typed in a later one, can't let its
+  // room be given away: nobody wins anything.
+  claim if succeeds {
+    every _, camp in input.trail.camps {
+      every closure in camp.closures { not input.is_of_another_year(closure) }
+    }
+  }
+
+  claim if succeeds {
+    every stay in input.crew_plans { not input.is_of_another_year(stay.nights) }
+  }
 
   // No camp exceeds its capacity, with every crew that was planned there counted in full.
   claim if succeeds {
@@ -111,6 +127,10 @@ pub fn draw(input: Input, seed: Str) -> Results uses nothing {
 
   proof permutation_map(parties, entries.entered, party => party.id)
   Results { drawn, set_aside: entries.set_aside }
+}
+
+spec fn Input.is_of_another_year(self, nights: Nights) -> Bool {
+  nights.last.year < @trail.season.first.year or nights.first.year > @trail.season.last.year
 }
 
 spec fn Input.situation(self, earlier: [Outcome], party: Application) -> Situation {

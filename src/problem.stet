@@ -8,6 +8,9 @@ pub type Problem =
   | repeated_id(application: Text)
   | unknown_camp(application: Text, camp: Text)
   | unknown_trailhead(application: Text, trailhead: Text)
+  | closure_out_of_season(camp: Text, first_night: Date)
+  | capacity_out_of_season(camp: Text, night: Date)
+  | crew_in_wrong_year(crew: Text, first_night: Date)
 
 Problem is Shown {
   fn text(self) -> Text {
@@ -18,6 +21,12 @@ Problem is Shown {
       :repeated_id(id) => "two applications have the id \"{id}\""
       :unknown_camp(id, camp) => "application \"{id}\": there's no camp \"{camp}\""
       :unknown_trailhead(id, name) => "application \"{id}\": there's no trailhead \"{name}\""
+      :closure_out_of_season(camp, first) =>
+        "camp \"{camp}\": the closure from {first} has no night in the season"
+      :capacity_out_of_season(camp, night) =>
+        "camp \"{camp}\": the capacity for {night} is outside the season, with no crew there"
+      :crew_in_wrong_year(crew, first) =>
+        "crew \"{crew}\": the stay from {first} has no night in any year of the season"
     }
   }
 }

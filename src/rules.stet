@@ -5,7 +5,7 @@ import ./allocation { Outcome }
 import ./application { Application, Trip, person_key }
 import ./crews { CrewStay }
 import ./itinerary { Itinerary, Stay }
-import ./trail { Km, Trail }
+import ./trail { Km, Nights, Trail }
 
 // No two applications have the same id, and every place that they name is on the trail.
 pub spec fn are_valid(trail: Trail, applications: [Application]) -> Bool {
@@ -25,6 +25,28 @@ pub spec fn crews_fit(trail: Trail, plans: [CrewStay]) -> Bool {
   (every stay in plans { trail.camps.has(stay.camp) }) and every name, camp in trail.camps {
     every night: Date { crew_count(plans, name, night) <= camp.capacity_on(night) }
   }
+}
+
+// Each closure shares a night with the season. Each nightly capacity is for a night of the season,
+// or one when a crew is at that camp. Each crew line has a night in a year that the season touches.
+pub spec fn dates_suit_season(trail: Trail, plans: [CrewStay]) -> Bool {
+  (every _, camp in trail.camps {
+    every closure in camp.closures { share_a_night(closure, trail.season) }
+  })
+    and (every name, camp in trail.camps {
+      every night, _ in camp.nightly_capacity {
+        trail.season.first <= night <= trail.season.last or crew_count(plans, name, night) > 0
+      }
+    })
+    and every stay in plans { share_a_year(stay.nights, trail.season) }
+}
+
+pub spec fn share_a_night(a: Nights, b: Nights) -> Bool {
+  any night: Date { a.first <= night <= a.last and b.first <= night <= b.last }
+}
+
+pub spec fn share_a_year(a: Nights, b: Nights) -> Bool {
+  any year in a.first.year..=a.last.year { b.first.year <= year <= b.last.year }
 }
 
 pub spec fn crew_count(plans: [CrewStay], camp: Str, night: Date) -> Int {

@@ -81,6 +81,36 @@ pub fn random_input(seed: u32) -> Input {
   Input { trail, crew_plans, applications }
 }
 
+// A random season in which some dates, and sometimes the season's own, have been moved to either
+// side of an end of the season or of a year. It has no other kind of mistake.
+pub fn redated_input(seed: u32) -> Input {
+  var input = random_input(seed), rng = random.new(~seed)
+  if rng.chance(0.2) { input.trail.season = edge_nights(edit rng) }
+  for at, edit stay in input.crew_plans {
+    stay.crew = "crew {at}"
+    if rng.chance(0.3) { stay.nights = edge_nights(edit rng) }
+  }
+
+  for _, edit camp in input.trail.camps {
+    if rng.chance(0.2) { camp.closures.push(edge_nights(edit rng)) }
+    if rng.chance(0.2) {
+      camp.nightly_capacity[edge_night(edit rng)] = rng.between(2, 7)
+    }
+  }
+
+  input
+}
+
+fn edge_nights(edit rng: random.Rng) -> Nights {
+  (one, other) = (edge_night(edit rng), edge_night(edit rng))
+  Nights { first: min(one, other), last: max(one, other) }
+}
+
+fn edge_night(edit rng: random.Rng) -> Date {
+  (month, day) = [(1, 1), (7, 3), (7, 4), (7, 12), (7, 13), (12, 31)][rng.below(6)]
+  Date.of(rng.between(2026, 2028), month, day) else panic("every year has those days")
+}
+
 fn random_party(edit rng: random.Rng, id: Str, camps: [Text]) -> Application {
   party_size = rng.between(1, 3)
   Application {
