@@ -12,9 +12,7 @@
    here. The alternative is a top-level module that exports `draw` and its types.
 4. **Are two lines for the same crew, camp and night one crew or two?** Both are counted, so a line
    that's repeated takes room from hikers. The alternative is to refuse the overlap.
-5. **Is a closure or a nightly capacity outside the season a mistake?** It's accepted, so a closure
-   with the wrong year closes nothing. The alternative is to refuse one that affects nobody.
-6. **Is there a limit on how far a trip may move?** Only the season. If that's entered as ending in
+5. **Is there a limit on how far a trip may move?** Only the season. If that's entered as ending in
    9999, a trip that permits any date and never fits takes about 0.15 s. The alternative is a limit
    on `days_earlier` and `days_later`, or on the season's length.
 
@@ -27,6 +25,8 @@
 6. If I lose, no trip that I permitted had room when my turn came, and I'm told which night it was.
 7. The same input and seed give the same draw, and an earlier loss never counts against me.
 8. No change of camp turns any of my days around, including my walks in and out.
+9. The input is refused just when it has a mistake. That includes a closure, a nightly capacity or a
+   crew line whose dates don't suit the season, as README.md defines it.
 
 ## Other rules
 - When a person is on several applications, the one received first counts. The later ones are set

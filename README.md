@@ -73,7 +73,17 @@ fn main() {
 
 The trail is one line, and each place is at a kilometer along it, with up to three decimals. An
 unknown field or place, a repeated id, or crews that overfill a camp stop the whole draw, so that
-the mistake can be mended before anyone has won.
+the mistake can be mended before anyone has won. So do these dates, which may be left over from last
+year's file:
+- A closure that shares no night with the season. One shared night is enough.
+- A nightly capacity for a date outside the season, unless a crew stays at that camp on that night.
+- A crew line that has no night in any calendar year that the season touches. A crew may work before
+  and after the season, and its stay may run from years ago, or on to 9999.
+
+One mistake is named at a time, and these come after all the others. **A wrong date that passes
+these rules isn't caught,** such as the wrong day of the season, or the wrong year on just one end
+of a closure or a stay. In a season that runs over the new year, a crew line from the season before
+may pass too.
 
 A person is any text that identifies them, and a member number is safest. Case, invisible characters,
 surrounding spaces and how an accent was typed are ignored, and any run of spaces between words
@@ -114,8 +124,11 @@ The claims are on `draw`, in src/permits.stet. Their terms are in src/rules.stet
 src/turn_rules.stet and src/entry_rules.stet, and read only the input and the results.
 
 Proved of every call of `draw` that doesn't panic:
-- The input is refused just when it repeats an id, names a place that isn't on the trail, or has
-  crews that overfill a camp.
+- The input is refused just when it repeats an id, names a place that isn't on the trail, has crews
+  that overfill a camp, or has a closure, a nightly capacity or a crew line that breaks the rules
+  for dates above.
+- No draw is made with a closure or a crew line that lies wholly in years before the season's, or
+  wholly in years after.
 - No camp exceeds its capacity on any night, counting the hikers and every planned crew in full.
 - A party gets every night of one of its trips, in the season and at open camps, or gets none.
 - Dates move only as far as the party permitted, and camps change only if it allowed that.
@@ -153,7 +166,7 @@ Only tested:
 - That a party's chance is its share of the tickets, and that applying again changes nothing about
   the draw.
 - That the order in which camps and crews are listed doesn't matter.
-- Which mistake a refusal names.
+- Which mistake a refusal names, and that a date is only named if there's no other mistake.
 - That damaged input and the largest numbers don't cause a panic.
 - That long runs of nights, and an application with long texts and lists, take little memory.
 - Reading the JSON and the seed, and printing the results.

@@ -3,11 +3,12 @@ import json { Json }
 import time { Date }
 import ./application { Application, People }
 import ./crews { CrewStay, reserve_crews }
+import ./dates { check_dates }
 import ./itinerary { Itinerary }
 import ./ledger { Headcount, Ledger }
 import ./neighbors { Neighbors }
 import ./planner { Defeat, plan }
-import ./rules { crew_count, crews_fit, hiker_count, stays_at }
+import ./rules { crew_count, crews_fit, dates_suit_season, hiker_count, stays_at }
 import ./trail { Trail }
 import ./turn { Turn }
 import ./turn_rules { Situation }
@@ -22,7 +23,7 @@ pub data Outcome is Json {
 
 // Reserves the crews' room first, and then returns an outcome for each party, in the same order.
 pub fn allocate(trail: Trail, crew_plans: [CrewStay], parties: [Application]) -> List<Outcome> {
-  claim succeeds == crews_fit(trail, crew_plans)
+  claim succeeds == (crews_fit(trail, crew_plans) and dates_suit_season(trail, crew_plans))
   claim if succeeds { result.size == parties.size }
   claim if succeeds {
     every at, outcome in result {
@@ -43,6 +44,7 @@ pub fn allocate(trail: Trail, crew_plans: [CrewStay], parties: [Application]) ->
 
   neighbors = Neighbors.new(trail)
   var booked = reserve_crews(trail, crew_plans), outcomes = List<Outcome>()
+  check_dates(trail, crew_plans, booked)  // Every other mistake is named ahead of these.
   for at, party in parties {
     invariant outcomes.size == at
     invariant booked.holds_only(crew_plans, outcomes)

@@ -47,7 +47,7 @@ pub fn party_of(id: Str, party_size: Headcount, take trips: Trips) -> Applicatio
 
 // A small, crowded season. Its camps are unsorted, may share a position, and may lie at a trailhead
 // or on either side of one. Its trips may double back or leave the season, and its people often
-// apply twice. The crews always fit.
+// apply twice. The crews always fit, and each closure reaches the season.
 pub fn random_input(seed: u32) -> Input {
   var rng = random.new(seed)
   var trail = Trail {
@@ -68,7 +68,10 @@ pub fn random_input(seed: u32) -> Input {
     }
 
     day = rng.between(3, 12)
-    if rng.chance(0.4) { camp.closures.push(july_nights(day, day + rng.below(3))) }
+    if rng.chance(0.4) {
+      camp.closures.push(july_nights(day, max(4, day + rng.below(3))))
+    }
+
     trail.camps["camp {number}"] = camp
     for _ in 0..rng.below(3) {
       first = rng.between(3, 12)
