@@ -1,5 +1,6 @@
 #!/usr/bin/env python3
 # Adds the library to a new project, as README.md says to, and runs the README's example there.
+# Then builds test/caller there, and compares it with the built command, $PROGRAM.
 import os
 import pathlib
 import re
@@ -16,9 +17,51 @@ def stet(*arguments):
 
 stet("new", "office", "tool", "empty")
 os.chdir("office")
+# The project grants the library nothing, so its programs only build if the library needs nothing.
 stet("add", str(LIBRARY), "trail/permits")
 
 section = (LIBRARY / "README.md").read_text().split("\n## The library\n")[1].split("\n## ")[0]
 blocks = dict(re.findall(r"^```(\w+)\n(.*?)^```$", section, re.MULTILINE | re.DOTALL))
 pathlib.Path("src/main.stet").write_text(blocks["stet"])
 assert stet("run") == blocks["text"], "the example prints what README.md shows"
+
+caller = (LIBRARY / "test/caller/main.stet").read_text()
+pathlib.Path("src/main.stet").write_text(caller.replace("import permits", "import trail/permits"))
+stet("build", "--dev")
+
+
+def run_both(seed, source):
+    arguments = [os.environ["PROGRAM"], "--json", "--seed", seed]
+    command = subprocess.run(arguments, input=source, capture_output=True, text=True)
+    return command, subprocess.check_output(["tmp/main"], input=f"{seed}\n{source}", text=True)
+
+
+# Each of these changes a piece of the example, and may leave a problem in it.
+SEASON = (LIBRARY / "examples/season.json").read_text()
+CHANGES = [
+    ("", "", None),
+    ('"days_later": 2', '"days_earlier": 2', None),
+    ('"2027-07-08"', '"2027-06-08"', None),
+    ('"max_daily_km": 20', '"max_daily_km": 9', None),
+    ('"camp": "Cedar Pass"', '"camp": "Fir"', "unknown_crew_camp Bridge repair, Fir"),
+    ('"size": 5', '"size": 7', "crew_does_not_fit Bridge repair, Cedar Pass, 2027-07-09"),
+    ('"A-4"', '"A-2"', "repeated_id A-2"),
+    ('["Dipper Lake"]', '["Fir"]', "unknown_camp A-2, Fir"),
+    ('"North Gate":', '"North":', "unknown_trailhead A-1, North Gate"),
+    ('"2027-07-01", "last": "2027-07-10"', '"2026-07-01", "last": "2026-07-10"',
+     "closure_out_of_season Dipper Lake, 2026-07-01"),
+    ('"2027-07-12"', '"2026-07-12"', "capacity_out_of_season Birch Creek, 2026-07-12"),
+    ('"2027-07-09", "last": "2027-07-11"', '"2026-07-09", "last": "2026-07-11"',
+     "crew_in_wrong_year Bridge repair, 2026-07-09"),
+]
+for original, replacement, problem in CHANGES:
+    assert original in SEASON, original
+    for seed in ["spring", " Spring ", "été", "\U0010fe80", *map(str, range(8))]:
+        command, printed = run_both(seed, SEASON.replace(original, replacement))
+        if problem is None:
+            assert (command.returncode, command.stdout) == (0, printed), (replacement, seed)
+        else:
+            details, message = printed.splitlines()
+            assert details == problem, details
+            assert (command.returncode, command.stdout) == (1, ""), replacement
+            assert command.stderr == f"permit-draw: {message}\n", message

@@ -1,0 +1,122 @@
+// Another project's program, which test/library.py builds there. It names every type, field and
+// case that a caller needs, by building the input and the results over again, part by part.
+//
+// It reads a line with the seed and then an input, and prints the results or the problem.
+import io
+import json
+import permits {
+  Application, Camp, CampNames, CrewStay, Defeat, Headcount, Input, Itinerary, Km, Nights, Obstacle,
+  Outcome, People, Person, Problem, Results, SetAside, Stay, Trail, Trip, Trips, draw,
+}
+
+fn main() {
+  source = io.reader_or_stdin(none).read_all()
+  (seed, rest) = source.cut('\n')
+  input = json.decode_strict<Input>(rest else panic("an input follows the seed"))
+  results = draw(rebuild_input(input), seed.utf8_lossy()) catch problem {
+    Console.print("{details(problem)}\n{problem}")
+    return
+  }
+
+  Console.print(json.pretty(json.encode(rebuild_results(results))))
+}
+
+fn details(problem: Problem) -> Text {
+  match problem {
+    :unknown_crew_camp(crew, camp) => "unknown_crew_camp {crew}, {camp}"
+    :crew_does_not_fit(crew, camp, night) => "crew_does_not_fit {crew}, {camp}, {night}"
+    :repeated_id(id) => "repeated_id {id}"
+    :unknown_camp(id, camp) => "unknown_camp {id}, {camp}"
+    :unknown_trailhead(id, trailhead) => "unknown_trailhead {id}, {trailhead}"
+    :closure_out_of_season(camp, first) => "closure_out_of_season {camp}, {first}"
+    :capacity_out_of_season(camp, night) => "capacity_out_of_season {camp}, {night}"
+    :crew_in_wrong_year(crew, first) => "crew_in_wrong_year {crew}, {first}"
+  }
+}
+
+fn rebuild_input(input: Input) -> Input {
+  Trail { season, trailheads, camps } = input.trail
+  Input {
+    trail: Trail {
+      season: rebuild_nights(season),
+      trailheads,
+      camps: Map.of_pairs(camps.map((name, camp) => (copy name, rebuild_camp(camp)))),
+    },
+    crew_plans: input.crew_plans.map(rebuild_crew_stay),
+    applications: input.applications.map(rebuild_application),
+  }
+}
+
+fn rebuild_nights(nights: Nights) -> Nights { Nights { first: nights.first, last: nights.last } }
+
+fn rebuild_camp(camp: Camp) -> Camp {
+  Camp { km, capacity, nightly_capacity, closures } = camp
+  Camp {
+    km: Km.units(km.units),
+    capacity,
+    nightly_capacity,
+    closures: closures.map(rebuild_nights),
+  }
+}
+
+fn rebuild_crew_stay(stay: CrewStay) -> CrewStay {
+  size: Headcount = stay.size
+  CrewStay { crew: stay.crew, size, camp: stay.camp, nights: rebuild_nights(stay.nights) }
+}
+
+fn rebuild_application(party: Application) -> Application {
+  Application { id, party_size, earlier_losses, max_daily_km, .. } = party
+  people: People = List<Person>.filled_by(party.people.size, at => party.people[at])
+  trips: Trips = party.trips.map(rebuild_trip)
+  Application { id, people, party_size, earlier_losses, max_daily_km, trips }
+}
+
+fn rebuild_trip(trip: Trip) -> Trip {
+  Trip { start, first_night, finish, days_earlier, days_later, allows_neighbors, .. } = trip
+  camps: CampNames = trip.camps
+  Trip { start, first_night, camps, finish, days_earlier, days_later, allows_neighbors }
+}
+
+fn rebuild_results(results: Results) -> Results {
+  Results {
+    drawn: results.drawn.map(rebuild_outcome),
+    set_aside: results.set_aside.map(rebuild_notice),
+  }
+}
+
+fn rebuild_notice(notice: SetAside) -> SetAside {
+  SetAside { application, person, entered_on } = notice
+  SetAside { application, person, entered_on }
+}
+
+fn rebuild_outcome(outcome: Outcome) -> Outcome {
+  Outcome { application, people, party_size, defeats, permit } = outcome
+  Outcome {
+    application,
+    people,
+    party_size,
+    defeats: defeats.map(rebuild_defeat),
+    permit: permit.map(rebuild_itinerary),
+  }
+}
+
+fn rebuild_defeat(defeat: Defeat) -> Defeat {
+  obstacle = match defeat.obstacle {
+    :out_of_season => Obstacle.out_of_season
+    :closed => Obstacle.closed
+    :full => Obstacle.full
+    :out_of_reach => Obstacle.out_of_reach
+  }
+
+  Defeat { night: defeat.night, camp: defeat.camp, obstacle }
+}
+
+fn rebuild_itinerary(permit: Itinerary) -> Itinerary {
+  Itinerary { days_moved, start, stays, finish, km_walked_out } = permit
+  Itinerary { days_moved, start, stays: stays.map(rebuild_stay), finish, km_walked_out }
+}
+
+fn rebuild_stay(stay: Stay) -> Stay {
+  Stay { night, camp, in_place_of, km_walked } = stay
+  Stay { night, camp, in_place_of, km_walked }
+}
