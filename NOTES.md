@@ -8,11 +8,9 @@
 2. **Who chooses an application's id?** It's trusted as the office's: any text, even empty or huge.
    An applicant who chose it could make a set-aside notice begin like a winner's line, or swell the
    results, which repeat it in each notice that names it. The alternative is a short, fixed form.
-3. **Who is to call the library?** Only code in this project can, since `stet add` finds no package
-   here. The alternative is a top-level module that exports `draw` and its types.
-4. **Are two lines for the same crew, camp and night one crew or two?** Both are counted, so a line
+3. **Are two lines for the same crew, camp and night one crew or two?** Both are counted, so a line
    that's repeated takes room from hikers. The alternative is to refuse the overlap.
-5. **Is there a limit on how far a trip may move?** Only the season. If that's entered as ending in
+4. **Is there a limit on how far a trip may move?** Only the season. If that's entered as ending in
    9999, a trip that permits any date and never fits takes about 0.15 s. The alternative is a limit
    on `days_earlier` and `days_later`, or on the season's length.
 
@@ -27,6 +25,8 @@
 8. No change of camp turns any of my days around, including my walks in and out.
 9. The input is refused just when it has a mistake. That includes a closure, a nightly capacity or a
    crew line whose dates don't suit the season, as README.md defines it.
+10. A program that uses the library gets the same results as the command, for the same input and
+    seed.
 
 ## Other rules
 - When a person is on several applications, the one received first counts. The later ones are set

@@ -37,25 +37,84 @@ isn't empty.
 
 ## The library
 
-`draw(input, seed)` in src/permits.stet returns the `Results`, or fails with a `Problem`. It uses no
-files, clock or other source of chance. It isn't yet a package that another project can add, so call
-it from a file in src/:
+Another Stet project adds the library from this folder, DIR, and needs to grant it nothing:
+
+    stet new office tool empty
+    cd office
+    stet add DIR trail/permits
+
+`draw(input, seed)` returns the `Results`, or fails with a `Problem`. It's the same function that the
+command calls, and uses no files, clock or other source of chance. With this as src/main.stet:
 
 ```stet
 import json
-import ./permits { Input, draw }
+import time { Date }
+import trail/permits { Application, Input, Nights, Trip, draw }
 
-const season: [u8] = embed "../examples/season.json"
+const season = `
+  {
+    "trail": {
+      "season": {"first": "2027-07-01", "last": "2027-09-15"},
+      "trailheads": {"South Gate": 0},
+      "camps": {"Alder Flat": {"km": 11, "capacity": 6}}
+    },
+    "applications": []
+  }
+  `
 
 fn main() {
-  input = json.decode_strict<Input>(season)
-  for outcome in draw(input, "spring").drawn {
-    if outcome.permit is some(permit) {
-      Console.print("{outcome.application} starts on {permit.stays[0].night}")
+  // An input can be read from JSON, and any part of it can be built in code.
+  var input = json.decode_strict<Input>(season)
+  trip = Trip {
+    start: "South Gate",
+    first_night: july(2027, 10),
+    camps: ["Alder Flat"],
+    finish: "South Gate",
+  }
+
+  input.applications.push(
+    Application { id: "A-1", people: ["ann"], party_size: 2, max_daily_km: 20, trips: [trip] }
+  )
+  print_draw(input)
+
+  last_year = Nights { first: july(2026, 1), last: july(2026, 10) }
+  input.trail.camps["Alder Flat"].closures.push(last_year)
+  print_draw(input)
+}
+
+fn print_draw(input: Input) {
+  results = draw(input, "spring") catch problem {
+    match problem {
+      :closure_out_of_season(camp, first) => Console.print("Is {camp} really closed on {first}?")
+      else => Console.print("{problem}")
     }
+
+    return
+  }
+
+  for outcome in results.drawn {
+    permit = outcome.permit else continue
+    for stay in permit.stays { Console.print("{outcome.application}: {stay.camp}, {stay.night}") }
   }
 }
+
+fn july(year: Int, day: Int) -> Date { Date.of(year, 7, day) else panic("July has that day") }
 ```
+
+`stet run` prints:
+
+```text
+A-1: Alder Flat, 2027-07-10
+Is Alder Flat really closed on 2026-07-01?
+```
+
+[permits.stet](permits.stet) lists every type, and [src/problem.stet](src/problem.stet) has a case
+for each mistake. The input's fields are named as in the JSON below, and the results' as in `--json`.
+- Read JSON with `decode_strict`, as the command does. Plain `decode` skips a misspelled field, which
+  could drop a closure or a crew.
+- A value that breaks its type's rule, such as a trip with no camps, is a `json.Error` when it's
+  read, and a panic if it's built in code.
+- Only the command refuses an empty seed.
 
 ## The input
 
@@ -120,7 +179,7 @@ NOTES.md has the choices that were made where the spec is silent.
 
 ## What's proved, and what's tested
 
-The claims are on `draw`, in src/permits.stet. Their terms are in src/rules.stet,
+The claims are on `draw`, in permits.stet. Their terms are in src/rules.stet,
 src/turn_rules.stet and src/entry_rules.stet, and read only the input and the results.
 
 Proved of every call of `draw` that doesn't panic:
@@ -170,6 +229,8 @@ Only tested:
 - That damaged input and the largest numbers don't cause a panic.
 - That long runs of nights, and an application with long texts and lists, take little memory.
 - Reading the JSON and the seed, and printing the results.
+- That another project can add the library with no grants, run the example above, and get the
+  command's results and refusals.
 
 Checked at run time, as the input is read: the ranges of its numbers and dates, and that no party or
 trip is empty.

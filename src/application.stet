@@ -20,14 +20,14 @@ pub data Trip is Json {
 } where first_night.plus_days(camps.size - 1) is not none, "the trip ends after the year 9999"
 
 // Returns the night that's this many days after the first one that was asked for.
-pub fn Trip.night_after(self, days: Int) -> Date {
+internal fn Trip.night_after(self, days: Int) -> Date {
   claim result == @night_of(days)
   claim time.epoch_day(result) == time.epoch_day(@first_night) + days
 
   @first_night.plus_days(days) else panic("a trip is only moved within the season")
 }
 
-pub spec fn Trip.night_of(self, days: Int) -> Date {
+internal spec fn Trip.night_of(self, days: Int) -> Date {
   time.date_of_epoch_day(time.epoch_day(@first_night) + days)
 }
 

@@ -5,7 +5,7 @@ import cli
 import io
 import json
 import system
-import ./permits { Input }
+import ../permits { Input }
 import ./report { report }
 
 // Draws permits for multiday hikes, after reserving room for maintenance crews.

@@ -2,7 +2,7 @@
 import sha256
 import shlex
 import server/scenarios { CommandResult, run_command }
-import ./permits { Results }
+import ../permits { Results }
 import ./samples { party_of, sample_trail, trip_from }
 
 const season: [u8] = embed "../examples/season.json"

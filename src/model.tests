@@ -7,7 +7,7 @@ import ./allocation { Outcome }
 import ./application { Application, Trip }
 import ./entries { SetAside }
 import ./itinerary { Itinerary, Stay }
-import ./permits { Input, Results }
+import ../permits { Input, Results }
 import ./planner { Defeat }
 import ./problem { Problem }
 import ./trail { Km, Nights }

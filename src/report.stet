@@ -2,7 +2,7 @@
 import printf
 import ./allocation { Outcome }
 import ./itinerary { Itinerary }
-import ./permits { Results }
+import ../permits { Results }
 import ./trail { Km }
 import ./turn { Obstacle }
 

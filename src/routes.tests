@@ -1,6 +1,6 @@
 // Changes of camp near a trailhead that has camps on both sides of it.
 import ./application { Application, CampNames, Trips }
-import ./permits { Input, draw }
+import ../permits { Input, draw }
 import ./report { report }
 import ./samples { july, july_nights, party_of }
 import ./trail { Camp, Trail }

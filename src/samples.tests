@@ -4,7 +4,7 @@ import time { Date }
 import ./application { Application, CampNames, Trip, Trips }
 import ./crews { CrewStay }
 import ./ledger { Headcount }
-import ./permits { Input }
+import ../permits { Input }
 import ./trail { Camp, Km, Nights, Trail }
 
 pub fn july(day: Int) -> Date { Date.of(2027, 7, day) else panic("July has that day") }

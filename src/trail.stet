@@ -39,13 +39,13 @@ pub data Trail is Json {
 }
 
 // The draw checks every name in its input before it looks one up.
-pub fn Trail.camp(self, name: Str) -> read Camp {
+internal fn Trail.camp(self, name: Str) -> read Camp {
   from self
 
   @camps.get(name) else panic("the camp's name has been checked")
 }
 
-pub fn Trail.trailhead_km(self, name: Str) -> Km {
+internal fn Trail.trailhead_km(self, name: Str) -> Km {
   @trailheads.get(name) else panic("the trailhead's name has been checked")
 }
 

@@ -10,7 +10,7 @@ import permits {
 }
 
 fn main() {
-  source = io.reader_or_stdin(none).read_all()
+  source = io.read_stdin()
   (seed, rest) = source.cut('\n')
   input = json.decode_strict<Input>(rest else panic("an input follows the seed"))
   results = draw(rebuild_input(input), seed.utf8_lossy()) catch problem {

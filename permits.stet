@@ -1,17 +1,51 @@
-// The library's entry point: `draw` takes a season's input, and returns who won what.
+// The library's entry point: `draw` takes a season's input, and returns who won what. Other
+// projects see only this module, and the command calls the same `draw`.
+
+pub module
+
 import json { Json }
 import time { Date }
-import ./allocation { Outcome, allocate }
-import ./application { Application, check_applications }
-import ./crews { CrewStay }
-import ./entries { SetAside, admit }
-import ./entry_rules { are_notices_for, entrants, may_go_before }
-import ./lottery { draw_order }
-import ./rules {
+import ./src/allocation { allocate }
+import ./src/application { check_applications }
+import ./src/crews
+import ./src/entries { admit }
+import ./src/entry_rules { are_notices_for, entrants, may_go_before }
+import ./src/itinerary
+import ./src/ledger
+import ./src/lottery { draw_order }
+import ./src/planner
+import ./src/problem
+import ./src/rules {
   answers, are_valid, crew_count, crews_fit, dates_suit_season, hiker_count, share_a_person,
 }
-import ./trail { Nights, Trail }
-import ./turn_rules { Situation }
+import ./src/trail
+import ./src/turn
+import ./src/turn_rules { Situation }
+
+// The parts of the input.
+pub type Trail = trail.Trail
+pub type Camp = trail.Camp
+pub type Nights = trail.Nights
+pub type Km = trail.Km
+pub type CrewStay = crews.CrewStay
+pub type Headcount = ledger.Headcount
+pub type Application = application.Application
+pub type People = application.People
+pub type Person = application.Person
+pub type Trips = application.Trips
+pub type Trip = application.Trip
+pub type CampNames = application.CampNames
+
+// The parts of the results.
+pub type Outcome = allocation.Outcome
+pub type Itinerary = itinerary.Itinerary
+pub type Stay = itinerary.Stay
+pub type Defeat = planner.Defeat
+pub type Obstacle = turn.Obstacle
+pub type SetAside = entries.SetAside
+
+// What `draw` fails with.
+pub type Problem = problem.Problem
 
 pub data Input is Json {
   trail: Trail,
@@ -26,7 +60,7 @@ pub data Results is Json {
 
 // The same input and seed always give the same results. Fails with a Problem if the input has a
 // mistake.
-pub fn draw(input: Input, seed: Str) -> Results uses nothing {
+pub fn draw(input: Input, seed: Str) -> Results fails Problem uses nothing {
   // The input is refused just when it has a mistake.
   claim succeeds
     == (are_valid(input.trail, input.applications)

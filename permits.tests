@@ -1,14 +1,10 @@
 import random
 import tasks
-import time { Date }
-import ./application { Person, Trip }
-import ./model { model_date_mistakes, model_draw }
-import ./problem { Problem }
-import ./samples {
+import ./src/model { model_date_mistakes, model_draw }
+import ./src/samples {
   crew_at, first_date, july, last_date, party_of, random_input, redated_input, sample_trail,
   trip_from,
 }
-import ./trail { Camp, Km, Nights }
 
 fn draw_of(applications: [Application], crew_plans: [CrewStay] = []) -> Results {
   draw(Input { trail: sample_trail(), crew_plans, applications }, "spring")
