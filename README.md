@@ -110,6 +110,7 @@ Is Alder Flat really closed on 2026-07-01?
 
 [permits.stet](permits.stet) lists every type, and [src/problem.stet](src/problem.stet) has a case
 for each mistake. The input's fields are named as in the JSON below, and the results' as in `--json`.
+[examples/caller.stet](examples/caller.stet) uses them all.
 - Read JSON with `decode_strict`, as the command does. Plain `decode` skips a misspelled field, which
   could drop a closure or a crew.
 - A value that breaks its type's rule, such as a trip with no camps, is a `json.Error` when it's

@@ -1,6 +1,6 @@
 #!/usr/bin/env python3
 # Adds the library to a new project, as README.md says to, and runs the README's example there.
-# Then builds test/caller there, and compares it with the built command, $PROGRAM.
+# Then builds examples/caller.stet there, and compares it with the built command, $PROGRAM.
 import os
 import pathlib
 import re
@@ -25,7 +25,7 @@ blocks = dict(re.findall(r"^```(\w+)\n(.*?)^```$", section, re.MULTILINE | re.DO
 pathlib.Path("src/main.stet").write_text(blocks["stet"])
 assert stet("run") == blocks["text"], "the example prints what README.md shows"
 
-caller = (LIBRARY / "test/caller/main.stet").read_text()
+caller = (LIBRARY / "examples/caller.stet").read_text()
 pathlib.Path("src/main.stet").write_text(caller.replace("import permits", "import trail/permits"))
 stet("build", "--dev")
 
