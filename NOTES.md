@@ -1,18 +1,7 @@
 # Notes
 
 ## Open questions about the spec
-1. **Are people known by name, or by a number that the office checks?** Any text is accepted. So a
-   look-alike letter (Cyrillic о for o), a curly apostrophe, Turkish capitals or 00123 for 123 gets
-   a second chance, and two people with the same name share one. Matching more loosely would set
-   more strangers aside. The alternative is to accept only member numbers in one fixed form.
-2. **Who chooses an application's id?** It's trusted as the office's: any text, even empty or huge.
-   An applicant who chose it could make a set-aside notice begin like a winner's line, or swell the
-   results, which repeat it in each notice that names it. The alternative is a short, fixed form.
-3. **Are two lines for the same crew, camp and night one crew or two?** Both are counted, so a line
-   that's repeated takes room from hikers. The alternative is to refuse the overlap.
-4. **Is there a limit on how far a trip may move?** Only the season. If that's entered as ending in
-   9999, a trip that permits any date and never fits takes about 0.15 s. The alternative is a limit
-   on `days_earlier` and `days_later`, or on the season's length.
+None.
 
 ## Rules that must always hold
 1. My party gets every night of a trip, or none.
@@ -29,6 +18,11 @@
     seed.
 
 ## Other rules
+- A person is any text, matched as README.md says. Telling people apart beyond that is the office's
+  job: a look-alike letter, or 00123 for 123, is another person, and two people of one name are one.
+- Ids are the office's own, and may be any text, even an empty or a huge one.
+- Crew lines add up, even for the same crew, camp and night.
+- Only the season limits how far a trip may move, within the days that the party permitted.
 - When a person is on several applications, the one received first counts. The later ones are set
   aside before the draw, and don't use up the chance of the others on them. So someone can knock out
   another's application by listing them first, and the office should confirm that people agreed to

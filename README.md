@@ -145,6 +145,8 @@ these rules isn't caught,** such as the wrong day of the season, or the wrong ye
 of a closure or a stay. In a season that runs over the new year, a crew line from the season before
 may pass too.
 
+Crew lines add up, even for the same crew, camp and night, so a repeated line takes its room twice.
+
 A person is any text that identifies them, and a member number is safest. Case, invisible characters,
 surrounding spaces and how an accent was typed are ignored, and any run of spaces between words
 counts as one. Any other spelling is another person. Case follows Unicode's default rules, so "Işık"

@@ -151,6 +151,18 @@ test "a crew line has to have a night in a year of the season" with scenarios {
   })
 }
 
+test "a repeated crew line takes its room again" with scenarios {
+  with_tool(() => {
+    bridge = `{"crew": "Bridge repair", "size": 5,`
+    saws = crew_line("Saws", 2, "Cedar Pass", "2027-07-09", "2027-07-11")
+    expect run_changed(bridge, saws + `, {"crew": "Saws", "size": 2,`) == usual_draw()
+
+    // One such line leaves room for A-1 at Cedar Pass.
+    once = run_changed(bridge, `{"crew": "Saws", "size": 2,`)
+    expect once.exit_code == 0 and not once.stdout.contains("in place of Cedar Pass")
+  })
+}
+
 test "an empty party or application, or a negative distance, is refused" with scenarios {
   with_tool(() => {
     expect run_changed(`"size": 5`, `"size": 0`)
