@@ -142,8 +142,8 @@ year's file:
 
 One mistake is named at a time, and these come after all the others. **A wrong date that passes
 these rules isn't caught,** such as the wrong day of the season, or the wrong year on just one end
-of a closure or a stay. In a season that runs over the new year, a crew line from the season before
-may pass too.
+of a closure or a stay. Last year's capacity passes at a camp where a crew has stayed since then. In
+a season that runs over the new year, a crew line from the season before may pass too.
 
 Crew lines add up, even for the same crew, camp and night, so a repeated line takes its room twice.
 
