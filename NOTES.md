@@ -5,17 +5,24 @@ None.
 
 ## Rules that must always hold
 1. My party gets every night of a trip, or none.
-2. No camp holds more people on a night than its capacity, counting crews and hikers together.
+2. No camp holds more people on a night than its capacity, counting crews and hikers together,
+   after the draw and after every update.
 3. A crew always gets the room in its work plan.
 4. If my trip is altered, it's only in ways that I permitted, and no day is longer than my limit.
-5. Being listed on several applications gets me only one chance.
+5. Being listed on several applications gets me only one chance in the draw. After every update,
+   nobody is in two parties that hold permits or wait.
 6. If I lose, no trip that I permitted had room when my turn came, and I'm told which night it was.
 7. The same input and seed give the same draw, and an earlier loss never counts against me.
 8. No change of camp turns any of my days around, including my walks in and out.
 9. The input is refused just when it has a mistake. That includes a closure, a nightly capacity or a
-   crew line whose dates don't suit the season, as README.md defines it.
+   crew line whose dates don't suit the season, and a mistake in an update, as README.md defines them.
 10. A program that uses the library gets the same results as the command, for the same input and
     seed.
+11. A further update never rewrites the draw or an earlier update.
+12. I keep my permit, unchanged, unless I cancel or a closure revokes it.
+13. Nobody behind me on the waiting list is served while a trip that I permitted can be booked, and
+    I'm never left waiting while one can.
+14. No update books a night on or before its own date, or at a camp that's been closed for that night.
 
 ## Other rules
 - A person is any text, matched as README.md says. Telling people apart beyond that is the office's
@@ -43,3 +50,14 @@ None.
 - Camps at the same kilometer are neighbors of each other, and share their other neighbors.
 - Unlike a walk in or out, a day between two camps is 0 km after a change only if it was asked for
   as 0 km, and then it stays so.
+- A permit is held until it's cancelled or revoked, even once its trip is over, and a party waits
+  until it wins or cancels, even once its dates have passed. Either keeps its people from applying
+  again.
+- A party may cancel after it has set out. Its remaining nights are then given to others.
+- A party that's on the trail keeps its room on all of its nights, and is listed again by each closure
+  that affects it. Those on the trail are listed in the order that their permits were issued.
+- A revoked party starts again from its favorite trip. If it wins, its new permit is the latest issued.
+- An id is used up even if its application was set aside or cancelled. One that was set aside can't
+  be cancelled, and doesn't come back when the party that it clashed with cancels.
+- If one update has several mistakes, its date is named first. A late application's mistake stops the
+  run even if it would have been set aside.
