@@ -106,6 +106,7 @@ fn rebuild_defeat(defeat: Defeat) -> Defeat {
     :closed => Obstacle.closed
     :full => Obstacle.full
     :out_of_reach => Obstacle.out_of_reach
+    :too_late => Obstacle.too_late
   }
 
   Defeat { night: defeat.night, camp: defeat.camp, obstacle }

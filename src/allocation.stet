@@ -8,6 +8,7 @@ import ./itinerary { Itinerary }
 import ./ledger { Headcount, Ledger }
 import ./neighbors { Neighbors }
 import ./planner { Defeat, plan }
+import ./restrictions { Restrictions }
 import ./rules { crew_count, crews_fit, dates_suit_season, hiker_count, stays_at }
 import ./trail { Trail }
 import ./turn { Turn }
@@ -42,7 +43,7 @@ pub fn allocate(trail: Trail, crew_plans: [CrewStay], parties: [Application]) ->
     }
   }
 
-  neighbors = Neighbors.new(trail)
+  (neighbors, restrictions) = (Neighbors.new(trail), Restrictions.new())
   var booked = reserve_crews(trail, crew_plans), outcomes = List<Outcome>()
   check_dates(trail, crew_plans, booked)  // Every other mistake is named ahead of these.
   for at, party in parties {
@@ -57,7 +58,7 @@ pub fn allocate(trail: Trail, crew_plans: [CrewStay], parties: [Application]) ->
       }.is_served_by(outcome)
     }
 
-    outcome = choose_trip(Turn(trail, neighbors, booked, party, crew_plans, outcomes))
+    outcome = choose_trip(Turn(trail, neighbors, booked, restrictions, party, crew_plans, outcomes))
     if outcome.permit is some(permit) { reserve_trip(edit booked, trail, permit, party.party_size) }
     outcomes.push(outcome)
   }

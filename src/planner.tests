@@ -2,19 +2,24 @@ import ./application { Application, CampNames }
 import ./crews { CrewStay, reserve_crews }
 import ./itinerary { Stay }
 import ./neighbors { Neighbors }
+import ./restrictions { Restrictions }
 import ./samples { crew_at, july, july_nights, party_of, sample_trail, trip_from }
 import ./trail { Camp, Km, Trail }
+import ./update { Update }
 
-// Plans a trip for two people, around these crews.
+// Plans a trip for two people, around these crews and after these updates.
 fn plan_for_two(
   trip: Trip,
   crews: [CrewStay] = [],
   max_daily_km: Km = 60,
   trail: Trail = sample_trail(),
+  updates: [Update] = [],
 ) -> Plan {
+  var restrictions = Restrictions.new()
+  for update in updates { restrictions.record(update) }
   booked = reserve_crews(trail, crews)
   party = Application { ..party_of("a", 2, [trip]), max_daily_km }
-  plan(Turn(trail, Neighbors.new(trail), booked, party, crews, []), trip)
+  plan(Turn(trail, Neighbors.new(trail), booked, restrictions, party, crews, []), trip)
 }
 
 // Returns a plan as "2: Alder Birch" for a trip from July 2, or as "full at Birch on 3".
@@ -146,4 +151,27 @@ test "a night that a neighbor would have saved isn't blamed" {
 test "a long day that the party asked for isn't blamed" {
   planned = plan_for_two(flexible(["Cedar", "Elm"]), [crew_at("Elm", 4, 6, 6)], max_daily_km: 15)
   expect planned.summary() == "full at Elm on 6"
+}
+
+test "a night on or before an update's date is too late, but the trip may move past it" {
+  updates = [Update { on: july(5), cancel: "b" }]
+  trip = Trip { ..trip_from(5, ["Alder", "Birch"]), days_earlier: 3, allows_neighbors: true }
+  expect plan_for_two(trip, updates: updates).summary() == "too_late at Alder on 5"
+  expect plan_for_two(Trip { ..trip, days_later: 3 }, updates: updates).summary()
+    == "6: Alder Birch"
+
+  // A trip that has to move is altered, so the daily limit binds it.
+  expect plan_for_two(Trip { ..trip, days_later: 3 }, max_daily_km: 9, updates: updates).summary()
+    == "too_late at Alder on 5"
+}
+
+test "being too late is named ahead of any other reason" {
+  var trail = sample_trail()
+  trail.season.first = july(2)
+  trail.camps["Alder"].closures.push(july_nights(2, 2))
+  day = each(1, 2, 3)  // out of season, closed and full
+  updates = [Update { on: july(3), cancel: "b" }]
+  expect plan_for_two(trip_from(day, ["Alder"]), [crew_at("Alder", 4, 3, 3)], 60, trail, updates)
+      .summary()
+    == "too_late at Alder on {day}"
 }

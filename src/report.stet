@@ -60,4 +60,5 @@ table predicate(obstacle: Obstacle) -> Str {
   :closed        => "is closed"
   :full          => "has too little room"
   :out_of_reach  => "has room, but no permitted route leads through it"
+  :too_late      => "can no longer be booked"
 }

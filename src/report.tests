@@ -37,6 +37,7 @@ test "a report gives every reason, distance to the meter, change and notice" {
     "  choice 2, defeated by 2027-07-03: Elm is closed",
     "  choice 3, defeated by 2027-07-03: Elm has too little room",
     "  choice 4, defeated by 2027-07-03: Elm has room, but no permitted route leads through it",
+    "  choice 5, defeated by 2027-07-03: Elm can no longer be booked",
     "2. b, party of 2: granted",
     "  choice 1, 2 days earlier, from South",
     "    2027-07-05  10.001 km to Alder",

@@ -6,6 +6,7 @@ import ./application { Application }
 import ./crews { CrewStay }
 import ./ledger { Ledger }
 import ./neighbors { Neighbors }
+import ./restrictions { Restrictions }
 import ./trail { Km, Trail, distance }
 import ./turn_rules { Situation }
 
@@ -13,6 +14,7 @@ pub type Turn {
   pub readonly trail: read Trail,
   pub readonly neighbors: read Neighbors,
   pub readonly booked: read Ledger,
+  pub readonly restrictions: read Restrictions,
   pub readonly party: read Application,
   crew_plans: ProofOnly<List<CrewStay>>,
   earlier: ProofOnly<List<Outcome>>,
@@ -24,11 +26,12 @@ pub fn Turn.new(
   trail: Trail,
   neighbors: Neighbors,
   booked: Ledger,
+  restrictions: Restrictions,
   party: Application,
   crew_plans: [CrewStay],
   earlier: [Outcome],
 ) -> Turn {
-  from trail, neighbors, booked, party
+  from trail, neighbors, booked, restrictions, party
 
   proved require neighbors.are_those_of(trail)
   proved require booked.holds_only(crew_plans, earlier)
@@ -37,6 +40,7 @@ pub fn Turn.new(
     trail,
     neighbors,
     booked,
+    restrictions,
     party,
     crew_plans: proof_only(crew_plans),
     earlier: proof_only(earlier),
@@ -53,12 +57,14 @@ pub type Obstacle is Json =
   | closed
   | full          // too few places are left for the whole party
   | out_of_reach  // there's room, but no permitted route leads through it
+  | too_late      // the night is on or before the date of the update
 
 // Looks at the camp alone, and not at the way there.
 pub fn Turn.obstacle(self, camp: Str, night: Date) -> Obstacle? {
   claim (result is none) == @situation().can_stay(camp, night)
   claim (result else :out_of_reach) == @situation().obstacle_at(camp, night)
 
+  if @restrictions.is_too_late(night) { return :too_late }
   if not @trail.season.has(night) { return :out_of_season }
   if @trail.camp(camp).is_closed(night) { return :closed }
   if @booked.room_at(@trail, camp, night) < @party.party_size { return :full }
