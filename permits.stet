@@ -13,14 +13,17 @@ import ./src/entry_rules { are_notices_for, entrants, may_go_before }
 import ./src/itinerary
 import ./src/ledger
 import ./src/lottery { draw_order }
+import ./src/office { apply_updates }
 import ./src/planner
 import ./src/problem
+import ./src/roster { screen_updates }
 import ./src/rules {
   answers, are_valid, crew_count, crews_fit, dates_suit_season, hiker_count, share_a_person,
 }
 import ./src/trail
 import ./src/turn
 import ./src/turn_rules { Situation }
+import ./src/update
 
 // The parts of the input.
 pub type Trail = trail.Trail
@@ -35,6 +38,7 @@ pub type Person = application.Person
 pub type Trips = application.Trips
 pub type Trip = application.Trip
 pub type CampNames = application.CampNames
+pub type Update = update.Update
 
 // The parts of the results.
 pub type Outcome = allocation.Outcome
@@ -43,6 +47,8 @@ pub type Stay = itinerary.Stay
 pub type Defeat = planner.Defeat
 pub type Obstacle = turn.Obstacle
 pub type SetAside = entries.SetAside
+pub type AfterDraw = office.AfterDraw
+pub type UpdateReport = office.UpdateReport
 
 // What `draw` fails with.
 pub type Problem = problem.Problem
@@ -51,11 +57,13 @@ pub data Input is Json {
   trail: Trail,
   crew_plans: List<CrewStay> = [],
   applications: List<Application>,  // in the order that they were received
+  updates: List<Update> = [],       // what has happened since the draw, in order
 }
 
 pub data Results is Json {
-  drawn: List<Outcome>,       // in the order of the draw
-  set_aside: List<SetAside>,  // in the order that they were received
+  drawn: List<Outcome>,           // in the order of the draw
+  set_aside: List<SetAside>,      // in the order that they were received
+  after_draw: AfterDraw? = none,  // none if there are no updates
 }
 
 // The same input and seed always give the same results. Fails with a Problem if the input has a
@@ -149,8 +157,11 @@ pub fn draw(input: Input, seed: Str) -> Results fails Problem uses nothing {
   check_applications(input.trail, input.applications)
   entries = admit(input.applications)
   parties = draw_order(entries.entered, seed)
-  drawn = allocate(input.trail, input.crew_plans, parties)
-  prove identical(drawn.map(outcome => outcome.application), parties.map(party => party.id))
+  allocation = allocate(input.trail, input.crew_plans, parties)
+  prove identical(
+    allocation.outcomes.map(outcome => outcome.application),
+    parties.map(party => party.id),
+  )
   prove every party in parties {
     any received in input.applications { identical(received, party) }
   }
@@ -160,7 +171,13 @@ pub fn draw(input: Input, seed: Str) -> Results fails Problem uses nothing {
   }
 
   proof permutation_map(parties, entries.entered, party => party.id)
-  Results { drawn, set_aside: entries.set_aside }
+  var after_draw: AfterDraw? = none
+  if not input.updates.is_empty() {
+    screen_updates(input.trail, entries.entered, input.updates)
+    after_draw = apply_updates(input.trail, input.crew_plans, parties, allocation, input.updates)
+  }
+
+  Results { drawn: take allocation.outcomes, set_aside: entries.set_aside, after_draw }
 }
 
 spec fn Input.is_of_another_year(self, nights: Nights) -> Bool {

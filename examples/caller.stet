@@ -31,6 +31,10 @@ fn details(problem: Problem) -> Text {
     :closure_out_of_season(camp, first) => "closure_out_of_season {camp}, {first}"
     :capacity_out_of_season(camp, night) => "capacity_out_of_season {camp}, {night}"
     :crew_in_wrong_year(crew, first) => "crew_in_wrong_year {crew}, {first}"
+    :in_update(number, mistake) => "in_update {number}, {details(mistake)}"
+    :date_out_of_order(on, previous) => "date_out_of_order {on}, {previous}"
+    :date_after_season(on) => "date_after_season {on}"
+    :nothing_to_cancel(id) => "nothing_to_cancel {id}"
   }
 }
 

@@ -22,22 +22,30 @@ pub data Outcome is Json {
   permit: Itinerary?,     // for the trip after those, or none if they all failed
 }
 
+pub data Allocation {
+  outcomes: List<Outcome>,
+  booked: Ledger,  // the room that the crews and the winners hold
+}
+
 // Reserves the crews' room first, and then returns an outcome for each party, in the same order.
-pub fn allocate(trail: Trail, crew_plans: [CrewStay], parties: [Application]) -> List<Outcome> {
+pub fn allocate(trail: Trail, crew_plans: [CrewStay], parties: [Application]) -> Allocation {
   claim succeeds == (crews_fit(trail, crew_plans) and dates_suit_season(trail, crew_plans))
-  claim if succeeds { result.size == parties.size }
+  claim if succeeds { result.outcomes.size == parties.size }
   claim if succeeds {
-    every at, outcome in result {
-      Situation { trail, crew_plans, earlier: result[..at], party: parties[at] }.is_served_by(
-        outcome
-      )
+    every at, outcome in result.outcomes {
+      Situation {
+        trail,
+        crew_plans,
+        earlier: result.outcomes[..at],
+        party: parties[at],
+      }.is_served_by(outcome)
     }
   }
 
   claim if succeeds {
     every name, camp in trail.camps {
       every night: Date {
-        crew_count(crew_plans, name, night) + hiker_count(result, name, night)
+        crew_count(crew_plans, name, night) + hiker_count(result.outcomes, name, night)
           <= camp.capacity_on(night)
       }
     }
@@ -63,10 +71,10 @@ pub fn allocate(trail: Trail, crew_plans: [CrewStay], parties: [Application]) ->
     outcomes.push(outcome)
   }
 
-  outcomes
+  Allocation { outcomes, booked }
 }
 
-fn choose_trip(turn: Turn) -> Outcome {
+pub fn choose_trip(turn: Turn) -> Outcome {
   claim turn.situation().is_served_by(result)
   claim if result.permit is some(permit) {
     every stay in permit.stays { turn.situation().can_stay(stay.camp, stay.night) }
@@ -91,7 +99,7 @@ fn choose_trip(turn: Turn) -> Outcome {
   outcome
 }
 
-fn reserve_trip(edit booked: Ledger, trail: Trail, permit: Itinerary, party_size: Headcount) {
+pub fn reserve_trip(edit booked: Ledger, trail: Trail, permit: Itinerary, party_size: Headcount) {
   proved require every stay in permit.stays {
     booked.has_room(trail, stay.camp, stay.night, party_size)
   }
@@ -108,4 +116,8 @@ fn reserve_trip(edit booked: Ledger, trail: Trail, permit: Itinerary, party_size
   }
 
   for stay in permit.stays { booked.reserve(trail, stay.camp, stay.night, party_size) }
+}
+
+pub fn release_trip(edit booked: Ledger, permit: Itinerary, party_size: Headcount) {
+  for stay in permit.stays { booked.release(stay.camp, stay.night, party_size) }
 }

@@ -8,7 +8,7 @@ test "a party that doesn't fit leaves the room to a smaller one" {
   trail = sample_trail()
   trip = trip_from(2, ["Alder"])
   parties = [party_of("a", 2, [trip]), party_of("b", 2, [trip]), party_of("c", 1, [trip])]
-  expect winners(allocate(trail, [crew_at("Alder", 1, 2, 2)], parties)) == ["a", "c"]
+  expect winners(allocate(trail, [crew_at("Alder", 1, 2, 2)], parties).outcomes) == ["a", "c"]
 }
 
 test "a defeated party holds none of its nights" {
@@ -20,7 +20,7 @@ test "a defeated party holds none of its nights" {
       party_of("b", 4, [trip_from(2, ["Alder", "Birch"])]),
       party_of("c", 4, [trip_from(2, ["Alder"])]),
     ],
-  )
+  ).outcomes
   expect winners(outcomes) == ["a", "c"]
   expect outcomes[1].defeats == [Defeat { night: july(3), camp: "Birch", obstacle: :full }]
 }
@@ -35,7 +35,7 @@ test "a party gets the first alternative that fits, and no other" {
       party_of("b", 4, alternatives.map(camp => trip_from(2, [camp]))),
       party_of("c", 4, [trip_from(2, ["Cedar"])]),
     ],
-  )
+  ).outcomes
   expect winners(outcomes) == ["a", "b", "c"]
   expect outcomes[1].defeats == [Defeat { night: july(2), camp: "Alder", obstacle: :full }]
   expect outcomes[1].permit is some(permit) and permit.stays[0].camp == "Birch"

@@ -64,6 +64,11 @@ pub fn Ledger.reserve(edit self, trail: Trail, camp: Str, night: Date, people: H
   @camps.get_or_insert(camp, Bookings {}).hikers.get_or_insert(night, 0) += people
 }
 
+// Gives back what `reserve` took.
+pub fn Ledger.release(edit self, camp: Str, night: Date, people: Headcount) {
+  @camps[camp].hikers[night] -= people
+}
+
 pub fn Ledger.reserve_stay(edit self, trail: Trail, stay: CrewStay) {
   proved require every night: Date {
     if stay.nights.has(night) { @has_room(trail, stay.camp, night, stay.size) }

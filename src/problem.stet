@@ -11,6 +11,11 @@ pub type Problem =
   | closure_out_of_season(camp: Text, first_night: Date)
   | capacity_out_of_season(camp: Text, night: Date)
   | crew_in_wrong_year(crew: Text, first_night: Date)
+  | in_update(number: Int, mistake: Problem)  // The first update is number 1.
+  // The rest are only found in an update.
+  | date_out_of_order(on: Date, previous: Date)
+  | date_after_season(on: Date)
+  | nothing_to_cancel(application: Text)
 
 Problem is Shown {
   fn text(self) -> Text {
@@ -27,6 +32,10 @@ Problem is Shown {
         "camp \"{camp}\": the capacity for {night} is outside the season, with no crew there"
       :crew_in_wrong_year(crew, first) =>
         "crew \"{crew}\": the stay from {first} has no night in any year of the season"
+      :in_update(number, mistake) => "update {number}: {mistake}"
+      :date_out_of_order(on, previous) => "{on} is before the previous update's date, {previous}"
+      :date_after_season(on) => "{on} is after the season's last night"
+      :nothing_to_cancel(id) => "application \"{id}\" neither holds a permit nor is waiting"
     }
   }
 }

@@ -1,0 +1,100 @@
+// Keeps the permits and the waiting list after the draw, through one update at a time.
+import json { Json }
+import time { Date }
+import ./allocation { Allocation, Outcome, choose_trip, release_trip, reserve_trip }
+import ./application { Application }
+import ./crews { CrewStay }
+import ./ledger { Ledger }
+import ./neighbors { Neighbors }
+import ./restrictions { Restrictions }
+import ./trail { Trail }
+import ./turn { Turn }
+import ./update { Update }
+
+pub data AfterDraw is Json {
+  updates: List<UpdateReport>,
+  permits: List<Outcome>,  // those that are now held, in order of issue
+  waiting: List<Text>,     // ids, in the order of their turns
+}
+
+pub data UpdateReport is Json {
+  on: Date,
+  turns: List<Outcome>,  // of each party that won, in order
+}
+
+type Office {
+  trail: read Trail,
+  crew_plans: [CrewStay],
+  neighbors: Neighbors,
+  booked: Ledger,
+  restrictions: Restrictions,
+  permits: List<Outcome>,
+  waiting: List<read Application>,
+}
+
+// `parties` are in the order of the draw, and the updates have been screened.
+pub fn apply_updates(
+  trail: Trail,
+  crew_plans: [CrewStay],
+  parties: [Application],
+  allocation: Allocation,
+  updates: [Update],
+) -> AfterDraw {
+  var office = Office {
+    trail,
+    crew_plans,
+    neighbors: Neighbors.new(trail),
+    booked: allocation.booked,
+    restrictions: Restrictions.new(),
+    permits: [],
+    waiting: [],
+  }
+
+  for at, outcome in allocation.outcomes {
+    if outcome.permit is none {
+      office.waiting.push(parties[at])
+    } else {
+      office.permits.push(outcome)
+    }
+  }
+
+  var reports = List<UpdateReport>()
+  for update in updates { reports.push(office.apply(update)) }
+
+  AfterDraw {
+    updates: reports,
+    permits: office.permits,
+    waiting: office.waiting.map(party => party.id),
+  }
+}
+
+fn Office.apply(edit self, update: Update) -> UpdateReport {
+  @restrictions.record(update)
+  withdrawn = @permits.filter(outcome => outcome.application == update.cancel)
+  @permits.retain(outcome => outcome.application != update.cancel)
+  for outcome in withdrawn {
+    if outcome.permit is some(permit) { release_trip(edit @booked, permit, outcome.party_size) }
+  }
+
+  @waiting.retain(party => party.id != update.cancel)
+  UpdateReport { on: update.on, turns: @give_turns() }
+}
+
+// Room only shrinks during the turns, so one round leaves nobody waiting who could be served.
+fn Office.give_turns(edit self) -> List<Outcome> {
+  queue = replace(edit @waiting, [])
+  var turns = List<Outcome>()
+  for party in queue {
+    turn = Turn(@trail, @neighbors, @booked, @restrictions, party, @crew_plans, @permits)
+    outcome = choose_trip(turn)
+    if outcome.permit is some(permit) {
+      reserve_trip(edit @booked, @trail, permit, party.party_size)
+      @permits.push(outcome)
+      turns.push(outcome)
+    } else {
+      @waiting.push(party)
+    }
+  }
+
+  turns
+}

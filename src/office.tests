@@ -1,0 +1,77 @@
+import ../permits { Input, Problem, draw }
+import ./samples { july, party_of, sample_trail, trip_from }
+
+// With the seed "spring", these are drawn in the order B, C, A, D, E.
+fn after(applications: [Application], updates: [Update]) -> AfterDraw {
+  draw(Input { trail: sample_trail(), applications, updates }, "spring").after_draw
+    else panic("there are updates")
+}
+
+fn at_alder(id: Str, party_size: u8 = 4, day: Int = 10) -> Application {
+  party_of(id, party_size, [trip_from(day, ["Alder"])])
+}
+
+fn cancel(day: Int, id: Str) -> Update { Update { on: july(day), cancel: id } }
+
+fn ids(outcomes: [Outcome]) -> List<Text> { outcomes.map(outcome => outcome.application) }
+
+test "without updates, nothing comes after the draw" {
+  expect draw(Input { trail: sample_trail(), applications: [at_alder("A")] }, "spring").after_draw
+    is none
+}
+
+test "cancelled room goes to the first party that it fits, and the others keep their places" {
+  parties = [at_alder("A"), at_alder("B", 2), at_alder("C", 2), at_alder("D", 2), at_alder("E", 2)]
+  now = after(parties, [cancel(1, "B")])
+  expect ids(now.updates[0].turns) == ["D"]
+  expect ids(now.permits) == ["C", "D"] and now.waiting == ["A", "E"]
+}
+
+test "a party may leave the waiting list" {
+  now = after([at_alder("A"), at_alder("B"), at_alder("C")], [cancel(1, "C"), cancel(1, "B")])
+  expect now.updates.map(report => ids(report.turns)) == [[], ["A"]]
+  expect ids(now.permits) == ["A"] and now.waiting.is_empty()
+}
+
+test "a permit is never upgraded" {
+  second_best = party_of("C", 4, [trip_from(10, ["Alder"]), trip_from(10, ["Birch"])])
+  now = after([at_alder("B"), second_best], [cancel(1, "B")])
+  expect now.updates[0].turns.is_empty()
+  expect now.permits.map(outcome => outcome.defeats.size) == [1]
+}
+
+test "a party that cancels on the trail frees the nights that are still to come" {
+  long = party_of("B", 4, [trip_from(9, ["Alder", "Alder", "Alder"])])
+  now = after([long, at_alder("C", day: 10), at_alder("A", day: 11)], [cancel(10, "B")])
+  expect ids(now.permits) == ["A"] and now.waiting == ["C"]
+}
+
+test "an update's date is from the previous one's to the season's last night" {
+  parties = [at_alder("A"), at_alder("B"), at_alder("C")]
+  expect after(parties, [cancel(20, "A"), cancel(20, "B")]).waiting == ["C"]
+  expect after(parties, [cancel(21, "A")]) fails Problem.in_update(1, :date_after_season(_))
+  expect after(parties, [
+    cancel(1, "A"),
+    cancel(5, "B"),
+    cancel(4, "Z"),
+    cancel(21, "Z"),
+  ]) fails problem and problem == Problem.in_update(3, :date_out_of_order(july(4), july(5)))
+}
+
+test "only a party that holds a permit or waits can cancel" {
+  parties = [at_alder("A"), at_alder("B"), Application { ..at_alder("A"), id: "set aside" }]
+  id = each("B", "b", "set aside")
+  expect after(parties, [cancel(1, "B"), cancel(2, id)]) fails problem
+    and problem == Problem.in_update(2, :nothing_to_cancel(id))
+}
+
+test "the draw's own mistakes are named ahead of an update's" {
+  expect after([at_alder("A"), at_alder("A")], [cancel(1, "Z")]) fails Problem.repeated_id("A")
+
+  var trail = sample_trail()
+  trail.camps["Elm"].nightly_capacity[july(21)] = 1
+  expect draw(
+    Input { trail, applications: [], updates: [cancel(1, "Z")] },
+    "spring",
+  ) fails Problem.capacity_out_of_season("Elm", _)
+}
