@@ -173,8 +173,9 @@ pub fn draw(input: Input, seed: Str) -> Results fails Problem uses nothing {
   proof permutation_map(parties, entries.entered, party => party.id)
   var after_draw: AfterDraw? = none
   if not input.updates.is_empty() {
-    screen_updates(input.trail, entries.entered, input.updates)
-    after_draw = apply_updates(input.trail, input.crew_plans, parties, allocation, input.updates)
+    notices = screen_updates(input.trail, input.applications, entries.entered, input.updates)
+    after_draw =
+      apply_updates(input.trail, input.crew_plans, parties, allocation, input.updates, notices)
   }
 
   Results { drawn: take allocation.outcomes, set_aside: entries.set_aside, after_draw }

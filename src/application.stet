@@ -76,7 +76,7 @@ pub fn check_applications(trail: Trail, applications: [Application]) {
   }
 }
 
-fn check_places(trail: Trail, id: Str, trip: Trip) {
+pub fn check_places(trail: Trail, id: Str, trip: Trip) {
   claim succeeds == is_on_trail(trail, trip)
 
   for name in [trip.start, trip.finish] {

@@ -60,7 +60,7 @@ pub fn admit(applications: [Application]) -> Entries {
   Entries { entered, set_aside }
 }
 
-fn find_repeat(entered_on: Map<Text, Str>, party: Application) -> SetAside? {
+pub fn find_repeat(entered_on: Map<Text, Str>, party: Application) -> SetAside? {
   claim (result is not none) == any person in party.people { entered_on.has(person_key(person)) }
   claim if result is some(repeat) {
     repeat.application == party.id
@@ -77,7 +77,7 @@ fn find_repeat(entered_on: Map<Text, Str>, party: Application) -> SetAside? {
   none
 }
 
-fn record_people(edit entered_on: Map<Text, Str>, party: Application) {
+pub fn record_people(edit entered_on: Map<Text, Str>, party: Application) {
   from party
 
   claim every key: Text {

@@ -4,6 +4,7 @@ import time { Date }
 import ./allocation { Allocation, Outcome, choose_trip, release_trip, reserve_trip }
 import ./application { Application }
 import ./crews { CrewStay }
+import ./entries { SetAside }
 import ./ledger { Ledger }
 import ./neighbors { Neighbors }
 import ./restrictions { Restrictions }
@@ -19,7 +20,8 @@ pub data AfterDraw is Json {
 
 pub data UpdateReport is Json {
   on: Date,
-  turns: List<Outcome>,  // of each party that won, in order
+  set_aside: List<SetAside>,
+  turns: List<Outcome>,  // of each party that won or has just joined the list, in order
 }
 
 type Office {
@@ -32,13 +34,14 @@ type Office {
   waiting: List<read Application>,
 }
 
-// `parties` are in the order of the draw, and the updates have been screened.
+// `parties` are in the order of the draw, and `notices` are from screening the updates.
 pub fn apply_updates(
   trail: Trail,
   crew_plans: [CrewStay],
   parties: [Application],
   allocation: Allocation,
   updates: [Update],
+  notices: [SetAside?],
 ) -> AfterDraw {
   var office = Office {
     trail,
@@ -59,7 +62,7 @@ pub fn apply_updates(
   }
 
   var reports = List<UpdateReport>()
-  for update in updates { reports.push(office.apply(update)) }
+  for at, update in updates { reports.push(office.apply(update, notices[at])) }
 
   AfterDraw {
     updates: reports,
@@ -68,7 +71,9 @@ pub fn apply_updates(
   }
 }
 
-fn Office.apply(edit self, update: Update) -> UpdateReport {
+fn Office.apply(edit self, update: Update, notice: SetAside?) -> UpdateReport {
+  from update
+
   @restrictions.record(update)
   withdrawn = @permits.filter(outcome => outcome.application == update.cancel)
   @permits.retain(outcome => outcome.application != update.cancel)
@@ -77,11 +82,21 @@ fn Office.apply(edit self, update: Update) -> UpdateReport {
   }
 
   @waiting.retain(party => party.id != update.cancel)
-  UpdateReport { on: update.on, turns: @give_turns() }
+  var newcomers = Set<Text>()
+  if update.application is some(party) and notice is none {
+    @waiting.push(party)
+    newcomers.add(party.id)
+  }
+
+  UpdateReport {
+    on: update.on,
+    set_aside: if notice is some(repeat) { [repeat] } else { [] },
+    turns: @give_turns(newcomers),
+  }
 }
 
 // Room only shrinks during the turns, so one round leaves nobody waiting who could be served.
-fn Office.give_turns(edit self) -> List<Outcome> {
+fn Office.give_turns(edit self, newcomers: Set<Text>) -> List<Outcome> {
   queue = replace(edit @waiting, [])
   var turns = List<Outcome>()
   for party in queue {
@@ -90,10 +105,11 @@ fn Office.give_turns(edit self) -> List<Outcome> {
     if outcome.permit is some(permit) {
       reserve_trip(edit @booked, @trail, permit, party.party_size)
       @permits.push(outcome)
-      turns.push(outcome)
     } else {
       @waiting.push(party)
     }
+
+    if outcome.permit is not none or newcomers.has(party.id) { turns.push(outcome) }
   }
 
   turns

@@ -1,3 +1,4 @@
+import ./application { Trip }
 import ../permits { Input, Problem, draw }
 import ./samples { july, party_of, sample_trail, trip_from }
 
@@ -12,6 +13,8 @@ fn at_alder(id: Str, party_size: u8 = 4, day: Int = 10) -> Application {
 }
 
 fn cancel(day: Int, id: Str) -> Update { Update { on: july(day), cancel: id } }
+
+fn late(day: Int, party: Application) -> Update { Update { on: july(day), application: party } }
 
 fn ids(outcomes: [Outcome]) -> List<Text> { outcomes.map(outcome => outcome.application) }
 
@@ -74,4 +77,60 @@ test "the draw's own mistakes are named ahead of an update's" {
     Input { trail, applications: [], updates: [cancel(1, "Z")] },
     "spring",
   ) fails Problem.capacity_out_of_season("Elm", _)
+}
+
+test "a late application joins the end of the list, whatever its losses" {
+  unlucky = Application { ..at_alder("L"), earlier_losses: 999 }
+  now = after([at_alder("B"), at_alder("C")], [late(1, unlucky), cancel(2, "B")])
+  expect now.updates.map(report => ids(report.turns)) == [["L"], ["C"]]
+  expect now.updates[0].turns[0].defeats[0].obstacle == :full
+  expect ids(now.permits) == ["C"] and now.waiting == ["L"]
+}
+
+test "a late application that fits is granted at once" {
+  now = after([at_alder("B"), at_alder("C")], [late(1, at_alder("L", day: 11))])
+  expect ids(now.updates[0].turns) == ["L"]
+  expect ids(now.permits) == ["B", "L"] and now.waiting == ["C"]
+}
+
+test "a late application is set aside until its people's other party cancels" {
+  other = each("B", "C", "L")  // one that won, one that waits and one that came late
+  person = " LEADER  of {other}"
+  again = Application { ..at_alder("M", day: 15), people: ["mo", person] }
+  now = after(
+    [at_alder("B"), at_alder("C")],
+    [
+      late(1, at_alder("L")),
+      late(1, again),
+      cancel(2, other),
+      late(3, Application { ..again, id: "N" }),
+    ],
+  )
+  expect now.updates[1].set_aside == [SetAside { application: "M", person, entered_on: other }]
+  expect now.updates[1].turns.is_empty()
+  expect now.updates[3].set_aside.is_empty() and ids(now.permits).last() == "N"
+}
+
+test "an id can't be used again, even if it was set aside or cancelled" {
+  parties = [at_alder("A"), at_alder("B"), Application { ..at_alder("A"), id: "C" }]
+  earlier: List<Update> = [
+    cancel(1, "B"),
+    late(1, at_alder("L")),
+    late(1, Application { ..at_alder("L"), id: "M" }),
+  ]
+  id = each("A", "B", "C", "L", "M")
+  expect after(parties, earlier + [late(2, at_alder(id))]) fails problem
+    and problem == Problem.in_update(4, :repeated_id(id))
+}
+
+test "a late application's places are checked, even if it would be set aside" {
+  (party, trip) = (Application { ..at_alder("A"), id: "L" }, trip_from(10, ["Alder"]))
+  (wrong, mistake) = each(
+    (trip_from(10, ["Alder", "Fir"]), Problem.unknown_camp("L", "Fir")),
+    (Trip { ..trip, finish: "West" }, Problem.unknown_trailhead("L", "West")),
+  )
+  expect after(
+    [at_alder("A")],
+    [late(1, Application { ..party, trips: [trip, wrong] })],
+  ) fails problem and problem == Problem.in_update(1, mistake)
 }
