@@ -39,6 +39,7 @@ pub type Trips = application.Trips
 pub type Trip = application.Trip
 pub type CampNames = application.CampNames
 pub type Update = update.Update
+pub type Closure = update.Closure
 
 // The parts of the results.
 pub type Outcome = allocation.Outcome

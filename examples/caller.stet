@@ -35,6 +35,7 @@ fn details(problem: Problem) -> Text {
     :date_out_of_order(on, previous) => "date_out_of_order {on}, {previous}"
     :date_after_season(on) => "date_after_season {on}"
     :nothing_to_cancel(id) => "nothing_to_cancel {id}"
+    :unknown_closure_camp(camp) => "unknown_closure_camp {camp}"
   }
 }
 

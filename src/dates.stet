@@ -20,18 +20,19 @@ pub fn check_dates(trail: Trail, plans: [CrewStay], booked: Ledger) {
   }
 
   for name, camp in trail.camps {
-    for closure in camp.closures {
-      if not overlap(closure, trail.season) {
-        fail Problem.closure_out_of_season(name, closure.first)
-      }
-    }
-
+    for closure in camp.closures { check_closure(trail, name, closure) }
     for night, capacity in camp.nightly_capacity {
       if not trail.season.has(night) and booked.room_at(trail, name, night) == capacity {
         fail Problem.capacity_out_of_season(name, night)
       }
     }
   }
+}
+
+pub fn check_closure(trail: Trail, camp: Str, nights: Nights) {
+  claim succeeds == share_a_night(nights, trail.season)
+
+  if not overlap(nights, trail.season) { fail Problem.closure_out_of_season(camp, nights.first) }
 }
 
 fn overlap(a: Nights, b: Nights) -> Bool {

@@ -10,7 +10,7 @@ import ./neighbors { Neighbors }
 import ./restrictions { Restrictions }
 import ./trail { Trail }
 import ./turn { Turn }
-import ./update { Update }
+import ./update { Effect, Update }
 
 pub data AfterDraw is Json {
   updates: List<UpdateReport>,
@@ -20,6 +20,8 @@ pub data AfterDraw is Json {
 
 pub data UpdateReport is Json {
   on: Date,
+  revoked: List<Text>,   // ids, in the order that their permits were issued
+  on_trail: List<Text>,  // the same
   set_aside: List<SetAside>,
   turns: List<Outcome>,  // of each party that won or has just joined the list, in order
 }
@@ -28,6 +30,7 @@ type Office {
   trail: read Trail,
   crew_plans: [CrewStay],
   neighbors: Neighbors,
+  parties: Map<Text, read Application>,  // by id
   booked: Ledger,
   restrictions: Restrictions,
   permits: List<Outcome>,
@@ -47,6 +50,7 @@ pub fn apply_updates(
     trail,
     crew_plans,
     neighbors: Neighbors.new(trail),
+    parties: Map(),
     booked: allocation.booked,
     restrictions: Restrictions.new(),
     permits: [],
@@ -54,6 +58,7 @@ pub fn apply_updates(
   }
 
   for at, outcome in allocation.outcomes {
+    office.parties[outcome.application] = parties[at]
     if outcome.permit is none {
       office.waiting.push(parties[at])
     } else {
@@ -75,29 +80,47 @@ fn Office.apply(edit self, update: Update, notice: SetAside?) -> UpdateReport {
   from update
 
   @restrictions.record(update)
-  withdrawn = @permits.filter(outcome => outcome.application == update.cancel)
-  @permits.retain(outcome => outcome.application != update.cancel)
-  for outcome in withdrawn {
-    if outcome.permit is some(permit) { release_trip(edit @booked, permit, outcome.party_size) }
-  }
+  (revoked, on_trail) = (@holders(update, :revoked), @holders(update, :on_trail))
+  @withdraw_permits(update)
 
-  @waiting.retain(party => party.id != update.cancel)
-  var newcomers = Set<Text>()
+  var queue = revoked.map(id => @parties[id]), newcomers = Set.of(revoked)
+  queue.extend(@waiting)
+  queue.retain(party => party.id != update.cancel)
   if update.application is some(party) and notice is none {
-    @waiting.push(party)
+    @parties[party.id] = party
+    queue.push(party)
     newcomers.add(party.id)
   }
 
   UpdateReport {
     on: update.on,
+    revoked,
+    on_trail,
     set_aside: if notice is some(repeat) { [repeat] } else { [] },
-    turns: @give_turns(newcomers),
+    turns: @give_turns(queue, newcomers),
+  }
+}
+
+// The ids of the parties whose permits the update has this effect on, in order of issue.
+fn Office.holders(self, update: Update, effect: Effect) -> List<Text> {
+  @permits
+    .filter(outcome => update.effect_on(outcome) == effect)
+    .map(outcome => outcome.application)
+}
+
+fn Office.withdraw_permits(edit self, update: Update) {
+  withdrawn = @permits.filter(outcome => update.effect_on(outcome) is :cancelled | :revoked)
+  @permits.retain(outcome => update.effect_on(outcome) is :untouched | :on_trail)
+  for outcome in withdrawn {
+    if outcome.permit is some(permit) { release_trip(edit @booked, permit, outcome.party_size) }
   }
 }
 
 // Room only shrinks during the turns, so one round leaves nobody waiting who could be served.
-fn Office.give_turns(edit self, newcomers: Set<Text>) -> List<Outcome> {
-  queue = replace(edit @waiting, [])
+fn Office.give_turns(edit self, queue: [read Application], newcomers: Set<Text>) -> List<Outcome> {
+  from queue
+
+  @waiting.clear()
   var turns = List<Outcome>()
   for party in queue {
     turn = Turn(@trail, @neighbors, @booked, @restrictions, party, @crew_plans, @permits)

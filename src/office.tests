@@ -1,6 +1,7 @@
 import ./application { Trip }
 import ../permits { Input, Problem, draw }
-import ./samples { july, party_of, sample_trail, trip_from }
+import ./samples { july, july_nights, party_of, sample_trail, trip_from }
+import ./update { Closure }
 
 // With the seed "spring", these are drawn in the order B, C, A, D, E.
 fn after(applications: [Application], updates: [Update]) -> AfterDraw {
@@ -15,6 +16,10 @@ fn at_alder(id: Str, party_size: u8 = 4, day: Int = 10) -> Application {
 fn cancel(day: Int, id: Str) -> Update { Update { on: july(day), cancel: id } }
 
 fn late(day: Int, party: Application) -> Update { Update { on: july(day), application: party } }
+
+fn close(day: Int, camp: Str, first: Int, last: Int) -> Update {
+  Update { on: july(day), closure: Closure { camp, nights: july_nights(first, last) } }
+}
 
 fn ids(outcomes: [Outcome]) -> List<Text> { outcomes.map(outcome => outcome.application) }
 
@@ -133,4 +138,54 @@ test "a late application's places are checked, even if it would be set aside" {
     [at_alder("A")],
     [late(1, Application { ..party, trips: [trip, wrong] })],
   ) fails problem and problem == Problem.in_update(1, mistake)
+}
+
+test "a closure revokes whole permits, and their other nights go to the waiting list" {
+  through = party_of("B", 4, [trip_from(10, ["Alder", "Birch"])])
+  now = after([through, at_alder("C"), at_alder("A")], [close(9, "Birch", 11, 12)])
+  expect now.updates[0].revoked == ["B"] and now.updates[0].on_trail.is_empty()
+  expect now.updates[0].turns[0].defeats[0].obstacle == :closed
+  expect ids(now.updates[0].turns) == ["B", "C"]
+  expect ids(now.permits) == ["C"] and now.waiting == ["B", "A"]
+}
+
+test "revoked parties go to the head of the list in order of issue, and not of the draw" {
+  parties = [at_alder("B", 2), at_alder("C", 3), at_alder("A", 1), at_alder("D", 4)]
+  now = after(parties, [cancel(1, "B"), close(2, "Alder", 10, 10)])
+  expect now.updates[1].revoked == ["A", "C"]
+  expect now.permits.is_empty() and now.waiting == ["A", "C", "D"]
+}
+
+test "a closure affects a permit by its own nights, from the update's date on" {
+  party = party_of("A", 4, [trip_from(10, ["Alder", "Birch", "Cedar"])])
+  (update, effect) = each(
+    (close(9, "Birch", 11, 11), Effect.revoked),
+    (close(10, "Birch", 11, 11), Effect.on_trail),
+    (close(11, "Birch", 11, 11), Effect.on_trail),
+    (close(12, "Birch", 11, 12), Effect.untouched),
+    (close(9, "Birch", 1, 10), Effect.untouched),
+    (close(9, "Birch", 12, 20), Effect.untouched),
+    (close(9, "Elm", 1, 20), Effect.untouched),
+  )
+  now = after([party], [update])
+  expect now.updates[0].revoked.has("A") == (effect is :revoked)
+  expect now.updates[0].on_trail.has("A") == (effect is :on_trail)
+  expect ids(now.permits).has("A") == (effect is not :revoked)
+}
+
+test "a party on the trail keeps its room, and a closed camp stays closed" {
+  party = party_of("B", 4, [trip_from(10, ["Alder", "Birch", "Alder"])])
+  hopeful = party_of("L", 1, [trip_from(12, ["Alder"]), trip_from(13, ["Birch"])])
+  now = after([party], [close(10, "Birch", 11, 13), close(10, "Birch", 11, 11), late(10, hopeful)])
+  expect now.updates.map(report => report.on_trail) == [["B"], ["B"], []]
+  expect now.updates[2].turns[0].defeats.map(defeat => defeat.obstacle) == [:full, :closed]
+}
+
+test "a closure needs a camp on the trail, and a night in the season" {
+  expect after([], [close(1, "Elm", 20, 31)]).updates.size == 1
+  (update, mistake) = each(
+    (close(1, "Fir", 2, 3), Problem.unknown_closure_camp("Fir")),
+    (close(1, "Elm", 21, 31), Problem.closure_out_of_season("Elm", july(21))),
+  )
+  expect after([], [update]) fails problem and problem == Problem.in_update(1, mistake)
 }

@@ -16,6 +16,7 @@ pub type Problem =
   | date_out_of_order(on: Date, previous: Date)
   | date_after_season(on: Date)
   | nothing_to_cancel(application: Text)
+  | unknown_closure_camp(camp: Text)
 
 Problem is Shown {
   fn text(self) -> Text {
@@ -36,6 +37,7 @@ Problem is Shown {
       :date_out_of_order(on, previous) => "{on} is before the previous update's date, {previous}"
       :date_after_season(on) => "{on} is after the season's last night"
       :nothing_to_cancel(id) => "application \"{id}\" neither holds a permit nor is waiting"
+      :unknown_closure_camp(camp) => "there's no camp \"{camp}\" to close"
     }
   }
 }

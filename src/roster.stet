@@ -4,6 +4,7 @@
 // this depends on the lottery.
 import time { Date }
 import ./application { Application, check_places, person_key }
+import ./dates { check_closure }
 import ./entries { SetAside, find_repeat, record_people }
 import ./problem { Problem }
 import ./trail { Trail }
@@ -45,6 +46,11 @@ fn Roster.record(edit self, trail: Trail, update: Update) -> SetAside? {
 
   if update.on > trail.season.last { fail Problem.date_after_season(update.on) }
   @today = update.on
+  if update.closure is some(closure) {
+    if not trail.camps.has(closure.camp) { fail Problem.unknown_closure_camp(closure.camp) }
+    check_closure(trail, closure.camp, closure.nights)
+  }
+
   if update.cancel is some(id) { @cancel(id) }
   if update.application is some(party) { @admit(trail, party) } else { none }
 }

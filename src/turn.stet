@@ -66,7 +66,7 @@ pub fn Turn.obstacle(self, camp: Str, night: Date) -> Obstacle? {
 
   if @restrictions.is_too_late(night) { return :too_late }
   if not @trail.season.has(night) { return :out_of_season }
-  if @trail.camp(camp).is_closed(night) { return :closed }
+  if @trail.camp(camp).is_closed(night) or @restrictions.is_closed(camp, night) { return :closed }
   if @booked.room_at(@trail, camp, night) < @party.party_size { return :full }
   none
 }

@@ -1,12 +1,34 @@
 // What the office records after the draw.
 import json { Json }
 import time { Date }
+import ./allocation { Outcome }
 import ./application { Application }
+import ./trail { Nights }
 
 pub data Update is Json {
   on: Date,
   cancel: Text? = none,  // an application's id
   application: Application? = none,
+  closure: Closure? = none,
 }
-  where Int(cancel is not none) + Int(application is not none) == 1,
-    "an update needs exactly one of cancel and application"
+  where Int(cancel is not none) + Int(application is not none) + Int(closure is not none) == 1,
+    "an update needs exactly one of cancel, application and closure"
+
+pub data Closure is Json { camp: Text, nights: Nights }
+
+// What an update does to a permit that's held.
+pub type Effect =
+  | untouched
+  | cancelled
+  | revoked
+  | on_trail  // It stays at a camp that's closing, but stands because the party has set out.
+
+internal fn Update.effect_on(self, outcome: Outcome) -> Effect {
+  if @cancel is some(id) and id == outcome.application { return :cancelled }
+  (some(closure), some(permit)) = (@closure, outcome.permit) else return :untouched
+  is_affected = permit.stays.any(
+    stay => stay.camp == closure.camp and closure.nights.has(stay.night) and stay.night >= @on
+  )
+  if not is_affected { return :untouched }
+  if permit.stays[0].night > @on { :revoked } else { :on_trail }
+}
