@@ -37,7 +37,12 @@ fn main() -> u8 {
   // A misspelled field is refused, since skipping it could drop a closure or a crew.
   input = json.decode_strict<Input>(source) catch e { return report_error(bad_input, "{e}") }
   results = permits.draw(input, seed) catch e { return report_error(bad_input, "{e}") }
-  output = if options.as_json { json.pretty(json.encode(results)) + "\n" } else { report(results) }
+  output = if options.as_json {
+    json.pretty(json.encode(results)) + "\n"
+  } else {
+    report(results, input.updates)
+  }
+
   io.with_stdout(printer => printer(output)) catch e {
     return report_error(lost_output, "the output is incomplete: {e}")
   }

@@ -2,7 +2,7 @@
 import sha256
 import shlex
 import server/scenarios { CommandResult, run_command }
-import ../permits { Results }
+import ../permits { Results, Trip }
 import ./samples { party_of, sample_trail, trip_from }
 
 const season: [u8] = embed "../examples/season.json"
@@ -204,4 +204,110 @@ test "damaged input is drawn or refused, and never panics" (position: u16, new_b
   input = json.decode_strict<Input>(damaged) catch _ { return }
   results = permits.draw(input, "spring") catch _ { return }
   expect results.drawn.size + results.set_aside.size == input.applications.size
+}
+
+// Each NAME.json there has updates, and NAME.txt is what the command prints for it.
+const update_examples = embed "../examples/updates/"
+
+fn update_example(file: Str) -> [u8] {
+  (update_examples.first_where(((name, _)) => name == file) else panic("there's such a file")).1
+}
+
+test "updates are reported after the draw" with scenarios {
+  name =
+    each("cancellations", "too_late", "late_applications", "revoked", "on_the_trail", "as_json")
+  arguments = if name == "as_json" { "--seed spring --json" } else { "--seed spring" }
+  with_tool(() => {
+    expect run_command(arguments, input: update_example("{name}.json"))
+      == CommandResult { stdout: update_example("{name}.txt").utf8_lossy() }
+  })
+}
+
+// Runs the draw on the example, with these updates.
+fn run_updates(updates: [Text], options: Str = "") -> CommandResult {
+  input = season.replace(`"crew_plans":`, `"updates": [` + updates.join(",") + `], "crew_plans":`)
+  run_command("--seed spring {options}", input: input)
+}
+
+fn cancel_line(on: Str, id: Str) -> Text { json.object().put("on", on).put("cancel", id).finish() }
+
+fn late_line(on: Str, id: Str, camp: Str) -> Text {
+  trip = Trip { ..trip_from(20, [camp]), start: "South Gate", finish: "South Gate" }
+  json.object().put("on", on).put("application", party_of(id, 1, [trip])).finish()
+}
+
+fn closure_line(on: Str, camp: Str, first: Str, last: Str) -> Text {
+  nights = json.object().put("first", first).put("last", last)
+  closure = json.object().put("camp", camp).object("nights", nights)
+  json.object().put("on", on).object("closure", closure).finish()
+}
+
+test "an empty list of updates changes nothing that's printed" with scenarios {
+  with_tool(() => {
+    expect run_updates([]) == usual_draw()
+    expect run_updates([], "--json") == run_command("--seed spring --json season.json")
+    expect not run_updates([], "--json").stdout.contains("after_draw")
+  })
+}
+
+test "the earliest mistake in an update stops the run, and says which update" with scenarios {
+  with_tool(() => {
+    first = cancel_line("2027-06-01", "A-1")
+    expect run_updates([first, cancel_line("2027-06-02", "A-1")])
+      == refusal(`update 2: application "A-1" neither holds a permit nor is waiting`)
+    expect run_updates([
+      first,
+      late_line("2027-06-03", "L-1", "Alder Flat"),
+      cancel_line("2027-06-02", "A-2"),
+      cancel_line("2027-06-04", "Z"),
+    ]) == refusal("update 3: 2027-06-02 is before the previous update's date, 2027-06-03")
+    expect run_updates([cancel_line("2027-09-16", "A-1")])
+      == refusal("update 1: 2027-09-16 is after the season's last night")
+    expect run_updates([first, late_line("2027-06-01", "A-4", "Alder Flat")])
+      == refusal(`update 2: two applications have the id "A-4"`)
+    expect run_updates([late_line("2027-06-01", "L-1", "Fir")])
+      == refusal(`update 1: application "L-1": there's no camp "Fir"`)
+    expect run_updates([closure_line("2027-06-01", "Fir", "2027-07-01", "2027-07-02")])
+      == refusal(`update 1: there's no camp "Fir" to close`)
+    expect run_updates([closure_line("2027-06-01", "Alder Flat", "2026-07-01", "2026-07-02")])
+      == refusal(
+        `update 1: camp "Alder Flat": the closure from 2026-07-01 has no night in the season`
+      )
+  })
+}
+
+test "an update of no kind, or of several, is malformed" with scenarios {
+  with_tool(() => {
+    (late, closure) = (
+      late_line("2027-06-01", "L-1", "Alder Flat"),
+      closure_line("2027-06-01", "Alder Flat", "2027-07-01", "2027-07-02"),
+    )
+    malformed: List<Text> = [
+      `{"on": "2027-06-01"}`,
+      `{"on": "2027-06-01", "cancel": null}`,
+      late.replace(`"on"`, `"cancel": "A-1", "on"`),
+      closure.replace(`"on"`, `"cancel": "A-1", "on"`),
+      late.trim_suffix("}") + closure.replace(`{"on":"2027-06-01"`, ""),
+    ]
+    for update in malformed {
+      expect run_updates([update])
+        == refusal(`"updates[0]": an update needs exactly one of cancel, application and closure`)
+    }
+  })
+}
+
+test "a late application's id can't add a line to the report" with scenarios {
+  with_tool(() => {
+    expect run_updates([late_line("2027-06-01", "L\nA-1: revoked", "Alder Flat")]).stdout
+        .lines().size
+      == run_updates([late_line("2027-06-01", "L", "Alder Flat")]).stdout.lines().size
+  })
+}
+
+test "damaged updates are applied or refused, and never panic" (position: u16, new_byte: u8) {
+  var damaged = copy update_example(each("late_applications.json", "revoked.json"))
+  damaged[Int(position) % damaged.size] = new_byte
+  input = json.decode_strict<Input>(damaged) catch _ { return }
+  results = permits.draw(input, "spring") catch _ { return }
+  expect results.after_draw?.updates.size == input.updates.size
 }

@@ -1,31 +1,60 @@
 // Writes a draw's results for people to read.
 import printf
 import ./allocation { Outcome }
+import ./entries { SetAside }
 import ./itinerary { Itinerary }
+import ./office { AfterDraw }
 import ../permits { Results }
 import ./trail { Km }
 import ./turn { Obstacle }
+import ./update { Update }
 
-pub fn report(results: Results) -> Text {
+// `updates` are the input's, since the results don't repeat what each one was.
+pub fn report(results: Results, updates: [Update] = []) -> Text {
   var lines = List<Text>()
-  for at, outcome in results.drawn { lines.append(outcome_lines(at + 1, outcome)) }
-  for repeat in results.set_aside {
-    lines.push("{repeat.application}: set aside, as {repeat.person} entered on {repeat.entered_on}")
-  }
+  for at, outcome in results.drawn { lines.append(outcome_lines("{at + 1}. ", outcome)) }
+  for repeat in results.set_aside { lines.push(set_aside_line(repeat)) }
 
   granted = results.drawn.count(outcome => outcome.permit is not none)
   lines.push(
     "{granted} granted, {results.drawn.size - granted} unsuccessful, {results.set_aside.size} set aside"
   )
 
+  if results.after_draw is some(after) { lines.append(after_draw_lines(after, updates)) }
+
   // Applicants write their own names, which mustn't be able to forge a line.
   lines.map(line => "{printf.replace_control_chars(line)}\n").join("")
 }
 
-fn outcome_lines(place: Int, outcome: Outcome) -> List<Text> {
+fn after_draw_lines(after: AfterDraw, updates: [Update]) -> List<Text> {
+  var lines = List<Text>()
+  for at, changes in after.updates {
+    lines.push("update {at + 1}, {changes.on}: {describe(updates[at])}")
+    for id in changes.revoked { lines.push("{id}: revoked") }
+    for id in changes.on_trail { lines.push("{id}: on the trail") }
+    for repeat in changes.set_aside { lines.push(set_aside_line(repeat)) }
+    for outcome in changes.turns { lines.append(outcome_lines("", outcome)) }
+  }
+
+  lines.push("now {after.permits.size} with permits, {after.waiting.size} waiting")
+  lines
+}
+
+fn describe(update: Update) -> Text {
+  if update.cancel is some(id) { return "{id} cancelled" }
+  if update.application is some(party) { return "{party.id} applied" }
+  closure = update.closure else panic("an update has one of the three")
+  "{closure.camp} closed from {closure.nights.first} to {closure.nights.last}"
+}
+
+fn set_aside_line(repeat: SetAside) -> Text {
+  "{repeat.application}: set aside, as {repeat.person} entered on {repeat.entered_on}"
+}
+
+fn outcome_lines(prefix: Str, outcome: Outcome) -> List<Text> {
   verdict = if outcome.permit is none { "unsuccessful" } else { "granted" }
   var lines: List<Text> = [
-    "{place}. {outcome.application}, party of {outcome.party_size}: {verdict}",
+    "{prefix}{outcome.application}, party of {outcome.party_size}: {verdict}",
   ]
   for at, defeat in outcome.defeats {
     lines.push(

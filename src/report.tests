@@ -1,5 +1,4 @@
 // The report is past the end of the claims, so each of its phrases is tried here.
-import ./entries { SetAside }
 import ./itinerary { Stay }
 import ./planner { Defeat }
 import ./samples { july }

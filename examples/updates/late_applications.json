@@ -1,0 +1,31 @@
+{
+  "trail": {
+    "season": {"first": "2027-07-01", "last": "2027-09-15"},
+    "trailheads": {"South Gate": 0, "North Gate": 32},
+    "camps": {
+      "Alder Flat": {"km": 8, "capacity": 4},
+      "Birch Creek": {"km": 16, "capacity": 4},
+      "Cedar Pass": {"km": 24, "capacity": 4}
+    }
+  },
+  "applications": [
+    {"id": "A", "people": ["ann"], "party_size": 2, "max_daily_km": 20,
+     "trips": [{"start": "South Gate", "first_night": "2027-07-10", "camps": ["Alder Flat"], "finish": "South Gate"}]},
+    {"id": "B", "people": ["bo"], "party_size": 4, "max_daily_km": 20,
+     "trips": [{"start": "South Gate", "first_night": "2027-07-10", "camps": ["Alder Flat"], "finish": "South Gate"}]},
+    {"id": "C", "people": ["cy", "ann"], "party_size": 2, "max_daily_km": 20,
+     "trips": [{"start": "South Gate", "first_night": "2027-07-10", "camps": ["Alder Flat"], "finish": "South Gate"}]}
+  ],
+  "updates": [
+    {"on": "2027-06-01", "application": {"id": "L-1", "people": ["lu", "ANN"], "party_size": 2, "max_daily_km": 20,
+     "trips": [{"start": "South Gate", "first_night": "2027-07-20", "camps": ["Alder Flat"], "finish": "South Gate"}]}},
+    {"on": "2027-06-02", "application": {"id": "L-2", "people": ["cy"], "party_size": 2, "max_daily_km": 20,
+     "trips": [{"start": "South Gate", "first_night": "2027-07-10", "camps": ["Alder Flat"], "finish": "South Gate"}], "earlier_losses": 9}},
+    {"on": "2027-06-03", "cancel": "A"},
+    {"on": "2027-06-03", "application": {"id": "L-3", "people": ["lu", "ann"], "party_size": 4, "max_daily_km": 20,
+     "trips": [{"start": "South Gate", "first_night": "2027-07-10", "camps": ["Alder Flat"], "finish": "South Gate"}], "earlier_losses": 50}},
+    {"on": "2027-06-04", "cancel": "B"},
+    {"on": "2027-06-05", "application": {"id": "L-4", "people": ["bo"], "party_size": 1, "max_daily_km": 20,
+     "trips": [{"start": "South Gate", "first_night": "2027-07-20", "camps": ["Alder Flat"], "finish": "South Gate"}]}}
+  ]
+}
