@@ -2,8 +2,8 @@ import random
 import tasks
 import ./src/model { model_date_mistakes, model_draw }
 import ./src/samples {
-  crew_at, first_date, july, last_date, party_of, random_input, redated_input, sample_trail,
-  trip_from,
+  crew_at, first_date, july, last_date, misupdated_input, party_of, random_input, redated_input,
+  sample_trail, trip_from, updated_input,
 }
 
 fn draw_of(applications: [Application], crew_plans: [CrewStay] = []) -> Results {
@@ -168,6 +168,79 @@ test "the model's seasons reach every kind of outcome" {
 
   // That's being set aside, four obstacles, and three kinds of date with three kinds of route.
   expect seen.size == 1 + 4 + 3 * 3
+}
+
+test "updates agree with a model that gives everyone every turn" (input_seed: u32, seed: Text) {
+  input = updated_input(input_seed)
+  expect draw(input, seed) == model_draw(input, seed)
+}
+
+test "the model's updates reach every kind of event" {
+  var seen = Set<Text>()
+  for input_seed in 0..200 {
+    input = updated_input(u32(input_seed))
+    results = draw(input, "spring")
+    expect results == model_draw(input, "spring")
+    for at, report in (try results.after_draw).updates {
+      if report.revoked.size > 1 { seen.add("several revoked") }
+      if not report.on_trail.is_empty() { seen.add("on the trail") }
+      if not report.set_aside.is_empty() { seen.add("set aside") }
+      for outcome in report.turns {
+        for defeat in outcome.defeats { seen.add(defeat.obstacle.name) }
+        walk = outcome.permit else continue
+        if report.revoked.has(outcome.application) {
+          seen.add("revoked and granted again")
+        } else if not report.revoked.is_empty() {
+          seen.add("given a revoked party's room")
+        } else if input.updates[at].cancel is not none {
+          is_changed = walk.stays.any(stay => stay.in_place_of is not none)
+          seen.add("given cancelled room, moved {walk.days_moved.sign()}, changed {is_changed}")
+        }
+      }
+    }
+  }
+
+  // That's five events, five obstacles, and three kinds of date with two kinds of route.
+  expect seen.size == 5 + 5 + 3 * 2
+}
+
+test "the earliest update with a mistake is named, and any others are applied" {
+  var seen = Set<Text>()
+  for input_seed in 0..200 {
+    input = misupdated_input(u32(input_seed))
+    expected = model_draw(input, "spring") catch mistake {
+      expect draw(input, "spring") fails problem and problem == mistake
+      if mistake is :in_update(_, inner) { seen.add(inner.name) }
+      continue
+    }
+
+    expect draw(input, "spring") == expected
+  }
+
+  expect seen.size == 8
+}
+
+test "a further update rewrites nothing, and takes only the permits that it names" (
+  input_seed: u32,
+) {
+  input = updated_input(input_seed)
+  whole = draw(input, "spring")
+  reports = (try whole.after_draw).updates
+  var held = whole.drawn.filter(outcome => outcome.permit is not none)
+  expect draw(Input { ..input, updates: [] }, "spring") == Results { ..whole, after_draw: none }
+  for at, update in input.updates {
+    so_far = draw(Input { ..input, updates: input.updates[..at + 1] }, "spring")
+    expect so_far.drawn == whole.drawn and so_far.set_aside == whole.set_aside
+    after = try so_far.after_draw
+    expect after.updates == reports[..at + 1]
+
+    held.retain(
+      outcome => outcome.application != update.cancel
+        and not reports[at].revoked.has(outcome.application)
+    )
+    held.append(reports[at].turns.filter(outcome => outcome.permit is not none))
+    expect after.permits == held
+  }
 }
 
 test "the ends of the calendar and the largest numbers are drawn like any others" {

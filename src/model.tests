@@ -7,23 +7,26 @@ import ./allocation { Outcome }
 import ./application { Application, Trip }
 import ./entries { SetAside }
 import ./itinerary { Itinerary, Stay }
+import ./office { AfterDraw, UpdateReport }
 import ../permits { Input, Results }
 import ./planner { Defeat }
 import ./problem { Problem }
 import ./trail { Km, Nights }
 import ./turn { Obstacle }
+import ./update { Update }
 
-type Model { input: Input, drawn: List<Outcome> = [] }
+type Model {
+  input: Input,                  // Each update's closure and application is added to it.
+  outcomes: List<Outcome> = [],  // of the whole draw, and after it just the permits
+  waiting: List<Text> = [],
+  today: Date? = none,
+}
 
+// Fails at a mistake in an update, and expects the rest of the input to have none.
 pub fn model_draw(input: Input, seed: Str) -> Results {
   var entered = List<Application>(), set_aside = List<SetAside>()
   for party in input.applications {
-    repeats = party.people.flat_map(person => {
-      entered
-        .filter(other => other.people.any(each => each.lower_ascii() == person.lower_ascii()))
-        .map(other => SetAside { application: party.id, person, entered_on: other.id })
-    })
-
+    repeats = repeats_of(party, entered)
     if repeats.is_empty() { entered.push(party) } else { set_aside.push(repeats[0]) }
   }
 
@@ -36,12 +39,118 @@ pub fn model_draw(input: Input, seed: Str) -> Results {
 
   var model = Model { input }
   for (_, party) in drum.sorted_by(ticket => ticket.0[..]) {
-    if model.drawn.any(outcome => outcome.application == party.id) { continue }
+    if model.outcomes.any(outcome => outcome.application == party.id) { continue }
     outcome = model.outcome(party)
-    model.drawn.push(outcome)
+    model.outcomes.push(outcome)
   }
 
-  Results { drawn: model.drawn, set_aside }
+  drawn = copy model.outcomes
+  if input.updates.is_empty() { return Results { drawn, set_aside } }
+
+  model.outcomes = drawn.filter(outcome => outcome.permit is not none)
+  model.waiting =
+    drawn.filter(outcome => outcome.permit is none).map(outcome => outcome.application)
+  var updates = List<UpdateReport>()
+  for at, update in input.updates {
+    if model.mistakes(update).first() is some(mistake) { fail Problem.in_update(at + 1, mistake) }
+    updates.push(model.apply(update))
+  }
+
+  after_draw = AfterDraw { updates, permits: model.outcomes, waiting: model.waiting }
+  Results { drawn, set_aside, after_draw }
+}
+
+fn repeats_of(party: Application, others: [Application]) -> List<SetAside> {
+  party.people.flat_map(person => {
+    others
+      .filter(other => other.people.any(each => each.lower_ascii() == person.lower_ascii()))
+      .map(other => SetAside { application: party.id, person, entered_on: other.id })
+  })
+}
+
+fn Model.holds_or_waits(self, id: Str) -> Bool {
+  @waiting.has(id) or @outcomes.any(outcome => outcome.application == id)
+}
+
+fn Model.mistakes(self, update: Update) -> List<Problem> {
+  trail = @input.trail
+  var found = List<Problem>()
+  if @today is some(previous) and update.on < previous {
+    found.push(:date_out_of_order(update.on, previous))
+  }
+
+  if update.on > trail.season.last { found.push(:date_after_season(update.on)) }
+  if update.cancel is some(id) and not @holds_or_waits(id) { found.push(:nothing_to_cancel(id)) }
+  if update.application is some(party) {
+    if @input.applications.any(other => other.id == party.id) { found.push(:repeated_id(party.id)) }
+    for trip in party.trips {
+      for name in [trip.start, trip.finish] {
+        if not trail.trailheads.has(name) { found.push(:unknown_trailhead(party.id, name)) }
+      }
+
+      for name in trip.camps {
+        if not trail.camps.has(name) { found.push(:unknown_camp(party.id, name)) }
+      }
+    }
+  }
+
+  if update.closure is some(closure) {
+    if not trail.camps.has(closure.camp) { found.push(:unknown_closure_camp(closure.camp)) }
+    if not each_night(closure.nights)
+        .any(night => trail.season.first <= night <= trail.season.last) {
+      found.push(:closure_out_of_season(closure.camp, closure.nights.first))
+    }
+  }
+
+  found
+}
+
+// Every waiting party gets a whole turn, after every update.
+fn Model.apply(edit self, update: Update) -> UpdateReport {
+  var report = UpdateReport { on: update.on, revoked: [], on_trail: [], set_aside: [], turns: [] }
+  waited = copy @waiting
+  @today = update.on
+  if update.cancel is some(id) {
+    @outcomes.retain(outcome => outcome.application != id)
+    @waiting.retain(other => other != id)
+  }
+
+  if update.application is some(party) {
+    repeats = repeats_of(party, @input.applications.filter(other => @holds_or_waits(other.id)))
+    if repeats.is_empty() { @waiting.push(party.id) } else { report.set_aside.push(repeats[0]) }
+    @input.applications.push(party)
+  }
+
+  if update.closure is some(closure) {
+    @input.trail.camps[closure.camp].closures.push(closure.nights)
+    nights = each_night(closure.nights).filter(night => night >= update.on)
+    for outcome in @outcomes {
+      walk = outcome.permit else panic("only permits are kept")
+      if not walk.stays.any(stay => stay.camp == closure.camp and nights.has(stay.night)) {
+        continue
+      }
+
+      if walk.stays.all(stay => stay.night > update.on) {
+        report.revoked.push(outcome.application)
+      } else {
+        report.on_trail.push(outcome.application)
+      }
+    }
+
+    @outcomes.retain(outcome => not report.revoked.has(outcome.application))
+    @waiting = report.revoked + @waiting
+  }
+
+  for id in copy @waiting {
+    outcome = @outcome(@input.applications.filter(party => party.id == id)[0])
+    if outcome.permit is not none or not waited.has(id) { report.turns.push(outcome) }
+    if outcome.permit is not none {
+      @outcomes.push(outcome)
+      @waiting.retain(other => other != id)
+    }
+  }
+
+  report
 }
 
 // Lists every date that doesn't suit the season. It goes through each run of nights one by one.
@@ -150,7 +259,7 @@ fn Model.obstacle(self, party: Application, stay: Stay) -> Obstacle? {
   crew = @input.crew_plans
     .filter(plan => plan.camp == stay.camp and plan.nights.first <= night <= plan.nights.last)
     .sum(plan => Int(plan.size))
-  hikers = @drawn
+  hikers = @outcomes
     .filter(
       other => other.permit is some(walk)
         and walk.stays.any(each => each.camp == stay.camp and each.night == night)
@@ -158,6 +267,7 @@ fn Model.obstacle(self, party: Application, stay: Stay) -> Obstacle? {
     .sum(other => Int(other.party_size))
   capacity = camp.nightly_capacity.get(night) else camp.capacity
 
+  if @today is some(today) and night <= today { return :too_late }
   if night < @input.trail.season.first or night > @input.trail.season.last { return :out_of_season }
   if camp.closures.any(closure => closure.first <= night <= closure.last) { return :closed }
   if crew + hikers + party.party_size > capacity { :full } else { none }

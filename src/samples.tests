@@ -4,8 +4,9 @@ import time { Date }
 import ./application { Application, CampNames, Trip, Trips }
 import ./crews { CrewStay }
 import ./ledger { Headcount }
-import ../permits { Input }
+import ../permits { Input, draw }
 import ./trail { Camp, Km, Nights, Trail }
+import ./update { Closure, Update }
 
 pub fn july(day: Int) -> Date { Date.of(2027, 7, day) else panic("July has that day") }
 
@@ -82,6 +83,70 @@ pub fn random_input(seed: u32) -> Input {
   camps = trail.camps.keys()
   applications = List.filled_by(rng.below(16), number => random_party(edit rng, "{number}", camps))
   Input { trail, crew_plans, applications }
+}
+
+// A random season with updates that have no mistake, on dates from before the season to its last
+// night. Late applications often list someone who is in, or was. It uses `draw` only to learn who
+// may cancel, which no seed changes.
+pub fn updated_input(seed: u32) -> Input {
+  var input = random_input(seed), rng = random.new(~seed), day = rng.between(1, 5)
+  camps = input.trail.camps.keys()
+
+  // More parties make a waiting list that's long enough to use the room that's given up.
+  for number in 0..rng.below(30) {
+    party = random_party(edit rng, "more {number}", camps)
+    input.applications.push(Application { ..party, people: ["leader of {party.id}"] })
+  }
+
+  for number in 0..rng.between(1, 20) {
+    if day < 12 and rng.chance(0.25) { day += 1 }
+    ids = ids_that_may_cancel(input)
+    on = july(day)
+    input.updates.push(
+      if not ids.is_empty() and rng.chance(0.45) {
+        Update { on, cancel: ids[rng.below(ids.size)] }
+      } else if rng.chance(0.6) {
+        Update { on, application: random_party(edit rng, "late {number}", camps) }
+      } else {
+        first = rng.between(4, 12)
+        nights = july_nights(first - rng.below(2), first + rng.below(2))
+        Update { on, closure: Closure { camp: camps[rng.below(camps.size)], nights } }
+      }
+    )
+  }
+
+  input
+}
+
+fn ids_that_may_cancel(input: Input) -> List<Text> {
+  results = draw(input, "any") catch problem { panic("the input has no mistake, but: {problem}") }
+  after = results.after_draw else return results.drawn.map(outcome => outcome.application)
+  after.permits.map(outcome => outcome.application) + after.waiting
+}
+
+// A random season with updates, some of which have been altered and may now be mistakes.
+pub fn misupdated_input(seed: u32) -> Input {
+  var input = updated_input(seed), rng = random.new(seed ^ 1)
+  for edit update in input.updates {
+    if rng.chance(0.1) { update.on = july(rng.between(1, 14)) }
+    if not rng.chance(0.2) { continue }
+    id = "{["", "late "][rng.below(2)]}{rng.below(12)}"
+    if update.cancel is not none { update.cancel = id }
+    if edit update.application is some(party) {
+      match rng.below(3) {
+        0 => party.id = id
+        1 => party.trips[0].camps[0] = "Fir"
+        else => party.trips[party.trips.size - 1].finish = "West"
+      }
+    }
+
+    if edit update.closure is some(closure) {
+      day = [3, 4, 12, 13][rng.below(4)]
+      if rng.chance(0.3) { closure.camp = "Fir" } else { closure.nights = july_nights(day, day) }
+    }
+  }
+
+  input
 }
 
 // A random season in which some dates, and sometimes the season's own, have been moved to either
