@@ -268,6 +268,35 @@ test "the ends of the calendar and the largest numbers are drawn like any others
   expect drawn[2].defeats[0].night == night
 }
 
+test "room that's given up at an end of the calendar goes to a party that fits there" {
+  (first, last) = (first_date(), last_date())
+  (night, outward) = each((try first.plus_days(1), -1), (last, 1))
+  inner = try night.plus_days(-outward)
+  trail = Trail {
+    ..sample_trail(),
+    season: Nights { first: min(night, inner), last: max(night, inner) },
+  }
+
+  trip = Trip {
+    ..trip_from(1, ["Alder"]),
+    first_night: night,
+    days_earlier: 1 << 56,
+    days_later: 1 << 56,
+  }
+
+  too_long = Trip { ..trip, first_night: july(1), camps: ["Alder", "Alder", "Alder"] }
+  late = [("b", trip), ("long", too_long), ("c", trip)].map(((id, wanted)) => Update {
+    on: first,
+    application: party_of(id, 4, [wanted]),
+  })
+
+  updates = late + [Update { on: first, cancel: "a" }]
+  results = draw(Input { trail, applications: [party_of("a", 4, [trip])], updates }, "spring")
+  after = try results.after_draw
+  expect after.permits.map(outcome => outcome.permit?.stays[0].night) == [inner, night]
+  expect after.waiting == ["long"]
+}
+
 // Each input that's given to this is under a megabyte. The test fails if its draw needs 64.
 fn draw_in_little_memory(input: Input) -> Results {
   tasks.isolated(limits: tasks.Limits { memory: 64 << 20 }, () => draw(input, "spring"))

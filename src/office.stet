@@ -7,6 +7,7 @@ import ./crews { CrewStay }
 import ./entries { SetAside }
 import ./ledger { Ledger }
 import ./neighbors { Neighbors }
+import ./openings { Freed, Openings, nights_held_by }
 import ./restrictions { Restrictions }
 import ./trail { Trail }
 import ./turn { Turn }
@@ -81,7 +82,7 @@ fn Office.apply(edit self, update: Update, notice: SetAside?) -> UpdateReport {
 
   @restrictions.record(update)
   (revoked, on_trail) = (@holders(update, :revoked), @holders(update, :on_trail))
-  @withdraw_permits(update)
+  freed = @withdraw_permits(update)
 
   var queue = revoked.map(id => @parties[id]), newcomers = Set.of(revoked)
   queue.extend(@waiting)
@@ -97,7 +98,7 @@ fn Office.apply(edit self, update: Update, notice: SetAside?) -> UpdateReport {
     revoked,
     on_trail,
     set_aside: if notice is some(repeat) { [repeat] } else { [] },
-    turns: @give_turns(queue, newcomers),
+    turns: @give_turns(queue, newcomers, freed),
   }
 }
 
@@ -108,31 +109,53 @@ fn Office.holders(self, update: Update, effect: Effect) -> List<Text> {
     .map(outcome => outcome.application)
 }
 
-fn Office.withdraw_permits(edit self, update: Update) {
+// Returns the nights that were given up.
+fn Office.withdraw_permits(edit self, update: Update) -> Set<Freed> {
   withdrawn = @permits.filter(outcome => update.effect_on(outcome) is :cancelled | :revoked)
   @permits.retain(outcome => update.effect_on(outcome) is :untouched | :on_trail)
+  freed = nights_held_by(withdrawn, @trail, @booked)
   for outcome in withdrawn {
     if outcome.permit is some(permit) { release_trip(edit @booked, permit, outcome.party_size) }
   }
+
+  freed
 }
 
 // Room only shrinks during the turns, so one round leaves nobody waiting who could be served.
-fn Office.give_turns(edit self, queue: [read Application], newcomers: Set<Text>) -> List<Outcome> {
+fn Office.give_turns(
+  edit self,
+  queue: [read Application],
+  newcomers: Set<Text>,
+  freed: Set<Freed>,
+) -> List<Outcome> {
   from queue
 
   @waiting.clear()
   var turns = List<Outcome>()
+  var openings: Openings? = none  // They're found when they're needed, and again after a win.
   for party in queue {
     turn = Turn(@trail, @neighbors, @booked, @restrictions, party, @crew_plans, @permits)
+
+    // A party that has lost before is only reported if it wins, so a hopeless turn can be skipped.
+    is_new = newcomers.has(party.id)
+    if not is_new {
+      if openings is none { openings = Openings.new(turn, freed) }
+      if openings is some(open) and not open.can_serve(turn) {
+        @waiting.push(party)
+        continue
+      }
+    }
+
     outcome = choose_trip(turn)
     if outcome.permit is some(permit) {
       reserve_trip(edit @booked, @trail, permit, party.party_size)
       @permits.push(outcome)
+      openings = none
     } else {
       @waiting.push(party)
     }
 
-    if outcome.permit is not none or newcomers.has(party.id) { turns.push(outcome) }
+    if outcome.permit is not none or is_new { turns.push(outcome) }
   }
 
   turns

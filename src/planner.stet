@@ -66,6 +66,20 @@ pub fn plan(turn: Turn, trip: Trip) -> Plan {
   :defeated(defeat_on(turn, trip, max(blocked_day, stuck_day)))
 }
 
+// Whether the trip may be moved by just this many days, which may be 0, and then has a way.
+pub fn fits_when_moved(turn: Turn, trip: Trip, shift: Int) -> Bool {
+  (earliest, latest) = shift_range(trip, turn.trail.season)
+  if shift < earliest or shift > latest { return false }
+  if first_blocked_day(turn, trip, shift) is none {
+    if shift == 0 { return true }
+    if lay_out(turn.trail, trip, shift, trip.camps).has_no_day_over(turn.party.max_daily_km) {
+      return true
+    }
+  }
+
+  trip.allows_neighbors and find_route(turn, trip, shift) is :through(_)
+}
+
 // Lists the numbers of days that a trip may move by without leaving the season. The smallest moves
 // come first, and earlier comes before later.
 fn permitted_shifts(trip: Trip, season: Nights) -> List<Int> {
@@ -74,9 +88,7 @@ fn permitted_shifts(trip: Trip, season: Nights) -> List<Int> {
     if shift != 0 and may_move(trip, season, shift) { result.has(shift) }
   }
 
-  last_night = trip.night_after(trip.camps.size - 1)
-  earliest = max(-trip.days_earlier, time.days_between(trip.first_night, season.first))
-  latest = min(trip.days_later, time.days_between(last_night, season.last))
+  (earliest, latest) = shift_range(trip, season)
   var shifts = List<Int>()
   for shift in earliest..=latest {
     if shift != 0 { shifts.push(shift) }
@@ -84,6 +96,13 @@ fn permitted_shifts(trip: Trip, season: Nights) -> List<Int> {
 
   shifts.sort_by(shift => (shift.abs(), shift))
   shifts
+}
+
+fn shift_range(trip: Trip, season: Nights) -> (Int, Int) {
+  last_night = trip.night_after(trip.camps.size - 1)
+  earliest = max(-trip.days_earlier, time.days_between(trip.first_night, season.first))
+  latest = min(trip.days_later, time.days_between(last_night, season.last))
+  (earliest, latest)
 }
 
 fn first_blocked_day(turn: Turn, trip: Trip, shift: Int) -> Size? {

@@ -1,0 +1,154 @@
+#!/usr/bin/env python3
+# Applies 2,000 updates to crowded seasons of 10,000 applications with the built program, and audits
+# the state after each one by replaying what it prints.
+import collections
+import datetime
+import json
+import os
+import random
+import subprocess
+import time
+
+APPLICATIONS, UPDATES, NIGHTS, CAPACITY = 10_000, 2_000, 100, 12
+TIME_LIMIT = 60  # seconds, where giving every party every turn would take many minutes
+rng = random.Random(1)
+
+
+def date(day):
+    return str(datetime.date(2027, 6, 1) + datetime.timedelta(day))
+
+
+def make_trip(camps, days):
+    length = rng.randint(2, 6)
+    at = rng.randrange(camps - length + 1)
+    return {
+        "start": f"gate {at}",
+        "first_night": date(rng.randrange(NIGHTS - length + 1)),
+        "camps": [f"camp {at + day}" for day in range(length)],
+        "finish": f"gate {at + length}",
+        "days_earlier": rng.randint(0, days),
+        "days_later": rng.randint(0, days),
+        "allows_neighbors": rng.random() < 0.7,
+    }
+
+
+def make_application(id, camps, days):
+    return {
+        "id": id,
+        "people": [f"hiker {rng.randrange(10 * APPLICATIONS)}"],
+        "party_size": rng.randint(1, 6),
+        "max_daily_km": rng.randint(12, 30),
+        "trips": [make_trip(camps, days) for _ in range(3)],
+    }
+
+
+def draw(season):
+    command = [os.environ["PROGRAM"], "--seed", "large", "--json"]
+    source = json.dumps(season).encode()
+    run = subprocess.run(command, input=source, check=True, stdout=subprocess.PIPE, timeout=TIME_LIMIT)
+    return json.loads(run.stdout)
+
+
+def make_updates(drawn, camps, days):
+    # The earliest parties in the draw mostly won, and their cancellations are the most work.
+    cancels = [outcome["application"] for outcome in drawn[:UPDATES]]
+    rng.shuffle(cancels)
+    for number in range(UPDATES):
+        today = 100 * number // UPDATES - 50
+        on, kind = date(today), rng.random()
+        if kind < 0.7:
+            yield {"on": on, "cancel": cancels.pop()}
+        elif kind < 0.95:
+            yield {"on": on, "application": make_application(f"late {number}", camps, days)}
+        else:
+            first = max(today, 0) + rng.choice([0, rng.randrange(50)])
+            nights = {"first": date(first), "last": date(first + rng.randrange(4))}
+            yield {"on": on, "closure": {"camp": f"camp {rng.randrange(camps)}", "nights": nights}}
+
+
+def audit(season, results):
+    permits, waiting, people, closed = {}, [], collections.Counter(), set()
+
+    def grant(outcome):
+        permits[outcome["application"]] = outcome
+        for stay in outcome["permit"]["stays"]:
+            people[stay["camp"], stay["night"]] += outcome["party_size"]
+            assert people[stay["camp"], stay["night"]] <= CAPACITY, "no camp is over its capacity"
+
+    def withdraw(id):
+        outcome = permits.pop(id)
+        for stay in outcome["permit"]["stays"]:
+            people[stay["camp"], stay["night"]] -= outcome["party_size"]
+
+    for outcome in results["drawn"]:
+        grant(outcome) if "permit" in outcome else waiting.append(outcome["application"])
+
+    person_of = {outcome["application"]: outcome["people"][0] for outcome in results["drawn"]}
+    entered_on = {person: id for id, person in person_of.items()}
+    after = results["after_draw"]
+    assert len(after["updates"]) == UPDATES
+    for update, report in zip(season["updates"], after["updates"]):
+        on, revoked, on_trail, set_aside, late = update["on"], [], [], [], []
+        if "cancel" in update:
+            id = update["cancel"]
+            withdraw(id) if id in permits else waiting.remove(id)
+            del entered_on[person_of[id]]
+        elif "application" in update:
+            id, [person] = update["application"]["id"], update["application"]["people"]
+            if person in entered_on:
+                set_aside = [{"application": id, "person": person, "entered_on": entered_on[person]}]
+            else:
+                late, entered_on[person] = [id], id
+        else:
+            camp, nights = update["closure"]["camp"], update["closure"]["nights"]
+            first = max(on, nights["first"])
+            closing = {(camp, date(day)) for day in range(NIGHTS) if first <= date(day) <= nights["last"]}
+            closed |= closing
+            for id, outcome in permits.items():
+                stays = outcome["permit"]["stays"]
+                if any((stay["camp"], stay["night"]) in closing for stay in stays):
+                    (revoked if stays[0]["night"] > on else on_trail).append(id)
+
+        assert (report["revoked"], report["on_trail"]) == (revoked, on_trail)
+        assert report["set_aside"] == set_aside
+        for id in revoked:
+            withdraw(id)
+
+        waiting = revoked + waiting + late
+        places = [waiting.index(outcome["application"]) for outcome in report["turns"]]
+        assert places == sorted(set(places)), "turns go in the order of the list"
+        losers = [outcome["application"] for outcome in report["turns"] if "permit" not in outcome]
+        for outcome in report["turns"]:
+            if "permit" in outcome:
+                waiting.remove(outcome["application"])
+                grant(outcome)
+                for stay in outcome["permit"]["stays"]:
+                    assert stay["night"] > on and (stay["camp"], stay["night"]) not in closed
+        assert losers == [id for id in revoked + late if id not in permits]
+
+    assert after["permits"] == list(permits.values()), "permits are kept, in order of issue"
+    assert after["waiting"] == waiting, "the others keep their places"
+    for kind in ["revoked", "on_trail", "set_aside", "turns"]:
+        assert any(report[kind] for report in after["updates"]), kind
+
+
+# The second trail is short and its parties will take almost any date, so each wants most nights.
+for camps, days in [(30, 5), (8, NIGHTS)]:
+    season = {
+        "trail": {
+            "season": {"first": date(0), "last": date(NIGHTS - 1)},
+            "trailheads": {f"gate {n}": 7 * n for n in range(camps + 1)},
+            "camps": {
+                f"camp {n}": {"km": 7 * n + rng.randint(1, 5), "capacity": CAPACITY}
+                for n in range(camps)
+            },
+        },
+        "applications": [make_application(str(n), camps, days) for n in range(APPLICATIONS)],
+    }
+    before = draw(season)
+    season["updates"] = list(make_updates(before["drawn"], camps, days))
+    start = time.monotonic()
+    results = draw(season)
+    print(f"{camps} camps: {time.monotonic() - start:.1f} s")
+    assert {key: results[key] for key in before} == before, "the draw isn't rewritten"
+    audit(season, results)
