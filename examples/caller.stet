@@ -5,8 +5,9 @@
 import io
 import json
 import permits {
-  Application, Camp, CampNames, CrewStay, Defeat, Headcount, Input, Itinerary, Km, Nights, Obstacle,
-  Outcome, People, Person, Problem, Results, SetAside, Stay, Trail, Trip, Trips, draw,
+  AfterDraw, Application, Camp, CampNames, Closure, CrewStay, Defeat, Headcount, Input, Itinerary,
+  Km, Nights, Obstacle, Outcome, People, Person, Problem, Results, SetAside, Stay, Trail, Trip,
+  Trips, Update, UpdateReport, draw,
 }
 
 fn main() {
@@ -49,6 +50,7 @@ fn rebuild_input(input: Input) -> Input {
     },
     crew_plans: input.crew_plans.map(rebuild_crew_stay),
     applications: input.applications.map(rebuild_application),
+    updates: input.updates.map(rebuild_update),
   }
 }
 
@@ -82,10 +84,37 @@ fn rebuild_trip(trip: Trip) -> Trip {
   Trip { start, first_night, camps, finish, days_earlier, days_later, allows_neighbors }
 }
 
+fn rebuild_update(update: Update) -> Update {
+  Update { on, cancel, application, closure } = update
+  Update {
+    on,
+    cancel,
+    application: application.map(rebuild_application),
+    closure: closure.map(each => Closure { camp: each.camp, nights: rebuild_nights(each.nights) }),
+  }
+}
+
 fn rebuild_results(results: Results) -> Results {
   Results {
     drawn: results.drawn.map(rebuild_outcome),
     set_aside: results.set_aside.map(rebuild_notice),
+    after_draw: results.after_draw.map(rebuild_after_draw),
+  }
+}
+
+fn rebuild_after_draw(after: AfterDraw) -> AfterDraw {
+  AfterDraw { updates, permits: held, waiting } = after
+  AfterDraw { updates: updates.map(rebuild_report), permits: held.map(rebuild_outcome), waiting }
+}
+
+fn rebuild_report(report: UpdateReport) -> UpdateReport {
+  UpdateReport { on, revoked, on_trail, set_aside, turns } = report
+  UpdateReport {
+    on,
+    revoked,
+    on_trail,
+    set_aside: set_aside.map(rebuild_notice),
+    turns: turns.map(rebuild_outcome),
   }
 }
 

@@ -54,10 +54,12 @@ CHANGES = [
     ('"2027-07-09", "last": "2027-07-11"', '"2026-07-09", "last": "2026-07-11"',
      "crew_in_wrong_year Bridge repair, 2026-07-09"),
 ]
-for original, replacement, problem in CHANGES:
-    assert original in SEASON, original
+
+
+def compare(source, original, replacement, problem):
+    assert original in source, original
     for seed in ["spring", " Spring ", "été", "\U0010fe80", *map(str, range(8))]:
-        command, printed = run_both(seed, SEASON.replace(original, replacement))
+        command, printed = run_both(seed, source.replace(original, replacement))
         if problem is None:
             assert (command.returncode, command.stdout) == (0, printed), (replacement, seed)
         else:
@@ -65,3 +67,19 @@ for original, replacement, problem in CHANGES:
             assert details == problem, details
             assert (command.returncode, command.stdout) == (1, ""), replacement
             assert command.stderr == f"permit-draw: {message}\n", message
+
+
+for change in CHANGES:
+    compare(SEASON, *change)
+
+for example in (LIBRARY / "examples/updates").glob("*.json"):
+    compare(example.read_text(), "", "", None)
+
+REVOKED = (LIBRARY / "examples/updates/revoked.json").read_text()
+for change in [
+    ('"2027-07-02"', '"2027-06-30"', "in_update 2, date_out_of_order 2027-06-30, 2027-07-01"),
+    ('"2027-07-02"', '"2027-09-16"', "in_update 2, date_after_season 2027-09-16"),
+    ('"cancel": "B"', '"cancel": "Z"', "in_update 2, nothing_to_cancel Z"),
+    ('"camp": "Birch Creek"', '"camp": "Fir"', "in_update 1, unknown_closure_camp Fir"),
+]:
+    compare(REVOKED, *change)
