@@ -24,6 +24,7 @@ import ./src/trail
 import ./src/turn
 import ./src/turn_rules { Situation }
 import ./src/update
+import ./src/update_rules { are_sound }
 
 // The parts of the input.
 pub type Trail = trail.Trail
@@ -74,7 +75,8 @@ pub fn draw(input: Input, seed: Str) -> Results fails Problem uses nothing {
   claim succeeds
     == (are_valid(input.trail, input.applications)
       and crews_fit(input.trail, input.crew_plans)
-      and dates_suit_season(input.trail, input.crew_plans))
+      and dates_suit_season(input.trail, input.crew_plans)
+      and are_sound(input.trail, input.applications, input.updates))
 
   // A closure or a crew that was left in an earlier year, or typed in a later one, can't let its
   // room be given away: nobody wins anything.

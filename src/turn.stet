@@ -48,7 +48,13 @@ pub fn Turn.new(
 }
 
 pub spec fn Turn.situation(self) -> Situation {
-  Situation { trail: @trail, crew_plans: @crew_plans, earlier: @earlier, party: @party }
+  Situation {
+    trail: @trail,
+    crew_plans: @crew_plans,
+    earlier: @earlier,
+    party: @party,
+    updates: @restrictions.updates,
+  }
 }
 
 // Why a party can't stay at a camp on a night.

@@ -12,13 +12,17 @@ import ./rules {
 }
 import ./trail { Km, Nights, Trail }
 import ./turn { Obstacle }
+import ./update { Update }
+import ./update_rules { is_closed_by, is_past }
 
-// A party's turn, which comes after the crews and the `earlier` outcomes.
+// A party's turn, which comes after the crews and the `earlier` outcomes. After the draw, those are
+// the permits that are held.
 pub spec data Situation {
   trail: Trail,
   crew_plans: List<CrewStay>,
   earlier: List<Outcome>,
   party: Application,
+  updates: List<Update> = [],  // up to the one that the turn follows
 }
 
 // The party is given the first of its trips that any permitted way has room for, and is told
@@ -46,6 +50,8 @@ pub spec fn Situation.people_at(self, camp: Str, night: Date) -> Int {
 
 pub spec fn Situation.can_stay(self, name: Str, night: Date) -> Bool {
   is_open(@trail, name, night)
+    and not is_past(@updates, night)
+    and not is_closed_by(@updates, name, night)
     and @trail.camps.get(name) is some(camp)
     and @people_at(name, night) + @party.party_size <= camp.capacity_on(night)
 }
@@ -90,8 +96,9 @@ pub spec fn Situation.has_way_past(self, trip: Trip, nights: Int) -> Bool {
 }
 
 pub spec fn Situation.obstacle_at(self, camp: Str, night: Date) -> Obstacle {
+  if is_past(@updates, night) { return :too_late }
   if night < @trail.season.first or night > @trail.season.last { return :out_of_season }
-  if not is_open(@trail, camp, night) { return :closed }
+  if not is_open(@trail, camp, night) or is_closed_by(@updates, camp, night) { return :closed }
   if @can_stay(camp, night) { :out_of_reach } else { :full }
 }
 
