@@ -24,7 +24,10 @@ import ./src/trail
 import ./src/turn
 import ./src/turn_rules { Situation }
 import ./src/update
-import ./src/update_rules { are_sound }
+import ./src/update_rules {
+  Season, all_received, are_sound, has_id, heeds_closures, is_held_by_one_of, is_notice_of, members,
+  takes_away, winners,
+}
 
 // The parts of the input.
 pub type Trail = trail.Trail
@@ -54,6 +57,9 @@ pub type UpdateReport = office.UpdateReport
 
 // What `draw` fails with.
 pub type Problem = problem.Problem
+
+// Only for claims, which use it for the state between two updates.
+pub type Standing = update_rules.Standing
 
 pub data Input is Json {
   trail: Trail,
@@ -157,6 +163,74 @@ pub fn draw(input: Input, seed: Str) -> Results fails Problem uses nothing {
     result.drawn.size + result.set_aside.size == input.applications.size
   }
 
+  claim if succeeds { (result.after_draw is none) == input.updates.is_empty() }
+
+  // Each update takes away just the permits that it should, and says so. Then each party on the
+  // list has its turn, in order, so nobody is served while a party ahead of it could be.
+  claim if succeeds and result.after_draw is some(after) {
+    input.season().accounts_for(result.drawn, after)
+  }
+
+  // A late application is set aside just when it lists someone whose party holds a permit or waits.
+  claim if succeeds and result.after_draw is some(after) {
+    every at, report in after.updates {
+      report.set_aside.size <= 1
+        and is_notice_of(
+          input.updates[at],
+          members(input.applications, input.updates[..at]),
+          report.set_aside.first(),
+        )
+    }
+  }
+
+  // The rest are about the end of any list of updates, and so they hold after every update. No camp
+  // is over its capacity.
+  claim if succeeds and result.after_draw is some(after) {
+    every name, camp in input.trail.camps {
+      every night: Date {
+        crew_count(input.crew_plans, name, night) + hiker_count(after.permits, name, night)
+          <= camp.capacity_on(night)
+      }
+    }
+  }
+
+  // Every permit is whole and permitted, and none sends a party that could be stopped to a closed
+  // camp.
+  claim if succeeds and result.after_draw is some(after) {
+    every outcome in after.permits {
+      is_held_by_one_of(input.season().received, input.trail, outcome)
+        and heeds_closures(input.updates, outcome)
+    }
+  }
+
+  // A winner of the draw keeps that very permit, unless it cancels or a closure revokes it.
+  claim if succeeds and result.after_draw is some(after) {
+    every outcome in winners(result.drawn) {
+      after.permits.has(outcome) or any update in input.updates { takes_away(update, outcome) }
+    }
+  }
+
+  // Nobody is left waiting while a trip that they permitted can be booked.
+  claim if succeeds and result.after_draw is some(after) {
+    every id in after.waiting { input.season().is_stuck(after.permits, id) }
+  }
+
+  // Each party that entered and hasn't cancelled has one permit or one place on the list, and no
+  // other has either. Nobody is in two of those parties.
+  claim if succeeds and result.after_draw is some(after) {
+    every id: Text {
+      after.standing().places_of(id) == Int(has_id(members(input.applications, input.updates), id))
+    }
+  }
+
+  claim if succeeds and result.after_draw is not none {
+    every a in members(input.applications, input.updates) {
+      every b in members(input.applications, input.updates) {
+        a == b or not share_a_person(a.people, b.people)
+      }
+    }
+  }
+
   check_applications(input.trail, input.applications)
   entries = admit(input.applications)
   parties = draw_order(entries.entered, seed)
@@ -177,8 +251,15 @@ pub fn draw(input: Input, seed: Str) -> Results fails Problem uses nothing {
   var after_draw: AfterDraw? = none
   if not input.updates.is_empty() {
     notices = screen_updates(input.trail, input.applications, entries.entered, input.updates)
-    after_draw =
-      apply_updates(input.trail, input.crew_plans, parties, allocation, input.updates, notices)
+    after_draw = apply_updates(
+      input.trail,
+      input.crew_plans,
+      parties,
+      allocation,
+      input.updates,
+      notices,
+      proof_only(input.applications),
+    )
   }
 
   Results { drawn: take allocation.outcomes, set_aside: entries.set_aside, after_draw }
@@ -190,6 +271,15 @@ spec fn Input.is_of_another_year(self, nights: Nights) -> Bool {
 
 spec fn Input.situation(self, earlier: [Outcome], party: Application) -> Situation {
   Situation { trail: @trail, crew_plans: @crew_plans, earlier, party }
+}
+
+spec fn Input.season(self) -> Season {
+  Season {
+    trail: @trail,
+    crew_plans: @crew_plans,
+    received: all_received(@applications, @updates),
+    updates: @updates,
+  }
 }
 
 spec fn Input.may_order(self, seed: Str, first_id: Str, second_id: Str) -> Bool {

@@ -31,6 +31,7 @@ pub data Allocation {
 pub fn allocate(trail: Trail, crew_plans: [CrewStay], parties: [Application]) -> Allocation {
   claim succeeds == (crews_fit(trail, crew_plans) and dates_suit_season(trail, crew_plans))
   claim if succeeds { result.outcomes.size == parties.size }
+  claim if succeeds { result.booked.holds_only(crew_plans, result.outcomes) }
   claim if succeeds {
     every at, outcome in result.outcomes {
       Situation {
@@ -119,5 +120,15 @@ pub fn reserve_trip(edit booked: Ledger, trail: Trail, permit: Itinerary, party_
 }
 
 pub fn release_trip(edit booked: Ledger, permit: Itinerary, party_size: Headcount) {
+  proved require every i, stay in permit.stays {
+    every j in 0..i { permit.stays[j].night != stay.night }
+  }
+
+  claim every camp: Text, night: Date {
+    booked.people_at(camp, night)
+      == (old booked).people_at(camp, night)
+        - if stays_at(permit.stays, camp, night) { party_size } else { 0 }
+  }
+
   for stay in permit.stays { booked.release(stay.camp, stay.night, party_size) }
 }

@@ -9,6 +9,9 @@ import ./rules { share_a_person }
 // one that has entered.
 pub spec fn entrants(applications: [Application]) -> List<Application> {
   opaque
+
+  claim every party in result { applications.has(party) }
+
   party = applications.last() else return []
   earlier = entrants(applications[..applications.size - 1])
   if is_repeat(party, earlier) { earlier } else { earlier + [party] }

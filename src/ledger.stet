@@ -66,6 +66,11 @@ pub fn Ledger.reserve(edit self, trail: Trail, camp: Str, night: Date, people: H
 
 // Gives back what `reserve` took.
 pub fn Ledger.release(edit self, camp: Str, night: Date, people: Headcount) {
+  claim every name: Text, date: Date {
+    @people_at(name, date)
+      == (old self).people_at(name, date) - if name == camp and date == night { people } else { 0 }
+  }
+
   @camps[camp].hikers[night] -= people
 }
 

@@ -1,17 +1,27 @@
 // Keeps the permits and the waiting list after the draw, through one update at a time.
+part proofs/office
+
 import json { Json }
 import time { Date }
 import ./allocation { Allocation, Outcome, choose_trip, release_trip, reserve_trip }
 import ./application { Application }
 import ./crews { CrewStay }
 import ./entries { SetAside }
+import ./entry_rules { entrants }
 import ./ledger { Ledger }
 import ./neighbors { Neighbors }
-import ./openings { Freed, Openings, nights_held_by }
+import ./openings { Freed, Openings, is_still_stuck, nights_held_by, was_freed }
 import ./restrictions { Restrictions }
+import ./rules { answers, crew_count, hiker_count }
 import ./trail { Trail }
 import ./turn { Turn }
+import ./turn_rules { Situation, stays_stuck }
 import ./update { Effect, Update }
+import ./update_rules {
+  History, Round, Season, Standing, all_received, are_sound, finds_on_trail, has_id, heeds_closures,
+  ids_of, is_closed_by, is_held_by_one_of, is_notice_of, is_past, is_sound, joining, members,
+  members_after, revokes, standing_after_draw, takes_away, winners,
+}
 
 pub data AfterDraw is Json {
   updates: List<UpdateReport>,
@@ -36,7 +46,13 @@ type Office {
   restrictions: Restrictions,
   permits: List<Outcome>,
   waiting: List<read Application>,
+  received: ProofOnly<List<Application>>,
 }
+  claim @neighbors.are_those_of(@trail)
+  claim @booked.holds_only(@crew_plans, @permits) and @booked.is_within_capacity(@trail)
+  claim every outcome in @permits { is_held_by_one_of(@received, @trail, outcome) }
+  claim every id, party in @parties { party.id == id and @received.has(party) }
+  claim every party in @waiting { @received.has(party) }
 
 // `parties` are in the order of the draw, and `notices` are from screening the updates.
 pub fn apply_updates(
@@ -46,30 +62,76 @@ pub fn apply_updates(
   allocation: Allocation,
   updates: [Update],
   notices: [SetAside?],
+  applications: ProofOnly<List<Application>>,
 ) -> AfterDraw {
-  var office = Office {
-    trail,
-    crew_plans,
-    neighbors: Neighbors.new(trail),
-    parties: Map(),
-    booked: allocation.booked,
-    restrictions: Restrictions.new(),
-    permits: [],
-    waiting: [],
+  spec season = Season { trail, crew_plans, received: all_received(applications, updates), updates }
+
+  proved require is_draw_of(trail, crew_plans, parties, allocation)
+  proved require every party in parties { applications.has(party) }
+  proved require every id: Text { has_id(parties, id) == has_id(entrants(applications), id) }
+  proved require are_sound(trail, applications, updates)
+  proved require notices.size == updates.size and every at, update in updates {
+    is_notice_of(update, members(applications, updates[..at]), notices[at])
   }
 
-  for at, outcome in allocation.outcomes {
-    office.parties[outcome.application] = parties[at]
-    if outcome.permit is none {
-      office.waiting.push(parties[at])
-    } else {
-      office.permits.push(outcome)
+  claim season.accounts_for(allocation.outcomes, result)
+  claim result.updates.size == updates.size and every at, report in result.updates {
+    report.set_aside.size <= 1 and report.set_aside.first() == notices[at]
+  }
+
+  claim every name, camp in trail.camps {
+    every night: Date {
+      crew_count(crew_plans, name, night) + hiker_count(result.permits, name, night)
+        <= camp.capacity_on(night)
     }
   }
 
-  var reports = List<UpdateReport>()
-  for at, update in updates { reports.push(office.apply(update, notices[at])) }
+  claim every outcome in result.permits {
+    is_held_by_one_of(season.received, trail, outcome) and heeds_closures(updates, outcome)
+  }
 
+  claim every id in result.waiting { season.is_stuck(result.permits, id) }
+  claim every id: Text {
+    result.standing().places_of(id) == Int(has_id(members(applications, updates), id))
+  }
+
+  claim every outcome in winners(allocation.outcomes) {
+    result.permits.has(outcome) or any update in updates { takes_away(update, outcome) }
+  }
+
+  var office = Office.new(trail, crew_plans, parties, allocation, proof_only(season.received))
+  var reports = List<UpdateReport>()
+  spec var standings: List<Standing> = [office.standing()]
+  for at, update in updates {
+    invariant office.is_settled()
+      and identical(office.season(), Season { ..season, updates: updates[..at] })
+    invariant reports.size == at and standings.size == at + 1
+    invariant identical(standings[0], standing_after_draw(allocation.outcomes))
+    invariant identical(standings[at], office.standing())
+    invariant every i, report in reports {
+      Season { ..season, updates: updates[..i + 1] }.is_step(standings[i], report, standings[i + 1])
+    }
+
+    invariant every i, report in reports {
+      report.set_aside.size <= 1 and report.set_aside.first() == notices[i]
+    }
+
+    invariant every id: Text {
+      office.standing().places_of(id) == Int(has_id(members(applications, updates[..at]), id))
+    }
+
+    invariant every outcome in winners(allocation.outcomes) {
+      office.permits.has(outcome) or any earlier in updates[..at] { takes_away(earlier, outcome) }
+    }
+
+    prove identical(updates[..at + 1], updates[..at] + [update])
+    prove is_sound(trail, applications, updates[..at], update)
+    proof members_change(trail, applications, updates[..at], update, notices[at])
+    reports.push(office.apply(update, notices[at]))
+    spec standings = standings + [office.standing()]
+  }
+
+  prove season.is_history(History { standings }, reports)
   AfterDraw {
     updates: reports,
     permits: office.permits,
@@ -77,33 +139,124 @@ pub fn apply_updates(
   }
 }
 
+fn Office.new(
+  trail: Trail,
+  crew_plans: [CrewStay],
+  parties: [Application],
+  allocation: Allocation,
+  received: ProofOnly<List<Application>>,
+) -> Office {
+  from trail, crew_plans, parties
+
+  proved require is_draw_of(trail, crew_plans, parties, allocation)
+  proved require every party in parties { received.has(party) }
+
+  claim result.is_settled()
+  claim identical(result.season(), Season { trail, crew_plans, received, updates: [] })
+  claim identical(result.standing(), standing_after_draw(allocation.outcomes))
+  claim every id: Text { result.standing().places_of(id) == Int(has_id(parties, id)) }
+
+  drawn = allocation.outcomes
+  var by_id = Map<Text, read Application>(), waiting = List<read Application>()
+  for at, party in parties {
+    invariant every id, each in by_id { each.id == id and received.has(each) }
+    invariant every each in waiting {
+      received.has(each)
+        and Situation { trail, crew_plans, earlier: winners(drawn), party: each }.is_stuck()
+    }
+
+    invariant identical(waiting.map(each => each.id), standing_after_draw(drawn[..at]).waiting)
+    invariant every id: Text {
+      standing_after_draw(drawn[..at]).places_of(id) == Int(has_id(parties[..at], id))
+    }
+
+    prove identical(drawn[..at + 1], drawn[..at] + [drawn[at]])
+    prove drawn[at].application == party.id and not has_id(parties[..at], party.id)
+    by_id[party.id] = party
+    if drawn[at].permit is none {
+      proof loser_is_stuck(trail, crew_plans, drawn, at, party)
+      waiting.push(party)
+    }
+  }
+
+  permits = drawn.filter(outcome => outcome.permit is not none)
+  prove every camp: Text, night: Date {
+    hiker_count(permits, camp, night) == hiker_count(drawn, camp, night)
+  }
+
+  Office {
+    trail,
+    crew_plans,
+    neighbors: Neighbors.new(trail),
+    parties: by_id,
+    booked: allocation.booked,
+    restrictions: Restrictions.new(),
+    permits,
+    waiting,
+    received,
+  }
+}
+
 fn Office.apply(edit self, update: Update, notice: SetAside?) -> UpdateReport {
   from update
 
+  proved require @is_settled()
+  proved require if @restrictions.updates.last() is some(previous) { previous.on <= update.on }
+  proved require if update.application is some(party) { @received.has(party) }
+
+  claim @is_settled()
+  claim identical(@restrictions.updates, old @restrictions.updates + [update])
+  claim @season().is_step((old self).standing(), result, @standing())
+  claim result.set_aside.first() == notice and result.set_aside.size <= 1
+  claim every outcome in old @permits { takes_away(update, outcome) or @permits.has(outcome) }
+  claim every id: Text {
+    @standing().places_of(id)
+      == if update.cancel == id {
+        0
+      } else {
+        (old self).standing().places_of(id) + Int(joining(update, result.set_aside).has(id))
+      }
+  }
+
+  spec past = self
   @restrictions.record(update)
   (revoked, on_trail) = (@holders(update, :revoked), @holders(update, :on_trail))
   freed = @withdraw_permits(update)
 
-  var queue = revoked.map(id => @parties[id]), newcomers = Set.of(revoked)
-  queue.extend(@waiting)
-  queue.retain(party => party.id != update.cancel)
+  var late = List<read Application>()
   if update.application is some(party) and notice is none {
     @parties[party.id] = party
-    queue.push(party)
-    newcomers.add(party.id)
+    late.push(party)
   }
 
-  UpdateReport {
-    on: update.on,
-    revoked,
-    on_trail,
-    set_aside: if notice is some(repeat) { [repeat] } else { [] },
-    turns: @give_turns(queue, newcomers, freed),
-  }
+  queue =
+    revoked.map(id => @parties[id]) + @waiting.filter(party => update.cancel != party.id) + late
+  newcomers = revoked + late.map(party => party.id)
+  spec (held, waited) = (@permits, past.standing().waiting.filter(id => update.cancel != id))
+  spec late_ids = late.map(party => party.id)
+  prove identical(revoked.map(id => @parties[id]).map(party => party.id), revoked)
+  prove identical(
+    @waiting.filter(party => update.cancel != party.id).map(party => party.id),
+    waited,
+  )
+  prove identical(queue.map(party => party.id), revoked + waited + late_ids)
+  proof places_after_update(update, past.standing(), late_ids)
+  turns = @give_turns(queue, newcomers, freed, proof_only(past))
+  set_aside: List<SetAside> = if notice is some(repeat) { [repeat] } else { [] }
+  prove identical(late_ids, joining(update, set_aside))
+  UpdateReport { on: update.on, revoked, on_trail, set_aside, turns }
 }
 
 // The ids of the parties whose permits the update has this effect on, in order of issue.
 fn Office.holders(self, update: Update, effect: Effect) -> List<Text> {
+  claim if effect is :revoked {
+    identical(result, ids_of(@permits.filter(outcome => revokes(update, outcome))))
+  }
+
+  claim if effect is :on_trail {
+    identical(result, ids_of(@permits.filter(outcome => finds_on_trail(update, outcome))))
+  }
+
   @permits
     .filter(outcome => update.effect_on(outcome) == effect)
     .map(outcome => outcome.application)
@@ -111,10 +264,25 @@ fn Office.holders(self, update: Update, effect: Effect) -> List<Text> {
 
 // Returns the nights that were given up.
 fn Office.withdraw_permits(edit self, update: Update) -> Set<Freed> {
+  claim identical(@permits, (old @permits).filter(outcome => not takes_away(update, outcome)))
+  claim @frees_only(old @booked, result)
+
   withdrawn = @permits.filter(outcome => update.effect_on(outcome) is :cancelled | :revoked)
   @permits.retain(outcome => update.effect_on(outcome) is :untouched | :on_trail)
+  prove identical(withdrawn, (old @permits).filter(outcome => takes_away(update, outcome)))
+  prove identical(@permits, (old @permits).filter(outcome => not takes_away(update, outcome)))
+  prove every camp: Text, night: Date {
+    hiker_count(old @permits, camp, night)
+      == hiker_count(@permits, camp, night) + hiker_count(withdrawn, camp, night)
+  }
+
   freed = nights_held_by(withdrawn, @trail, @booked)
-  for outcome in withdrawn {
+  for at, outcome in withdrawn {
+    invariant every camp: Text, night: Date {
+      @booked.people_at(camp, night)
+        == (old @booked).people_at(camp, night) - hiker_count(withdrawn[..at], camp, night)
+    }
+
     if outcome.permit is some(permit) { release_trip(edit @booked, permit, outcome.party_size) }
   }
 
@@ -122,41 +290,174 @@ fn Office.withdraw_permits(edit self, update: Update) -> Set<Freed> {
 }
 
 // Room only shrinks during the turns, so one round leaves nobody waiting who could be served.
+// `past` is the office before the update.
 fn Office.give_turns(
   edit self,
   queue: [read Application],
-  newcomers: Set<Text>,
+  newcomers: [Text],
   freed: Set<Freed>,
+  past: ProofOnly<Office>,
 ) -> List<Outcome> {
   from queue
 
+  proved require @comes_after(past, freed)
+  proved require every party in queue {
+    @received.has(party) and (newcomers.has(party.id) or past.situation(party).is_stuck())
+  }
+
+  claim every party in @waiting { @situation(party).is_stuck() }
+  claim identical(@permits, old @permits + winners(result))
+  claim every outcome in result { heeds_closures(@restrictions.updates, outcome) }
+  claim Round { season: @season(), held: old @permits, newcomers }.goes(
+    queue.map(party => party.id),
+    result,
+    @standing().waiting,
+  )
+  claim every id: Text {
+    @standing().places_of(id)
+      == Standing { permits: old @permits, waiting: queue.map(party => party.id) }.places_of(id)
+  }
+
+  spec round = Round { season: @season(), held: @permits, newcomers }
+  spec ids = queue.map(party => party.id)
+  new_ids = Set.of(newcomers)
   @waiting.clear()
   var turns = List<Outcome>()
   var openings: Openings? = none  // They're found when they're needed, and again after a win.
-  for party in queue {
+  for at, party in queue {
+    invariant @comes_after(past, freed)
+    invariant if openings is some(open) { open.has_all(@trail, @booked, @restrictions, freed) }
+    invariant every ahead in @waiting { @situation(ahead).is_stuck() }
+    invariant identical(@permits, round.held + winners(turns))
+    invariant every outcome in turns { heeds_closures(@restrictions.updates, outcome) }
+    invariant round.goes(ids[..at], turns, @standing().waiting)
+    invariant every id: Text {
+      @standing().places_of(id)
+        == Standing { permits: round.held, waiting: ids[..at] }.places_of(id)
+    }
+
+    prove identical(ids[..at + 1], ids[..at] + [party.id])
     turn = Turn(@trail, @neighbors, @booked, @restrictions, party, @crew_plans, @permits)
+    prove identical(turn.situation(), @situation(party))
 
     // A party that has lost before is only reported if it wins, so a hopeless turn can be skipped.
-    is_new = newcomers.has(party.id)
+    is_new = new_ids.has(party.id)
     if not is_new {
       if openings is none { openings = Openings.new(turn, freed) }
       if openings is some(open) and not open.can_serve(turn) {
+        proof is_still_stuck(open, turn, past.situation(party), freed)
+        proof passing_over_goes(round, ids[..at], turns, @standing().waiting, party.id)
         @waiting.push(party)
         continue
       }
     }
 
     outcome = choose_trip(turn)
-    if outcome.permit is some(permit) {
-      reserve_trip(edit @booked, @trail, permit, party.party_size)
-      @permits.push(outcome)
-      openings = none
-    } else {
-      @waiting.push(party)
+    prove if outcome.permit is none { @situation(party).is_stuck() }
+    prove heeds_closures(@restrictions.updates, outcome)
+    proof a_turn_goes(round, ids[..at], turns, @standing().waiting, party.id, outcome)
+    if outcome.permit is none and not is_new {
+      proof passing_over_goes(round, ids[..at], turns, @standing().waiting, party.id)
     }
 
     if outcome.permit is not none or is_new { turns.push(outcome) }
+    if outcome.permit is none {
+      @waiting.push(party)
+    } else {
+      @issue(outcome, proof_only(party))
+      openings = none
+    }
   }
 
   turns
+}
+
+fn Office.issue(edit self, outcome: Outcome, party: ProofOnly<Application>) {
+  proved require @received.has(party) and answers(@trail, party, outcome)
+  proved require outcome.permit is some(permit)
+    and every stay in permit.stays { @situation(party).can_stay(stay.camp, stay.night) }
+  proved require every ahead in @waiting { @situation(ahead).is_stuck() }
+
+  claim identical(@permits, old @permits + [outcome])
+  claim every camp: Text, night: Date {
+    @booked.people_at(camp, night) >= (old @booked).people_at(camp, night)
+  }
+
+  claim every ahead in @waiting { @situation(ahead).is_stuck() }
+
+  if outcome.permit is some(permit) {
+    reserve_trip(edit @booked, @trail, permit, outcome.party_size)
+  }
+
+  @permits.push(outcome)
+  prove every ahead in @waiting { @situation(ahead).is_stuck() } by {
+    stays_stuck((old self).situation(ahead), @situation(ahead))
+  }
+}
+
+spec fn Office.season(self) -> Season {
+  Season {
+    trail: @trail,
+    crew_plans: @crew_plans,
+    received: @received,
+    updates: @restrictions.updates,
+  }
+}
+
+spec fn Office.standing(self) -> Standing {
+  Standing { permits: @permits, waiting: @waiting.map(party => party.id) }
+}
+
+spec fn Office.situation(self, party: Application) -> Situation {
+  @season().situation(@permits, party)
+}
+
+// This holds between updates.
+spec fn Office.is_settled(self) -> Bool {
+  (every party in @waiting { @situation(party).is_stuck() })
+    and every outcome in @permits { heeds_closures(@restrictions.updates, outcome) }
+}
+
+spec fn Office.frees_only(self, before: Ledger, freed: Set<Freed>) -> Bool {
+  every camp: Text, night: Date {
+    @booked.people_at(camp, night) >= before.people_at(camp, night)
+      or was_freed(freed, @trail, before, camp, night)
+  }
+}
+
+// No night has become easier to book since `past`, but for those that were freed.
+spec fn Office.comes_after(self, past: Office, freed: Set<Freed>) -> Bool {
+  identical(@trail, past.trail)
+    and identical(@crew_plans, past.crew_plans)
+    and @frees_only(past.booked, freed)
+    and (every night: Date {
+      if is_past(past.restrictions.updates, night) { is_past(@restrictions.updates, night) }
+    })
+    and every camp: Text, night: Date {
+      if is_closed_by(past.restrictions.updates, camp, night) {
+        is_closed_by(@restrictions.updates, camp, night)
+      }
+    }
+}
+
+pub spec fn AfterDraw.standing(self) -> Standing {
+  Standing { permits: @permits, waiting: @waiting }
+}
+
+pub spec fn is_draw_of(
+  trail: Trail,
+  crew_plans: [CrewStay],
+  parties: [Application],
+  allocation: Allocation,
+) -> Bool {
+  drawn = allocation.outcomes
+  parties.all_distinct(party => party.id)
+    and allocation.booked.holds_only(crew_plans, drawn)
+    and allocation.booked.is_within_capacity(trail)
+    and drawn.size == parties.size
+    and every at, outcome in drawn {
+      Situation { trail, crew_plans, earlier: drawn[..at], party: parties[at] }.is_served_by(
+        outcome
+      )
+    }
 }

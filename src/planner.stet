@@ -68,6 +68,8 @@ pub fn plan(turn: Turn, trip: Trip) -> Plan {
 
 // Whether the trip may be moved by just this many days, which may be 0, and then has a way.
 pub fn fits_when_moved(turn: Turn, trip: Trip, shift: Int) -> Bool {
+  claim result == turn.situation().has_way_at(trip, shift)
+
   (earliest, latest) = shift_range(trip, turn.trail.season)
   if shift < earliest or shift > latest { return false }
   if first_blocked_day(turn, trip, shift) is none {
@@ -99,6 +101,10 @@ fn permitted_shifts(trip: Trip, season: Nights) -> List<Int> {
 }
 
 fn shift_range(trip: Trip, season: Nights) -> (Int, Int) {
+  claim every shift: Int {
+    (result.0 <= shift <= result.1) == may_move(trip, season, shift)
+  }
+
   last_night = trip.night_after(trip.camps.size - 1)
   earliest = max(-trip.days_earlier, time.days_between(trip.first_night, season.first))
   latest = min(trip.days_later, time.days_between(last_night, season.last))

@@ -168,3 +168,90 @@ pub proof fn open_night_by_night(situation: Situation, trip: Trip, shift: Int, c
     situation.is_open_route(trip, shift, camps)
   }
 }
+
+// None of the party's trips can be booked, in any way that it permitted.
+pub spec fn Situation.is_stuck(self) -> Bool {
+  opaque
+  every trip in @party.trips { @has_no_way(trip) }
+}
+
+// The trip has a permitted way when it's moved by just this many days, which may be 0.
+pub spec fn Situation.has_way_at(self, trip: Trip, shift: Int) -> Bool {
+  opaque
+  shift == 0 and @has_room_throughout(trip, 0)
+    or may_move(trip, @trail.season, shift)
+      and (@is_walkable(trip, shift, trip.camps)
+        or trip.allows_neighbors and any camps: List<Text> { @is_open_route(trip, shift, camps) })
+}
+
+// A party that's stuck stays so while no night gains room for it.
+pub proof fn stays_stuck(before: Situation, now: Situation) {
+  require identical(before.trail, now.trail), identical(before.party, now.party)
+  require before.is_stuck()
+  require every camp: Text, night: Date {
+    if now.can_stay(camp, night) { before.can_stay(camp, night) }
+  }
+
+  claim now.is_stuck()
+
+  prove every trip in now.party.trips {
+    every shift: Int { not now.has_way_at(trip, shift) }
+  } by {
+    if now.has_way_at(trip, shift) { new_way_has_new_night(before, now, trip, shift) }
+  }
+}
+
+// If a trip had no way and now has one, that takes a night where the party couldn't stay before.
+pub proof fn new_way_has_new_night(before: Situation, now: Situation, trip: Trip, shift: Int) {
+  require identical(before.trail, now.trail), identical(before.party, now.party)
+  require before.has_no_way(trip), now.has_way_at(trip, shift)
+
+  claim any day in 0..trip.camps.size {
+    any camp: Text { is_new_night(before, now, trip, shift, day, camp) }
+  }
+
+  prove -trip.days_earlier <= shift <= trip.days_later
+  prove every day in 0..trip.camps.size {
+    time.epoch_day(trip.night_of(shift + day)) == time.epoch_day(trip.first_night) + shift + day
+  }
+
+  if shift == 0 and now.has_room_throughout(trip, 0) or now.is_walkable(trip, shift, trip.camps) {
+    prove not before.has_room_throughout(trip, shift)
+    prove every day, asked in trip.camps {
+      before.can_stay(asked, trip.night_of(shift + day))
+        or is_new_night(before, now, trip, shift, day, asked)
+    }
+  } else {
+    prove every camps: List<Text> {
+      if now.is_open_route(trip, shift, camps) {
+        any day in 0..trip.camps.size { is_new_night(before, now, trip, shift, day, camps[day]) }
+      }
+    } by {
+      prove not before.is_open_route(trip, shift, camps)
+      prove camps.size == trip.camps.size and keeps_to_the_trip(now.trail, trip, camps)
+      prove not before.is_walkable(trip, shift, camps)
+      prove every day, camp in camps {
+        before.can_stay(camp, trip.night_of(shift + day))
+          or is_new_night(before, now, trip, shift, day, camp)
+      }
+    }
+  }
+}
+
+pub spec fn is_new_night(
+  before: Situation,
+  now: Situation,
+  trip: Trip,
+  shift: Int,
+  day: Int,
+  camp: Str,
+) -> Bool {
+  night = trip.night_of(shift + day)
+  trip.camps.get(day) is some(asked)
+    and (camp == asked or trip.allows_neighbors)
+    and are_neighbors(now.trail, asked, camp)
+    and -trip.days_earlier <= shift <= trip.days_later
+    and time.epoch_day(night) == time.epoch_day(trip.first_night) + shift + day
+    and now.can_stay(camp, night)
+    and not before.can_stay(camp, night)
+}

@@ -4,6 +4,7 @@ import time { Date }
 import ./allocation { Outcome }
 import ./application { Application }
 import ./trail { Nights }
+import ./update_rules { finds_on_trail, revokes }
 
 pub data Update is Json {
   on: Date,
@@ -24,6 +25,10 @@ pub type Effect =
   | on_trail  // It stays at a camp that's closing, but stands because the party has set out.
 
 internal fn Update.effect_on(self, outcome: Outcome) -> Effect {
+  claim (result is :cancelled) == (@cancel == outcome.application)
+  claim (result is :revoked) == revokes(self, outcome)
+  claim (result is :on_trail) == finds_on_trail(self, outcome)
+
   if @cancel is some(id) and id == outcome.application { return :cancelled }
   (some(closure), some(permit)) = (@closure, outcome.permit) else return :untouched
   is_affected = permit.stays.any(

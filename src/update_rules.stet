@@ -1,11 +1,15 @@
 // The terms in which claims say what holds after the draw. Like those in rules.stet, they read only
 // the input and the results.
 import time { Date }
+import ./allocation { Outcome }
 import ./application { Application }
+import ./crews { CrewStay }
 import ./entries { SetAside }
 import ./entry_rules { entrants, is_notice_for, is_repeat }
-import ./rules { is_on_trail, share_a_night }
+import ./office { AfterDraw, UpdateReport }
+import ./rules { answers, is_on_trail, share_a_night }
 import ./trail { Trail }
+import ./turn_rules { Situation }
 import ./update { Update }
 
 // The night is on or before the date of the latest update.
@@ -27,6 +31,9 @@ pub spec fn closes(update: Update, camp: Str, night: Date) -> Bool {
 // shared nobody with the members when it applied, until they cancel.
 pub spec fn members(applications: [Application], updates: [Update]) -> List<Application> {
   opaque
+
+  claim every party in result { is_used(applications, updates, party.id) }
+
   update = updates.last() else return entrants(applications)
   members_after(members(applications, updates[..updates.size - 1]), update)
 }
@@ -81,4 +88,184 @@ pub spec fn is_used(applications: [Application], updates: [Update], id: Str) -> 
 
 pub spec fn has_id(parties: [Application], id: Str) -> Bool {
   any party in parties { party.id == id }
+}
+
+// Every application in the input, early or late.
+pub spec fn all_received(applications: [Application], updates: [Update]) -> List<Application> {
+  applications + updates.filter_map(update => update.application)
+}
+
+// The permit stays at the closing camp on one of its closed nights, on or after the update's date.
+pub spec fn affects(update: Update, outcome: Outcome) -> Bool {
+  outcome.permit is some(permit) and any stay in permit.stays {
+    closes(update, stay.camp, stay.night) and stay.night >= update.on
+  }
+}
+
+pub spec fn starts_after(outcome: Outcome, date: Date) -> Bool {
+  outcome.permit is some(permit) and permit.stays.first() is some(stay) and stay.night > date
+}
+
+pub spec fn revokes(update: Update, outcome: Outcome) -> Bool {
+  opaque
+  affects(update, outcome) and starts_after(outcome, update.on)
+}
+
+pub spec fn finds_on_trail(update: Update, outcome: Outcome) -> Bool {
+  opaque
+  affects(update, outcome) and not starts_after(outcome, update.on)
+}
+
+pub spec fn takes_away(update: Update, outcome: Outcome) -> Bool {
+  update.cancel == outcome.application or revokes(update, outcome)
+}
+
+// The permit has no night at a camp that an update closed, unless the party had set out by then.
+pub spec fn heeds_closures(updates: [Update], outcome: Outcome) -> Bool {
+  opaque
+  if outcome.permit is some(permit) {
+    every update in updates {
+      every stay in permit.stays {
+        if closes(update, stay.camp, stay.night) { not starts_after(outcome, update.on) }
+      }
+    }
+  }
+}
+
+// The outcome is a permit that keeps to what one of these parties asked for and permitted.
+pub spec fn is_held_by_one_of(parties: [Application], trail: Trail, outcome: Outcome) -> Bool {
+  outcome.permit is not none and any party in parties { answers(trail, party, outcome) }
+}
+
+pub spec fn winners(outcomes: [Outcome]) -> List<Outcome> {
+  outcomes.filter(outcome => outcome.permit is not none)
+}
+
+pub spec fn ids_of(outcomes: [Outcome]) -> List<Text> {
+  outcomes.map(outcome => outcome.application)
+}
+
+// Who holds a permit and who is waiting, between two updates.
+pub spec data Standing { permits: List<Outcome>, waiting: List<Text> }
+
+pub spec fn Standing.places_of(self, id: Text) -> Int {
+  @permits.count(outcome => outcome.application == id) + @waiting.count(other => other == id)
+}
+
+pub spec fn standing_after_draw(drawn: [Outcome]) -> Standing {
+  Standing {
+    permits: winners(drawn),
+    waiting: ids_of(drawn.filter(outcome => outcome.permit is none)),
+  }
+}
+
+// The standing after the draw, and then after each update.
+pub spec data History { standings: List<Standing> }
+
+// The input, with its updates up to some point.
+pub spec data Season {
+  trail: Trail,
+  crew_plans: List<CrewStay>,
+  received: List<Application>,
+  updates: List<Update>,
+}
+
+pub spec fn Season.situation(self, permits: [Outcome], party: Application) -> Situation {
+  Situation { trail: @trail, crew_plans: @crew_plans, earlier: permits, party, updates: @updates }
+}
+
+pub spec fn Season.is_stuck(self, permits: [Outcome], id: Str) -> Bool {
+  any party in @received { party.id == id and @situation(permits, party).is_stuck() }
+}
+
+// The outcome is what the draw's rules give that party, and any permit's nights can be booked.
+pub spec fn Season.serves(self, permits: [Outcome], id: Str, outcome: Outcome) -> Bool {
+  opaque
+  any party in @received {
+    party.id == id
+      and @situation(permits, party).is_served_by(outcome)
+      and if outcome.permit is some(permit) {
+        every stay in permit.stays { @situation(permits, party).can_stay(stay.camp, stay.night) }
+      }
+  }
+}
+
+// The updates lead from the draw to the permits and the waiting list that are given.
+pub spec fn Season.accounts_for(self, drawn: [Outcome], after: AfterDraw) -> Bool {
+  any history: History {
+    @is_history(history, after.updates)
+      and identical(history.standings[0], standing_after_draw(drawn))
+      and identical(history.standings[@updates.size], after.standing())
+  }
+}
+
+// Each update has a true report, and leads from one standing to the next.
+pub spec fn Season.is_history(self, history: History, reports: [UpdateReport]) -> Bool {
+  opaque
+  standings = history.standings
+  reports.size == @updates.size
+    and standings.size == @updates.size + 1
+    and every at, report in reports {
+      Season { ..self, updates: @updates[..at + 1] }.is_step(
+        standings[at],
+        report,
+        standings[at + 1],
+      )
+    }
+}
+
+// The latest update takes away just the permits that it cancels or revokes. The revoked go to the
+// head of the list, a late party goes to its end, and then the list has a round of turns.
+pub spec fn Season.is_step(self, before: Standing, report: UpdateReport, after: Standing) -> Bool {
+  opaque
+  update = @updates.last() else return false
+  late = joining(update, report.set_aside)
+  round = Round {
+    season: self,
+    held: before.permits.filter(outcome => not takes_away(update, outcome)),
+    newcomers: report.revoked + late,
+  }
+
+  queue = report.revoked + before.waiting.filter(id => update.cancel != id) + late
+  report.on == update.on
+    and identical(
+      report.revoked,
+      ids_of(before.permits.filter(outcome => revokes(update, outcome))),
+    )
+    and identical(
+      report.on_trail,
+      ids_of(before.permits.filter(outcome => finds_on_trail(update, outcome))),
+    )
+    and round.goes(queue, report.turns, after.waiting)
+    and identical(after.permits, round.held + winners(report.turns))
+}
+
+pub spec fn joining(update: Update, set_aside: [SetAside]) -> List<Text> {
+  if update.application is some(party) and set_aside.is_empty() { [party.id] } else { [] }
+}
+
+pub spec data Round { season: Season, held: List<Outcome>, newcomers: List<Text> }
+
+// Each party in the queue has its turn, counting the permits that are held and those won ahead of
+// it. A winner leaves the list, and a party that's stuck keeps its place. `turns` has the outcomes
+// of the winners and the newcomers.
+pub spec fn Round.goes(self, queue: [Text], turns: [Outcome], waiting: [Text]) -> Bool {
+  opaque
+  id = queue.last() else return turns.is_empty() and waiting.is_empty()
+  ahead = queue[..queue.size - 1]
+  is_passed_over = not @newcomers.has(id)
+    and @season.is_stuck(@held + winners(turns), id)
+    and waiting.last() == id
+    and @goes(ahead, turns, waiting[..waiting.size - 1])
+  outcome = turns.last() else return is_passed_over
+  earlier = turns[..turns.size - 1]
+  is_passed_over
+    or @season.serves(@held + winners(earlier), id, outcome)
+      and if outcome.permit is none {
+        @newcomers.has(id)
+          and waiting.last() == id
+          and @goes(ahead, earlier, waiting[..waiting.size - 1])
+      } else {
+        @goes(ahead, earlier, waiting)
+      }
 }

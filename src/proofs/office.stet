@@ -1,0 +1,120 @@
+// The lemmas behind the office's claims.
+part of office
+
+// The later winners only took more room.
+proof fn loser_is_stuck(
+  trail: Trail,
+  crew_plans: [CrewStay],
+  drawn: [Outcome],
+  at: Int,
+  party: Application,
+) {
+  require 0 <= at < drawn.size, drawn[at].permit is none
+  require Situation { trail, crew_plans, earlier: drawn[..at], party }.is_served_by(drawn[at])
+
+  claim Situation { trail, crew_plans, earlier: winners(drawn), party }.is_stuck()
+
+  prove every camp: Text, night: Date {
+    hiker_count(winners(drawn), camp, night) == hiker_count(drawn, camp, night)
+  }
+
+  prove every camp: Text, night: Date {
+    hiker_count(drawn[..at], camp, night) <= hiker_count(drawn, camp, night)
+  }
+
+  stays_stuck(
+    Situation { trail, crew_plans, earlier: drawn[..at], party },
+    Situation { trail, crew_plans, earlier: winners(drawn), party },
+  )
+}
+
+proof fn passing_over_goes(
+  round: Round,
+  queue: [Text],
+  turns: [Outcome],
+  waiting: [Text],
+  id: Text,
+) {
+  require round.goes(queue, turns, waiting), not round.newcomers.has(id)
+  require round.season.is_stuck(round.held + winners(turns), id)
+
+  claim round.goes(queue + [id], turns, waiting + [id])
+
+  prove identical((queue + [id])[..queue.size], queue)
+  prove identical((waiting + [id])[..waiting.size], waiting)
+}
+
+proof fn a_turn_goes(
+  round: Round,
+  queue: [Text],
+  turns: [Outcome],
+  waiting: [Text],
+  id: Text,
+  outcome: Outcome,
+) {
+  require round.goes(queue, turns, waiting)
+  require round.season.serves(round.held + winners(turns), id, outcome)
+
+  claim if outcome.permit is not none { round.goes(queue + [id], turns + [outcome], waiting) }
+  claim if outcome.permit is none and round.newcomers.has(id) {
+    round.goes(queue + [id], turns + [outcome], waiting + [id])
+  }
+
+  prove identical((queue + [id])[..queue.size], queue)
+  prove identical((turns + [outcome])[..turns.size], turns)
+  prove identical((waiting + [id])[..waiting.size], waiting)
+}
+
+proof fn members_change(
+  trail: Trail,
+  applications: [Application],
+  earlier: [Update],
+  update: Update,
+  notice: SetAside?,
+) {
+  require is_sound(trail, applications, earlier, update)
+  require is_notice_of(update, members(applications, earlier), notice)
+
+  claim every id: Text {
+    Int(has_id(members(applications, earlier + [update]), id))
+      == if update.cancel == id {
+        0
+      } else {
+        Int(has_id(members(applications, earlier), id))
+          + Int(update.application is some(party) and party.id == id and notice is none)
+      }
+  }
+
+  prove identical((earlier + [update])[..earlier.size], earlier)
+  prove identical(
+    members(applications, earlier + [update]),
+    members_after(members(applications, earlier), update),
+  )
+}
+
+// A revoked party only trades its permit for a place on the list.
+proof fn places_after_update(update: Update, before: Standing, late: [Text]) {
+  spec held = before.permits.filter(outcome => not takes_away(update, outcome))
+  spec revoked = ids_of(before.permits.filter(outcome => revokes(update, outcome)))
+  spec queue = revoked + before.waiting.filter(id => update.cancel != id) + late
+
+  claim every id: Text {
+    Standing { permits: held, waiting: queue }.places_of(id)
+      == late.count(other => other == id)
+        + if update.cancel == id { 0 } else { before.places_of(id) }
+  }
+
+  prove every id: Text {
+    held.count(outcome => outcome.application == id) + revoked.count(other => other == id)
+      == if update.cancel == id {
+        0
+      } else {
+        before.permits.count(outcome => outcome.application == id)
+      }
+  }
+
+  prove every id: Text {
+    before.waiting.filter(other => update.cancel != other).count(other => other == id)
+      == if update.cancel == id { 0 } else { before.waiting.count(other => other == id) }
+  }
+}
