@@ -30,7 +30,6 @@ pub fn screen_updates(
 ) -> List<SetAside?> {
   proved require identical(entered, entrants(applications)) and are_apart(entered)
   proved require applications.all_distinct(party => party.id)
-  proved require every party in entered { applications.has(party) }
 
   claim succeeds == are_sound(trail, applications, updates)
   claim if succeeds {
@@ -51,7 +50,10 @@ pub fn screen_updates(
 
     prove not has_id(entered[..at], party.id)
     prove not is_repeat(party, entered[..at])
-    roster.enter(party, proof_only(entered[..at]))
+    spec past = roster
+    roster.enter(party)
+    proof lists_one_more(past, roster, entered[..at], party)
+    prove identical(entered[..at + 1], entered[..at] + [party])
   }
 
   var notices = List<SetAside?>()
@@ -108,70 +110,51 @@ fn Roster.record(
     check_closure(trail, closure.camp, closure.nights)
   }
 
-  if update.cancel is some(id) { @cancel(id, proof_only(before)) }
-  if update.application is some(party) { @admit(trail, party, proof_only(before)) } else { none }
+  spec past = self
+  if update.cancel is some(id) {
+    @cancel(id)
+    proof lists_all_but(past, self, before, id)
+  }
+
+  var notice: SetAside? = none
+  if update.application is some(party) {
+    if not @used_ids.add(party.id) { fail Problem.repeated_id(party.id) }
+    for trip in party.trips { check_places(trail, party.id, trip) }
+    notice = find_repeat(@entered_on, party)
+    prove is_notice_of(update, before, notice)
+    if notice is none {
+      @enter(party)
+      proof lists_one_more(past, self, before, party)
+    }
+  }
+
+  prove @lists(members_after(before, update))
+  prove every id: Text {
+    @used_ids.has(id) == is_used(applications, earlier + [update], id)
+  }
+
+  notice
 }
 
-fn Roster.cancel(edit self, id: Str, before: ProofOnly<List<Application>>) {
-  proved require @lists(before)
-
-  claim succeeds == has_id(before, id)
-  claim if succeeds { @lists(before.filter(party => party.id != id)) }
+fn Roster.cancel(edit self, id: Str) {
+  claim succeeds == (old @parties).has(id)
+  claim if succeeds { @is_without(old self, id) }
 
   party = @parties.swap_remove(id) else fail Problem.nothing_to_cancel(id)
   for at, person in party.people {
     invariant every key: Text {
       @entered_on.get(key)
-        == if any gone in party.people[..at] { person_key(gone) == key } {
-          none
-        } else {
-          (old @entered_on).get(key)
-        }
+        == if has_key(party.people[..at], key) { none } else { (old @entered_on).get(key) }
     }
 
     _ = @entered_on.swap_remove(person_key(person))
   }
 }
 
-fn Roster.admit(
-  edit self,
-  trail: Trail,
-  party: Application,
-  before: ProofOnly<List<Application>>,
-) -> SetAside? {
+fn Roster.enter(edit self, party: Application) {
   from party
 
-  proved require @lists(before)
-
-  claim succeeds
-    == (not (old @used_ids).has(party.id)
-      and every trip in party.trips { is_on_trail(trail, trip) })
-  claim every id: Text {
-    @used_ids.has(id) == ((old @used_ids).has(id) or id == party.id)
-  }
-
-  claim if succeeds {
-    if result is some(notice) {
-      is_repeat(party, before) and is_notice_for(party, before, notice) and @lists(before)
-    } else {
-      not is_repeat(party, before) and @lists(before + [party])
-    }
-  }
-
-  if not @used_ids.add(party.id) { fail Problem.repeated_id(party.id) }
-  for trip in party.trips { check_places(trail, party.id, trip) }
-  notice = find_repeat(@entered_on, party)
-  if notice is none { @enter(party, before) }
-  notice
-}
-
-fn Roster.enter(edit self, party: Application, before: ProofOnly<List<Application>>) {
-  from party
-
-  proved require @lists(before) and @used_ids.has(party.id)
-  proved require not has_id(before, party.id) and not is_repeat(party, before)
-
-  claim @lists(before + [party])
+  claim @is_with(old self, party)
 
   @parties[party.id] = party
   record_people(edit @entered_on, party)
@@ -185,9 +168,9 @@ spec fn Roster.follows(self, applications: [Application], updates: [Update]) -> 
 
 // The roster has just these parties, and just their people.
 spec fn Roster.lists(self, parties: [Application]) -> Bool {
+  opaque
   (every party in parties {
     @parties.get(party.id) == party
-      and @used_ids.has(party.id)
       and every person in party.people { @entered_on.get(person_key(person)) == party.id }
   })
     and (every id, _ in @parties { has_id(parties, id) })
@@ -196,4 +179,42 @@ spec fn Roster.lists(self, parties: [Application]) -> Bool {
         party.id == id and any person in party.people { person_key(person) == key }
       }
     }
+}
+
+spec fn has_key(people: [Text], key: Text) -> Bool {
+  any person in people { person_key(person) == key }
+}
+
+spec fn Roster.is_with(self, past: Roster, party: Application) -> Bool {
+  (every id: Text {
+    @parties.get(id) == if id == party.id { party } else { past.parties.get(id) }
+  })
+    and every key: Text {
+      @entered_on.get(key)
+        == if has_key(party.people, key) { party.id } else { past.entered_on.get(key) }
+    }
+}
+
+spec fn Roster.is_without(self, past: Roster, gone: Str) -> Bool {
+  past.parties.get(gone) is some(party)
+    and (every id: Text {
+      @parties.get(id) == if id == gone { none } else { past.parties.get(id) }
+    })
+    and every key: Text {
+      @entered_on.get(key)
+        == if has_key(party.people, key) { none } else { past.entered_on.get(key) }
+    }
+}
+
+proof fn lists_one_more(past: Roster, now: Roster, parties: [Application], party: Application) {
+  require past.lists(parties), now.is_with(past, party)
+  require not has_id(parties, party.id), not is_repeat(party, parties)
+
+  claim now.lists(parties + [party])
+}
+
+proof fn lists_all_but(past: Roster, now: Roster, parties: [Application], id: Str) {
+  require past.lists(parties), now.is_without(past, id)
+
+  claim now.lists(parties.filter(party => party.id != id))
 }
