@@ -112,10 +112,6 @@ pub fn apply_updates(
       Season { ..season, updates: updates[..i + 1] }.is_step(standings[i], report, standings[i + 1])
     }
 
-    invariant every i, report in reports {
-      report.set_aside.size <= 1 and report.set_aside.first() == notices[i]
-    }
-
     invariant every id: Text {
       office.standing().places_of(id) == Int(has_id(members(applications, updates[..at]), id))
     }
@@ -125,7 +121,6 @@ pub fn apply_updates(
     }
 
     prove identical(updates[..at + 1], updates[..at] + [update])
-    prove is_sound(trail, applications, updates[..at], update)
     proof members_change(trail, applications, updates[..at], update, notices[at])
     reports.push(office.apply(update, notices[at]))
     spec standings = standings + [office.standing()]

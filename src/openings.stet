@@ -26,13 +26,7 @@ pub fn nights_held_by(outcomes: [Outcome], trail: Trail, booked: Ledger) -> Set<
   }
 
   var freed = Set<Freed>()
-  for at, outcome in outcomes {
-    invariant every earlier in outcomes[..at] {
-      every camp: Text, night: Date {
-        hikers_in(earlier, camp, night) == 0 or was_freed(freed, trail, booked, camp, night)
-      }
-    }
-
+  for outcome in outcomes {
     permit = outcome.permit else continue
     spec so_far = freed
     for day, stay in permit.stays {

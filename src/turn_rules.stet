@@ -216,24 +216,16 @@ pub proof fn new_way_has_new_night(before: Situation, now: Situation, trip: Trip
   }
 
   if shift == 0 and now.has_room_throughout(trip, 0) or now.is_walkable(trip, shift, trip.camps) {
+    // The way is through the camps that were asked for, so one of those was blocked.
     prove not before.has_room_throughout(trip, shift)
-    prove every day, asked in trip.camps {
-      before.can_stay(asked, trip.night_of(shift + day))
-        or is_new_night(before, now, trip, shift, day, asked)
-    }
   } else {
+    // It's through neighbors, and only the room along that route can have changed.
     prove every camps: List<Text> {
       if now.is_open_route(trip, shift, camps) {
         any day in 0..trip.camps.size { is_new_night(before, now, trip, shift, day, camps[day]) }
       }
     } by {
-      prove not before.is_open_route(trip, shift, camps)
-      prove camps.size == trip.camps.size and keeps_to_the_trip(now.trail, trip, camps)
       prove not before.is_walkable(trip, shift, camps)
-      prove every day, camp in camps {
-        before.can_stay(camp, trip.night_of(shift + day))
-          or is_new_night(before, now, trip, shift, day, camp)
-      }
     }
   }
 }

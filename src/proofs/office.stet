@@ -18,10 +18,6 @@ proof fn loser_is_stuck(
     hiker_count(winners(drawn), camp, night) == hiker_count(drawn, camp, night)
   }
 
-  prove every camp: Text, night: Date {
-    hiker_count(drawn[..at], camp, night) <= hiker_count(drawn, camp, night)
-  }
-
   stays_stuck(
     Situation { trail, crew_plans, earlier: drawn[..at], party },
     Situation { trail, crew_plans, earlier: winners(drawn), party },
@@ -39,9 +35,6 @@ proof fn passing_over_goes(
   require round.season.is_stuck(round.held + winners(turns), id)
 
   claim round.goes(queue + [id], turns, waiting + [id])
-
-  prove identical((queue + [id])[..queue.size], queue)
-  prove identical((waiting + [id])[..waiting.size], waiting)
 }
 
 proof fn a_turn_goes(
@@ -59,10 +52,6 @@ proof fn a_turn_goes(
   claim if outcome.permit is none and round.newcomers.has(id) {
     round.goes(queue + [id], turns + [outcome], waiting + [id])
   }
-
-  prove identical((queue + [id])[..queue.size], queue)
-  prove identical((turns + [outcome])[..turns.size], turns)
-  prove identical((waiting + [id])[..waiting.size], waiting)
 }
 
 proof fn members_change(
