@@ -315,6 +315,17 @@ test "a crew may stay until the end of the calendar" {
   expect outcome.permit is not none
 }
 
+test "an update may close a camp for the whole calendar" {
+  closure = Closure { camp: "Alder", nights: Nights { first: first_date(), last: last_date() } }
+  input = Input {
+    trail: sample_trail(),
+    applications: [party_of("a", 2, [trip_from(20, ["Alder"])])],
+    updates: [Update { on: first_date(), closure }],
+  }
+
+  expect draw_in_little_memory(input).after_draw?.waiting == ["a"]
+}
+
 test "a run of nights takes no more memory for being long" (input_seed: u32, stretched: u32) {
   var input = random_input(input_seed), rng = random.new(stretched)
   input.trail.season = stretch(edit rng, input.trail.season)
