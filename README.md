@@ -1,7 +1,8 @@
 # Trail Campsite Permit Draw
 
 Draws permits for multiday hikes that need space at a different camp each night, after reserving
-room for maintenance crews. It's a library, with a small command that drives it.
+room for maintenance crews. After the draw, it follows cancellations, late applications and closures,
+and keeps a waiting list. It's a library, with a small command that drives it.
 
 ## The command
 
@@ -109,7 +110,8 @@ Is Alder Flat really closed on 2026-07-01?
 ```
 
 [permits.stet](permits.stet) lists every type, and [src/problem.stet](src/problem.stet) has a case
-for each mistake. The input's fields are named as in the JSON below, and the results' as in `--json`.
+for each mistake. An update's is wrapped in `in_update`, with its number. The input's fields are
+named as in the JSON below, and the results' as in `--json`.
 [examples/caller.stet](examples/caller.stet) uses them all.
 - Read JSON with `decode_strict`, as the command does. Plain `decode` skips a misspelled field, which
   could drop a closure or a crew.
@@ -123,12 +125,14 @@ for each mistake. The input's fields are named as in the JSON below, and the res
 
 | Part | Fields |
 |-|-|
-| input | `trail`, *`crew_plans`*, `applications` in the order that they were received |
+| input | `trail`, *`crew_plans`*, `applications` in the order that they were received, *`updates`* in the order that they happened |
 | trail | `season` (nights), `trailheads` (a kilometer for each name), `camps` (a camp for each name) |
 | camp | `km`, `capacity` in people, *`nightly_capacity`* (for the dates that differ), *`closures`* (a list of nights) |
 | crew plan | `crew`, `size`, `camp`, `nights` |
 | application | `id`, `people`, `party_size`, *`earlier_losses`* (0 to 65,535), `max_daily_km`, `trips` with the favorite first |
 | trip | `start` and `finish` trailheads, `first_night`, `camps` (one for each night), *`days_earlier`*, *`days_later`*, *`allows_neighbors`* |
+| update | `on`, and exactly one of `cancel` (an id), `application` and `closure` |
+| an update's closure | `camp`, `nights` |
 | nights | `first` and `last`, both included |
 
 The trail is one line, and each place is at a kilometer along it, with up to three decimals. An
@@ -140,7 +144,7 @@ year's file:
 - A crew line that has no night in any calendar year that the season touches. A crew may work before
   and after the season, and its stay may run from years ago, or on to 9999.
 
-One mistake is named at a time, and these come after all the others. **A wrong date that passes
+One mistake is named at a time, and these come after the draw's others. **A wrong date that passes
 these rules isn't caught,** such as the wrong day of the season, or the wrong year on just one end
 of a closure or a stay. Last year's capacity passes at a camp where a crew has stayed since then. In
 a season that runs over the new year, a crew line from the season before may pass too.
@@ -178,19 +182,75 @@ and "IŞIK" are two people.
    for, and is `out_of_season`, `closed`, `full` (for a party of this size) or `out_of_reach` (it
    has room, but no permitted route leads through it).
 
+## After the draw
+
+Add each cancellation, late application or closure to the end of `updates`, and run the file again.
+
+**Once the draw is announced, leave the seed and the rest of the input untouched,** and the earlier
+updates too. Every run makes the draw again, so any other edit, such as removing an application or
+adding to a camp's `closures`, can take permits from winners. The program can't tell that it happened.
+
+[examples/updates/](examples/updates) has whole inputs, and what each prints. With this update,
+
+    {"on": "2027-07-10", "closure": {"camp": "Birch Creek", "nights": {"first": "2027-07-09", "last": "2027-07-11"}}}
+
+the draw's report for on_the_trail.json is followed by:
+
+```text
+update 1, 2027-07-10: Birch Creek closed from 2027-07-09 to 2027-07-11
+A: revoked
+B: on the trail
+D: on the trail
+A, party of 1: granted
+  choice 1, 1 day later, from South Gate
+    2027-07-12  16 km to Birch Creek
+    next day    16 km to South Gate
+now 4 with permits, 0 waiting
+```
+
+The waiting list starts as the draw's unsuccessful parties, in the order drawn.
+- **`cancel`.** The party gives up its whole permit, or leaves the list.
+- **`application`.** It joins the end of the list, whatever its earlier losses. It's set aside instead
+  if it lists someone whose party holds a permit or is waiting. People who cancelled may apply again.
+- **`closure`.** The camp closes to hikers on those nights. That affects each permit that stays there
+  on such a night, on or after `on`. If the permit's first night is after `on`, it's revoked whole,
+  and those parties go to the head of the list in order of issue. Otherwise it stands, and the party
+  is listed as on the trail, for rangers to contact.
+
+After each update, every waiting party gets a turn, in order, by steps 4 and 5 above. Winners leave
+the list, the others keep their places, and a permit is never upgraded. No night on or before `on` can
+be booked, though a trip may move later as permitted. A defeat on such a night has the reason
+`too_late`, ahead of any other.
+
+If there are updates, the results gain `after_draw`. It has `updates`, `permits` (the outcomes now
+held, in order of issue) and `waiting` (ids, in order). Each update has `on`, `revoked` and `on_trail`
+(ids), `set_aside` (as in the draw), and `turns`, the outcome of each party that won or has just joined
+the list.
+
+An update of no kind, or of several, is malformed input. These mistakes also stop the whole run. The
+draw's own are named first, and then the earliest update's, as "update N", counting from 1:
+- `on` is before the previous update's, or after the season's last night.
+- A cancelled id neither holds a permit nor is waiting.
+- A late application repeats any earlier id, or names an unknown place.
+- A closure names an unknown camp, or shares no night with the season.
+
+**An `on` that's too early isn't caught** unless it's before the previous update's. With last year's
+date on the first update, nights that have passed can be booked, and a party on the trail is revoked.
+
 NOTES.md has the choices that were made where the spec is silent.
 
 ## What's proved, and what's tested
 
 The claims are on `draw`, in permits.stet. Their terms are in src/rules.stet,
-src/turn_rules.stet and src/entry_rules.stet, and read only the input and the results.
+src/turn_rules.stet, src/entry_rules.stet and src/update_rules.stet, and read only the input and the
+results.
 
 Proved of every call of `draw` that doesn't panic:
 - The input is refused just when it repeats an id, names a place that isn't on the trail, has crews
-  that overfill a camp, or has a closure, a nightly capacity or a crew line that breaks the rules
-  for dates above.
-- No draw is made with a closure or a crew line that lies wholly in years before the season's, or
-  wholly in years after.
+  that overfill a camp, has a closure, a nightly capacity or a crew line that breaks the rules
+  for dates above, or has an update with one of the mistakes above.
+- No draw is made with a camp's own closure or a crew line that lies wholly in years before the
+  season's, or wholly in years after.
 - No camp exceeds its capacity on any night, counting the hikers and every planned crew in full.
 - A party gets every night of one of its trips, in the season and at open camps, or gets none.
 - Dates move only as far as the party permitted, and camps change only if it allowed that.
@@ -208,6 +268,20 @@ Proved of every call of `draw` that doesn't panic:
   order received, which names someone on it and the earlier application that they entered on.
 - Parties go in the order of their lowest tickets, which are as step 3 describes.
 
+Those are about the draw itself. Proved after every update:
+- No camp exceeds its capacity, counting the crews and the permits then held.
+- Each party that entered and hasn't cancelled has one permit or one place on the list, and nobody is
+  in two of those parties. A late application is set aside just when it lists someone in one, and its
+  notice names that person and party.
+- A permit is kept, unchanged, unless its party cancels or a closure revokes it. Just the right
+  parties are reported as revoked or on the trail, in order of issue.
+- The list is in the order described above. Nobody is served while a party ahead of them has a
+  permitted trip that can be booked, and nobody is left waiting who has one.
+- Just the winners' and the newcomers' turns are reported. Each meets the draw's rules for permits
+  and defeats, counting the permits then held, and books no night that's closed or too late.
+- No permit has a night at a camp that an update closed, unless its first night was on or before
+  that update's date.
+
 It's also proved that more losses never put a party's lowest ticket behind a rival's that it was
 ahead of. The compiler checks that `draw` uses no clock, file or random numbers.
 
@@ -222,23 +296,32 @@ Where the proofs stop:
 
 Only tested:
 - Which alteration is chosen when several have room: other dates before other camps, the nearest
-  dates, the fewest changes, and the ties. A slow model that tries every route checks this.
+  dates, the fewest changes, and the ties. A slow model checks this. It tries every route, and
+  gives every waiting party a whole turn after each update.
 - That case, spacing, invisible characters and how an accent was typed don't make a new person, and
   that a visible difference does.
 - That a party's chance is its share of the tickets, and that applying again changes nothing about
   the draw.
 - That the order in which camps and crews are listed doesn't matter.
-- Which mistake a refusal names, and that a date is only named if there's no other mistake.
+- That a further update never rewrites the draw or an earlier update's report.
+- Which mistake a refusal names: that a date is only named if the draw has no other mistake, and that
+  an update is only named if neither the draw nor an earlier update has one.
 - That damaged input and the largest numbers don't cause a panic.
 - That long runs of nights, and an application with long texts and lists, take little memory.
 - Reading the JSON and the seed, and printing the results.
 - That another project can add the library with no grants, run the example above, and get the
   command's results and refusals.
 
-Checked at run time, as the input is read: the ranges of its numbers and dates, and that no party or
-trip is empty.
+Checked at run time, as the input is read: the ranges of its numbers and dates, that no party or
+trip is empty, and that an update is of one kind.
 
 A season of 100,000 applications, with three trips each among 300 camps, takes about 2 seconds and
 550 MB. test/large.py audits a smaller one from the command's output. The time grows with the dates
 that a blocked trip may move to, and with the crew plans and closures at each camp. The memory grows
 with the square of the number of camps that share one kilometer.
+
+10,000 applications with 2,000 updates take 1 to 4 seconds, or up to 8 on a short trail where every
+party would take any date. test/large_updates.py audits two such seasons. A waiting party is only
+tried on the dates that pass through room that the update gave up, and it's proved that this misses
+nothing. So the time grows with the number of parties that want each freed night and still can't go.
+In a season built so that all 10,000 did, 1,000 times over, it took 80 seconds.
