@@ -1,7 +1,15 @@
 # Notes
 
 ## Open questions about the spec
-None.
+The ticket for `change` allows any new people and any size, but three kinds of change would break a
+rule below. The rules win: each is a mistake that stops the run, and the office takes the update out.
+- A party with a permit grows, and one of its nights has too little room (rule 2).
+- A party grows on or after its permit's first night, which would book places on a night that's too
+  late, and perhaps at a closed camp (rule 14). It may still shrink, or swap people.
+- The new list has someone from another party that holds a permit or waits (rule 5).
+
+Should such a change instead be reported as declined, with the run going on? And should someone be
+able to join a party that has set out, for just the nights that are left?
 
 ## Rules that must always hold
 1. My party gets every night of a trip, or none.
@@ -19,10 +27,12 @@ None.
 10. A program that uses the library gets the same results as the command, for the same input and
     seed.
 11. A further update never rewrites the draw or an earlier update.
-12. I keep my permit, unchanged, unless I cancel or a closure revokes it.
+12. I keep my permit unless I cancel or a closure revokes it. Only my own change alters it, and then
+    only its people and size.
 13. Nobody behind me on the waiting list is served while a trip that I permitted can be booked, and
     I'm never left waiting while one can.
 14. No update books a night on or before its own date, or at a camp that's been closed for that night.
+15. A change never moves the dates or camps of my permit, and never costs me my place on the list.
 
 ## Other rules
 - A person is any text, matched as README.md says. Telling people apart beyond that is the office's
@@ -52,12 +62,17 @@ None.
   as 0 km, and then it stays so.
 - A permit is held until it's cancelled or revoked, even once its trip is over, and a party waits
   until it wins or cancels, even once its dates have passed. Either keeps its people from applying
-  again.
+  again, or joining another party, until a change drops them.
 - A party may cancel after it has set out. Its remaining nights are then given to others.
 - A party that's on the trail keeps its room on all of its nights, and is listed again by each closure
   that affects it. Those on the trail are listed in the order that their permits were issued.
 - A revoked party starts again from its favorite trip. If it wins, its new permit is the latest issued.
 - An id is used up even if its application was set aside or cancelled. One that was set aside can't
-  be cancelled, and doesn't come back when the party that it clashed with cancels.
+  be cancelled or changed, and doesn't come back when the party that it clashed with cancels or drops
+  the person.
 - If one update has several mistakes, its date is named first. A late application's mistake stops the
   run even if it would have been set aside.
+- A change may replace everyone in a party, which hands its permit or its place to other people.
+- A changed party's permit keeps the defeats of its earlier choices, as they were when it was issued.
+- A waiting party may grow to any size, even one that no camp can hold.
+- If a change has several mistakes, its id is named ahead of its people, and those ahead of its size.
