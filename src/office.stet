@@ -41,11 +41,11 @@ type Office {
   trail: read Trail,
   crew_plans: [CrewStay],
   neighbors: Neighbors,
-  parties: Map<Text, read Application>,  // by id
+  parties: Map<Text, Frozen<Application>>,  // by id
   booked: Ledger,
   restrictions: Restrictions,
   permits: List<Outcome>,
-  waiting: List<read Application>,
+  waiting: List<Frozen<Application>>,
   received: ProofOnly<List<Application>>,
 }
   claim @neighbors.are_those_of(@trail)
@@ -58,7 +58,7 @@ type Office {
 pub fn apply_updates(
   trail: Trail,
   crew_plans: [CrewStay],
-  parties: [Application],
+  take parties: List<Application>,
   allocation: Allocation,
   updates: [Update],
   notices: [SetAside?],
@@ -137,11 +137,11 @@ pub fn apply_updates(
 fn Office.new(
   trail: Trail,
   crew_plans: [CrewStay],
-  parties: [Application],
+  take parties: List<Application>,
   allocation: Allocation,
   received: ProofOnly<List<Application>>,
 ) -> Office {
-  from trail, crew_plans, parties
+  from trail, crew_plans
 
   proved require is_draw_of(trail, crew_plans, parties, allocation)
   proved require every party in parties { received.has(party) }
@@ -149,11 +149,13 @@ fn Office.new(
   claim result.is_settled()
   claim identical(result.season(), Season { trail, crew_plans, received, updates: [] })
   claim identical(result.standing(), standing_after_draw(allocation.outcomes))
-  claim every id: Text { result.standing().places_of(id) == Int(has_id(parties, id)) }
+  claim every id: Text {
+    result.standing().places_of(id) == Int(has_id(old parties, id))
+  }
 
   drawn = allocation.outcomes
-  var by_id = Map<Text, read Application>(), waiting = List<read Application>()
-  for at, party in parties {
+  var by_id = Map<Text, Frozen<Application>>(), waiting = List<Frozen<Application>>()
+  for at, party in take parties {
     invariant every id, each in by_id { each.id == id and received.has(each) }
     invariant every each in waiting {
       received.has(each)
@@ -162,15 +164,16 @@ fn Office.new(
 
     invariant identical(waiting.map(each => each.id), standing_after_draw(drawn[..at]).waiting)
     invariant every id: Text {
-      standing_after_draw(drawn[..at]).places_of(id) == Int(has_id(parties[..at], id))
+      standing_after_draw(drawn[..at]).places_of(id) == Int(has_id((old parties)[..at], id))
     }
 
     prove identical(drawn[..at + 1], drawn[..at] + [drawn[at]])
-    prove drawn[at].application == party.id and not has_id(parties[..at], party.id)
-    by_id[party.id] = party
+    prove drawn[at].application == party.id and not has_id((old parties)[..at], party.id)
+    kept = Frozen.of(party)
+    by_id[party.id] = kept
     if drawn[at].permit is none {
-      proof loser_is_stuck(trail, crew_plans, drawn, at, party)
-      waiting.push(party)
+      proof loser_is_stuck(trail, crew_plans, drawn, at, kept)
+      waiting.push(kept)
     }
   }
 
@@ -193,8 +196,6 @@ fn Office.new(
 }
 
 fn Office.apply(edit self, update: Update, notice: SetAside?) -> UpdateReport {
-  from update
-
   proved require @is_settled()
   proved require if @restrictions.updates.last() is some(previous) { previous.on <= update.on }
   proved require if update.application is some(party) { @received.has(party) }
@@ -218,10 +219,11 @@ fn Office.apply(edit self, update: Update, notice: SetAside?) -> UpdateReport {
   (revoked, on_trail) = (@holders(update, :revoked), @holders(update, :on_trail))
   freed = @withdraw_permits(update)
 
-  var late = List<read Application>()
+  var late = List<Frozen<Application>>()
   if update.application is some(party) and notice is none {
-    @parties[party.id] = party
-    late.push(party)
+    kept = Frozen.of(party)
+    @parties[party.id] = kept
+    late.push(kept)
   }
 
   queue =
@@ -288,13 +290,11 @@ fn Office.withdraw_permits(edit self, update: Update) -> Set<Freed> {
 // `past` is the office before the update.
 fn Office.give_turns(
   edit self,
-  queue: [read Application],
+  queue: [Frozen<Application>],
   newcomers: [Text],
   freed: Set<Freed>,
   past: ProofOnly<Office>,
 ) -> List<Outcome> {
-  from queue
-
   proved require @comes_after(past, freed)
   proved require every party in queue {
     @received.has(party) and (newcomers.has(party.id) or past.situation(party).is_stuck())
