@@ -3,7 +3,7 @@
 // This comes before the lottery. Skipping a person's other applications as they were drawn would
 // still give that person the earliest of several places.
 import json { Json }
-import ./application { Application, person_key }
+import ./application { Application, Person, person_key }
 import ./entry_rules { are_notices_for, entrants, is_notice_for, is_repeat }
 import ./rules { share_a_person }
 
@@ -47,12 +47,12 @@ pub fn admit(applications: [Application]) -> Entries {
       any entrant in entered { share_a_person(earlier.people, entrant.people) }
     }
 
-    if find_repeat(entered_on, party) is some(repeat) {
+    if find_repeat(entered_on, party.id, party.people) is some(repeat) {
       proof repeat_is_set_aside(applications, at, set_aside, repeat)
       set_aside.push(repeat)
     } else {
       proof newcomer_enters(applications, at, set_aside)
-      record_people(edit entered_on, party)
+      record_people(edit entered_on, party.id, party.people)
       entered.push(party)
     }
   }
@@ -60,36 +60,36 @@ pub fn admit(applications: [Application]) -> Entries {
   Entries { entered, set_aside }
 }
 
-pub fn find_repeat(entered_on: Map<Text, Str>, party: Application) -> SetAside? {
-  claim (result is not none) == any person in party.people { entered_on.has(person_key(person)) }
+pub fn find_repeat(entered_on: Map<Text, Str>, id: Str, people: [Person]) -> SetAside? {
+  claim (result is not none) == any person in people { entered_on.has(person_key(person)) }
   claim if result is some(repeat) {
-    repeat.application == party.id
-      and (any person in party.people { person == repeat.person })
+    repeat.application == id
+      and (any person in people { person == repeat.person })
       and entered_on.get(person_key(repeat.person)) == repeat.entered_on
   }
 
-  for person in party.people {
-    if entered_on.get(person_key(person)) is some(id) {
-      return SetAside { application: party.id, person, entered_on: id }
+  for person in people {
+    if entered_on.get(person_key(person)) is some(other) {
+      return SetAside { application: id, person, entered_on: other }
     }
   }
 
   none
 }
 
-pub fn record_people(edit entered_on: Map<Text, Str>, party: Application) {
-  from party
+pub fn record_people(edit entered_on: Map<Text, Str>, id: Str, people: [Person]) {
+  from id
 
   claim every key: Text {
     entered_on.get(key)
-      == if any person in party.people { person_key(person) == key } {
-        party.id
+      == if any person in people { person_key(person) == key } {
+        id
       } else {
         (old entered_on).get(key)
       }
   }
 
-  for person in party.people { entered_on[person_key(person)] = party.id }
+  for person in people { entered_on[person_key(person)] = id }
 }
 
 pub spec fn are_apart(parties: [Application]) -> Bool {

@@ -3,7 +3,7 @@
 // Winning and being revoked only move a party between the permits and the waiting list, so none of
 // this depends on the lottery.
 import time { Date }
-import ./application { Application, check_places, person_key }
+import ./application { Application, Person, check_places, person_key }
 import ./dates { check_closure }
 import ./entries { SetAside, are_apart, find_repeat, record_people }
 import ./entry_rules { entrants, is_notice_for, is_repeat }
@@ -15,8 +15,8 @@ import ./update_rules { are_sound, has_id, is_notice_of, is_sound, is_used, memb
 
 data Roster {
   today: Date? = none,
-  parties: Map<Text, read Application> = Map(),  // those that are in, by id
-  entered_on: Map<Text, Str> = Map(),            // their ids, by the key of each person on them
+  people: Map<Text, [Person]> = Map(),  // of the parties that are in, by id
+  entered_on: Map<Text, Str> = Map(),   // their ids, by the key of each person on them
   used_ids: Set<Text>,
 }
 
@@ -51,7 +51,7 @@ pub fn screen_updates(
     prove not has_id(entered[..at], party.id)
     prove not is_repeat(party, entered[..at])
     spec past = roster
-    roster.enter(party)
+    roster.enter(party.id, party.people)
     proof lists_one_more(past, roster, entered[..at], party)
     prove identical(entered[..at + 1], entered[..at] + [party])
   }
@@ -112,7 +112,7 @@ fn Roster.record(
 
   spec past = self
   if update.cancel is some(id) {
-    @cancel(id)
+    if not @leave(id) { fail Problem.nothing_to_cancel(id) }
     proof lists_all_but(past, self, before, id)
   }
 
@@ -120,10 +120,10 @@ fn Roster.record(
   if update.application is some(party) {
     if not @used_ids.add(party.id) { fail Problem.repeated_id(party.id) }
     for trip in party.trips { check_places(trail, party.id, trip) }
-    notice = find_repeat(@entered_on, party)
+    notice = find_repeat(@entered_on, party.id, party.people)
     prove is_notice_of(update, before, notice)
     if notice is none {
-      @enter(party)
+      @enter(party.id, party.people)
       proof lists_one_more(past, self, before, party)
     }
   }
@@ -136,28 +136,31 @@ fn Roster.record(
   notice
 }
 
-fn Roster.cancel(edit self, id: Str) {
-  claim succeeds == (old @parties).has(id)
-  claim if succeeds { @is_without(old self, id) }
+// Returns false if the party isn't in.
+fn Roster.leave(edit self, id: Str) -> Bool {
+  claim result == (old @people).has(id)
+  claim if result { @is_without(old self, id) }
 
-  party = @parties.swap_remove(id) else fail Problem.nothing_to_cancel(id)
-  for at, person in party.people {
+  people = @people.swap_remove(id) else return false
+  for at, person in people {
     invariant every key: Text {
       @entered_on.get(key)
-        == if has_key(party.people[..at], key) { none } else { (old @entered_on).get(key) }
+        == if has_key(people[..at], key) { none } else { (old @entered_on).get(key) }
     }
 
     _ = @entered_on.swap_remove(person_key(person))
   }
+
+  true
 }
 
-fn Roster.enter(edit self, party: Application) {
-  from party
+fn Roster.enter(edit self, id: Str, people: [Person]) {
+  from id, people
 
-  claim @is_with(old self, party)
+  claim @is_with(old self, id, people)
 
-  @parties[party.id] = party
-  record_people(edit @entered_on, party)
+  @people[id] = people
+  record_people(edit @entered_on, id, people)
 }
 
 spec fn Roster.follows(self, applications: [Application], updates: [Update]) -> Bool {
@@ -170,10 +173,13 @@ spec fn Roster.follows(self, applications: [Application], updates: [Update]) -> 
 spec fn Roster.lists(self, parties: [Application]) -> Bool {
   opaque
   (every party in parties {
-    @parties.get(party.id) == party
+    @people.get(party.id) == party.people
       and every person in party.people { @entered_on.get(person_key(person)) == party.id }
   })
-    and (every id, _ in @parties { has_id(parties, id) })
+    and (every a in parties {
+      every b in parties { a.id != b.id or a == b }
+    })
+    and (every id, _ in @people { has_id(parties, id) })
     and every key, id in @entered_on {
       any party in parties {
         party.id == id and any person in party.people { person_key(person) == key }
@@ -185,29 +191,27 @@ spec fn has_key(people: [Text], key: Text) -> Bool {
   any person in people { person_key(person) == key }
 }
 
-spec fn Roster.is_with(self, past: Roster, party: Application) -> Bool {
+spec fn Roster.is_with(self, past: Roster, added: Str, people: [Person]) -> Bool {
   (every id: Text {
-    @parties.get(id) == if id == party.id { party } else { past.parties.get(id) }
+    @people.get(id) == if id == added { people } else { past.people.get(id) }
   })
     and every key: Text {
-      @entered_on.get(key)
-        == if has_key(party.people, key) { party.id } else { past.entered_on.get(key) }
+      @entered_on.get(key) == if has_key(people, key) { added } else { past.entered_on.get(key) }
     }
 }
 
 spec fn Roster.is_without(self, past: Roster, gone: Str) -> Bool {
-  past.parties.get(gone) is some(party)
+  past.people.get(gone) is some(people)
     and (every id: Text {
-      @parties.get(id) == if id == gone { none } else { past.parties.get(id) }
+      @people.get(id) == if id == gone { none } else { past.people.get(id) }
     })
     and every key: Text {
-      @entered_on.get(key)
-        == if has_key(party.people, key) { none } else { past.entered_on.get(key) }
+      @entered_on.get(key) == if has_key(people, key) { none } else { past.entered_on.get(key) }
     }
 }
 
 proof fn lists_one_more(past: Roster, now: Roster, parties: [Application], party: Application) {
-  require past.lists(parties), now.is_with(past, party)
+  require past.lists(parties), now.is_with(past, party.id, party.people)
   require not has_id(parties, party.id), not is_repeat(party, parties)
 
   claim now.lists(parties + [party])
