@@ -44,6 +44,7 @@ pub type Trip = application.Trip
 pub type CampNames = application.CampNames
 pub type Update = update.Update
 pub type Closure = update.Closure
+pub type Change = update.Change
 
 // The parts of the results.
 pub type Outcome = allocation.Outcome

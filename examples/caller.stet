@@ -5,9 +5,9 @@
 import io
 import json
 import permits {
-  AfterDraw, Application, Camp, CampNames, Closure, CrewStay, Defeat, Headcount, Input, Itinerary,
-  Km, Nights, Obstacle, Outcome, People, Person, Problem, Results, SetAside, Stay, Trail, Trip,
-  Trips, Update, UpdateReport, draw,
+  AfterDraw, Application, Camp, CampNames, Change, Closure, CrewStay, Defeat, Headcount, Input,
+  Itinerary, Km, Nights, Obstacle, Outcome, People, Person, Problem, Results, SetAside, Stay, Trail,
+  Trip, Trips, Update, UpdateReport, draw,
 }
 
 fn main() {
@@ -37,6 +37,10 @@ fn details(problem: Problem) -> Text {
     :date_after_season(on) => "date_after_season {on}"
     :nothing_to_cancel(id) => "nothing_to_cancel {id}"
     :unknown_closure_camp(camp) => "unknown_closure_camp {camp}"
+    :nothing_to_change(id) => "nothing_to_change {id}"
+    :person_in_other_party(id, person, other) => "person_in_other_party {id}, {person}, {other}"
+    :too_late_to_grow(id, night) => "too_late_to_grow {id}, {night}"
+    :no_room_to_grow(id, camp, night) => "no_room_to_grow {id}, {camp}, {night}"
   }
 }
 
@@ -85,12 +89,17 @@ fn rebuild_trip(trip: Trip) -> Trip {
 }
 
 fn rebuild_update(update: Update) -> Update {
-  Update { on, cancel, application, closure } = update
+  Update { on, cancel, application, closure, change } = update
   Update {
     on,
     cancel,
     application: application.map(rebuild_application),
     closure: closure.map(each => Closure { camp: each.camp, nights: rebuild_nights(each.nights) }),
+    change: change.map(each => Change {
+      id: each.id,
+      people: each.people,
+      party_size: each.party_size,
+    }),
   }
 }
 

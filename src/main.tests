@@ -290,8 +290,9 @@ test "an update of no kind, or of several, is malformed" with scenarios {
       late.trim_suffix("}") + closure.replace(`{"on":"2027-06-01"`, ""),
     ]
     for update in malformed {
-      expect run_updates([update])
-        == refusal(`"updates[0]": an update needs exactly one of cancel, application and closure`)
+      expect run_updates([update]) == refusal(
+        `"updates[0]": an update needs exactly one of cancel, application, closure and change`
+      )
     }
   })
 }

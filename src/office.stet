@@ -11,12 +11,13 @@ import ./entry_rules { entrants }
 import ./ledger { Ledger }
 import ./neighbors { Neighbors }
 import ./openings { Freed, Openings, is_still_stuck, nights_held_by, was_freed }
+import ./problem { Problem }
 import ./restrictions { Restrictions }
 import ./rules { answers, crew_count, hiker_count }
 import ./trail { Trail }
 import ./turn { Turn }
 import ./turn_rules { Situation, stays_stuck }
-import ./update { Effect, Update }
+import ./update { Change, Effect, Update }
 import ./update_rules {
   History, Round, Season, Standing, all_received, are_sound, finds_on_trail, has_id, heeds_closures,
   ids_of, is_closed_by, is_held_by_one_of, is_notice_of, is_past, is_sound, joining, members,
@@ -54,7 +55,8 @@ type Office {
   claim every id, party in @parties { party.id == id and @received.has(party) }
   claim every party in @waiting { @received.has(party) }
 
-// `parties` are in the order of the draw, and `notices` are from screening the updates.
+// `parties` are in the order of the draw, and `notices` are from screening the updates. Fails at
+// the first party that can't grow.
 pub fn apply_updates(
   trail: Trail,
   crew_plans: [CrewStay],
@@ -74,29 +76,43 @@ pub fn apply_updates(
     is_notice_of(update, members(applications, updates[..at]), notices[at])
   }
 
-  claim season.accounts_for(allocation.outcomes, result)
-  claim result.updates.size == updates.size and every at, report in result.updates {
-    report.set_aside.size <= 1 and report.set_aside.first() == notices[at]
-  }
+  claim if succeeds { season.accounts_for(allocation.outcomes, result) }
 
-  claim every name, camp in trail.camps {
-    every night: Date {
-      crew_count(crew_plans, name, night) + hiker_count(result.permits, name, night)
-        <= camp.capacity_on(night)
+  claim if succeeds {
+    result.updates.size == updates.size and every at, report in result.updates {
+      report.set_aside.size <= 1 and report.set_aside.first() == notices[at]
     }
   }
 
-  claim every outcome in result.permits {
-    is_held_by_one_of(season.received, trail, outcome) and heeds_closures(updates, outcome)
+  claim if succeeds {
+    every name, camp in trail.camps {
+      every night: Date {
+        crew_count(crew_plans, name, night) + hiker_count(result.permits, name, night)
+          <= camp.capacity_on(night)
+      }
+    }
   }
 
-  claim every id in result.waiting { season.is_stuck(result.permits, id) }
-  claim every id: Text {
-    result.standing().places_of(id) == Int(has_id(members(applications, updates), id))
+  claim if succeeds {
+    every outcome in result.permits {
+      is_held_by_one_of(season.received, trail, outcome) and heeds_closures(updates, outcome)
+    }
   }
 
-  claim every outcome in winners(allocation.outcomes) {
-    result.permits.has(outcome) or any update in updates { takes_away(update, outcome) }
+  claim if succeeds {
+    every id in result.waiting { season.is_stuck(result.permits, id) }
+  }
+
+  claim if succeeds {
+    every id: Text {
+      result.standing().places_of(id) == Int(has_id(members(applications, updates), id))
+    }
+  }
+
+  claim if succeeds {
+    every outcome in winners(allocation.outcomes) {
+      result.permits.has(outcome) or any update in updates { takes_away(update, outcome) }
+    }
   }
 
   var office = Office.new(trail, crew_plans, parties, allocation, proof_only(season.received))
@@ -122,6 +138,7 @@ pub fn apply_updates(
 
     prove identical(updates[..at + 1], updates[..at] + [update])
     proof members_change(trail, applications, updates[..at], update, notices[at])
+    office.check_growth(update) catch problem { fail Problem.in_update(at + 1, problem) }
     reports.push(office.apply(update, notices[at]))
     spec standings = standings + [office.standing()]
   }
@@ -195,6 +212,22 @@ fn Office.new(
   }
 }
 
+// A larger party needs more places on every night of its permit. Closures need no test, since only
+// a party that has set out can have a night at a closed camp.
+fn Office.check_growth(self, update: Update) {
+  change = update.change else return
+  outcome = @permits.first_where(outcome => outcome.application == change.id) else return
+  extra = change.party_size - outcome.party_size
+  if extra > 0 and outcome.permit is some(permit) {
+    for stay in permit.stays {
+      if stay.night <= update.on { fail Problem.too_late_to_grow(change.id, stay.night) }
+      if @booked.room_at(@trail, stay.camp, stay.night) < extra {
+        fail Problem.no_room_to_grow(change.id, stay.camp, stay.night)
+      }
+    }
+  }
+}
+
 fn Office.apply(edit self, update: Update, notice: SetAside?) -> UpdateReport {
   proved require @is_settled()
   proved require if @restrictions.updates.last() is some(previous) { previous.on <= update.on }
@@ -217,7 +250,11 @@ fn Office.apply(edit self, update: Update, notice: SetAside?) -> UpdateReport {
   spec past = self
   @restrictions.record(update)
   (revoked, on_trail) = (@holders(update, :revoked), @holders(update, :on_trail))
-  freed = @withdraw_permits(update)
+  freed = if update.change is some(change) {
+    @change_party(change)
+  } else {
+    @withdraw_permits(update)
+  }
 
   var late = List<Frozen<Application>>()
   if update.application is some(party) and notice is none {
@@ -238,7 +275,7 @@ fn Office.apply(edit self, update: Update, notice: SetAside?) -> UpdateReport {
   )
   prove identical(queue.map(party => party.id), revoked + waited + late_ids)
   proof places_after_update(update, past.standing(), late_ids)
-  turns = @give_turns(queue, newcomers, freed, proof_only(past))
+  turns = @give_turns(queue, newcomers, update.change?.id, freed, proof_only(past))
   set_aside: List<SetAside> = if notice is some(repeat) { [repeat] } else { [] }
   prove identical(late_ids, joining(update, set_aside))
   UpdateReport { on: update.on, revoked, on_trail, set_aside, turns }
@@ -286,12 +323,34 @@ fn Office.withdraw_permits(edit self, update: Update) -> Set<Freed> {
   freed
 }
 
+// Returns the nights of the party's permit, where it may have given up room.
+fn Office.change_party(edit self, change: Change) -> Set<Freed> {
+  Change { id, people, party_size } = change
+  changed = Frozen.of(Application { ..@parties[id].value, people, party_size })
+  @parties[id] = changed
+  for edit party in @waiting {
+    if party.id == id { party = changed }
+  }
+
+  at = @permits.find_where(outcome => outcome.application == id) else return Set()
+  edit held = @permits[at]
+  freed = nights_held_by([held], @trail, @booked)
+  if held.permit is some(permit) {
+    release_trip(edit @booked, permit, held.party_size)
+    reserve_trip(edit @booked, @trail, permit, party_size)
+  }
+
+  (held.people, held.party_size) = (people, party_size)
+  freed
+}
+
 // Room only shrinks during the turns, so one round leaves nobody waiting who could be served.
 // `past` is the office before the update.
 fn Office.give_turns(
   edit self,
   queue: [Frozen<Application>],
   newcomers: [Text],
+  changed_id: Text?,
   freed: Set<Freed>,
   past: ProofOnly<Office>,
 ) -> List<Outcome> {
@@ -336,8 +395,9 @@ fn Office.give_turns(
     prove identical(turn.situation(), @situation(party))
 
     // A party that has lost before is only reported if it wins, so a hopeless turn can be skipped.
+    // But one that has changed its size may fit where no room was freed.
     is_new = new_ids.has(party.id)
-    if not is_new {
+    if not is_new and changed_id != party.id {
       if openings is none { openings = Openings.new(turn, freed) }
       if openings is some(open) and not open.can_serve(turn) {
         proof is_still_stuck(open, turn, past.situation(party), freed)

@@ -1,6 +1,6 @@
-import ./application { Trip }
+import ./application { People, Trip }
 import ../permits { Input, Problem, draw }
-import ./samples { july, july_nights, party_of, sample_trail, trip_from }
+import ./samples { crew_at, july, july_nights, party_of, sample_trail, trip_from }
 import ./update { Closure }
 
 // With the seed "spring", these are drawn in the order B, C, A, D, E.
@@ -19,6 +19,14 @@ fn late(day: Int, party: Application) -> Update { Update { on: july(day), applic
 
 fn close(day: Int, camp: Str, first: Int, last: Int) -> Update {
   Update { on: july(day), closure: Closure { camp, nights: july_nights(first, last) } }
+}
+
+fn change(day: Int, id: Str, party_size: Int, take people: People) -> Update {
+  Update { on: july(day), change: Change { id, people, party_size } }
+}
+
+fn resize(day: Int, id: Str, party_size: Int) -> Update {
+  change(day, id, party_size, ["leader of {id}"])
 }
 
 fn ids(outcomes: [Outcome]) -> List<Text> { outcomes.map(outcome => outcome.application) }
@@ -188,4 +196,120 @@ test "a closure needs a camp on the trail, and a night in the season" {
     (close(1, "Elm", 21, 31), Problem.closure_out_of_season("Elm", july(21))),
   )
   expect after([], [update]) fails problem and problem == Problem.in_update(1, mistake)
+}
+
+test "a changed party keeps its trip and its place in the order of issue" {
+  second_best = party_of("C", 3, [trip_from(10, ["Alder"]), trip_from(10, ["Birch"])])
+  parties = [at_alder("B", 3), second_best, at_alder("A", day: 11)]
+  party_size = each(1, 3, 4)  // As a party of 1, its favorite trip would fit.
+  before = draw(Input { trail: sample_trail(), applications: parties }, "spring").drawn
+  now = after(parties, [change(1, "C", party_size, ["flo"])])
+  expect now.permits == [before[0], Outcome { ..before[1], people: ["flo"], party_size }, before[2]]
+  expect now.updates[0].turns.is_empty()
+}
+
+test "room that a smaller party gives up goes to the first party that it fits" {
+  parties = [at_alder("B"), at_alder("C", 3), at_alder("A", 2), at_alder("D", 2)]
+  now = after(parties, [resize(1, "B", 3), resize(1, "B", 2)])
+  expect now.updates.map(report => ids(report.turns)) == [[], ["A"]]
+  expect now.waiting == ["C", "D"]
+}
+
+test "a larger party holds its new room, until it cancels" {
+  updates = [
+    resize(1, "B", 4),
+    late(1, at_alder("L", 1)),
+    late(1, at_alder("M", 3)),
+    cancel(2, "B"),
+  ]
+  now = after([at_alder("B", 1)], updates)
+  expect now.updates.map(report => ids(report.turns)) == [[], ["L"], ["M"], ["L", "M"]]
+}
+
+test "a changed party keeps its place on the list, and its turn is reported only if it wins" {
+  parties = [at_alder("B", 3), at_alder("C"), at_alder("A"), at_alder("D")]
+  lost = after(parties, [resize(1, "A", each(2, 4, 200))])
+  expect lost.updates[0].turns.is_empty() and lost.waiting == ["C", "A", "D"]
+
+  won = after(parties, [change(1, "A", 1, ["flo"])])
+  expect won.updates[0].turns.map(outcome => (outcome.people[0], outcome.party_size))
+    == [("flo", 1)]
+  expect won.waiting == ["C", "D"]
+}
+
+test "a party that's revoked has its turn at its new size" {
+  party = party_of("B", 4, [trip_from(10, ["Alder"]), trip_from(10, ["Birch"])])
+  at_birch = party_of("C", 3, [trip_from(10, ["Birch"])])
+  now = after([party, at_birch], [change(1, "B", 1, ["flo"]), close(2, "Alder", 10, 10)])
+  expect ids(now.permits) == ["C", "B"]
+  expect now.permits[1].people == ["flo"] and now.permits[1].party_size == 1
+}
+
+test "someone who was dropped may apply again, and someone who stepped in may not" {
+  dropped = Application { ..at_alder("B", day: 11), id: "L" }
+  stand_in = Application { ..at_alder("M", day: 12), people: ["FLO"] }
+  now = after([at_alder("B")], [change(1, "B", 4, ["flo"]), late(1, dropped), late(1, stand_in)])
+  expect ids(now.permits) == ["B", "L"]
+  expect now.updates[2].set_aside == [SetAside { application: "M", person: "FLO", entered_on: "B" }]
+}
+
+test "only a party that holds a permit or waits can change" {
+  parties = [at_alder("A"), at_alder("B"), Application { ..at_alder("A"), id: "set aside" }]
+  id = each("B", "b", "set aside")
+  expect after(parties, [cancel(1, "B"), change(2, id, 1, ["leader of A"])]) fails problem
+    and problem == Problem.in_update(2, :nothing_to_change(id))
+}
+
+test "a change can't list someone from another party, until they leave it" {
+  (id, other) = (each("A", "D"), each("B", "C", "L"))  // Each of them won, waits or came late.
+  parties = [at_alder("B"), at_alder("C"), at_alder("A", day: 11), at_alder("D")]
+  person = " LEADER  of {other}"
+  (applying, joining) = (late(1, at_alder("L")), change(2, id, 4, ["leader of {id}", person]))
+  expect after(parties, [applying, joining]) fails problem
+    and problem == Problem.in_update(2, :person_in_other_party(id, person, other))
+
+  leaving = each(cancel(1, other), change(1, other, 4, ["flo"]))
+  expect after(parties, [applying, leaving, joining]).updates.size == 3
+}
+
+test "a party can only grow into the room that crews and others leave on each of its nights" {
+  var trail = sample_trail()
+  trail.camps["Birch"].nightly_capacity[july(11)] = 5
+  input = Input {
+    trail,
+    crew_plans: [crew_at("Birch", 1, 11, 11)],
+    applications: [
+      party_of("B", 1, [Trip { ..trip_from(10, ["Alder", "Birch"]), days_later: 5 }]),
+      party_of("C", 1, [trip_from(11, ["Birch"])]),
+    ],
+  }
+
+  grown = draw(Input { ..input, updates: [resize(1, "B", 3)] }, "spring")
+  expect grown.after_draw?.permits[0].party_size == 3
+  expect draw(Input { ..input, updates: [resize(1, "B", 4)] }, "spring") fails problem
+    and problem == Problem.in_update(1, :no_room_to_grow("B", "Birch", july(11)))
+}
+
+test "a party that has set out may shrink or swap people, but not grow" {
+  party = party_of("B", 2, [trip_from(10, ["Alder", "Birch"])])
+  expect after([party], [resize(9, "B", 3)]).permits[0].party_size == 3
+
+  (day, party_size) = (each(10, 11, 20), each(1, 2))
+  expect after([party], [change(day, "B", party_size, ["flo"])]).permits[0].people == ["flo"]
+  expect after([party], [resize(day, "B", 3)]) fails problem
+    and problem == Problem.in_update(1, :too_late_to_grow("B", july(10)))
+}
+
+test "a party on the trail can't bring more people to a closed camp" {
+  party = party_of("B", 2, [trip_from(10, ["Alder", "Birch"])])
+  expect after([party], [close(10, "Birch", 11, 11), resize(10, "B", 3)]) fails Problem.in_update(
+    2,
+    :too_late_to_grow("B", _),
+  )
+}
+
+test "a party that shrinks on the trail frees the nights that are still to come" {
+  long = party_of("B", 4, [trip_from(9, ["Alder", "Alder", "Alder"])])
+  now = after([long, at_alder("C", 2, day: 10), at_alder("A", 2, day: 11)], [resize(10, "B", 2)])
+  expect ids(now.permits) == ["B", "A"] and now.waiting == ["C"]
 }

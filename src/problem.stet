@@ -17,6 +17,10 @@ pub type Problem =
   | date_after_season(on: Date)
   | nothing_to_cancel(application: Text)
   | unknown_closure_camp(camp: Text)
+  | nothing_to_change(application: Text)
+  | person_in_other_party(application: Text, person: Text, other_application: Text)
+  | too_late_to_grow(application: Text, night: Date)
+  | no_room_to_grow(application: Text, camp: Text, night: Date)
 
 Problem is Shown {
   fn text(self) -> Text {
@@ -36,8 +40,15 @@ Problem is Shown {
       :in_update(number, mistake) => "update {number}: {mistake}"
       :date_out_of_order(on, previous) => "{on} is before the previous update's date, {previous}"
       :date_after_season(on) => "{on} is after the season's last night"
-      :nothing_to_cancel(id) => "application \"{id}\" neither holds a permit nor is waiting"
+      :nothing_to_cancel(id) | :nothing_to_change(id) =>
+        "application \"{id}\" neither holds a permit nor is waiting"
       :unknown_closure_camp(camp) => "there's no camp \"{camp}\" to close"
+      :person_in_other_party(id, person, other) =>
+        "application \"{id}\" can't list \"{person}\", who is on application \"{other}\""
+      :too_late_to_grow(id, night) =>
+        "application \"{id}\" can't grow, as {night} can no longer be booked"
+      :no_room_to_grow(id, camp, night) =>
+        "application \"{id}\" can't grow, as \"{camp}\" has too little room on {night}"
     }
   }
 }

@@ -43,7 +43,11 @@ fn after_draw_lines(after: AfterDraw, updates: [Update]) -> List<Text> {
 fn describe(update: Update) -> Text {
   if update.cancel is some(id) { return "{id} cancelled" }
   if update.application is some(party) { return "{party.id} applied" }
-  closure = update.closure else panic("an update has one of the three")
+  if update.change is some(change) {
+    return "{change.id} changed to a party of {change.party_size}"
+  }
+
+  closure = update.closure else panic("an update has one of the four")
   "{closure.camp} closed from {closure.nights.first} to {closure.nights.last}"
 }
 

@@ -10,7 +10,7 @@ import ./entry_rules { entrants, is_notice_for, is_repeat }
 import ./problem { Problem }
 import ./rules { is_on_trail, share_a_person }
 import ./trail { Trail }
-import ./update { Update }
+import ./update { Change, Update }
 import ./update_rules { are_sound, has_id, is_notice_of, is_sound, is_used, members, members_after }
 
 data Roster {
@@ -116,6 +116,8 @@ fn Roster.record(
     proof lists_all_but(past, self, before, id)
   }
 
+  if update.change is some(change) { @change_people(change) }
+
   var notice: SetAside? = none
   if update.application is some(party) {
     if not @used_ids.add(party.id) { fail Problem.repeated_id(party.id) }
@@ -134,6 +136,17 @@ fn Roster.record(
   }
 
   notice
+}
+
+fn Roster.change_people(edit self, change: Change) {
+  from change
+
+  if not @leave(change.id) { fail Problem.nothing_to_change(change.id) }
+  if find_repeat(@entered_on, change.id, change.people) is some(repeat) {
+    fail Problem.person_in_other_party(change.id, repeat.person, repeat.entered_on)
+  }
+
+  @enter(change.id, change.people)
 }
 
 // Returns false if the party isn't in.

@@ -2,7 +2,8 @@
 import json { Json }
 import time { Date }
 import ./allocation { Outcome }
-import ./application { Application }
+import ./application { Application, People }
+import ./ledger { Headcount }
 import ./trail { Nights }
 import ./update_rules { finds_on_trail, revokes }
 
@@ -11,11 +12,19 @@ pub data Update is Json {
   cancel: Text? = none,  // an application's id
   application: Application? = none,
   closure: Closure? = none,
+  change: Change? = none,
 }
-  where Int(cancel is not none) + Int(application is not none) + Int(closure is not none) == 1,
-    "an update needs exactly one of cancel, application and closure"
+  where Int(cancel is not none)
+        + Int(application is not none)
+        + Int(closure is not none)
+        + Int(change is not none)
+      == 1, "an update needs exactly one of cancel, application, closure and change"
 
 pub data Closure is Json { camp: Text, nights: Nights }
+
+// A party's whole new list of people, and its new size.
+pub data Change is Json { id: Text, people: People, party_size: Headcount }
+  where people.size <= party_size, "more people are listed than the party's size"
 
 // What an update does to a permit that's held.
 pub type Effect =
