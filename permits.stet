@@ -16,7 +16,7 @@ import ./src/lottery { draw_order }
 import ./src/office { apply_updates }
 import ./src/planner
 import ./src/problem
-import ./src/roster { screen_updates }
+import ./src/roster { Screening, screen_updates }
 import ./src/rules {
   answers, are_valid, crew_count, crews_fit, dates_suit_season, hiker_count, share_a_person,
 }
@@ -251,16 +251,25 @@ pub fn draw(input: Input, seed: Str) -> Results fails Problem uses nothing {
   proof permutation_map(parties, entries.entered, party => party.id)
   var after_draw: AfterDraw? = none
   if not input.updates.is_empty() {
-    notices = screen_updates(input.trail, input.applications, entries.entered, input.updates)
-    after_draw = apply_updates(
-      input.trail,
-      input.crew_plans,
-      parties,
-      allocation,
-      input.updates,
-      notices,
-      proof_only(input.applications),
-    )
+    Screening { notices, mistake } =
+      screen_updates(input.trail, input.applications, entries.entered, input.updates)
+
+    // A change ahead of the screening's mistake may have an earlier one, which only applying it
+    // finds.
+    screened = input.updates[..notices.size]
+    if mistake is none or screened.any(update => update.change is not none) {
+      after_draw = apply_updates(
+        input.trail,
+        input.crew_plans,
+        parties,
+        allocation,
+        screened,
+        notices,
+        proof_only(input.applications),
+      )
+    }
+
+    if mistake is some(found) { fail found }
   }
 
   Results { drawn: take allocation.outcomes, set_aside: entries.set_aside, after_draw }

@@ -313,3 +313,19 @@ test "a party that shrinks on the trail frees the nights that are still to come"
   now = after([long, at_alder("C", 2, day: 10), at_alder("A", 2, day: 11)], [resize(10, "B", 2)])
   expect ids(now.permits) == ["B", "A"] and now.waiting == ["C"]
 }
+
+test "the earliest mistake is named, whether or not it's a party that can't grow" {
+  (too_large, unknown) = (resize(1, "B", 5), cancel(1, "Z"))
+  expect after([at_alder("B")], [too_large, unknown]) fails Problem.in_update(
+    1,
+    :no_room_to_grow(_, _, _),
+  )
+  expect after([at_alder("B")], [resize(1, "B", 3), unknown, too_large]) fails Problem.in_update(
+    2,
+    :nothing_to_cancel(_),
+  )
+  expect after(
+    [at_alder("B"), at_alder("C")],
+    [change(1, "B", 5, ["leader of C"])],
+  ) fails Problem.in_update(1, :person_in_other_party(_, _, _))
+}

@@ -1,7 +1,7 @@
 // Follows who is in, with a permit or waiting, through the updates, and finds their mistakes.
 //
 // Winning and being revoked only move a party between the permits and the waiting list, so none of
-// this depends on the lottery.
+// this depends on the lottery. Whether a party can grow does, and is left to the office.
 import time { Date }
 import ./application { Application, Person, check_places, person_key }
 import ./dates { check_closure }
@@ -20,25 +20,31 @@ data Roster {
   used_ids: Set<Text>,
 }
 
-// Returns an item for each update, which is a notice if it's an application that's set aside. Fails
-// at the first update that has a mistake. `entered` are those of `applications` that were drawn.
+pub data Screening {
+  notices: List<SetAside?>,  // one for each update, which is some if it's a set-aside application
+  mistake: Problem? = none,  // that of the update after those, if they aren't all
+}
+
+// Stops at the first update that has a mistake. `entered` are those of `applications` that were
+// drawn.
 pub fn screen_updates(
   trail: Trail,
   applications: [Application],
   entered: [Application],
   updates: [Update],
-) -> List<SetAside?> {
+) -> Screening {
   proved require identical(entered, entrants(applications)) and are_apart(entered)
   proved require applications.all_distinct(party => party.id)
 
-  claim succeeds == are_sound(trail, applications, updates)
-  claim if succeeds {
-    result.size == updates.size and every at, update in updates {
-      is_notice_of(update, members(applications, updates[..at]), result[at])
+  claim (result.mistake is none) == are_sound(trail, applications, updates)
+  claim if result.mistake is none { result.notices.size == updates.size }
+  claim result.notices.size <= updates.size
+    and are_sound(trail, applications, updates[..result.notices.size])
+    and every at, notice in result.notices {
+      is_notice_of(updates[at], members(applications, updates[..at]), notice)
     }
-  }
 
-  claim if succeeds {
+  claim if result.mistake is none {
     every a in members(applications, updates) {
       every b in members(applications, updates) { a == b or not share_a_person(a.people, b.people) }
     }
@@ -71,14 +77,14 @@ pub fn screen_updates(
       proof_only(applications),
       proof_only(updates[..at]),
     ) catch problem {
-      fail Problem.in_update(at + 1, problem)
+      return Screening { notices, mistake: Problem.in_update(at + 1, problem) }
     }
 
     prove identical(updates[..at + 1], updates[..at] + [update])
     notices.push(notice)
   }
 
-  notices
+  Screening { notices }
 }
 
 fn Roster.record(
