@@ -214,9 +214,20 @@ fn update_example(file: Str) -> [u8] {
 }
 
 test "updates are reported after the draw" with scenarios {
-  name =
-    each("cancellations", "too_late", "late_applications", "revoked", "on_the_trail", "as_json")
-  arguments = if name == "as_json" { "--seed spring --json" } else { "--seed spring" }
+  name = each(
+    "cancellations",
+    "too_late",
+    "late_applications",
+    "revoked",
+    "on_the_trail",
+    "as_json",
+    "smaller_party",
+    "changed_while_waiting",
+    "change_as_json",
+    "dropped_applies_again",
+    "changed_then_revoked",
+  )
+  arguments = if name.ends_with("as_json") { "--seed spring --json" } else { "--seed spring" }
   with_tool(() => {
     expect run_command(arguments, input: update_example("{name}.json"))
       == CommandResult { stdout: update_example("{name}.txt").utf8_lossy() }
@@ -240,6 +251,11 @@ fn closure_line(on: Str, camp: Str, first: Str, last: Str) -> Text {
   nights = json.object().put("first", first).put("last", last)
   closure = json.object().put("camp", camp).object("nights", nights)
   json.object().put("on", on).object("closure", closure).finish()
+}
+
+fn change_line(on: Str, id: Str, people: List<Text>, party_size: Int) -> Text {
+  change = json.object().put("id", id).put("people", people).put("party_size", party_size)
+  json.object().put("on", on).object("change", change).finish()
 }
 
 test "an empty list of updates changes nothing that's printed" with scenarios {
@@ -287,12 +303,53 @@ test "an update of no kind, or of several, is malformed" with scenarios {
       `{"on": "2027-06-01", "cancel": null}`,
       late.replace(`"on"`, `"cancel": "A-1", "on"`),
       closure.replace(`"on"`, `"cancel": "A-1", "on"`),
+      change_line("2027-06-01", "A-1", ["ann"], 1).replace(`"on"`, `"cancel": "A-1", "on"`),
       late.trim_suffix("}") + closure.replace(`{"on":"2027-06-01"`, ""),
     ]
     for update in malformed {
       expect run_updates([update]) == refusal(
         `"updates[0]": an update needs exactly one of cancel, application, closure and change`
       )
+    }
+  })
+}
+
+test "a change's mistake stops the run, and says what's wrong" with scenarios {
+  with_tool(() => {
+    expect run_updates([
+      cancel_line("2027-06-01", "A-1"),
+      change_line("2027-06-02", "A-1", ["bo"], 1),
+    ]) == refusal(`update 2: application "A-1" neither holds a permit nor is waiting`)
+    expect run_updates([change_line("2027-06-01", "A-1", ["ann", "Cy"], 4)])
+      == refusal(`update 1: application "A-1" can't list "Cy", who is on application "A-2"`)
+    expect run_updates([change_line("2027-06-01", "A-1", ["ann"], 5)]) == refusal(
+      `update 1: application "A-1" can't grow, as "Birch Creek" has too little room on 2027-07-11`
+    )
+    expect run_updates([change_line("2027-07-10", "A-1", ["ann"], 5)])
+      == refusal(`update 1: application "A-1" can't grow, as 2027-07-10 can no longer be booked`)
+  })
+}
+
+test "a change needs all three fields, in the form that they have in an application"
+    with scenarios {
+  with_tool(() => {
+    expect run_updates([change_line("2027-06-01", "A-1", ["bo", "flo", "gus"], 2)])
+      == refusal(`"updates[0].change": more people are listed than the party's size`)
+    expect run_updates([change_line("2027-06-01", "A-1", [], 2)])
+      == refusal(`"updates[0].change.people": an application needs at least one person`)
+    expect run_updates([change_line("2027-06-01", "A-1", [" "], 2)])
+      == refusal(`"updates[0].change.people[0]": a person can't be blank`)
+    expect run_updates([change_line("2027-06-01", "A-1", ["bo"], 0)])
+      == refusal(`"updates[0].change.party_size": must be at least 1`)
+
+    whole = change_line("2027-06-01", "A-1", ["bo"], 2)
+    for (field, text) in [
+      ("id", `"id":"A-1",`),
+      ("people", `"people":["bo"],`),
+      ("party_size", `,"party_size":2`),
+    ] {
+      expect run_updates([whole.replace(text, "")])
+        == refusal("\"updates[0].change.{field}\": is needed")
     }
   })
 }
@@ -306,7 +363,9 @@ test "a late application's id can't add a line to the report" with scenarios {
 }
 
 test "damaged updates are applied or refused, and never panic" (position: u16, new_byte: u8) {
-  var damaged = copy update_example(each("late_applications.json", "revoked.json"))
+  var damaged = copy update_example(
+    each("late_applications.json", "revoked.json", "changed_while_waiting.json")
+  )
   damaged[Int(position) % damaged.size] = new_byte
   input = json.decode_strict<Input>(damaged) catch _ { return }
   results = permits.draw(input, "spring") catch _ { return }

@@ -54,11 +54,12 @@ CHANGES = [
     ('"2027-07-09", "last": "2027-07-11"', '"2026-07-09", "last": "2026-07-11"',
      "crew_in_wrong_year Bridge repair, 2026-07-09"),
 ]
+SEEDS = ["spring", " Spring ", "été", "\U0010fe80", *map(str, range(8))]
 
 
-def compare(source, original, replacement, problem):
+def compare(source, original, replacement, problem, seeds=SEEDS):
     assert original in source, original
-    for seed in ["spring", " Spring ", "été", "\U0010fe80", *map(str, range(8))]:
+    for seed in seeds:
         command, printed = run_both(seed, source.replace(original, replacement))
         if problem is None:
             assert (command.returncode, command.stdout) == (0, printed), (replacement, seed)
@@ -83,3 +84,14 @@ for change in [
     ('"camp": "Birch Creek"', '"camp": "Fir"', "in_update 1, unknown_closure_camp Fir"),
 ]:
     compare(REVOKED, *change)
+
+SMALLER = (LIBRARY / "examples/updates/smaller_party.json").read_text()
+CHANGE = '"2027-06-01", "change": {"id": "B", "people": ["bo"], "party_size": 2}'
+for replacement, problem in [
+    (CHANGE.replace('"B"', '"Z"'), "nothing_to_change Z"),
+    (CHANGE.replace('"bo"', '"cy"'), "person_in_other_party B, cy, C"),
+    (CHANGE.replace(": 2", ": 5"), "no_room_to_grow B, Alder Flat, 2027-07-10"),
+    (CHANGE.replace(": 2", ": 5").replace("06-01", "07-10"), "too_late_to_grow B, 2027-07-10"),
+]:
+    # Whether a party can grow depends on whether it won, and B wins with this seed.
+    compare(SMALLER, CHANGE, replacement, f"in_update 1, {problem}", seeds=["spring"])

@@ -1,0 +1,26 @@
+{
+  "trail": {
+    "season": {"first": "2027-07-01", "last": "2027-09-15"},
+    "trailheads": {"South Gate": 0, "North Gate": 32},
+    "camps": {
+      "Alder Flat": {"km": 8, "capacity": 4},
+      "Birch Creek": {"km": 16, "capacity": 4},
+      "Cedar Pass": {"km": 24, "capacity": 4}
+    }
+  },
+  "applications": [
+    {"id": "A", "people": ["ann"], "party_size": 3, "max_daily_km": 20,
+     "trips": [{"start": "South Gate", "first_night": "2027-07-10", "camps": ["Alder Flat"], "finish": "South Gate"}]},
+    {"id": "B", "people": ["bo"], "party_size": 3, "max_daily_km": 20,
+     "trips": [{"start": "South Gate", "first_night": "2027-07-10", "camps": ["Alder Flat"], "finish": "South Gate"}]},
+    {"id": "C", "people": ["cy"], "party_size": 4, "max_daily_km": 20,
+     "trips": [{"start": "South Gate", "first_night": "2027-07-10", "camps": ["Alder Flat"], "finish": "South Gate"}]},
+    {"id": "D", "people": ["di"], "party_size": 2, "max_daily_km": 20,
+     "trips": [{"start": "South Gate", "first_night": "2027-07-10", "camps": ["Alder Flat"], "finish": "South Gate"}]}
+  ],
+  "updates": [
+    {"on": "2027-06-01", "change": {"id": "C", "people": ["cy"], "party_size": 3}},
+    {"on": "2027-06-02", "cancel": "B"},
+    {"on": "2027-06-03", "change": {"id": "D", "people": ["di"], "party_size": 1}}
+  ]
+}
