@@ -2,8 +2,8 @@ import random
 import tasks
 import ./src/model { model_date_mistakes, model_draw }
 import ./src/samples {
-  crew_at, first_date, july, last_date, misupdated_input, party_of, random_input, redated_input,
-  sample_trail, trip_from, updated_input,
+  changed_input, crew_at, first_date, july, last_date, misupdated_input, party_of, random_input,
+  redated_input, sample_trail, trip_from, updated_input,
 }
 
 fn draw_of(applications: [Application], crew_plans: [CrewStay] = []) -> Results {
@@ -240,6 +240,95 @@ test "a further update rewrites nothing, and takes only the permits that it name
     )
     held.append(reports[at].turns.filter(outcome => outcome.permit is not none))
     expect after.permits == held
+  }
+}
+
+// Takes out each update that's refused, as the office would, and returns their mistakes.
+fn mend(edit input: Input, seed: Str) -> List<Problem> {
+  var mistakes = List<Problem>()
+  loop {
+    _ = draw(input, seed) catch problem {
+      :in_update(number, _) = problem else panic("only the updates have mistakes")
+      _ = input.updates.remove(number - 1)
+      mistakes.push(problem)
+      continue
+    }
+
+    return mistakes
+  }
+}
+
+// The model has to name each of the same mistakes in turn, and then give the same results.
+fn mend_with_model(edit input: Input, seed: Str) -> List<Problem> {
+  var modeled = copy input
+  mistakes = mend(edit input, seed)
+  for mistake in mistakes {
+    expect model_draw(modeled, seed) fails problem and problem == mistake
+    if mistake is :in_update(number, _) { _ = modeled.updates.remove(number - 1) }
+  }
+
+  expect draw(input, seed) == model_draw(input, seed)
+  mistakes
+}
+
+test "changes and their mistakes agree with the model" (input_seed: u32, seed: Text) {
+  var input = changed_input(input_seed)
+  _ = mend_with_model(edit input, seed)
+}
+
+test "the model's changes reach every kind of event" {
+  var seen = Set<Text>()
+  for input_seed in 0..60 {
+    var input = changed_input(u32(input_seed))
+    for mistake in mend_with_model(edit input, "spring") {
+      if mistake is :in_update(_, inner) and inner is not :nothing_to_cancel(_) {
+        seen.add(inner.name)
+      }
+    }
+
+    results = draw(input, "spring")
+    for at, update in input.updates {
+      change = update.change else continue
+      before = standing_after(input, at)
+      turns = (try results.after_draw).updates[at].turns
+      if before.permits.first_where(held => held.application == change.id) is some(held) {
+        seen.add(
+          "a permit's size moved {(change.party_size - held.party_size).sign()}, with turns {not turns.is_empty()}"
+        )
+      } else {
+        seen.add("a waiting party won {not turns.is_empty()}")
+      }
+    }
+  }
+
+  // That's four mistakes, three moves of which only shrinking gives turns, and a wait's two ends.
+  expect seen.size == 4 + 4 + 2
+}
+
+// The results of the input's first `count` updates, which may be none.
+fn standing_after(input: Input, count: Int) -> AfterDraw {
+  results = draw(Input { ..input, updates: input.updates[..count] }, "spring")
+  results.after_draw else AfterDraw {
+    updates: [],
+    permits: results.drawn.filter(outcome => outcome.permit is not none),
+    waiting: results.drawn
+      .filter(outcome => outcome.permit is none)
+      .map(outcome => outcome.application),
+  }
+}
+
+test "a change rewrites nothing, moves no trip and costs nobody their place" (input_seed: u32) {
+  var input = changed_input(input_seed)
+  _ = mend(edit input, "spring")
+  expect draw(input, "spring").drawn == draw(Input { ..input, updates: [] }, "spring").drawn
+  for at, update in input.updates {
+    if update.change is none { continue }
+    (before, after) = (standing_after(input, at), standing_after(input, at + 1))
+    turns = after.updates[at].turns
+    expect after.updates[..at] == before.updates
+    expect after.permits.map(held => (copy held.application, copy held.permit))
+      == (before.permits + turns).map(held => (copy held.application, copy held.permit))
+    expect after.waiting == before.waiting.filter(id => not turns.any(won => won.application == id))
   }
 }
 

@@ -13,10 +13,10 @@ import ./planner { Defeat }
 import ./problem { Problem }
 import ./trail { Km, Nights }
 import ./turn { Obstacle }
-import ./update { Update }
+import ./update { Change, Update }
 
 type Model {
-  input: Input,                  // Each update's closure and application is added to it.
+  input: Input,                  // Each update's closure, application and change is made in it.
   outcomes: List<Outcome> = [],  // of the whole draw, and after it just the permits
   waiting: List<Text> = [],
   today: Date? = none,
@@ -102,7 +102,50 @@ fn Model.mistakes(self, update: Update) -> List<Problem> {
     }
   }
 
+  if update.change is some(change) { found.append(@change_mistakes(update.on, change)) }
   found
+}
+
+// Tries the change on a copy, and looks for the rules that it breaks.
+fn Model.change_mistakes(self, on: Date, change: Change) -> List<Problem> {
+  id = change.id
+  if not @holds_or_waits(id) { return [:nothing_to_change(id)] }
+
+  var changed = copy self
+  changed.make_change(change)
+  party = changed.party(id)
+  others = @input.applications.filter(other => other.id != id and @holds_or_waits(other.id))
+  var found = repeats_of(party, others)
+    .map(repeat => Problem.person_in_other_party(id, repeat.person, repeat.entered_on))
+  for outcome in @outcomes.filter(outcome => outcome.application == id) {
+    walk = outcome.permit else panic("only permits are kept")
+    for stay in walk.stays {
+      camp = @input.trail.camps[stay.camp]
+      is_closed = camp.closures.any(closure => closure.first <= stay.night <= closure.last)
+      if changed.room(stay) < @room(stay) and (stay.night <= on or is_closed) {
+        found.push(:too_late_to_grow(id, stay.night))
+      }
+
+      if changed.room(stay) < 0 { found.push(:no_room_to_grow(id, stay.camp, stay.night)) }
+    }
+  }
+
+  found
+}
+
+fn Model.make_change(edit self, change: Change) {
+  Change { id, people, party_size } = change
+  for edit party in @input.applications {
+    if party.id == id { party = Application { ..party, people, party_size } }
+  }
+
+  for edit outcome in @outcomes {
+    if outcome.application == id { outcome = Outcome { ..outcome, people, party_size } }
+  }
+}
+
+fn Model.party(self, id: Str) -> Application {
+  @input.applications.filter(party => party.id == id)[0]
 }
 
 // Every waiting party gets a whole turn, after every update.
@@ -141,8 +184,10 @@ fn Model.apply(edit self, update: Update) -> UpdateReport {
     @waiting = report.revoked + @waiting
   }
 
+  if update.change is some(change) { @make_change(change) }
+
   for id in copy @waiting {
-    outcome = @outcome(@input.applications.filter(party => party.id == id)[0])
+    outcome = @outcome(@party(id))
     if outcome.permit is not none or not waited.has(id) { report.turns.push(outcome) }
     if outcome.permit is not none {
       @outcomes.push(outcome)
@@ -254,7 +299,7 @@ fn Model.nights_survived(self, party: Application, trip: Trip, walk: Itinerary) 
   walk.stays.size - Int(is_altered and walk.km_walked_out > party.max_daily_km)
 }
 
-fn Model.obstacle(self, party: Application, stay: Stay) -> Obstacle? {
+fn Model.room(self, stay: Stay) -> Int {
   (camp, night) = (@input.trail.camps[stay.camp], stay.night)
   crew = @input.crew_plans
     .filter(plan => plan.camp == stay.camp and plan.nights.first <= night <= plan.nights.last)
@@ -266,11 +311,15 @@ fn Model.obstacle(self, party: Application, stay: Stay) -> Obstacle? {
     )
     .sum(other => Int(other.party_size))
   capacity = camp.nightly_capacity.get(night) else camp.capacity
+  capacity - crew - hikers
+}
 
+fn Model.obstacle(self, party: Application, stay: Stay) -> Obstacle? {
+  (camp, night) = (@input.trail.camps[stay.camp], stay.night)
   if @today is some(today) and night <= today { return :too_late }
   if night < @input.trail.season.first or night > @input.trail.season.last { return :out_of_season }
   if camp.closures.any(closure => closure.first <= night <= closure.last) { return :closed }
-  if crew + hikers + party.party_size > capacity { :full } else { none }
+  if party.party_size > @room(stay) { :full } else { none }
 }
 
 fn Model.every_route(self, trip: Trip) -> List<List<Text>> {

@@ -1,12 +1,12 @@
 // A small trail, and short ways to write the input for tests.
 import random
 import time { Date }
-import ./application { Application, CampNames, Trip, Trips }
+import ./application { Application, CampNames, People, Trip, Trips }
 import ./crews { CrewStay }
 import ./ledger { Headcount }
 import ../permits { Input, draw }
 import ./trail { Camp, Km, Nights, Trail }
-import ./update { Closure, Update }
+import ./update { Change, Closure, Update }
 
 pub fn july(day: Int) -> Date { Date.of(2027, 7, day) else panic("July has that day") }
 
@@ -149,6 +149,26 @@ pub fn misupdated_input(seed: u32) -> Input {
   input
 }
 
+// A random season with changes among its other updates. Many are mistakes, as are some of the
+// updates after them.
+pub fn changed_input(seed: u32) -> Input {
+  unchanged = updated_input(seed)
+  var input = Input { ..unchanged, updates: [] }, rng = random.new(seed ^ 2)
+  for at, update in unchanged.updates {
+    ids = ids_that_may_cancel(Input { ..unchanged, updates: unchanged.updates[..at] }) + ["0"]
+    while rng.chance(0.5) {
+      party_size = rng.between(1, 3)
+      people = random_people(edit rng, party_size)
+      change = Change { id: ids[rng.below(ids.size)], people, party_size }
+      input.updates.push(Update { on: update.on, change })
+    }
+
+    input.updates.push(update)
+  }
+
+  input
+}
+
 // A random season in which some dates, and sometimes the season's own, have been moved to either
 // side of an end of the season or of a year. It has no other kind of mistake.
 pub fn redated_input(seed: u32) -> Input {
@@ -183,15 +203,16 @@ fn random_party(edit rng: random.Rng, id: Str, camps: [Text]) -> Application {
   party_size = rng.between(1, 3)
   Application {
     id,
-    people: List.filled_by(
-      rng.between(1, party_size),
-      _ => "{["p", "P"][rng.below(2)]}{rng.below(40)}",
-    ),
+    people: random_people(edit rng, party_size),
     party_size,
     earlier_losses: u16(rng.below(3)),
     max_daily_km: Km.units(1000 * rng.between(3, 9)),
     trips: List.filled_by(rng.between(1, 2), _ => random_trip(edit rng, camps)),
   }
+}
+
+fn random_people(edit rng: random.Rng, party_size: Int) -> People {
+  List.filled_by(rng.between(1, party_size), _ => "{["p", "P"][rng.below(2)]}{rng.below(40)}")
 }
 
 fn random_trip(edit rng: random.Rng, camps: [Text]) -> Trip {
