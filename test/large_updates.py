@@ -66,19 +66,54 @@ def make_updates(drawn, camps, days):
             yield {"on": on, "closure": {"camp": f"camp {rng.randrange(camps)}", "nights": nights}}
 
 
+def mix_in_changes(updates, drawn):
+    def change(on, outcome, party_size):
+        id = outcome["application"]
+        return {"on": on, "change": {"id": id, "people": [f"friend of {id}"], "party_size": party_size}}
+
+    def nights(outcome):
+        return [(stay["camp"], stay["night"]) for stay in outcome["permit"]["stays"]]
+
+    # Winners grow first, while the room that's left is known from the draw.
+    winners, people = [outcome for outcome in drawn if "permit" in outcome], collections.Counter()
+    for outcome in winners:
+        people.update({night: outcome["party_size"] for night in nights(outcome)})
+
+    growth = []
+    for outcome in winners:
+        if all(people[night] < CAPACITY for night in nights(outcome)):
+            people.update(nights(outcome))
+            growth.append(change(updates[0]["on"], outcome, outcome["party_size"] + 1))
+    assert growth
+
+    # Then half of the cancellations become changes, to the same size or a smaller one.
+    by_id = {outcome["application"]: outcome for outcome in drawn}
+    for at, update in enumerate(updates):
+        if "cancel" in update and rng.random() < 0.5:
+            outcome = by_id[update["cancel"]]
+            updates[at] = change(update["on"], outcome, rng.randint(1, outcome["party_size"]))
+
+    return (growth + updates)[:UPDATES]
+
+
 def audit(season, results):
     permits, waiting, people, closed = {}, [], collections.Counter(), set()
+    changes = {}
 
     def grant(outcome):
         permits[outcome["application"]] = outcome
+        if change := changes.get(outcome["application"]):
+            assert (outcome["people"], outcome["party_size"]) == (change["people"], change["party_size"])
         for stay in outcome["permit"]["stays"]:
             people[stay["camp"], stay["night"]] += outcome["party_size"]
             assert people[stay["camp"], stay["night"]] <= CAPACITY, "no camp is over its capacity"
 
-    def withdraw(id):
-        outcome = permits.pop(id)
+    def release(outcome):
         for stay in outcome["permit"]["stays"]:
             people[stay["camp"], stay["night"]] -= outcome["party_size"]
+
+    def withdraw(id):
+        release(permits.pop(id))
 
     for outcome in results["drawn"]:
         grant(outcome) if "permit" in outcome else waiting.append(outcome["application"])
@@ -99,6 +134,14 @@ def audit(season, results):
                 set_aside = [{"application": id, "person": person, "entered_on": entered_on[person]}]
             else:
                 late, entered_on[person] = [id], id
+        elif "change" in update:
+            change = update["change"]
+            id, [person] = change["id"], change["people"]
+            del entered_on[person_of[id]]
+            changes[id], person_of[id], entered_on[person] = change, person, id
+            if id in permits:
+                release(permits[id])
+                grant({**permits[id], "people": [person], "party_size": change["party_size"]})
         else:
             camp, nights = update["closure"]["camp"], update["closure"]["nights"]
             first = max(on, nights["first"])
@@ -133,7 +176,7 @@ def audit(season, results):
 
 
 # The second trail is short and its parties will take almost any date, so each wants most nights.
-for camps, days in [(30, 5), (8, NIGHTS)]:
+for camps, days, has_changes in [(30, 5, False), (8, NIGHTS, False), (30, 5, True)]:
     season = {
         "trail": {
             "season": {"first": date(0), "last": date(NIGHTS - 1)},
@@ -147,8 +190,10 @@ for camps, days in [(30, 5), (8, NIGHTS)]:
     }
     before = draw(season)
     season["updates"] = list(make_updates(before["drawn"], camps, days))
+    if has_changes:
+        season["updates"] = mix_in_changes(season["updates"], before["drawn"])
     start = time.monotonic()
     results = draw(season)
-    print(f"{camps} camps: {time.monotonic() - start:.1f} s")
+    print(f"{camps} camps, changes {has_changes}: {time.monotonic() - start:.1f} s")
     assert {key: results[key] for key in before} == before, "the draw isn't rewritten"
     audit(season, results)
