@@ -25,7 +25,7 @@ import ./src/turn
 import ./src/turn_rules { Situation }
 import ./src/update
 import ./src/update_rules {
-  Season, all_received, are_sound, has_id, heeds_closures, is_held_by_one_of, is_notice_of, members,
+  Season, are_sound, has_id, heeds_closures, is_held_by_one_of, is_kept, is_notice_of, members,
   takes_away, winners,
 }
 
@@ -78,12 +78,18 @@ pub data Results is Json {
 // The same input and seed always give the same results. Fails with a Problem if the input has a
 // mistake.
 pub fn draw(input: Input, seed: Str) -> Results fails Problem uses nothing {
-  // The input is refused just when it has a mistake.
-  claim succeeds
-    == (are_valid(input.trail, input.applications)
-      and crews_fit(input.trail, input.crew_plans)
-      and dates_suit_season(input.trail, input.crew_plans)
-      and are_sound(input.trail, input.applications, input.updates))
+  // The input is refused just when it has a mistake. Only one depends on who won: a party that
+  // outgrows its permit, which the claim of `accounts_for` below rules out of any results.
+  claim if succeeds { input.is_sound_on_paper() }
+  claim if fails and input.is_sound_on_paper() {
+    any drawn: List<Outcome> {
+      input.may_draw(seed, drawn) and input.season().stops_at_growth(drawn)
+    }
+  }
+
+  claim if input.updates.all(update => update.change is none) {
+    succeeds == input.is_sound_on_paper()
+  }
 
   // A closure or a crew that was left in an earlier year, or typed in a later one, can't let its
   // room be given away: nobody wins anything.
@@ -195,19 +201,21 @@ pub fn draw(input: Input, seed: Str) -> Results fails Problem uses nothing {
     }
   }
 
-  // Every permit is whole and permitted, and none sends a party that could be stopped to a closed
-  // camp.
+  // Every permit is whole and permitted, and has its party's latest people and size. None sends a
+  // party that could be stopped to a closed camp.
   claim if succeeds and result.after_draw is some(after) {
     every outcome in after.permits {
-      is_held_by_one_of(input.season().received, input.trail, outcome)
+      is_held_by_one_of(input.season().received(), input.trail, outcome)
         and heeds_closures(input.updates, outcome)
     }
   }
 
-  // A winner of the draw keeps that very permit, unless it cancels or a closure revokes it.
+  // A winner of the draw keeps that very permit, unless it cancels or a closure revokes it. No
+  // change moves its dates or camps, and another party's change doesn't touch it.
   claim if succeeds and result.after_draw is some(after) {
     every outcome in winners(result.drawn) {
-      after.permits.has(outcome) or any update in input.updates { takes_away(update, outcome) }
+      is_kept(after.permits, input.updates, outcome)
+        or any update in input.updates { takes_away(update, outcome) }
     }
   }
 
@@ -249,6 +257,7 @@ pub fn draw(input: Input, seed: Str) -> Results fails Problem uses nothing {
   }
 
   proof permutation_map(parties, entries.entered, party => party.id)
+  prove input.may_draw(seed, allocation.outcomes)
   var after_draw: AfterDraw? = none
   if not input.updates.is_empty() {
     Screening { notices, mistake } =
@@ -257,6 +266,7 @@ pub fn draw(input: Input, seed: Str) -> Results fails Problem uses nothing {
     // A change ahead of the screening's mistake may have an earlier one, which only applying it
     // finds.
     screened = input.updates[..notices.size]
+    prove if mistake is none { identical(screened, input.updates) }
     if mistake is none or screened.any(update => update.change is not none) {
       after_draw = apply_updates(
         input.trail,
@@ -275,6 +285,26 @@ pub fn draw(input: Input, seed: Str) -> Results fails Problem uses nothing {
   Results { drawn: take allocation.outcomes, set_aside: entries.set_aside, after_draw }
 }
 
+// It has none of the mistakes that can be found without making the draw.
+spec fn Input.is_sound_on_paper(self) -> Bool {
+  are_valid(@trail, @applications)
+    and crews_fit(@trail, @crew_plans)
+    and dates_suit_season(@trail, @crew_plans)
+    and are_sound(@trail, @applications, @updates)
+}
+
+// The entrants have their turns in the order of their tickets, and each is served by the rules.
+spec fn Input.may_draw(self, seed: Str, drawn: [Outcome]) -> Bool {
+  is_permutation(
+    drawn.map(outcome => outcome.application),
+    entrants(@applications).map(party => party.id),
+  )
+    and every at, outcome in drawn {
+      (every i in 0..at { @may_order(seed, drawn[i].application, outcome.application) })
+        and any party in @applications { @situation(drawn[..at], party).is_served_by(outcome) }
+    }
+}
+
 spec fn Input.is_of_another_year(self, nights: Nights) -> Bool {
   nights.last.year < @trail.season.first.year or nights.first.year > @trail.season.last.year
 }
@@ -284,12 +314,7 @@ spec fn Input.situation(self, earlier: [Outcome], party: Application) -> Situati
 }
 
 spec fn Input.season(self) -> Season {
-  Season {
-    trail: @trail,
-    crew_plans: @crew_plans,
-    received: all_received(@applications, @updates),
-    updates: @updates,
-  }
+  Season { trail: @trail, crew_plans: @crew_plans, applications: @applications, updates: @updates }
 }
 
 spec fn Input.may_order(self, seed: Str, first_id: Str, second_id: Str) -> Bool {

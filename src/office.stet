@@ -19,9 +19,10 @@ import ./turn { Turn }
 import ./turn_rules { Situation, stays_stuck }
 import ./update { Change, Effect, Update }
 import ./update_rules {
-  History, Round, Season, Standing, all_received, are_sound, finds_on_trail, has_id, heeds_closures,
-  ids_of, is_closed_by, is_held_by_one_of, is_notice_of, is_past, is_sound, joining, members,
-  members_after, revokes, standing_after_draw, takes_away, winners,
+  History, Round, Season, Standing, are_sound, changed_outcome, changed_party, has_places, is_kept,
+  outgrows, permits_after, received_after, finds_on_trail, has_id, heeds_closures, ids_of,
+  is_closed_by, is_held_by_one_of, is_notice_of, is_past, is_sound, joining, members, members_after,
+  revokes, standing_after_draw, takes_away, winners,
 }
 
 pub data AfterDraw is Json {
@@ -47,7 +48,8 @@ type Office {
   restrictions: Restrictions,
   permits: List<Outcome>,
   waiting: List<Frozen<Application>>,
-  received: ProofOnly<List<Application>>,
+  applications: ProofOnly<List<Application>>,  // as in the input
+  received: ProofOnly<List<Application>>,      // with the late ones, and as they last changed
 }
   claim @neighbors.are_those_of(@trail)
   claim @booked.holds_only(@crew_plans, @permits) and @booked.is_within_capacity(@trail)
@@ -66,7 +68,7 @@ pub fn apply_updates(
   notices: [SetAside?],
   applications: ProofOnly<List<Application>>,
 ) -> AfterDraw {
-  spec season = Season { trail, crew_plans, received: all_received(applications, updates), updates }
+  spec season = Season { trail, crew_plans, applications, updates }
 
   proved require is_draw_of(trail, crew_plans, parties, allocation)
   proved require every party in parties { applications.has(party) }
@@ -74,6 +76,11 @@ pub fn apply_updates(
   proved require are_sound(trail, applications, updates)
   proved require notices.size == updates.size and every at, update in updates {
     is_notice_of(update, members(applications, updates[..at]), notices[at])
+  }
+
+  claim if fails {
+    season.stops_at_growth(allocation.outcomes)
+      and any update in updates { update.change is not none }
   }
 
   claim if succeeds { season.accounts_for(allocation.outcomes, result) }
@@ -95,7 +102,7 @@ pub fn apply_updates(
 
   claim if succeeds {
     every outcome in result.permits {
-      is_held_by_one_of(season.received, trail, outcome) and heeds_closures(updates, outcome)
+      is_held_by_one_of(season.received(), trail, outcome) and heeds_closures(updates, outcome)
     }
   }
 
@@ -111,11 +118,12 @@ pub fn apply_updates(
 
   claim if succeeds {
     every outcome in winners(allocation.outcomes) {
-      result.permits.has(outcome) or any update in updates { takes_away(update, outcome) }
+      is_kept(result.permits, updates, outcome)
+        or any update in updates { takes_away(update, outcome) }
     }
   }
 
-  var office = Office.new(trail, crew_plans, parties, allocation, proof_only(season.received))
+  var office = Office.new(trail, crew_plans, parties, allocation, applications)
   var reports = List<UpdateReport>()
   spec var standings: List<Standing> = [office.standing()]
   for at, update in updates {
@@ -133,13 +141,21 @@ pub fn apply_updates(
     }
 
     invariant every outcome in winners(allocation.outcomes) {
-      office.permits.has(outcome) or any earlier in updates[..at] { takes_away(earlier, outcome) }
+      is_kept(office.permits, updates[..at], outcome)
+        or any earlier in updates[..at] { takes_away(earlier, outcome) }
     }
 
     prove identical(updates[..at + 1], updates[..at] + [update])
     proof members_change(trail, applications, updates[..at], update, notices[at])
-    office.check_growth(update) catch problem { fail Problem.in_update(at + 1, problem) }
+    proof one_permit_each(office.standing())
+    office.check_growth(update) catch problem {
+      prove Season { ..season, updates: updates[..at] }.is_history(History { standings }, reports)
+      fail Problem.in_update(at + 1, problem)
+    }
+
+    spec held = office.permits
     reports.push(office.apply(update, notices[at]))
+    proof still_kept(winners(allocation.outcomes), updates[..at], update, held, office.permits)
     spec standings = standings + [office.standing()]
   }
 
@@ -156,15 +172,15 @@ fn Office.new(
   crew_plans: [CrewStay],
   take parties: List<Application>,
   allocation: Allocation,
-  received: ProofOnly<List<Application>>,
+  applications: ProofOnly<List<Application>>,
 ) -> Office {
   from trail, crew_plans
 
   proved require is_draw_of(trail, crew_plans, parties, allocation)
-  proved require every party in parties { received.has(party) }
+  proved require every party in parties { applications.has(party) }
 
   claim result.is_settled()
-  claim identical(result.season(), Season { trail, crew_plans, received, updates: [] })
+  claim identical(result.season(), Season { trail, crew_plans, applications, updates: [] })
   claim identical(result.standing(), standing_after_draw(allocation.outcomes))
   claim every id: Text {
     result.standing().places_of(id) == Int(has_id(old parties, id))
@@ -173,9 +189,9 @@ fn Office.new(
   drawn = allocation.outcomes
   var by_id = Map<Text, Frozen<Application>>(), waiting = List<Frozen<Application>>()
   for at, party in take parties {
-    invariant every id, each in by_id { each.id == id and received.has(each) }
+    invariant every id, each in by_id { each.id == id and applications.has(each) }
     invariant every each in waiting {
-      received.has(each)
+      applications.has(each)
         and Situation { trail, crew_plans, earlier: winners(drawn), party: each }.is_stuck()
     }
 
@@ -208,13 +224,19 @@ fn Office.new(
     restrictions: Restrictions.new(),
     permits,
     waiting,
-    received,
+    applications,
+    received: applications,
   }
 }
 
 // A larger party needs more places on every night of its permit. Closures need no test, since only
 // a party that has set out can have a night at a closed camp.
 fn Office.check_growth(self, update: Update) {
+  proved require @has_one_permit_each()
+
+  claim fails == outgrows(@trail, @crew_plans, @permits, update)
+  claim if fails { update.change is not none }
+
   change = update.change else return
   outcome = @permits.first_where(outcome => outcome.application == change.id) else return
   extra = change.party_size - outcome.party_size
@@ -231,13 +253,13 @@ fn Office.check_growth(self, update: Update) {
 fn Office.apply(edit self, update: Update, notice: SetAside?) -> UpdateReport {
   proved require @is_settled()
   proved require if @restrictions.updates.last() is some(previous) { previous.on <= update.on }
-  proved require if update.application is some(party) { @received.has(party) }
+  proved require @has_one_permit_each() and not outgrows(@trail, @crew_plans, @permits, update)
 
   claim @is_settled()
   claim identical(@restrictions.updates, old @restrictions.updates + [update])
   claim @season().is_step((old self).standing(), result, @standing())
   claim result.set_aside.first() == notice and result.set_aside.size <= 1
-  claim every outcome in old @permits { takes_away(update, outcome) or @permits.has(outcome) }
+  claim every outcome in permits_after(old @permits, update) { @permits.has(outcome) }
   claim every id: Text {
     @standing().places_of(id)
       == if update.cancel == id {
@@ -255,6 +277,17 @@ fn Office.apply(edit self, update: Update, notice: SetAside?) -> UpdateReport {
   } else {
     @withdraw_permits(update)
   }
+
+  prove identical(@permits, permits_after(past.permits, update))
+  prove every outcome in @permits { heeds_closures(@restrictions.updates, outcome) }
+  prove identical(@standing().waiting, past.standing().waiting)
+  if update.application is some(party) { @received = proof_only(@received + [party]) }
+  prove identical(@received, received_after(past.received, update))
+  prove identical(
+    @restrictions.updates[..past.restrictions.updates.size],
+    past.restrictions.updates,
+  )
+  prove identical(@received, @season().received())
 
   var late = List<Frozen<Application>>()
   if update.application is some(party) and notice is none {
@@ -274,6 +307,12 @@ fn Office.apply(edit self, update: Update, notice: SetAside?) -> UpdateReport {
     waited,
   )
   prove identical(queue.map(party => party.id), revoked + waited + late_ids)
+  prove every party in @waiting {
+    update.change?.id == party.id or past.situation(party).is_stuck()
+  }
+
+  prove every party in queue { @received.has(party) }
+  prove every party in queue { newcomers.has(party.id) or @waiting.has(party) }
   proof places_after_update(update, past.standing(), late_ids)
   turns = @give_turns(queue, newcomers, update.change?.id, freed, proof_only(past))
   set_aside: List<SetAside> = if notice is some(repeat) { [repeat] } else { [] }
@@ -325,8 +364,26 @@ fn Office.withdraw_permits(edit self, update: Update) -> Set<Freed> {
 
 // Returns the nights of the party's permit, where it may have given up room.
 fn Office.change_party(edit self, change: Change) -> Set<Freed> {
+  proved require @has_one_permit_each()
+  proved require every outcome in @permits {
+    if outcome.application == change.id
+        and change.party_size > outcome.party_size
+        and outcome.permit is some(permit) {
+      every stay in permit.stays {
+        has_places(@trail, @crew_plans, @permits, stay, change.party_size - outcome.party_size)
+      }
+    }
+  }
+
+  claim identical(@permits, (old @permits).map(outcome => changed_outcome(change, outcome)))
+  claim identical(@received, (old @received).map(party => changed_party(change, party)))
+  claim identical(@standing().waiting, (old self).standing().waiting)
+  claim every party in @waiting { party.id == change.id or (old @waiting).has(party) }
+  claim @frees_only(old @booked, result)
+
   Change { id, people, party_size } = change
   changed = Frozen.of(Application { ..@parties[id].value, people, party_size })
+  @received = proof_only(@received.map(party => changed_party(change, party)))
   @parties[id] = changed
   for edit party in @waiting {
     if party.id == id { party = changed }
@@ -354,9 +411,10 @@ fn Office.give_turns(
   freed: Set<Freed>,
   past: ProofOnly<Office>,
 ) -> List<Outcome> {
-  proved require @comes_after(past, freed)
+  proved require @comes_after(past, freed) and identical(@received, @season().received())
   proved require every party in queue {
-    @received.has(party) and (newcomers.has(party.id) or past.situation(party).is_stuck())
+    @received.has(party)
+      and (newcomers.has(party.id) or changed_id == party.id or past.situation(party).is_stuck())
   }
 
   claim every party in @waiting { @situation(party).is_stuck() }
@@ -454,7 +512,7 @@ spec fn Office.season(self) -> Season {
   Season {
     trail: @trail,
     crew_plans: @crew_plans,
-    received: @received,
+    applications: @applications,
     updates: @restrictions.updates,
   }
 }
@@ -469,8 +527,13 @@ spec fn Office.situation(self, party: Application) -> Situation {
 
 // This holds between updates.
 spec fn Office.is_settled(self) -> Bool {
-  (every party in @waiting { @situation(party).is_stuck() })
+  identical(@received, @season().received())
+    and (every party in @waiting { @situation(party).is_stuck() })
     and every outcome in @permits { heeds_closures(@restrictions.updates, outcome) }
+}
+
+spec fn Office.has_one_permit_each(self) -> Bool {
+  @permits.all_distinct(outcome => outcome.application)
 }
 
 spec fn Office.frees_only(self, before: Ledger, freed: Set<Freed>) -> Bool {

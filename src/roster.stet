@@ -11,7 +11,10 @@ import ./problem { Problem }
 import ./rules { is_on_trail, share_a_person }
 import ./trail { Trail }
 import ./update { Change, Update }
-import ./update_rules { are_sound, has_id, is_notice_of, is_sound, is_used, members, members_after }
+import ./update_rules {
+  are_sound, changed_party, has_id, is_notice_of, is_sound, is_used, may_change, members,
+  members_after,
+}
 
 data Roster {
   today: Date? = none,
@@ -50,6 +53,7 @@ pub fn screen_updates(
     }
   }
 
+  prove have_own_ids(entered)
   var roster = Roster { used_ids: Set.of(applications.map(party => party.id)) }
   for at, party in entered {
     invariant roster.lists(entered[..at])
@@ -122,7 +126,7 @@ fn Roster.record(
     proof lists_all_but(past, self, before, id)
   }
 
-  if update.change is some(change) { @change_people(change) }
+  if update.change is some(change) { @change_people(change, applications, earlier) }
 
   var notice: SetAside? = none
   if update.application is some(party) {
@@ -137,6 +141,7 @@ fn Roster.record(
   }
 
   prove @lists(members_after(before, update))
+  proof keep_own_ids(before, update)
   prove every id: Text {
     @used_ids.has(id) == is_used(applications, earlier + [update], id)
   }
@@ -144,15 +149,31 @@ fn Roster.record(
   notice
 }
 
-fn Roster.change_people(edit self, change: Change) {
+fn Roster.change_people(
+  edit self,
+  change: Change,
+  applications: ProofOnly<List<Application>>,
+  earlier: ProofOnly<List<Update>>,
+) {
   from change
 
+  spec parties = members(applications, earlier)
+
+  proved require @lists(parties)
+
+  claim succeeds == may_change(parties, change)
+  claim if succeeds { @lists(parties.map(party => changed_party(change, party))) }
+
   if not @leave(change.id) { fail Problem.nothing_to_change(change.id) }
+  spec without = self
+  proof lists_all_but(old self, without, parties, change.id)
   if find_repeat(@entered_on, change.id, change.people) is some(repeat) {
     fail Problem.person_in_other_party(change.id, repeat.person, repeat.entered_on)
   }
 
   @enter(change.id, change.people)
+  prove may_change(parties, change)
+  proof lists_changed(without, self, parties, change)
 }
 
 // Returns false if the party isn't in.
@@ -185,6 +206,7 @@ fn Roster.enter(edit self, id: Str, people: [Person]) {
 spec fn Roster.follows(self, applications: [Application], updates: [Update]) -> Bool {
   @today == updates.last()?.on
     and @lists(members(applications, updates))
+    and have_own_ids(members(applications, updates))
     and every id: Text { @used_ids.has(id) == is_used(applications, updates, id) }
 }
 
@@ -195,15 +217,19 @@ spec fn Roster.lists(self, parties: [Application]) -> Bool {
     @people.get(party.id) == party.people
       and every person in party.people { @entered_on.get(person_key(person)) == party.id }
   })
-    and (every a in parties {
-      every b in parties { a.id != b.id or a == b }
-    })
     and (every id, _ in @people { has_id(parties, id) })
     and every key, id in @entered_on {
       any party in parties {
         party.id == id and any person in party.people { person_key(person) == key }
       }
     }
+}
+
+spec fn have_own_ids(parties: [Application]) -> Bool {
+  opaque
+  every a in parties {
+    every b in parties { a.id != b.id or a == b }
+  }
 }
 
 spec fn has_key(people: [Text], key: Text) -> Bool {
@@ -240,4 +266,27 @@ proof fn lists_all_but(past: Roster, now: Roster, parties: [Application], id: St
   require past.lists(parties), now.is_without(past, id)
 
   claim now.lists(parties.filter(party => party.id != id))
+}
+
+proof fn lists_changed(without: Roster, now: Roster, parties: [Application], change: Change) {
+  require without.lists(parties.filter(party => party.id != change.id))
+  require now.is_with(without, change.id, change.people), may_change(parties, change)
+
+  claim now.lists(parties.map(party => changed_party(change, party)))
+
+  others = parties.filter(party => party.id != change.id)
+  changed = parties.map(party => changed_party(change, party))
+  prove every party in others { changed.has(party) }
+  prove every party in changed {
+    others.has(party) or party.id == change.id and party.people == change.people
+  }
+
+  prove any party in changed { party.id == change.id and party.people == change.people }
+}
+
+proof fn keep_own_ids(before: [Application], update: Update) {
+  require have_own_ids(before)
+  require if update.application is some(party) { not has_id(before, party.id) }
+
+  claim have_own_ids(members_after(before, update))
 }

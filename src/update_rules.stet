@@ -6,11 +6,12 @@ import ./application { Application }
 import ./crews { CrewStay }
 import ./entries { SetAside }
 import ./entry_rules { entrants, is_notice_for, is_repeat }
+import ./itinerary { Stay }
 import ./office { AfterDraw, UpdateReport }
-import ./rules { answers, is_on_trail, share_a_night }
+import ./rules { answers, crew_count, hiker_count, is_on_trail, share_a_night, share_a_person }
 import ./trail { Trail }
 import ./turn_rules { Situation }
-import ./update { Update }
+import ./update { Change, Update }
 
 // The night is on or before the date of the latest update.
 pub spec fn is_past(updates: [Update], night: Date) -> Bool {
@@ -28,7 +29,7 @@ pub spec fn closes(update: Update, camp: Str, night: Date) -> Bool {
 }
 
 // The parties that should hold a permit or be waiting: those in the draw, and each late one that
-// shared nobody with the members when it applied, until they cancel.
+// shared nobody with the members when it applied, until they cancel. Each is as it last changed.
 pub spec fn members(applications: [Application], updates: [Update]) -> List<Application> {
   opaque
 
@@ -40,11 +41,22 @@ pub spec fn members(applications: [Application], updates: [Update]) -> List<Appl
 
 pub spec fn members_after(before: [Application], update: Update) -> List<Application> {
   if update.cancel is some(id) { return before.filter(party => party.id != id) }
+  if update.change is some(change) { return before.map(party => changed_party(change, party)) }
   if update.application is some(party) and not is_repeat(party, before) {
     before + [party]
   } else {
     before
   }
+}
+
+pub spec fn changed_party(change: Change, party: Application) -> Application {
+  if party.id != change.id { return party }
+  Application { ..party, people: change.people, party_size: change.party_size }
+}
+
+pub spec fn changed_outcome(change: Change, outcome: Outcome) -> Outcome {
+  if outcome.application != change.id { return outcome }
+  Outcome { ..outcome, people: change.people, party_size: change.party_size }
 }
 
 // There's a true notice if the update is an application that shares someone with a member, and
@@ -57,7 +69,7 @@ pub spec fn is_notice_of(update: Update, before: [Application], notice: SetAside
   }
 }
 
-// No update has a mistake.
+// No update has a mistake, leaving aside whether a party can grow.
 pub spec fn are_sound(trail: Trail, applications: [Application], updates: [Update]) -> Bool {
   every at, update in updates { is_sound(trail, applications, updates[..at], update) }
 }
@@ -76,9 +88,56 @@ pub spec fn is_sound(
       not is_used(applications, earlier, party.id)
         and every trip in party.trips { is_on_trail(trail, trip) }
     })
+    and (if update.change is some(change) { may_change(members(applications, earlier), change) })
     and if update.closure is some(closure) {
       trail.camps.has(closure.camp) and share_a_night(closure.nights, trail.season)
     }
+}
+
+// The change is to a member, and lists nobody from another.
+pub spec fn may_change(before: [Application], change: Change) -> Bool {
+  has_id(before, change.id) and every other in before {
+    other.id == change.id or not share_a_person(change.people, other.people)
+  }
+}
+
+// The update adds people to a permit that has a night that's too late, or too full for them.
+pub spec fn outgrows(
+  trail: Trail,
+  crew_plans: [CrewStay],
+  permits: [Outcome],
+  update: Update,
+) -> Bool {
+  opaque
+  update.change is some(change) and any outcome in permits {
+    outcome.application == change.id
+      and change.party_size > outcome.party_size
+      and outcome.permit is some(permit)
+      and any stay in permit.stays {
+        stay.night <= update.on
+          or not has_places(
+            trail,
+            crew_plans,
+            permits,
+            stay,
+            change.party_size - outcome.party_size,
+          )
+      }
+  }
+}
+
+pub spec fn has_places(
+  trail: Trail,
+  crew_plans: [CrewStay],
+  permits: [Outcome],
+  stay: Stay,
+  places: Int,
+) -> Bool {
+  trail.camps.get(stay.camp) is some(camp)
+    and crew_count(crew_plans, stay.camp, stay.night)
+        + hiker_count(permits, stay.camp, stay.night)
+        + places
+      <= camp.capacity_on(stay.night)
 }
 
 pub spec fn is_used(applications: [Application], updates: [Update], id: Str) -> Bool {
@@ -90,9 +149,16 @@ pub spec fn has_id(parties: [Application], id: Str) -> Bool {
   any party in parties { party.id == id }
 }
 
-// Every application in the input, early or late.
+// Every application in the input, early or late, as it last changed.
 pub spec fn all_received(applications: [Application], updates: [Update]) -> List<Application> {
-  applications + updates.filter_map(update => update.application)
+  opaque
+  update = updates.last() else return applications
+  received_after(all_received(applications, updates[..updates.size - 1]), update)
+}
+
+pub spec fn received_after(before: [Application], update: Update) -> List<Application> {
+  if update.change is some(change) { return before.map(party => changed_party(change, party)) }
+  if update.application is some(party) { before + [party] } else { before }
 }
 
 // The permit stays at the closing camp on one of its closed nights, on or after the update's date.
@@ -118,6 +184,26 @@ pub spec fn finds_on_trail(update: Update, outcome: Outcome) -> Bool {
 
 pub spec fn takes_away(update: Update, outcome: Outcome) -> Bool {
   update.cancel == outcome.application or revokes(update, outcome)
+}
+
+// The permits that are held once the update is made, and before any turn.
+pub spec fn permits_after(before: [Outcome], update: Update) -> List<Outcome> {
+  if update.change is some(change) {
+    return before.map(outcome => changed_outcome(change, outcome))
+  }
+
+  before.filter(outcome => not takes_away(update, outcome))
+}
+
+// One of the permits is that party's, for the very same trip. Its people and size are the same too,
+// unless one of the updates changes that party.
+pub spec fn is_kept(permits: [Outcome], updates: [Update], outcome: Outcome) -> Bool {
+  any held in permits {
+    held.application == outcome.application
+      and held.defeats == outcome.defeats
+      and held.permit == outcome.permit
+      and (held == outcome or any update in updates { update.change?.id == outcome.application })
+  }
 }
 
 // The permit has no night at a camp that an update closed, unless the party had set out by then.
@@ -166,22 +252,24 @@ pub spec data History { standings: List<Standing> }
 pub spec data Season {
   trail: Trail,
   crew_plans: List<CrewStay>,
-  received: List<Application>,
+  applications: List<Application>,
   updates: List<Update>,
 }
+
+pub spec fn Season.received(self) -> List<Application> { all_received(@applications, @updates) }
 
 pub spec fn Season.situation(self, permits: [Outcome], party: Application) -> Situation {
   Situation { trail: @trail, crew_plans: @crew_plans, earlier: permits, party, updates: @updates }
 }
 
 pub spec fn Season.is_stuck(self, permits: [Outcome], id: Str) -> Bool {
-  any party in @received { party.id == id and @situation(permits, party).is_stuck() }
+  any party in @received() { party.id == id and @situation(permits, party).is_stuck() }
 }
 
 // The outcome is what the draw's rules give that party, and any permit's nights can be booked.
 pub spec fn Season.serves(self, permits: [Outcome], id: Str, outcome: Outcome) -> Bool {
   opaque
-  any party in @received {
+  any party in @received() {
     party.id == id
       and @situation(permits, party).is_served_by(outcome)
       and if outcome.permit is some(permit) {
@@ -196,6 +284,18 @@ pub spec fn Season.accounts_for(self, drawn: [Outcome], after: AfterDraw) -> Boo
     @is_history(history, after.updates)
       and identical(history.standings[0], standing_after_draw(drawn))
       and identical(history.standings[@updates.size], after.standing())
+  }
+}
+
+// The updates lead from the draw to one that makes a party outgrow its permit.
+pub spec fn Season.stops_at_growth(self, drawn: [Outcome]) -> Bool {
+  opaque
+  any at, update in @updates {
+    any history: History, reports: List<UpdateReport> {
+      Season { ..self, updates: @updates[..at] }.is_history(history, reports)
+        and identical(history.standings[0], standing_after_draw(drawn))
+        and outgrows(@trail, @crew_plans, history.standings[at].permits, update)
+    }
   }
 }
 
@@ -214,20 +314,22 @@ pub spec fn Season.is_history(self, history: History, reports: [UpdateReport]) -
     }
 }
 
-// The latest update takes away just the permits that it cancels or revokes. The revoked go to the
-// head of the list, a late party goes to its end, and then the list has a round of turns.
+// The latest update takes away just the permits that it cancels or revokes, and a party only grows
+// by places that can be booked. The revoked go to the head of the list, a late party goes to its
+// end, and then the list has a round of turns.
 pub spec fn Season.is_step(self, before: Standing, report: UpdateReport, after: Standing) -> Bool {
   opaque
   update = @updates.last() else return false
   late = joining(update, report.set_aside)
   round = Round {
     season: self,
-    held: before.permits.filter(outcome => not takes_away(update, outcome)),
+    held: permits_after(before.permits, update),
     newcomers: report.revoked + late,
   }
 
   queue = report.revoked + before.waiting.filter(id => update.cancel != id) + late
   report.on == update.on
+    and not outgrows(@trail, @crew_plans, before.permits, update)
     and identical(
       report.revoked,
       ids_of(before.permits.filter(outcome => revokes(update, outcome))),

@@ -83,7 +83,7 @@ proof fn members_change(
 
 // A revoked party only trades its permit for a place on the list.
 proof fn places_after_update(update: Update, before: Standing, late: [Text]) {
-  spec held = before.permits.filter(outcome => not takes_away(update, outcome))
+  spec held = permits_after(before.permits, update)
   spec revoked = ids_of(before.permits.filter(outcome => revokes(update, outcome)))
   spec queue = revoked + before.waiting.filter(id => update.cancel != id) + late
 
@@ -91,6 +91,13 @@ proof fn places_after_update(update: Update, before: Standing, late: [Text]) {
     Standing { permits: held, waiting: queue }.places_of(id)
       == late.count(other => other == id)
         + if update.cancel == id { 0 } else { before.places_of(id) }
+  }
+
+  prove if update.change is not none {
+    revoked.is_empty() and every id: Text {
+      held.count(outcome => outcome.application == id)
+        == before.permits.count(outcome => outcome.application == id)
+    }
   }
 
   prove every id: Text {
@@ -105,5 +112,41 @@ proof fn places_after_update(update: Update, before: Standing, late: [Text]) {
   prove every id: Text {
     before.waiting.filter(other => update.cancel != other).count(other => other == id)
       == if update.cancel == id { 0 } else { before.waiting.count(other => other == id) }
+  }
+}
+
+proof fn still_kept(
+  won: [Outcome],
+  earlier: [Update],
+  update: Update,
+  before: [Outcome],
+  after: [Outcome],
+) {
+  require every outcome in won {
+    is_kept(before, earlier, outcome) or any each in earlier { takes_away(each, outcome) }
+  }
+
+  require every outcome in permits_after(before, update) { after.has(outcome) }
+
+  claim every outcome in won {
+    is_kept(after, earlier + [update], outcome)
+      or any each in earlier + [update] { takes_away(each, outcome) }
+  }
+}
+
+proof fn one_permit_each(standing: Standing) {
+  require every id: Text { standing.places_of(id) <= 1 }
+
+  claim standing.permits.all_distinct(outcome => outcome.application)
+
+  permits = standing.permits
+  prove every j, later in permits {
+    every i in 0..j { permits[i].application != later.application }
+  } by {
+    prove standing.places_of(later.application) <= 1
+    prove identical(permits, permits[..j] + permits[j..])
+    count_join(permits[..j], permits[j..], outcome => outcome.application == later.application)
+    count_range(permits[..j], outcome => outcome.application == later.application)
+    count_range(permits[j..], outcome => outcome.application == later.application)
   }
 }
