@@ -140,6 +140,7 @@ pub fn apply_updates(
       office.standing().places_of(id) == Int(has_id(members(applications, updates[..at]), id))
     }
 
+    // Each of the draw's winners still has its trip, unless an update has taken it away.
     invariant every outcome in winners(allocation.outcomes) {
       is_kept(office.permits, updates[..at], outcome)
         or any earlier in updates[..at] { takes_away(earlier, outcome) }
@@ -280,7 +281,6 @@ fn Office.apply(edit self, update: Update, notice: SetAside?) -> UpdateReport {
 
   prove identical(@permits, permits_after(past.permits, update))
   prove every outcome in @permits { heeds_closures(@restrictions.updates, outcome) }
-  prove identical(@standing().waiting, past.standing().waiting)
   if update.application is some(party) { @received = proof_only(@received + [party]) }
   prove identical(@received, received_after(past.received, update))
   prove identical(
@@ -301,7 +301,6 @@ fn Office.apply(edit self, update: Update, notice: SetAside?) -> UpdateReport {
   newcomers = revoked + late.map(party => party.id)
   spec (held, waited) = (@permits, past.standing().waiting.filter(id => update.cancel != id))
   spec late_ids = late.map(party => party.id)
-  prove identical(revoked.map(id => @parties[id]).map(party => party.id), revoked)
   prove identical(
     @waiting.filter(party => update.cancel != party.id).map(party => party.id),
     waited,
@@ -316,7 +315,6 @@ fn Office.apply(edit self, update: Update, notice: SetAside?) -> UpdateReport {
   proof places_after_update(update, past.standing(), late_ids)
   turns = @give_turns(queue, newcomers, update.change?.id, freed, proof_only(past))
   set_aside: List<SetAside> = if notice is some(repeat) { [repeat] } else { [] }
-  prove identical(late_ids, joining(update, set_aside))
   UpdateReport { on: update.on, revoked, on_trail, set_aside, turns }
 }
 

@@ -144,9 +144,5 @@ proof fn one_permit_each(standing: Standing) {
     every i in 0..j { permits[i].application != later.application }
   } by {
     prove standing.places_of(later.application) <= 1
-    prove identical(permits, permits[..j] + permits[j..])
-    count_join(permits[..j], permits[j..], outcome => outcome.application == later.application)
-    count_range(permits[..j], outcome => outcome.application == later.application)
-    count_range(permits[j..], outcome => outcome.application == later.application)
   }
 }
