@@ -62,7 +62,7 @@ type Office {
 pub fn apply_updates(
   trail: Trail,
   crew_plans: [CrewStay],
-  take parties: List<Application>,
+  parties: [Application],
   allocation: Allocation,
   updates: [Update],
   notices: [SetAside?],
@@ -171,7 +171,7 @@ pub fn apply_updates(
 fn Office.new(
   trail: Trail,
   crew_plans: [CrewStay],
-  take parties: List<Application>,
+  parties: [Application],
   allocation: Allocation,
   applications: ProofOnly<List<Application>>,
 ) -> Office {
@@ -183,13 +183,11 @@ fn Office.new(
   claim result.is_settled()
   claim identical(result.season(), Season { trail, crew_plans, applications, updates: [] })
   claim identical(result.standing(), standing_after_draw(allocation.outcomes))
-  claim every id: Text {
-    result.standing().places_of(id) == Int(has_id(old parties, id))
-  }
+  claim every id: Text { result.standing().places_of(id) == Int(has_id(parties, id)) }
 
   drawn = allocation.outcomes
   var by_id = Map<Text, Frozen<Application>>(), waiting = List<Frozen<Application>>()
-  for at, party in take parties {
+  for at, party in parties {
     invariant every id, each in by_id { each.id == id and applications.has(each) }
     invariant every each in waiting {
       applications.has(each)
@@ -198,15 +196,17 @@ fn Office.new(
 
     invariant identical(waiting.map(each => each.id), standing_after_draw(drawn[..at]).waiting)
     invariant every id: Text {
-      standing_after_draw(drawn[..at]).places_of(id) == Int(has_id((old parties)[..at], id))
+      standing_after_draw(drawn[..at]).places_of(id) == Int(has_id(parties[..at], id))
     }
 
     prove identical(drawn[..at + 1], drawn[..at] + [drawn[at]])
-    prove drawn[at].application == party.id and not has_id((old parties)[..at], party.id)
+    prove drawn[at].application == party.id and not has_id(parties[..at], party.id)
+
+    // Fresh copies lie in memory in the order of the list, which makes each round of turns quicker.
     kept = Frozen.of(party)
     by_id[party.id] = kept
     if drawn[at].permit is none {
-      proof loser_is_stuck(trail, crew_plans, drawn, at, kept)
+      proof loser_is_stuck(trail, crew_plans, drawn, at, party)
       waiting.push(kept)
     }
   }
@@ -296,22 +296,23 @@ fn Office.apply(edit self, update: Update, notice: SetAside?) -> UpdateReport {
     late.push(kept)
   }
 
-  queue =
-    revoked.map(id => @parties[id]) + @waiting.filter(party => update.cancel != party.id) + late
   newcomers = revoked + late.map(party => party.id)
-  spec (held, waited) = (@permits, past.standing().waiting.filter(id => update.cancel != id))
+  spec waited = past.standing().waiting.filter(id => update.cancel != id)
   spec late_ids = late.map(party => party.id)
-  prove identical(
-    @waiting.filter(party => update.cancel != party.id).map(party => party.id),
-    waited,
-  )
-  prove identical(queue.map(party => party.id), revoked + waited + late_ids)
+  @waiting.retain(party => update.cancel != party.id)
+  prove identical(@standing().waiting, waited)
   prove every party in @waiting {
     update.change?.id == party.id or past.situation(party).is_stuck()
   }
 
+  // The list is moved, since copying a long one for every update is slow.
+  spec losers = @waiting
+  var queue = revoked.map(id => @parties[id])
+  queue.append(replace(edit @waiting, []))
+  queue.append(late)
+  prove identical(queue.map(party => party.id), revoked + waited + late_ids)
   prove every party in queue { @received.has(party) }
-  prove every party in queue { newcomers.has(party.id) or @waiting.has(party) }
+  prove every party in queue { newcomers.has(party.id) or losers.has(party) }
   proof places_after_update(update, past.standing(), late_ids)
   turns = @give_turns(queue, newcomers, update.change?.id, freed, proof_only(past))
   set_aside: List<SetAside> = if notice is some(repeat) { [repeat] } else { [] }
@@ -403,7 +404,7 @@ fn Office.change_party(edit self, change: Change) -> Set<Freed> {
 // `past` is the office before the update.
 fn Office.give_turns(
   edit self,
-  queue: [Frozen<Application>],
+  take queue: List<Frozen<Application>>,
   newcomers: [Text],
   changed_id: Text?,
   freed: Set<Freed>,
@@ -419,13 +420,15 @@ fn Office.give_turns(
   claim identical(@permits, old @permits + winners(result))
   claim every outcome in result { heeds_closures(@restrictions.updates, outcome) }
   claim Round { season: @season(), held: old @permits, newcomers }.goes(
-    queue.map(party => party.id),
+    (old queue).map(party => party.id),
     result,
     @standing().waiting,
   )
   claim every id: Text {
     @standing().places_of(id)
-      == Standing { permits: old @permits, waiting: queue.map(party => party.id) }.places_of(id)
+      == Standing { permits: old @permits, waiting: (old queue).map(party => party.id) }.places_of(
+        id
+      )
   }
 
   spec round = Round { season: @season(), held: @permits, newcomers }
@@ -434,7 +437,7 @@ fn Office.give_turns(
   @waiting.clear()
   var turns = List<Outcome>()
   var openings: Openings? = none  // They're found when they're needed, and again after a win.
-  for at, party in queue {
+  for at, party in take queue {
     invariant @comes_after(past, freed)
     invariant if openings is some(open) { open.has_all(@trail, @booked, @restrictions, freed) }
     invariant every ahead in @waiting { @situation(ahead).is_stuck() }
