@@ -1,8 +1,8 @@
 # Trail Campsite Permit Draw
 
 Draws permits for multiday hikes that need space at a different camp each night, after reserving
-room for maintenance crews. After the draw, it follows cancellations, late applications and closures,
-and keeps a waiting list. It's a library, with a small command that drives it.
+room for maintenance crews. After the draw, it follows cancellations, late applications, closures
+and changes to a party, and keeps a waiting list. It's a library, with a small command that drives it.
 
 ## The command
 
@@ -131,8 +131,9 @@ named as in the JSON below, and the results' as in `--json`.
 | crew plan | `crew`, `size`, `camp`, `nights` |
 | application | `id`, `people`, `party_size`, *`earlier_losses`* (0 to 65,535), `max_daily_km`, `trips` with the favorite first |
 | trip | `start` and `finish` trailheads, `first_night`, `camps` (one for each night), *`days_earlier`*, *`days_later`*, *`allows_neighbors`* |
-| update | `on`, and exactly one of `cancel` (an id), `application` and `closure` |
+| update | `on`, and exactly one of `cancel` (an id), `application`, `closure` and `change` |
 | an update's closure | `camp`, `nights` |
+| change | `id`, `people`, `party_size`, as in an application |
 | nights | `first` and `last`, both included |
 
 The trail is one line, and each place is at a kilometer along it, with up to three decimals. An
@@ -184,7 +185,8 @@ and "IŞIK" are two people.
 
 ## After the draw
 
-Add each cancellation, late application or closure to the end of `updates`, and run the file again.
+Add each cancellation, late application, closure or change to the end of `updates`, and run the file
+again.
 
 **Once the draw is announced, leave the seed and the rest of the input untouched,** and the earlier
 updates too. Every run makes the draw again, so any other edit, such as removing an application or
@@ -216,6 +218,26 @@ The waiting list starts as the draw's unsuccessful parties, in the order drawn.
   on such a night, on or after `on`. If the permit's first night is after `on`, it's revoked whole,
   and those parties go to the head of the list in order of issue. Otherwise it stands, and the party
   is listed as on the trail, for rangers to contact.
+- **`change`.** The party gets a whole new list of people, and a size that may be smaller, larger or
+  the same. A permit keeps its dates, its camps and its place in the order of issue, and any room that
+  it gives up is free for others. A waiting party keeps its place on the list. From then on the party
+  has its new people and size, in its turns and in `permits`. Someone who was dropped may apply again.
+
+In smaller_party.json, B holds a permit for four. With this update,
+
+    {"on": "2027-06-01", "change": {"id": "B", "people": ["bo"], "party_size": 2}}
+
+the draw's report is followed by:
+
+```text
+update 1, 2027-06-01: B changed to a party of 2
+A, party of 2: granted
+  choice 1, from South Gate
+    2027-07-10  8 km to Alder Flat
+    2027-07-11  8 km to Birch Creek
+    next day    16 km to South Gate
+now 2 with permits, 1 waiting
+```
 
 After each update, every waiting party gets a turn, in order, by steps 4 and 5 above. Winners leave
 the list, the others keep their places, and a permit is never upgraded. No night on or before `on` can
@@ -225,14 +247,21 @@ be booked, though a trip may move later as permitted. A defeat on such a night h
 If there are updates, the results gain `after_draw`. It has `updates`, `permits` (the outcomes now
 held, in order of issue) and `waiting` (ids, in order). Each update has `on`, `revoked` and `on_trail`
 (ids), `set_aside` (as in the draw), and `turns`, the outcome of each party that won or has just joined
-the list.
+the list. A changed party hasn't just joined, so its turn is reported only if it wins.
 
 An update of no kind, or of several, is malformed input. These mistakes also stop the whole run. The
 draw's own are named first, and then the earliest update's, as "update N", counting from 1:
 - `on` is before the previous update's, or after the season's last night.
-- A cancelled id neither holds a permit nor is waiting.
+- A cancelled or changed id neither holds a permit nor is waiting.
 - A late application repeats any earlier id, or names an unknown place.
 - A closure names an unknown camp, or shares no night with the season.
+- A change lists someone from another party that holds a permit or is waiting. To move them, first
+  drop them from that party, or cancel it.
+- A change makes a party with a permit larger, and one of the permit's nights is on or before `on`,
+  or has too little room for the extra people. The first such night is named.
+
+**Run the file before you confirm a change.** If it's refused, take that update out, and the party
+keeps what it had.
 
 **An `on` that's too early isn't caught** unless it's before the previous update's. With last year's
 date on the first update, nights that have passed can be booked, and a party on the trail is revoked.
@@ -246,9 +275,12 @@ src/turn_rules.stet, src/entry_rules.stet and src/update_rules.stet, and read on
 results.
 
 Proved of every call of `draw` that doesn't panic:
-- The input is refused just when it repeats an id, names a place that isn't on the trail, has crews
+- The input is refused if it repeats an id, names a place that isn't on the trail, has crews
   that overfill a camp, has a closure, a nightly capacity or a crew line that breaks the rules
   for dates above, or has an update with one of the mistakes above.
+- No other input is refused, with one limit to the proof. When a party can't grow, it shows that
+  some draw and turns that keep the rules below leave it unable to. That those are the very ones that
+  the office was given before it added the change is only tested.
 - No draw is made with a camp's own closure or a crew line that lies wholly in years before the
   season's, or wholly in years after.
 - No camp exceeds its capacity on any night, counting the hikers and every planned crew in full.
@@ -273,10 +305,14 @@ Those are about the draw itself. Proved after every update:
 - Each party that entered and hasn't cancelled has one permit or one place on the list, and nobody is
   in two of those parties. A late application is set aside just when it lists someone in one, and its
   notice names that person and party.
-- A permit is kept, unchanged, unless its party cancels or a closure revokes it. Just the right
-  parties are reported as revoked or on the trail, in order of issue.
-- The list is in the order described above. Nobody is served while a party ahead of them has a
-  permitted trip that can be booked, and nobody is left waiting who has one.
+- A permit is kept unless its party cancels or a closure revokes it. Only that party's change alters
+  it, and never its dates, its camps or its place in the order of issue. Just the right parties are
+  reported as revoked or on the trail, in order of issue.
+- Each permit and each turn has its party's latest people and size. A permit never grows once its
+  first night is too late to book.
+- The list is in the order described above, so a change costs nobody their place. Nobody is served
+  while a party ahead of them has a permitted trip that can be booked, and nobody is left waiting who
+  has one.
 - Just the winners' and the newcomers' turns are reported. Each meets the draw's rules for permits
   and defeats, counting the permits then held, and books no night that's closed or too late.
 - No permit has a night at a camp that an update closed, unless its first night was on or before
@@ -313,7 +349,7 @@ Only tested:
   command's results and refusals.
 
 Checked at run time, as the input is read: the ranges of its numbers and dates, that no party or
-trip is empty, and that an update is of one kind.
+trip is empty, that no party lists more people than its size, and that an update is of one kind.
 
 A season of 100,000 applications, with three trips each among 300 camps, takes about 2 seconds and
 550 MB. test/large.py audits a smaller one from the command's output. The time grows with the dates
@@ -321,7 +357,8 @@ that a blocked trip may move to, and with the crew plans and closures at each ca
 with the square of the number of camps that share one kilometer.
 
 10,000 applications with 2,000 updates take 1 to 4 seconds, or up to 8 on a short trail where every
-party would take any date. test/large_updates.py audits two such seasons. A waiting party is only
-tried on the dates that pass through room that the update gave up, and it's proved that this misses
-nothing. So the time grows with the number of parties that want each freed night and still can't go.
-In a season built so that all 10,000 did, 1,000 times over, it took 80 seconds.
+party would take any date. test/large_updates.py audits three such seasons, one with changes. Unless
+it has just changed, a waiting party is only tried on the dates that pass through room that the update
+gave up, and it's proved that this misses nothing. So the time grows with the number of parties that
+want each freed night and still can't go. In a season built so that all 10,000 did, 1,000 times over,
+it took 80 seconds.
