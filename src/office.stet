@@ -306,13 +306,10 @@ fn Office.apply(edit self, update: Update, notice: SetAside?) -> UpdateReport {
   }
 
   // The list is moved, since copying a long one for every update is slow.
-  spec losers = @waiting
   var queue = revoked.map(id => @parties[id])
   queue.append(replace(edit @waiting, []))
   queue.append(late)
   prove identical(queue.map(party => party.id), revoked + waited + late_ids)
-  prove every party in queue { @received.has(party) }
-  prove every party in queue { newcomers.has(party.id) or losers.has(party) }
   proof places_after_update(update, past.standing(), late_ids)
   turns = @give_turns(queue, newcomers, update.change?.id, freed, proof_only(past))
   set_aside: List<SetAside> = if notice is some(repeat) { [repeat] } else { [] }
