@@ -278,15 +278,14 @@ Proved of every call of `draw` that doesn't panic:
 - The input is refused if it repeats an id, names a place that isn't on the trail, has crews
   that overfill a camp, has a closure, a nightly capacity or a crew line that breaks the rules
   for dates above, or has an update with one of the mistakes above.
-- No other input is refused, with one limit to the proof. When a party can't grow, it shows that
-  some draw and turns that keep the rules below leave it unable to. That those are the very ones that
-  the office was given before it added the change is only tested.
+- No other input is refused. One part of this is only tested: that a party with a permit may grow
+  whenever it's in time and there's room.
 - No draw is made with a camp's own closure or a crew line that lies wholly in years before the
   season's, or wholly in years after.
 - No camp exceeds its capacity on any night, counting the hikers and every planned crew in full.
 - A party gets every night of one of its trips, in the season and at open camps, or gets none.
 - Dates move only as far as the party permitted, and camps change only if it allowed that.
-- A changed camp is a neighbor of the one that was asked for. No change turns a day around,
+- A changed camp is a neighbor of the one that was asked for. No change of camp turns a day around,
   including the walks in and out, or makes or breaks a layover or other 0 km day between camps.
 - No day of an altered trip is longer than the party's limit.
 - A permit has each day's real distance, and names the camp that was asked for on just the nights
@@ -295,9 +294,9 @@ Proved of every call of `draw` that doesn't panic:
   crews and the earlier winners. If that trip has room as asked, it isn't altered.
 - Each trip before that one, or every trip if the party loses, has a defeat with the night, the camp
   and the reason that step 5 describes.
-- Nobody is listed on two applications in the draw. An application is in it just when it shares
-  nobody with one that was received earlier and entered. Each of the others has one notice, in the
-  order received, which names someone on it and the earlier application that they entered on.
+- Nobody is listed on two applications in the draw. An application is set aside just when it lists
+  someone who has entered on an earlier one. It then gets one notice, which names that person and
+  that application. The notices are in the order received.
 - Parties go in the order of their lowest tickets, which are as step 3 describes.
 
 Those are about the draw itself. Proved after every update:
@@ -306,22 +305,30 @@ Those are about the draw itself. Proved after every update:
   in two of those parties. A late application is set aside just when it lists someone in one, and its
   notice names that person and party.
 - A permit is kept unless its party cancels or a closure revokes it. Only that party's change alters
-  it, and never its dates, its camps or its place in the order of issue. Just the right parties are
-  reported as revoked or on the trail, in order of issue.
-- Each permit and each turn has its party's latest people and size. A permit never grows once its
-  first night is too late to book.
+  it, and never its dates, its camps or its place in the order of issue.
+- A closure reports each party that it affects, and no other, as revoked or on the trail, in order of
+  issue.
+- Each permit has its party's latest people and size, and each turn has those that the party had
+  then. A party with a permit never grows on or after its first night.
 - The list is in the order described above, so a change costs nobody their place. Nobody is served
   while a party ahead of them has a permitted trip that can be booked, and nobody is left waiting who
   has one.
-- Just the winners' and the newcomers' turns are reported. Each meets the draw's rules for permits
-  and defeats, counting the permits then held, and books no night that's closed or too late.
-- No permit has a night at a camp that an update closed, unless its first night was on or before
-  that update's date.
+- A turn is reported just when the party wins or has just joined the list. It meets the draw's rules
+  for permits and defeats, counting the permits then held, and books no night that's closed or too
+  late.
+- No permit stays at a camp on a night that an update closed, unless the trip had begun by that
+  update's `on`.
 
-It's also proved that more losses never put a party's lowest ticket behind a rival's that it was
-ahead of. The compiler checks that `draw` uses no clock, file or random numbers.
+It's also proved that more earlier losses never put a party behind a rival that it was ahead of, with
+the same seed. The compiler checks that `draw` uses no clock, file or random numbers.
 
 Where the proofs stop:
+- Each rule is proved of one run. The office runs the file again for every update, and it's only
+  tested that the new run repeats the draw and the earlier updates. Keeping a permit or a place from
+  one run to the next depends on that.
+- They take the input at its word. "Too late" and "on the trail" go by each update's `on`, even a
+  mistyped one. "One chance" covers only the people who are listed for the draw, so a change can
+  still put someone who lost, or was set aside, on a winner's permit.
 - They don't show that `draw` never panics or runs out of memory. Its lookups by name, its dates and
   its sums are checked at run time.
 - They rely on the claims of Stet's libraries, such as for SHA-256, dates and sorting, and assume
@@ -339,9 +346,8 @@ Only tested:
 - That a party's chance is its share of the tickets, and that applying again changes nothing about
   the draw.
 - That the order in which camps and crews are listed doesn't matter.
-- That a further update never rewrites the draw or an earlier update's report.
-- Which mistake a refusal names: that a date is only named if the draw has no other mistake, and that
-  an update is only named if neither the draw nor an earlier update has one.
+- What a refusal says: that it names the right mistake, update, person and night, and which comes
+  first when there are several.
 - That damaged input and the largest numbers don't cause a panic.
 - That long runs of nights, and an application with long texts and lists, take little memory.
 - Reading the JSON and the seed, and printing the results.
@@ -361,4 +367,4 @@ party would take any date. test/large_updates.py audits three such seasons, one 
 it has just changed, a waiting party is only tried on the dates that pass through room that the update
 gave up, and it's proved that this misses nothing. So the time grows with the number of parties that
 want each freed night and still can't go. In a season built so that all 10,000 did, 1,000 times over,
-it took 80 seconds.
+it took 80 seconds. Trips of 60 to 120 nights can make it just as slow.
