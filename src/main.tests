@@ -73,6 +73,8 @@ test "a mistake in the input exits with 1, and says where it is" with scenarios 
       == refusal(`"applications[0].people[0]": a person can't be blank`)
     expect run_changed(`"ann"`, `"\u200b"`)
       == refusal(`"applications[0].people[0]": a person can't be blank`)
+    expect run_changed(`"ann"`, `"\u2800"`)
+      == refusal(`"applications[0].people[0]": a person can't be blank`)
     expect run_changed(`"2027-07-10", "camps"`, `"9999-12-31", "camps"`)
       == refusal(`"applications[0].trips[0]": the trip ends after the year 9999`)
     expect run_changed(`"Birch Creek": {`, `"Alder Flat": {`)
@@ -226,6 +228,7 @@ test "updates are reported after the draw" with scenarios {
     "change_as_json",
     "dropped_applies_again",
     "changed_then_revoked",
+    "blank_characters",
   )
   arguments = if name.ends_with("as_json") { "--seed spring --json" } else { "--seed spring" }
   with_tool(() => {
