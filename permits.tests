@@ -3,7 +3,7 @@ import tasks
 import ./src/model { model_date_mistakes, model_draw }
 import ./src/samples {
   changed_input, crew_at, first_date, july, last_date, misupdated_input, party_of, random_input,
-  redated_input, sample_trail, trip_from, updated_input,
+  redated_input, respelled, sample_trail, trip_from, updated_input,
 }
 
 fn draw_of(applications: [Application], crew_plans: [CrewStay] = []) -> Results {
@@ -274,6 +274,11 @@ fn mend_with_model(edit input: Input, seed: Str) -> List<Problem> {
 test "changes and their mistakes agree with the model" (input_seed: u32, seed: Text) {
   var input = changed_input(input_seed)
   _ = mend_with_model(edit input, seed)
+}
+
+test "no spelling of a name is another chance, in the draw, late or by a change" (input_seed: u32) {
+  var input = respelled(changed_input(input_seed), input_seed)
+  _ = mend_with_model(edit input, "spring")
 }
 
 test "the model's changes reach every kind of event" {

@@ -44,16 +44,25 @@ fn chars_with(property: Str) -> List<Char> {
   chars
 }
 
+// These two lists are README.md's. Unicode has no one property for what shows nothing.
+fn spaces() -> List<Char> { chars_with("White_Space") + ['\u{2800}', '\u{1d159}'] }
+
+fn ignored_chars() -> List<Char> {
+  controls = chars_with("Cc").filter(c => not c.is_space())
+  controls + chars_with("Default_Ignorable_Code_Point") + ['\u{fff9}', '\u{fffa}', '\u{fffb}']
+}
+
 test "no character that shows nothing makes a new person, or a name by itself" {
-  for unseen in chars_with("Default_Ignorable_Code_Point") + chars_with("Cc") {
+  for unseen in spaces() + ignored_chars() {
     expect Person.of(" {unseen} ") is none
     expect are_one_person("Zoé Lee", "{unseen} Zoé {unseen} Lee {unseen}")
-    if not unseen.is_space() { expect are_one_person("Zoé", "Z{unseen}oe{unseen}\u{301}") }
   }
+
+  for unseen in ignored_chars() { expect are_one_person("Zoé", "Z{unseen}oe{unseen}\u{301}") }
 }
 
 test "no kind or number of spaces between words makes a new person" {
-  for space in chars_with("White_Space") {
+  for space in spaces() {
     expect are_one_person("Ann Lee", "Ann{space}Lee")
     expect are_one_person("Ann Lee", "Ann{space}{space}Lee")
     expect not are_one_person("Ann Ali", "Anna{space}Li")
@@ -64,6 +73,15 @@ test "a letter, digit, accent or sign that shows makes another person" (extra: C
   for mark in [extra, 'a', '0', '.', '-', '\u{301}', '李'] {
     if mark.is_space() or not unicode.is_printable(mark) { continue }
     expect are_one_person("Ann", "An{mark}n") == unicode.is_default_ignorable(mark)
+  }
+}
+
+test "every other character is a name by itself, and is neither skipped nor taken for a space" {
+  unseen = Set.of(spaces() + ignored_chars())
+  others = [person_key("11"), person_key("1 1")]
+  for c in ["L", "M", "N", "P", "S", "Cf"].flat_map(category => chars_with(category)) {
+    if unseen.has(c) { continue }
+    expect Person.of("{c}") is not none and not others.has(person_key("1{c}1"))
   }
 }
 

@@ -63,9 +63,17 @@ pub fn model_draw(input: Input, seed: Str) -> Results {
 fn repeats_of(party: Application, others: [Application]) -> List<SetAside> {
   party.people.flat_map(person => {
     others
-      .filter(other => other.people.any(each => each.lower_ascii() == person.lower_ascii()))
+      .filter(other => other.people.any(each => plain_name(each) == plain_name(person)))
       .map(other => SetAside { application: party.id, person, entered_on: other.id })
   })
+}
+
+// It knows just the ways that the random seasons spell a name.
+fn plain_name(person: Str) -> Text {
+  var name = person.lower_ascii()
+  for space in ["\u{a0}", "\u{2800}", "\u{1d159}"] { name = name.replace(space, " ") }
+  for unseen in ["\u{200b}", "\u{fff9}", "\u{fffa}", "\u{fffb}"] { name = name.replace(unseen, "") }
+  name.words().list().join(" ")
 }
 
 fn Model.holds_or_waits(self, id: Str) -> Bool {

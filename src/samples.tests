@@ -169,6 +169,27 @@ pub fn changed_input(seed: u32) -> Input {
   input
 }
 
+// The same season, with each mention of a person spelled in a way of its own.
+pub fn respelled(take input: Input, seed: u32) -> Input {
+  var rng = random.new(seed ^ 3)
+  for edit party in input.applications { party.people = respell(edit rng, party.people) }
+  for edit update in input.updates {
+    if edit update.application is some(party) { party.people = respell(edit rng, party.people) }
+    if edit update.change is some(change) { change.people = respell(edit rng, change.people) }
+  }
+
+  input
+}
+
+fn respell(edit rng: random.Rng, people: People) -> People {
+  spaces = [" ", "\u{a0}", "\u{2800}", "\u{1d159}"]
+  ignored = ["", "\u{200b}", "\u{fff9}", "\u{fffa}", "\u{fffb}"]
+  people.map(person => {
+    (space, unseen) = (spaces[rng.below(spaces.size)], ignored[rng.below(ignored.size)])
+    "{person}{space}Ne{unseen}il{space.repeat(rng.below(3))}"
+  })
+}
+
 // A random season in which some dates, and sometimes the season's own, have been moved to either
 // side of an end of the season or of a year. It has no other kind of mistake.
 pub fn redated_input(seed: u32) -> Input {
