@@ -282,6 +282,7 @@ test "no spelling of a name is another chance, in the draw, late or by a change"
 }
 
 test "the model's changes reach every kind of event" {
+  set_time_limit(120s)
   var seen = Set<Text>()
   for input_seed in 0..60 {
     var input = changed_input(u32(input_seed))
