@@ -152,10 +152,17 @@ a season that runs over the new year, a crew line from the season before may pas
 
 Crew lines add up, even for the same crew, camp and night, so a repeated line takes its room twice.
 
-A person is any text that identifies them, and a member number is safest. Case, invisible characters,
-surrounding spaces and how an accent was typed are ignored, and any run of spaces between words
-counts as one. Any other spelling is another person. Case follows Unicode's default rules, so "Işık"
-and "IŞIK" are two people.
+A person is any text that identifies them, and a member number is safest. Names are matched in the
+same way in the draw, in late applications and in changes, and the results show them as typed.
+- Case is ignored, and so is how an accent was typed.
+- Invisible characters are ignored. Those are Unicode's default-ignorable characters, the control
+  characters that aren't spaces, and U+FFF9 to U+FFFB.
+- Surrounding spaces are ignored, and any run of spaces between words counts as one. A space is any
+  of Unicode's white space, U+2800 (the Braille blank) or U+1D159.
+- A name with nothing but spaces and invisible characters is blank, and is refused.
+
+Any other spelling is another person. Case follows Unicode's default rules, so "Işık" and "IŞIK" are
+two people.
 
 ## How the draw goes
 

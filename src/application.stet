@@ -42,14 +42,21 @@ pub type People = List<Person> where not it.is_empty(), "an application needs at
 pub fn person_key(person: Str) -> Text {
   var shown = ""
   for c in person.chars {
-    if is_visible(c) or c.is_space() { shown.push_char(c) }
+    if is_gap(c) { shown.push(' ') } else if is_visible(c) { shown.push_char(c) }
   }
 
   unicode.name_key(unicode.words(shown).join(" "))
 }
 
+// Unicode calls the Braille blank and the null notehead symbols, but they look like spaces.
+fn is_gap(c: Char) -> Bool { c.is_space() or c is '\u{2800}' | '\u{1d159}' }
+
 fn is_visible(c: Char) -> Bool {
-  not (c.is_space() or unicode.is_default_ignorable(c) or unicode.category(c) is :control)
+  is_annotation_mark = c is '\u{fff9}'..='\u{fffb}'
+  not (is_gap(c)
+    or is_annotation_mark
+    or unicode.is_default_ignorable(c)
+    or unicode.category(c) is :control)
 }
 
 pub data Application is Json {
