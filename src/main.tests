@@ -229,6 +229,7 @@ test "updates are reported after the draw" with scenarios {
     "dropped_applies_again",
     "changed_then_revoked",
     "blank_characters",
+    "curly_apostrophes",
   )
   arguments = if name.ends_with("as_json") { "--seed spring --json" } else { "--seed spring" }
   with_tool(() => {
