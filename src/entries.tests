@@ -85,6 +85,17 @@ test "every other character is a name by itself, and is neither skipped nor take
   }
 }
 
+test "the three apostrophes are one, and no other sign passes for them" {
+  apostrophes = ['\'', '\u{2018}', '\u{2019}']
+  for sign in ["P", "S", "Lm"].flat_map(category => chars_with(category)) {
+    expect (person_key("O{sign}Neil") == person_key("O'Neil")) == apostrophes.has(sign)
+  }
+}
+
+test "a name without its apostrophe, or in full-width letters, is another person" {
+  expect not are_one_person(each("O'Neil", "O\u{2019}Neil"), each("ONeil", "O Neil", "Ｏ'Ｎｅｉｌ"))
+}
+
 test "a person who is listed twice on one application still enters" {
   expect admit([listing("a", ["ann", "Ann"])]).ids() == ["a"]
 }

@@ -73,6 +73,7 @@ fn plain_name(person: Str) -> Text {
   var name = person.lower_ascii()
   for space in ["\u{a0}", "\u{2800}", "\u{1d159}"] { name = name.replace(space, " ") }
   for unseen in ["\u{200b}", "\u{fff9}", "\u{fffa}", "\u{fffb}"] { name = name.replace(unseen, "") }
+  for curly in ["\u{2018}", "\u{2019}"] { name = name.replace(curly, "'") }
   name.words().list().join(" ")
 }
 

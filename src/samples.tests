@@ -186,7 +186,8 @@ fn respell(edit rng: random.Rng, people: People) -> People {
   ignored = ["", "\u{200b}", "\u{fff9}", "\u{fffa}", "\u{fffb}"]
   people.map(person => {
     (space, unseen) = (spaces[rng.below(spaces.size)], ignored[rng.below(ignored.size)])
-    "{person}{space}Ne{unseen}il{space.repeat(rng.below(3))}"
+    apostrophe = ["'", "\u{2018}", "\u{2019}"][rng.below(3)]
+    "{person}{space}O{apostrophe}Ne{unseen}il{space.repeat(rng.below(3))}"
   })
 }
 
