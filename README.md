@@ -155,14 +155,16 @@ Crew lines add up, even for the same crew, camp and night, so a repeated line ta
 A person is any text that identifies them, and a member number is safest. Names are matched in the
 same way in the draw, in late applications and in changes, and the results show them as typed.
 - Case is ignored, and so is how an accent was typed.
+- The curly apostrophes that phones type, U+2018 and U+2019, count as the straight one.
 - Invisible characters are ignored. Those are Unicode's default-ignorable characters, the control
   characters that aren't spaces, and U+FFF9 to U+FFFB.
 - Surrounding spaces are ignored, and any run of spaces between words counts as one. A space is any
   of Unicode's white space, U+2800 (the Braille blank) or U+1D159.
 - A name with nothing but spaces and invisible characters is blank, and is refused.
 
-Any other spelling is another person. Case follows Unicode's default rules, so "Işık" and "IŞIK" are
-two people.
+**Any other spelling is another person,** with a chance of its own. That includes ONeil for O'Neil,
+full-width letters, a look-alike such as U+02BC for the apostrophe, and any other character that a
+font happens to leave blank. Case follows Unicode's default rules, so "Işık" and "IŞIK" are two people.
 
 ## How the draw goes
 
@@ -348,8 +350,8 @@ Only tested:
 - Which alteration is chosen when several have room: other dates before other camps, the nearest
   dates, the fewest changes, and the ties. A slow model checks this. It tries every route, and
   gives every waiting party a whole turn after each update.
-- That case, spacing, invisible characters and how an accent was typed don't make a new person, and
-  that a visible difference does.
+- That case, spacing, invisible characters, curly apostrophes and how an accent was typed don't make
+  a new person, and that any other character does.
 - That a party's chance is its share of the tickets, and that applying again changes nothing about
   the draw.
 - That the order in which camps and crews are listed doesn't matter.

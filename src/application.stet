@@ -38,11 +38,18 @@ pub type Person = Text where it.chars.any(c => is_visible(c)), "a person can't b
 pub type People = List<Person> where not it.is_empty(), "an application needs at least one person"
 
 // Two names are one person if they have the same key. It ignores case, how an accent was typed,
-// and what the office couldn't see: invisible characters, and the kind and number of spaces.
+// whether an apostrophe is curly, and what the office couldn't see: invisible characters, and the
+// kind and number of spaces.
 pub fn person_key(person: Str) -> Text {
   var shown = ""
   for c in person.chars {
-    if is_gap(c) { shown.push(' ') } else if is_visible(c) { shown.push_char(c) }
+    if is_gap(c) {
+      shown.push(' ')
+    } else if c is '\u{2018}' | '\u{2019}' {
+      shown.push('\'')
+    } else if is_visible(c) {
+      shown.push_char(c)
+    }
   }
 
   unicode.name_key(unicode.words(shown).join(" "))
