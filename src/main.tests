@@ -230,6 +230,7 @@ test "updates are reported after the draw" with scenarios {
     "changed_then_revoked",
     "blank_characters",
     "curly_apostrophes",
+    "earliest_and_latest",
   )
   arguments = if name.ends_with("as_json") { "--seed spring --json" } else { "--seed spring" }
   with_tool(() => {
@@ -293,6 +294,30 @@ test "the earliest mistake in an update stops the run, and says which update" wi
       == refusal(
         `update 1: camp "Alder Flat": the closure from 2026-07-01 has no night in the season`
       )
+  })
+}
+
+test "a closure that ended before its update's date is refused" with scenarios {
+  on = each("2027-07-12", "2027-08-01")
+  with_tool(() => {
+    expect run_updates([closure_line(on, "Birch Creek", "2027-07-10", "2027-07-11")]) == refusal(
+      `update 1: camp "Birch Creek": the closure from 2027-07-10 to 2027-07-11 `
+        + "ended before the update's date, {on}"
+    )
+  })
+}
+
+test "an update more than 270 days before the season is refused" with scenarios {
+  on = each("2026-07-11", "2026-10-03")
+  update = each(
+    closure_line(on, "Birch Creek", "2027-07-11", "2027-07-11"),
+    cancel_line(on, "A-3"),
+    late_line(on, "L-1", "Alder Flat"),
+    change_line(on, "A-1", ["ann"], 1),
+  )
+  with_tool(() => {
+    expect run_updates([update])
+      == refusal("update 1: {on} is more than 270 days before the season's first night")
   })
 }
 
