@@ -103,6 +103,16 @@ pub fn draw(input: Input, seed: Str) -> Results fails Problem uses nothing {
     every stay in input.crew_plans { not input.is_of_another_year(stay.nights) }
   }
 
+  // Nor can last year's date on an update make a party on the trail look as if it were still at
+  // home, during the season's first 95 nights.
+  claim if succeeds {
+    every update in input.updates {
+      every day in 0..95 {
+        time.epoch_day(update.on) + 365 > time.epoch_day(input.trail.season.first) + day
+      }
+    }
+  }
+
   // No camp exceeds its capacity, with every crew that was planned there counted in full.
   claim if succeeds {
     every name, camp in input.trail.camps {

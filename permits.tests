@@ -217,7 +217,7 @@ test "the earliest update with a mistake is named, and any others are applied" {
     expect draw(input, "spring") == expected
   }
 
-  expect seen.size == 8
+  expect seen.size == 10
 }
 
 test "a further update rewrites nothing, and takes only the permits that it names" (

@@ -34,7 +34,10 @@ fn details(problem: Problem) -> Text {
     :crew_in_wrong_year(crew, first) => "crew_in_wrong_year {crew}, {first}"
     :in_update(number, mistake) => "in_update {number}, {details(mistake)}"
     :date_out_of_order(on, previous) => "date_out_of_order {on}, {previous}"
+    :date_long_before_season(on) => "date_long_before_season {on}"
     :date_after_season(on) => "date_after_season {on}"
+    :date_after_closure(on, camp, nights) =>
+      "date_after_closure {on}, {camp}, {nights.first}, {nights.last}"
     :nothing_to_cancel(id) => "nothing_to_cancel {id}"
     :unknown_closure_camp(camp) => "unknown_closure_camp {camp}"
     :nothing_to_change(id) => "nothing_to_change {id}"

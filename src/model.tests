@@ -88,7 +88,15 @@ fn Model.mistakes(self, update: Update) -> List<Problem> {
     found.push(:date_out_of_order(update.on, previous))
   }
 
+  if update.on.plus_days(270) is some(later) and later < trail.season.first {
+    found.push(:date_long_before_season(update.on))
+  }
+
   if update.on > trail.season.last { found.push(:date_after_season(update.on)) }
+  if update.closure is some(closure) and closure.nights.last < update.on {
+    found.push(:date_after_closure(update.on, closure.camp, closure.nights))
+  }
+
   if update.cancel is some(id) and not @holds_or_waits(id) { found.push(:nothing_to_cancel(id)) }
   if update.application is some(party) {
     if @input.applications.any(other => other.id == party.id) { found.push(:repeated_id(party.id)) }

@@ -74,6 +74,26 @@ test "an update's date is from the previous one's to the season's last night" {
   ]) fails problem and problem == Problem.in_update(3, :date_out_of_order(july(4), july(5)))
 }
 
+test "whatever date is typed on a closure, it's refused or the party that it shuts out is listed" {
+  party = party_of("A", 4, [trip_from(10, ["Alder", "Birch"])])
+  for days in -800..=800 {
+    on = try july(11).plus_days(days)
+    now = after([party], [Update { ..close(11, "Birch", 11, 11), on }]) catch _ { continue }
+    expect now.updates[0].revoked + now.updates[0].on_trail == ["A"]
+  }
+}
+
+test "no year that's typed on a closure keeps a party on the trail from the rangers" {
+  party = party_of("A", 4, [trip_from(10, ["Alder", "Birch"])])
+  year = each(0, 27, 2025, 2026, 2027, 2028, 9999)
+  closing = Update { ..close(11, "Birch", 11, 11), on: try Date.of(year, 7, 11) }
+  if year == 2027 {
+    expect after([party], [closing]).updates[0].on_trail == ["A"]
+  } else {
+    expect after([party], [closing]) fails Problem.in_update(1, _)
+  }
+}
+
 test "only a party that holds a permit or waits can cancel" {
   parties = [at_alder("A"), at_alder("B"), Application { ..at_alder("A"), id: "set aside" }]
   id = each("B", "b", "set aside")

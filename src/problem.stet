@@ -1,6 +1,10 @@
 // The mistakes in a draw's input. Any one of them stops the draw, so that the office can mend it
 // before anyone has won or lost.
 import time { Date }
+import ./trail { Nights }
+
+// How many days before the season's first night an update may be dated.
+pub const max_days_before_season = 270
 
 pub type Problem =
   | unknown_crew_camp(crew: Text, camp: Text)
@@ -14,7 +18,9 @@ pub type Problem =
   | in_update(number: Int, mistake: Problem)  // The first update is number 1.
   // The rest are only found in an update.
   | date_out_of_order(on: Date, previous: Date)
+  | date_long_before_season(on: Date)
   | date_after_season(on: Date)
+  | date_after_closure(on: Date, camp: Text, nights: Nights)
   | nothing_to_cancel(application: Text)
   | unknown_closure_camp(camp: Text)
   | nothing_to_change(application: Text)
@@ -39,7 +45,11 @@ Problem is Shown {
         "crew \"{crew}\": the stay from {first} has no night in any year of the season"
       :in_update(number, mistake) => "update {number}: {mistake}"
       :date_out_of_order(on, previous) => "{on} is before the previous update's date, {previous}"
+      :date_long_before_season(on) =>
+        "{on} is more than {max_days_before_season} days before the season's first night"
       :date_after_season(on) => "{on} is after the season's last night"
+      :date_after_closure(on, camp, Nights { first, last }) =>
+        "camp \"{camp}\": the closure from {first} to {last} ended before the update's date, {on}"
       :nothing_to_cancel(id) | :nothing_to_change(id) =>
         "application \"{id}\" neither holds a permit nor is waiting"
       :unknown_closure_camp(camp) => "there's no camp \"{camp}\" to close"

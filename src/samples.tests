@@ -109,7 +109,7 @@ pub fn updated_input(seed: u32) -> Input {
         Update { on, application: random_party(edit rng, "late {number}", camps) }
       } else {
         first = rng.between(4, 12)
-        nights = july_nights(first - rng.below(2), first + rng.below(2))
+        nights = july_nights(first - rng.below(2), max(day, first + rng.below(2)))
         Update { on, closure: Closure { camp: camps[rng.below(camps.size)], nights } }
       }
     )
@@ -127,6 +127,11 @@ fn ids_that_may_cancel(input: Input) -> List<Text> {
 // A random season with updates, some of which have been altered and may now be mistakes.
 pub fn misupdated_input(seed: u32) -> Input {
   var input = updated_input(seed), rng = random.new(seed ^ 1)
+  if rng.chance(0.1) {
+    days_before = rng.between(269, 272)
+    input.updates[0].on = Date.from_day_number(input.trail.season.first.day_number() - days_before)
+  }
+
   for edit update in input.updates {
     if rng.chance(0.1) { update.on = july(rng.between(1, 14)) }
     if not rng.chance(0.2) { continue }

@@ -82,6 +82,7 @@ pub spec fn is_sound(
 ) -> Bool {
   opaque
   (if earlier.last() is some(previous) { previous.on <= update.on })
+    and time.epoch_day(trail.season.first) - time.epoch_day(update.on) <= 270
     and update.on <= trail.season.last
     and (if update.cancel is some(id) { has_id(members(applications, earlier), id) })
     and (if update.application is some(party) {
@@ -90,7 +91,9 @@ pub spec fn is_sound(
     })
     and (if update.change is some(change) { may_change(members(applications, earlier), change) })
     and if update.closure is some(closure) {
-      trail.camps.has(closure.camp) and share_a_night(closure.nights, trail.season)
+      update.on <= closure.nights.last
+        and trail.camps.has(closure.camp)
+        and share_a_night(closure.nights, trail.season)
     }
 }
 

@@ -80,6 +80,9 @@ REVOKED = (LIBRARY / "examples/updates/revoked.json").read_text()
 for change in [
     ('"2027-07-02"', '"2027-06-30"', "in_update 2, date_out_of_order 2027-06-30, 2027-07-01"),
     ('"2027-07-02"', '"2027-09-16"', "in_update 2, date_after_season 2027-09-16"),
+    ('"on": "2027-07-01"', '"on": "2026-07-01"', "in_update 1, date_long_before_season 2026-07-01"),
+    ('"on": "2027-07-01"', '"on": "2027-08-01"',
+     "in_update 1, date_after_closure 2027-08-01, Birch Creek, 2027-07-11, 2027-07-12"),
     ('"cancel": "B"', '"cancel": "Z"', "in_update 2, nothing_to_cancel Z"),
     ('"camp": "Birch Creek"', '"camp": "Fir"', "in_update 1, unknown_closure_camp Fir"),
 ]:
