@@ -70,8 +70,9 @@ able to join a party that has set out, for just the nights that are left?
 - An id is used up even if its application was set aside or cancelled. One that was set aside can't
   be cancelled or changed, and doesn't come back when the party that it clashed with cancels or drops
   the person.
-- If one update has several mistakes, its date is named first. A late application's mistake stops the
-  run even if it would have been set aside.
+- If one update has several mistakes, its date is named first. So a closure that's left over from last
+  year is named as having ended, and not as being out of season.
+- A late application's mistake stops the run even if it would have been set aside.
 - A change may replace everyone in a party, which hands its permit or its place to other people.
 - A changed party's permit keeps the defeats of its earlier choices, as they were when it was issued.
 - A waiting party may grow to any size, even one that no camp can hold.

@@ -260,7 +260,9 @@ the list. A changed party hasn't just joined, so its turn is reported only if it
 
 An update of no kind, or of several, is malformed input. These mistakes also stop the whole run. The
 draw's own are named first, and then the earliest update's, as "update N", counting from 1:
-- `on` is before the previous update's, or after the season's last night.
+- `on` is before the previous update's, more than 270 days before the season's first night, or after
+  its last night.
+- A closure's last night is before its `on`. It may end on that very date.
 - A cancelled or changed id neither holds a permit nor is waiting.
 - A late application repeats any earlier id, or names an unknown place.
 - A closure names an unknown camp, or shares no night with the season.
@@ -272,8 +274,15 @@ draw's own are named first, and then the earliest update's, as "update N", count
 **Run the file before you confirm a change.** If it's refused, take that update out, and the party
 keeps what it had.
 
-**An `on` that's too early isn't caught** unless it's before the previous update's. With last year's
-date on the first update, nights that have passed can be booked, and a party on the trail is revoked.
+**A wrong `on` that passes those rules isn't caught,** so check it, above all on a closure.
+- Too early: any date back to the previous update's, or on the first update, to 270 days before the
+  season. That covers a wrong day or month, and last year's date once the season is past its 95th
+  night. Nights that have passed can then be booked, and a party on the trail may be revoked and not
+  listed for the rangers.
+- Too late: any date up to the season's last night, and for a closure, up to its own last night too.
+  A party that stays only on the closed nights before that date keeps its permit and is listed
+  nowhere, and one that's still at home may be taken to be on the trail. Free nights up to that date
+  go to nobody.
 
 NOTES.md has the choices that were made where the spec is silent.
 
@@ -291,6 +300,7 @@ Proved of every call of `draw` that doesn't panic:
   whenever it's in time and there's room.
 - No draw is made with a camp's own closure or a crew line that lies wholly in years before the
   season's, or wholly in years after.
+- No update is dated a year or more before any of the season's first 95 nights.
 - No camp exceeds its capacity on any night, counting the hikers and every planned crew in full.
 - A party gets every night of one of its trips, in the season and at open camps, or gets none.
 - Dates move only as far as the party permitted, and camps change only if it allowed that.
@@ -336,8 +346,8 @@ Where the proofs stop:
   tested that the new run repeats the draw and the earlier updates. Keeping a permit or a place from
   one run to the next depends on that.
 - They take the input at its word. "Too late" and "on the trail" go by each update's `on`, even a
-  mistyped one. "One chance" covers only the people who are listed for the draw, so a change can
-  still put someone who lost, or was set aside, on a winner's permit.
+  mistyped one that passes. "One chance" covers only the people who are listed for the draw, so a
+  change can still put someone who lost, or was set aside, on a winner's permit.
 - They don't show that `draw` never panics or runs out of memory. Its lookups by name, its dates and
   its sums are checked at run time.
 - They rely on the claims of Stet's libraries, such as for SHA-256, dates and sorting, and assume

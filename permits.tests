@@ -380,12 +380,13 @@ test "room that's given up at an end of the calendar goes to a party that fits t
   }
 
   too_long = Trip { ..trip, first_night: july(1), camps: ["Alder", "Alder", "Alder"] }
+  on = try trail.season.first.plus_days(-1)
   late = [("b", trip), ("long", too_long), ("c", trip)].map(((id, wanted)) => Update {
-    on: first,
+    on,
     application: party_of(id, 4, [wanted]),
   })
 
-  updates = late + [Update { on: first, cancel: "a" }]
+  updates = late + [Update { on, cancel: "a" }]
   results = draw(Input { trail, applications: [party_of("a", 4, [trip])], updates }, "spring")
   after = try results.after_draw
   expect after.permits.map(outcome => outcome.permit?.stays[0].night) == [inner, night]
@@ -415,7 +416,7 @@ test "an update may close a camp for the whole calendar" {
   input = Input {
     trail: sample_trail(),
     applications: [party_of("a", 2, [trip_from(20, ["Alder"])])],
-    updates: [Update { on: first_date(), closure }],
+    updates: [Update { on: july(1), closure }],
   }
 
   expect draw_in_little_memory(input).after_draw?.waiting == ["a"]

@@ -2,9 +2,10 @@
 // Such a line would hold no room, and the room that it was meant to hold would be given away.
 import ./crews { CrewStay }
 import ./ledger { Ledger }
-import ./problem { Problem }
+import ./problem { Problem, max_days_before_season }
 import ./rules { dates_suit_season, share_a_night, share_a_year }
 import ./trail { Nights, Trail }
+import ./update { Update }
 
 // `booked` holds the crews of `plans`, and nobody else.
 pub fn check_dates(trail: Trail, plans: [CrewStay], booked: Ledger) {
@@ -26,6 +27,19 @@ pub fn check_dates(trail: Trail, plans: [CrewStay], booked: Ledger) {
         fail Problem.capacity_out_of_season(name, night)
       }
     }
+  }
+}
+
+// An update's date decides who is on the trail, and which nights a closure still reaches.
+pub fn check_update_date(trail: Trail, update: Update) {
+  on = update.on
+  if trail.season.first.day_number() - on.day_number() > max_days_before_season {
+    fail Problem.date_long_before_season(on)
+  }
+
+  if on > trail.season.last { fail Problem.date_after_season(on) }
+  if update.closure is some(closure) and on > closure.nights.last {
+    fail Problem.date_after_closure(on, closure.camp, closure.nights)
   }
 }
 

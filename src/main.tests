@@ -290,9 +290,14 @@ test "the earliest mistake in an update stops the run, and says which update" wi
       == refusal(`update 1: application "L-1": there's no camp "Fir"`)
     expect run_updates([closure_line("2027-06-01", "Fir", "2027-07-01", "2027-07-02")])
       == refusal(`update 1: there's no camp "Fir" to close`)
+    expect run_updates([closure_line("2027-06-01", "Alder Flat", "2027-06-01", "2027-06-30")])
+      == refusal(
+        `update 1: camp "Alder Flat": the closure from 2027-06-01 has no night in the season`
+      )
     expect run_updates([closure_line("2027-06-01", "Alder Flat", "2026-07-01", "2026-07-02")])
       == refusal(
-        `update 1: camp "Alder Flat": the closure from 2026-07-01 has no night in the season`
+        `update 1: camp "Alder Flat": the closure from 2026-07-01 to 2026-07-02 `
+          + "ended before the update's date, 2027-06-01"
       )
   })
 }

@@ -4,7 +4,7 @@
 // this depends on the lottery. Whether a party can grow does, and is left to the office.
 import time { Date }
 import ./application { Application, Person, check_places, person_key }
-import ./dates { check_closure }
+import ./dates { check_closure, check_update_date }
 import ./entries { SetAside, are_apart, find_repeat, record_people }
 import ./entry_rules { entrants, is_notice_for, is_repeat }
 import ./problem { Problem }
@@ -113,7 +113,7 @@ fn Roster.record(
     fail Problem.date_out_of_order(update.on, previous)
   }
 
-  if update.on > trail.season.last { fail Problem.date_after_season(update.on) }
+  check_update_date(trail, update)
   @today = update.on
   if update.closure is some(closure) {
     if not trail.camps.has(closure.camp) { fail Problem.unknown_closure_camp(closure.camp) }
