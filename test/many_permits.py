@@ -1,5 +1,6 @@
 #!/usr/bin/env python3
-# Times updates with the built program in a season where all 100,000 parties win, so nobody waits.
+# Times each kind of update with the built program, in a season where all 100,000 parties win. An
+# update mustn't pay for the permits that it has nothing to do with.
 import datetime
 import json
 import os
@@ -58,3 +59,21 @@ chosen = set(fifth)
 
 after = quickly("cancellations", [{"on": ON, "cancel": id} for id in fifth])
 assert after["permits"] == [outcome for outcome in DRAWN if outcome["application"] not in chosen]
+
+changes = [{"on": ON, "change": {"id": id, "people": [id], "party_size": 1}} for id in fifth]
+assert quickly("changes", changes)["permits"] == [
+    {**outcome, "people": [id], "party_size": 1} if (id := outcome["application"]) in chosen else outcome
+    for outcome in DRAWN
+]
+
+late = [make_application(PARTIES + i) for i in range(len(fifth))]
+after = quickly("late applications", [{"on": ON, "application": party} for party in late])
+assert after["permits"][:PARTIES] == DRAWN and len(after["permits"]) == PARTIES + len(late)
+
+# No trip reaches the season's last week, so these revoke nothing.
+closures = [
+    {"camp": f"C{n}", "nights": {"first": date(day), "last": date(day)}}
+    for day in range(143, 150)
+    for n in range(CAMPS)
+]
+assert quickly("closures", [{"on": ON, "closure": each} for each in closures])["permits"] == DRAWN
