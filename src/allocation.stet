@@ -67,7 +67,9 @@ pub fn allocate(trail: Trail, crew_plans: [CrewStay], parties: [Application]) ->
       }.is_served_by(outcome)
     }
 
-    outcome = choose_trip(Turn(trail, neighbors, booked, restrictions, party, crew_plans, outcomes))
+    outcome = choose_trip(
+      Turn(trail, neighbors, booked, restrictions, party, crew_plans, proof_only(outcomes))
+    )
     if outcome.permit is some(permit) { reserve_trip(edit booked, trail, permit, party.party_size) }
     outcomes.push(outcome)
   }

@@ -12,12 +12,13 @@ import ./ledger { Ledger }
 import ./neighbors { Neighbors }
 import ./openings { Freed, Openings, is_still_stuck, nights_held_by, was_freed }
 import ./problem { Problem }
+import ./register { Register }
 import ./restrictions { Restrictions }
 import ./rules { answers, crew_count, hiker_count }
 import ./trail { Trail }
 import ./turn { Turn }
 import ./turn_rules { Situation, stays_stuck }
-import ./update { Change, Effect, Update }
+import ./update { Change, Update }
 import ./update_rules {
   History, Round, Season, Standing, are_sound, changed_outcome, changed_party, has_places, is_kept,
   outgrows, permits_after, received_after, finds_on_trail, has_id, heeds_closures, ids_of,
@@ -46,14 +47,14 @@ type Office {
   parties: Map<Text, Frozen<Application>>,  // by id
   booked: Ledger,
   restrictions: Restrictions,
-  permits: List<Outcome>,
+  permits: Register,
   waiting: List<Frozen<Application>>,
   applications: ProofOnly<List<Application>>,  // as in the input
   received: ProofOnly<List<Application>>,      // with the late ones, and as they last changed
 }
   claim @neighbors.are_those_of(@trail)
-  claim @booked.holds_only(@crew_plans, @permits) and @booked.is_within_capacity(@trail)
-  claim every outcome in @permits { is_held_by_one_of(@received, @trail, outcome) }
+  claim @booked.holds_only(@crew_plans, @permits.held) and @booked.is_within_capacity(@trail)
+  claim every outcome in @permits.held { is_held_by_one_of(@received, @trail, outcome) }
   claim every id, party in @parties { party.id == id and @received.has(party) }
   claim every party in @waiting { @received.has(party) }
 
@@ -142,7 +143,7 @@ pub fn apply_updates(
 
     // Each of the draw's winners still has its trip, unless an update has taken it away.
     invariant every outcome in winners(allocation.outcomes) {
-      is_kept(office.permits, updates[..at], outcome)
+      is_kept(office.permits.held, updates[..at], outcome)
         or any earlier in updates[..at] { takes_away(earlier, outcome) }
     }
 
@@ -154,18 +155,15 @@ pub fn apply_updates(
       fail Problem.in_update(at + 1, problem)
     }
 
-    spec held = office.permits
+    spec held = office.permits.held
     reports.push(office.apply(update, notices[at]))
-    proof still_kept(winners(allocation.outcomes), updates[..at], update, held, office.permits)
+    proof still_kept(winners(allocation.outcomes), updates[..at], update, held, office.permits.held)
     spec standings = standings + [office.standing()]
   }
 
   prove season.is_history(History { standings }, reports)
-  AfterDraw {
-    updates: reports,
-    permits: office.permits,
-    waiting: office.waiting.map(party => party.id),
-  }
+  waiting = office.waiting.map(party => party.id)
+  AfterDraw { updates: reports, permits: office.permits.into_list(), waiting }
 }
 
 fn Office.new(
@@ -223,7 +221,7 @@ fn Office.new(
     parties: by_id,
     booked: allocation.booked,
     restrictions: Restrictions.new(),
-    permits,
+    permits: Register.new(permits),
     waiting,
     applications,
     received: applications,
@@ -235,11 +233,11 @@ fn Office.new(
 fn Office.check_growth(self, update: Update) {
   proved require @has_one_permit_each()
 
-  claim fails == outgrows(@trail, @crew_plans, @permits, update)
+  claim fails == outgrows(@trail, @crew_plans, @permits.held, update)
   claim if fails { update.change is not none }
 
   change = update.change else return
-  outcome = @permits.first_where(outcome => outcome.application == change.id) else return
+  outcome = @permits.permit_of(change.id) else return
   extra = change.party_size - outcome.party_size
   if extra > 0 and outcome.permit is some(permit) {
     for stay in permit.stays {
@@ -254,13 +252,13 @@ fn Office.check_growth(self, update: Update) {
 fn Office.apply(edit self, update: Update, notice: SetAside?) -> UpdateReport {
   proved require @is_settled()
   proved require if @restrictions.updates.last() is some(previous) { previous.on <= update.on }
-  proved require @has_one_permit_each() and not outgrows(@trail, @crew_plans, @permits, update)
+  proved require @has_one_permit_each() and not outgrows(@trail, @crew_plans, @permits.held, update)
 
   claim @is_settled()
   claim identical(@restrictions.updates, old @restrictions.updates + [update])
   claim @season().is_step((old self).standing(), result, @standing())
   claim result.set_aside.first() == notice and result.set_aside.size <= 1
-  claim every outcome in permits_after(old @permits, update) { @permits.has(outcome) }
+  claim every outcome in permits_after(old @permits.held, update) { @permits.held.has(outcome) }
   claim every id: Text {
     @standing().places_of(id)
       == if update.cancel == id {
@@ -272,15 +270,15 @@ fn Office.apply(edit self, update: Update, notice: SetAside?) -> UpdateReport {
 
   spec past = self
   @restrictions.record(update)
-  (revoked, on_trail) = (@holders(update, :revoked), @holders(update, :on_trail))
+  (revoked, on_trail) = (@permits.holders(update, :revoked), @permits.holders(update, :on_trail))
   freed = if update.change is some(change) {
     @change_party(change)
   } else {
     @withdraw_permits(update)
   }
 
-  prove identical(@permits, permits_after(past.permits, update))
-  prove every outcome in @permits { heeds_closures(@restrictions.updates, outcome) }
+  prove identical(@permits.held, permits_after(past.permits.held, update))
+  prove every outcome in @permits.held { heeds_closures(@restrictions.updates, outcome) }
   if update.application is some(party) { @received = proof_only(@received + [party]) }
   prove identical(@received, received_after(past.received, update))
   prove identical(
@@ -316,33 +314,18 @@ fn Office.apply(edit self, update: Update, notice: SetAside?) -> UpdateReport {
   UpdateReport { on: update.on, revoked, on_trail, set_aside, turns }
 }
 
-// The ids of the parties whose permits the update has this effect on, in order of issue.
-fn Office.holders(self, update: Update, effect: Effect) -> List<Text> {
-  claim if effect is :revoked {
-    identical(result, ids_of(@permits.filter(outcome => revokes(update, outcome))))
-  }
-
-  claim if effect is :on_trail {
-    identical(result, ids_of(@permits.filter(outcome => finds_on_trail(update, outcome))))
-  }
-
-  @permits
-    .filter(outcome => update.effect_on(outcome) == effect)
-    .map(outcome => outcome.application)
-}
-
 // Returns the nights that were given up.
 fn Office.withdraw_permits(edit self, update: Update) -> Set<Freed> {
-  claim identical(@permits, (old @permits).filter(outcome => not takes_away(update, outcome)))
+  claim identical(
+    @permits.held,
+    (old @permits.held).filter(outcome => not takes_away(update, outcome)),
+  )
   claim @frees_only(old @booked, result)
 
-  withdrawn = @permits.filter(outcome => update.effect_on(outcome) is :cancelled | :revoked)
-  @permits.retain(outcome => update.effect_on(outcome) is :untouched | :on_trail)
-  prove identical(withdrawn, (old @permits).filter(outcome => takes_away(update, outcome)))
-  prove identical(@permits, (old @permits).filter(outcome => not takes_away(update, outcome)))
+  withdrawn = @permits.withdraw(update)
   prove every camp: Text, night: Date {
-    hiker_count(old @permits, camp, night)
-      == hiker_count(@permits, camp, night) + hiker_count(withdrawn, camp, night)
+    hiker_count(old @permits.held, camp, night)
+      == hiker_count(@permits.held, camp, night) + hiker_count(withdrawn, camp, night)
   }
 
   freed = nights_held_by(withdrawn, @trail, @booked)
@@ -361,17 +344,20 @@ fn Office.withdraw_permits(edit self, update: Update) -> Set<Freed> {
 // Returns the nights of the party's permit, where it may have given up room.
 fn Office.change_party(edit self, change: Change) -> Set<Freed> {
   proved require @has_one_permit_each()
-  proved require every outcome in @permits {
+  proved require every outcome in @permits.held {
     if outcome.application == change.id
         and change.party_size > outcome.party_size
         and outcome.permit is some(permit) {
       every stay in permit.stays {
-        has_places(@trail, @crew_plans, @permits, stay, change.party_size - outcome.party_size)
+        has_places(@trail, @crew_plans, @permits.held, stay, change.party_size - outcome.party_size)
       }
     }
   }
 
-  claim identical(@permits, (old @permits).map(outcome => changed_outcome(change, outcome)))
+  claim identical(
+    @permits.held,
+    (old @permits.held).map(outcome => changed_outcome(change, outcome)),
+  )
   claim identical(@received, (old @received).map(party => changed_party(change, party)))
   claim identical(@standing().waiting, (old self).standing().waiting)
   claim every party in @waiting { party.id == change.id or (old @waiting).has(party) }
@@ -385,15 +371,14 @@ fn Office.change_party(edit self, change: Change) -> Set<Freed> {
     if party.id == id { party = changed }
   }
 
-  at = @permits.find_where(outcome => outcome.application == id) else return Set()
-  edit held = @permits[at]
+  held = @permits.permit_of(id) else return Set()
   freed = nights_held_by([held], @trail, @booked)
   if held.permit is some(permit) {
     release_trip(edit @booked, permit, held.party_size)
     reserve_trip(edit @booked, @trail, permit, party_size)
   }
 
-  (held.people, held.party_size) = (people, party_size)
+  @permits.change(change)
   freed
 }
 
@@ -414,21 +399,22 @@ fn Office.give_turns(
   }
 
   claim every party in @waiting { @situation(party).is_stuck() }
-  claim identical(@permits, old @permits + winners(result))
+  claim identical(@permits.held, old @permits.held + winners(result))
   claim every outcome in result { heeds_closures(@restrictions.updates, outcome) }
-  claim Round { season: @season(), held: old @permits, newcomers }.goes(
+  claim Round { season: @season(), held: old @permits.held, newcomers }.goes(
     (old queue).map(party => party.id),
     result,
     @standing().waiting,
   )
   claim every id: Text {
     @standing().places_of(id)
-      == Standing { permits: old @permits, waiting: (old queue).map(party => party.id) }.places_of(
-        id
-      )
+      == Standing {
+        permits: old @permits.held,
+        waiting: (old queue).map(party => party.id),
+      }.places_of(id)
   }
 
-  spec round = Round { season: @season(), held: @permits, newcomers }
+  spec round = Round { season: @season(), held: @permits.held, newcomers }
   spec ids = queue.map(party => party.id)
   new_ids = Set.of(newcomers)
   @waiting.clear()
@@ -438,7 +424,7 @@ fn Office.give_turns(
     invariant @comes_after(past, freed)
     invariant if openings is some(open) { open.has_all(@trail, @booked, @restrictions, freed) }
     invariant every ahead in @waiting { @situation(ahead).is_stuck() }
-    invariant identical(@permits, round.held + winners(turns))
+    invariant identical(@permits.held, round.held + winners(turns))
     invariant every outcome in turns { heeds_closures(@restrictions.updates, outcome) }
     invariant round.goes(ids[..at], turns, @standing().waiting)
     invariant every id: Text {
@@ -447,7 +433,7 @@ fn Office.give_turns(
     }
 
     prove identical(ids[..at + 1], ids[..at] + [party.id])
-    turn = Turn(@trail, @neighbors, @booked, @restrictions, party, @crew_plans, @permits)
+    turn = Turn(@trail, @neighbors, @booked, @restrictions, party, @crew_plans, @permits.held)
     prove identical(turn.situation(), @situation(party))
 
     // A party that has lost before is only reported if it wins, so a hopeless turn can be skipped.
@@ -489,7 +475,7 @@ fn Office.issue(edit self, outcome: Outcome, party: ProofOnly<Application>) {
     and every stay in permit.stays { @situation(party).can_stay(stay.camp, stay.night) }
   proved require every ahead in @waiting { @situation(ahead).is_stuck() }
 
-  claim identical(@permits, old @permits + [outcome])
+  claim identical(@permits.held, old @permits.held + [outcome])
   claim every camp: Text, night: Date {
     @booked.people_at(camp, night) >= (old @booked).people_at(camp, night)
   }
@@ -500,7 +486,7 @@ fn Office.issue(edit self, outcome: Outcome, party: ProofOnly<Application>) {
     reserve_trip(edit @booked, @trail, permit, outcome.party_size)
   }
 
-  @permits.push(outcome)
+  @permits.add(outcome)
   prove every ahead in @waiting { @situation(ahead).is_stuck() } by {
     stays_stuck((old self).situation(ahead), @situation(ahead))
   }
@@ -516,22 +502,22 @@ spec fn Office.season(self) -> Season {
 }
 
 spec fn Office.standing(self) -> Standing {
-  Standing { permits: @permits, waiting: @waiting.map(party => party.id) }
+  Standing { permits: @permits.held, waiting: @waiting.map(party => party.id) }
 }
 
 spec fn Office.situation(self, party: Application) -> Situation {
-  @season().situation(@permits, party)
+  @season().situation(@permits.held, party)
 }
 
 // This holds between updates.
 spec fn Office.is_settled(self) -> Bool {
   identical(@received, @season().received())
     and (every party in @waiting { @situation(party).is_stuck() })
-    and every outcome in @permits { heeds_closures(@restrictions.updates, outcome) }
+    and every outcome in @permits.held { heeds_closures(@restrictions.updates, outcome) }
 }
 
 spec fn Office.has_one_permit_each(self) -> Bool {
-  @permits.all_distinct(outcome => outcome.application)
+  @permits.held.all_distinct(outcome => outcome.application)
 }
 
 spec fn Office.frees_only(self, before: Ledger, freed: Set<Freed>) -> Bool {

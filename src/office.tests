@@ -1,7 +1,7 @@
 import ./application { People, Trip }
 import ../permits { Input, Problem, draw }
 import ./samples { crew_at, july, july_nights, party_of, sample_trail, trip_from }
-import ./update { Closure }
+import ./update { Closure, Effect }
 
 // With the seed "spring", these are drawn in the order B, C, A, D, E.
 fn after(applications: [Application], updates: [Update]) -> AfterDraw {

@@ -19,7 +19,7 @@ fn plan_for_two(
   for update in updates { restrictions.record(update) }
   booked = reserve_crews(trail, crews)
   party = Application { ..party_of("a", 2, [trip]), max_daily_km }
-  plan(Turn(trail, Neighbors.new(trail), booked, restrictions, party, crews, []), trip)
+  plan(Turn(trail, Neighbors.new(trail), booked, restrictions, party, crews, proof_only([])), trip)
 }
 
 // Returns a plan as "2: Alder Birch" for a trip from July 2, or as "full at Birch on 3".

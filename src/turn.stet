@@ -29,7 +29,7 @@ pub fn Turn.new(
   restrictions: Restrictions,
   party: Application,
   crew_plans: [CrewStay],
-  earlier: [Outcome],
+  earlier: ProofOnly<List<Outcome>>,
 ) -> Turn {
   from trail, neighbors, booked, restrictions, party
 
@@ -43,7 +43,7 @@ pub fn Turn.new(
     restrictions,
     party,
     crew_plans: proof_only(crew_plans),
-    earlier: proof_only(earlier),
+    earlier,
   }
 }
 

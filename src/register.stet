@@ -1,0 +1,168 @@
+// Keeps the permits that are held, in order of issue, so that an update only looks at those of its
+// own party or camp.
+import ./allocation { Outcome }
+import ./update { Change, Effect, Update }
+import ./update_rules { changed_outcome, finds_on_trail, ids_of, revokes, takes_away }
+
+// A permit's serial is its position in `issued`. A withdrawn permit leaves a gap there, and stays
+// in the indexes, so nothing has to move.
+pub type Register {
+  issued: List<Outcome?> = [],
+  by_party: Index = Map(),
+  by_camp: Index = Map(),
+  pub readonly held: ProofOnly<List<Outcome>> = proof_only([]),
+}
+  claim identical(@held, without_gaps(@issued))
+  claim is_in_order(@by_party, @issued.size) and is_in_order(@by_camp, @issued.size)
+  claim are_indexed(@issued, @by_party, @by_camp)
+
+// Serials, by a party's id or a camp's name.
+type Index = Map<Text, List<Size>>
+
+pub fn Register.new(take permits: List<Outcome>) -> Register {
+  claim identical(result.held, old permits)
+
+  var register = Register {}
+  for at, outcome in take permits {
+    invariant identical(register.held, (old permits)[..at])
+
+    register.add(outcome)
+  }
+
+  register
+}
+
+pub fn Register.add(edit self, take outcome: Outcome) {
+  claim identical(@held, old @held + [outcome])
+
+  serial = @issued.size
+  file_under(edit @by_party, outcome.application, serial)
+  if outcome.permit is some(permit) {
+    for stay in permit.stays { file_under(edit @by_camp, stay.camp, serial) }
+  }
+
+  @held = proof_only(@held + [outcome])
+  @issued.push(outcome)
+}
+
+pub fn Register.permit_of(self, id: Str) -> read Outcome? {
+  from self
+
+  claim if result is some(outcome) { outcome.application == id and @held.has(outcome) }
+  claim if result is none {
+    every outcome in @held { outcome.application != id }
+  }
+
+  for serial in serials_under(@by_party, id) {
+    if @issued[serial] is some(outcome) and outcome.application == id { return outcome }
+  }
+
+  none
+}
+
+// The ids of the parties whose permits the update has this effect on, in order of issue.
+pub fn Register.holders(self, update: Update, effect: Effect) -> List<Text> {
+  proved require effect is :revoked | :on_trail
+
+  claim if effect is :revoked {
+    identical(result, ids_of(@held.filter(outcome => revokes(update, outcome))))
+  }
+
+  claim if effect is :on_trail {
+    identical(result, ids_of(@held.filter(outcome => finds_on_trail(update, outcome))))
+  }
+
+  var ids = List<Text>()
+  for serial in @within_reach_of(update) {
+    if @issued[serial] is some(outcome) and update.effect_on(outcome) == effect {
+      ids.push(outcome.application)
+    }
+  }
+
+  ids
+}
+
+// Returns the permits that the update cancels or revokes.
+pub fn Register.withdraw(edit self, update: Update) -> List<Outcome> {
+  claim identical(result, (old @held).filter(outcome => takes_away(update, outcome)))
+  claim identical(@held, (old @held).filter(outcome => not takes_away(update, outcome)))
+
+  var withdrawn = List<Outcome>()
+  for serial in @within_reach_of(update) {
+    if @issued[serial] is some(outcome) and update.effect_on(outcome) is :cancelled | :revoked {
+      withdrawn.push(outcome)
+      @issued[serial] = none
+    }
+  }
+
+  @held = proof_only(@held.filter(outcome => not takes_away(update, outcome)))
+  withdrawn
+}
+
+pub fn Register.change(edit self, change: Change) {
+  claim identical(@held, (old @held).map(outcome => changed_outcome(change, outcome)))
+
+  for serial in serials_under(@by_party, change.id) {
+    if edit @issued[serial] is some(outcome) and outcome.application == change.id {
+      (outcome.people, outcome.party_size) = (change.people, change.party_size)
+    }
+  }
+
+  @held = proof_only(@held.map(outcome => changed_outcome(change, outcome)))
+}
+
+pub fn Register.into_list(take self) -> List<Outcome> {
+  claim identical(result, old @held)
+
+  var permits = List<Outcome>()
+  for slot in take @issued {
+    if take slot is some(outcome) { permits.push(outcome) }
+  }
+
+  permits
+}
+
+// The update leaves every other permit untouched.
+fn Register.within_reach_of(self, update: Update) -> List<Size> {
+  if update.cancel is some(id) { return serials_under(@by_party, id) }
+  if update.closure is some(closure) { serials_under(@by_camp, closure.camp) } else { [] }
+}
+
+fn serials_under(index: Index, key: Str) -> [Size] {
+  from index
+
+  index.get(key) else []
+}
+
+// A trip may stay at one camp several times, and is listed there once.
+fn file_under(edit index: Index, key: Str, serial: Size) {
+  edit serials = index.get_or_insert(key, [])
+  if serials.last() != serial { serials.push(serial) }
+}
+
+spec fn without_gaps(issued: [Outcome?]) -> List<Outcome> { issued.filter_map(slot => slot) }
+
+spec fn is_in_order(index: Index, end: Int) -> Bool {
+  every _, serials in index { ascend_below(serials, end) }
+}
+
+spec fn ascend_below(serials: [Size], end: Int) -> Bool {
+  every j, later in serials {
+    later < end and every i in 0..j { serials[i] < later }
+  }
+}
+
+spec fn are_indexed(issued: [Outcome?], by_party: Index, by_camp: Index) -> Bool {
+  every serial, slot in issued {
+    if slot is some(outcome) {
+      lists(by_party, outcome.application, serial)
+        and if outcome.permit is some(permit) {
+          every stay in permit.stays { lists(by_camp, stay.camp, serial) }
+        }
+    }
+  }
+}
+
+spec fn lists(index: Index, key: Str, serial: Int) -> Bool {
+  index.get(key) is some(serials) and any listed in serials { listed == serial }
+}
