@@ -14,7 +14,7 @@ import ./openings { Freed, Openings, is_still_stuck, nights_held_by, was_freed }
 import ./problem { Problem }
 import ./register { Register }
 import ./restrictions { Restrictions }
-import ./rules { answers, crew_count, hiker_count }
+import ./rules { answers, crew_count, hiker_count, hikers_in }
 import ./trail { Trail }
 import ./turn { Turn }
 import ./turn_rules { Situation, stays_stuck }
@@ -278,6 +278,7 @@ fn Office.apply(edit self, update: Update, notice: SetAside?) -> UpdateReport {
   }
 
   prove identical(@permits.held, permits_after(past.permits.held, update))
+  proof closures_stay_heeded(past.restrictions.updates, update, past.permits.held)
   prove every outcome in @permits.held { heeds_closures(@restrictions.updates, outcome) }
   if update.application is some(party) { @received = proof_only(@received + [party]) }
   prove identical(@received, received_after(past.received, update))
@@ -378,6 +379,7 @@ fn Office.change_party(edit self, change: Change) -> Set<Freed> {
     reserve_trip(edit @booked, @trail, permit, party_size)
   }
 
+  proof resizing_counts(@permits.held, change, held)
   @permits.change(change)
   freed
 }

@@ -1,5 +1,7 @@
 // Keeps the permits that are held, in order of issue, so that an update only looks at those of its
 // own party or camp.
+part proofs/register
+
 import ./allocation { Outcome }
 import ./update { Change, Effect, Update }
 import ./update_rules { changed_outcome, finds_on_trail, ids_of, revokes, takes_away }
@@ -38,7 +40,12 @@ pub fn Register.add(edit self, take outcome: Outcome) {
   serial = @issued.size
   file_under(edit @by_party, outcome.application, serial)
   if outcome.permit is some(permit) {
-    for stay in permit.stays { file_under(edit @by_camp, stay.camp, serial) }
+    for day, stay in permit.stays {
+      invariant is_in_order(@by_camp, serial + 1) and lists_all(@by_camp, old @by_camp)
+      invariant every earlier in permit.stays[..day] { lists(@by_camp, earlier.camp, serial) }
+
+      file_under(edit @by_camp, stay.camp, serial)
+    }
   }
 
   @held = proof_only(@held + [outcome])
@@ -72,8 +79,26 @@ pub fn Register.holders(self, update: Update, effect: Effect) -> List<Text> {
     identical(result, ids_of(@held.filter(outcome => finds_on_trail(update, outcome))))
   }
 
+  serials = @within_reach_of(update)
+  proof picks_all(@issued, serials, outcome => revokes(update, outcome))
+  proof picks_all(@issued, serials, outcome => finds_on_trail(update, outcome))
   var ids = List<Text>()
-  for serial in @within_reach_of(update) {
+  for at, serial in serials {
+    invariant if effect is :revoked {
+      identical(
+        ids,
+        ids_of(picked(@issued, serials[..at]).filter(outcome => revokes(update, outcome))),
+      )
+    }
+
+    invariant if effect is :on_trail {
+      identical(
+        ids,
+        ids_of(picked(@issued, serials[..at]).filter(outcome => finds_on_trail(update, outcome))),
+      )
+    }
+
+    prove identical(serials[..at + 1], serials[..at] + [serial])
     if @issued[serial] is some(outcome) and update.effect_on(outcome) == effect {
       ids.push(outcome.application)
     }
@@ -87,14 +112,30 @@ pub fn Register.withdraw(edit self, update: Update) -> List<Outcome> {
   claim identical(result, (old @held).filter(outcome => takes_away(update, outcome)))
   claim identical(@held, (old @held).filter(outcome => not takes_away(update, outcome)))
 
+  serials = @within_reach_of(update)
+  proof picks_all(@issued, serials, outcome => takes_away(update, outcome))
   var withdrawn = List<Outcome>()
-  for serial in @within_reach_of(update) {
+  for at, serial in serials {
+    invariant identical(
+      withdrawn,
+      picked(old @issued, serials[..at]).filter(outcome => takes_away(update, outcome)),
+    )
+    invariant @issued.size == (old @issued).size and every other, slot in old @issued {
+      identical(
+        @issued[other],
+        if is_among(serials[..at], other) { left_by(update, slot) } else { slot },
+      )
+    }
+
+    prove identical(serials[..at + 1], serials[..at] + [serial])
+    prove not is_among(serials[..at], serial)
     if @issued[serial] is some(outcome) and update.effect_on(outcome) is :cancelled | :revoked {
       withdrawn.push(outcome)
       @issued[serial] = none
     }
   }
 
+  proof withdrawing_filters(old @issued, @issued, update)
   @held = proof_only(@held.filter(outcome => not takes_away(update, outcome)))
   withdrawn
 }
@@ -102,12 +143,22 @@ pub fn Register.withdraw(edit self, update: Update) -> List<Outcome> {
 pub fn Register.change(edit self, change: Change) {
   claim identical(@held, (old @held).map(outcome => changed_outcome(change, outcome)))
 
-  for serial in serials_under(@by_party, change.id) {
+  serials = serials_under(@by_party, change.id)
+  for at, serial in serials {
+    invariant @issued.size == (old @issued).size and every other, slot in old @issued {
+      identical(
+        @issued[other],
+        if is_among(serials[..at], other) { changed_by(change, slot) } else { slot },
+      )
+    }
+
+    prove identical(serials[..at + 1], serials[..at] + [serial])
     if edit @issued[serial] is some(outcome) and outcome.application == change.id {
       (outcome.people, outcome.party_size) = (change.people, change.party_size)
     }
   }
 
+  proof changing_maps(old @issued, @issued, change)
   @held = proof_only(@held.map(outcome => changed_outcome(change, outcome)))
 }
 
@@ -115,7 +166,9 @@ pub fn Register.into_list(take self) -> List<Outcome> {
   claim identical(result, old @held)
 
   var permits = List<Outcome>()
-  for slot in take @issued {
+  for at, slot in take @issued {
+    invariant identical(permits, without_gaps((old @issued)[..at]))
+
     if take slot is some(outcome) { permits.push(outcome) }
   }
 
@@ -124,6 +177,13 @@ pub fn Register.into_list(take self) -> List<Outcome> {
 
 // The update leaves every other permit untouched.
 fn Register.within_reach_of(self, update: Update) -> List<Size> {
+  claim ascend_below(result, @issued.size)
+  claim every serial, slot in @issued {
+    if slot is some(outcome) and (takes_away(update, outcome) or finds_on_trail(update, outcome)) {
+      is_among(result, serial)
+    }
+  }
+
   if update.cancel is some(id) { return serials_under(@by_party, id) }
   if update.closure is some(closure) { serials_under(@by_camp, closure.camp) } else { [] }
 }
@@ -136,6 +196,11 @@ fn serials_under(index: Index, key: Str) -> [Size] {
 
 // A trip may stay at one camp several times, and is listed there once.
 fn file_under(edit index: Index, key: Str, serial: Size) {
+  proved require is_in_order(index, serial + 1)
+
+  claim is_in_order(index, serial + 1)
+  claim lists(index, key, serial) and lists_all(index, old index)
+
   edit serials = index.get_or_insert(key, [])
   if serials.last() != serial { serials.push(serial) }
 }
@@ -164,5 +229,15 @@ spec fn are_indexed(issued: [Outcome?], by_party: Index, by_camp: Index) -> Bool
 }
 
 spec fn lists(index: Index, key: Str, serial: Int) -> Bool {
-  index.get(key) is some(serials) and any listed in serials { listed == serial }
+  index.get(key) is some(serials) and is_among(serials, serial)
+}
+
+spec fn lists_all(index: Index, earlier: Index) -> Bool {
+  every key: Text, serial: Int {
+    if lists(earlier, key, serial) { lists(index, key, serial) }
+  }
+}
+
+spec fn is_among(serials: [Size], serial: Int) -> Bool {
+  any listed in serials { listed == serial }
 }

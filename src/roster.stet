@@ -266,6 +266,17 @@ proof fn lists_all_but(past: Roster, now: Roster, parties: [Application], id: St
   require past.lists(parties), now.is_without(past, id)
 
   claim now.lists(parties.filter(party => party.id != id))
+
+  others = parties.filter(party => party.id != id)
+  prove every party in parties { party.id == id or others.has(party) }
+  prove every party in others { parties.has(party) and party.id != id }
+  prove every party in others {
+    now.people.get(party.id) == party.people
+      and every person in party.people { now.entered_on.get(person_key(person)) == party.id }
+  }
+
+  prove every other, _ in now.people { has_id(others, other) }
+  prove every key, other in now.entered_on { other != id and past.entered_on.get(key) == other }
 }
 
 proof fn lists_changed(without: Roster, now: Roster, parties: [Application], change: Change) {

@@ -146,3 +146,35 @@ proof fn one_permit_each(standing: Standing) {
     prove standing.places_of(later.application) <= 1
   }
 }
+
+proof fn closures_stay_heeded(earlier: [Update], update: Update, permits: [Outcome]) {
+  require every outcome in permits { heeds_closures(earlier, outcome) }
+  require every outcome in permits {
+    if outcome.permit is some(permit) {
+      every stay in permit.stays { permit.stays[0].night <= stay.night }
+    }
+  }
+
+  claim every outcome in permits_after(permits, update) {
+    heeds_closures(earlier + [update], outcome)
+  }
+}
+
+// A change only alters the count on the nights of that party's own permit.
+proof fn resizing_counts(permits: [Outcome], change: Change, held: Outcome) {
+  require permits.all_distinct(outcome => outcome.application)
+  require permits.has(held), held.application == change.id
+
+  claim every camp: Text, night: Date {
+    hiker_count(permits.map(outcome => changed_outcome(change, outcome)), camp, night)
+      == hiker_count(permits, camp, night)
+        - hikers_in(held, camp, night)
+        + hikers_in(changed_outcome(change, held), camp, night)
+  }
+
+  changed = permits.map(outcome => changed_outcome(change, outcome))
+  if permits.find(held) is some(at) {
+    prove identical(permits, permits[..at] + [held] + permits[at + 1..])
+    prove identical(changed, permits[..at] + [changed_outcome(change, held)] + permits[at + 1..])
+  }
+}
