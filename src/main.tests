@@ -78,9 +78,22 @@ test "a mistake in the input exits with 1, and says where it is" with scenarios 
     expect run_changed(`"2027-07-10", "camps"`, `"9999-12-31", "camps"`)
       == refusal(`"applications[0].trips[0]": the trip ends after the year 9999`)
     expect run_changed(`"Birch Creek": {`, `"Alder Flat": {`)
-      == refusal(`"trail.camps.*, line 7": appears twice`)
-    expect run_changed("closures", "closure")
-      == refusal(`"trail.camps.*": line 9: closure isn't allowed here. Did you mean closures?`)
+      == refusal(`"trail.camps.Alder Flat, line 7": appears twice`)
+    expect run_changed("closures", "closure") == refusal(
+      `"trail.camps.Dipper Lake.closure": line 9: closure isn't allowed here. Did you mean closures?`
+    )
+  })
+}
+
+test "a mistake in a camp names the camp, in a file that's all on one line" with scenarios {
+  one_line = season.replace("\n", " ")
+  backward = `"km": 19.5, "closures": [{"first": "2027-07-20", "last": "2027-07-10"}]`
+  twice = `"camps": {"Cedar Pass": {"km": 23, "capacity": 2},`
+  with_tool(() => {
+    expect run_command("--seed spring", input: one_line.replace(`"km": 19.5`, backward))
+      == refusal(`"trail.camps.Birch Creek.closures[0]": the first night is after the last`)
+    expect run_command("--seed spring", input: one_line.replace(`"camps": {`, twice))
+      == refusal(`"trail.camps.Cedar Pass": appears twice`)
   })
 }
 
