@@ -97,6 +97,67 @@ test "a mistake in a camp names the camp, in a file that's all on one line" with
   })
 }
 
+test "whatever is wrong with a camp or a trailhead, the message says which, and where in it"
+    with scenarios {
+  (name, key) = each(
+    ("Fir Hollow", `"Fir Hollow"`),
+    ("Mt. Elm [2] *, line 1", `"Mt. Elm [2] *, line 1"`),
+    ("Été 李", `"Été 李"`),
+    ("Été", `"\u00c9t\u00e9"`),
+  )
+  camp = `{"km": 1, "capacity": 2, "nightly_capacity": {"2027-07-12": 3}, `
+    + `"closures": [{"first": "2027-07-04", "last": "2027-07-05"}]}`
+  parts = [
+    ("", camp),
+    (".km", "1,"),
+    (".capacity", "2,"),
+    (".nightly_capacity", `{"2027-07-12": 3}`),
+    (".nightly_capacity.2027-07-12", "3"),
+    (".closures", `[{"first": "2027-07-04", "last": "2027-07-05"}]`),
+    (".closures[0]", `{"first": "2027-07-04", "last": "2027-07-05"}`),
+    (".closures[0].first", `"2027-07-04"`),
+    (".closures[0].last", `"2027-07-05"`),
+  ]
+
+  // Each is a part of the trail, the value that's added to it under the key, and what's named.
+  var mistakes = List<(Text, Text, Text)>()
+  for wrong in ["null", "-1", "0.0001", "1e99", "true", `"x"`] {
+    mistakes.push(("trailheads", wrong, ""))
+    for (field, value) in parts {
+      comma = if value.ends_with(",") { "," } else { "" }
+      mistakes.push(("camps", camp.replace(value, wrong + comma), field))
+    }
+  }
+
+  for (original, replacement, field) in [
+    (`"km": 1,`, "", ".km"),
+    (`"capacity": 2,`, "", ".capacity"),
+    (`"km": 1,`, `"km": 1, "km": 1,`, ".km"),
+    (`"km"`, `"how far?"`, ".how far?"),
+    (`"last"`, `"end"`, ".closures[0].end"),
+    ("07-12", "07-32", ".nightly_capacity.2027-07-32"),
+  ] {
+    mistakes.push(("camps", camp.replace(original, replacement), field))
+  }
+
+  mistakes.push(("camps", "{camp}, {key}: {camp}", ""))
+  mistakes.push(("trailheads", "1, {key}: 1", ""))
+  with_tool(() => {
+    for (part, value, field) in mistakes {
+      opening = "\"{part}\": \{"
+      input = season.replace("\n", " ").replace(opening, "{opening}{key}: {value},")
+      reason = json_reason(input)
+      expect run_command("--seed spring", input: input)
+        == refusal("\"trail.{part}.{name}{field}\": {reason}")
+    }
+  })
+}
+
+fn json_reason(input: [u8]) -> Text {
+  _ = json.decode_strict<Input>(input) catch e { return "{e.reason}" }
+  panic("the input has a mistake")
+}
+
 // Runs the draw on the example, with more crew lines and more nightly capacities for Birch Creek.
 fn run_with(crew_lines: [Text], capacities: Str = "") -> CommandResult {
   input = season
