@@ -38,6 +38,7 @@ able to join a party that has set out, for just the nights that are left?
 - A person is any text, matched as README.md says. Telling people apart beyond that is the office's
   job: a look-alike letter, or 00123 for 123, is another person, and two people of one name are one.
 - Ids are the office's own, and may be any text, even an empty or a huge one.
+- A message about a malformed camp or trailhead gives just the first 100 bytes of its name.
 - Crew lines add up, even for the same crew, camp and night.
 - Only the season limits how far a trip may move, within the days that the party permitted.
 - When a person is on several applications, the one received first counts. The later ones are set

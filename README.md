@@ -150,6 +150,9 @@ these rules isn't caught,** such as the wrong day of the season, or the wrong ye
 of a closure or a stay. Last year's capacity passes at a camp where a crew has stayed since then. In
 a season that runs over the new year, a crew line from the season before may pass too.
 
+If the file is well-formed JSON, a mistake in a camp or a trailhead is given with its name and field,
+as in `"trail.camps.Birch Creek.closures[0]": the first night is after the last`.
+
 Crew lines add up, even for the same crew, camp and night, so a repeated line takes its room twice.
 
 A person is any text that identifies them, and a member number is safest. Names are matched in the

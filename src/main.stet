@@ -35,7 +35,7 @@ fn main() -> u8 {
   }
 
   // A misspelled field is refused, since skipping it could drop a closure or a crew.
-  input = json.decode_strict<Input>(source) catch e { return report_error(bad_input, "{e}") }
+  input = json.decode_strict<Input>(source) catch e { return report_error(bad_input, describe(e)) }
   results = permits.draw(input, seed) catch e { return report_error(bad_input, "{e}") }
   output = if options.as_json {
     json.pretty(json.encode(results)) + "\n"
@@ -48,6 +48,17 @@ fn main() -> u8 {
   }
 
   0
+}
+
+// The error's own text is meant for a log, and has * for the name of a camp or a trailhead.
+fn describe(mistake: json.Error) -> Text {
+  logged = mistake.logged_path()
+  if not (mistake.path.starts_with("trail.") and logged.has('*')) { return "{mistake}" }
+
+  // The path has the file's escapes, and a long name may be cut off in the middle of one.
+  path = json.unquote("\"{mistake.path}\"") else mistake.path
+  line = if logged.cut_text(", line ").1 is some(number) { ", line {number}" } else { "" }
+  "\"{path}{line}\": {mistake.reason}"
 }
 
 fn report_error(exit_code: u8, message: Str) -> u8 {
