@@ -9,7 +9,8 @@ rule below. The rules win: each is a mistake that stops the run, and the office 
 - The new list has someone from another party that holds a permit or waits (rule 5).
 
 Should such a change instead be reported as declined, with the run going on? And should someone be
-able to join a party that has set out, for just the nights that are left?
+able to join a party that has set out, for just the nights that are left? The owner has left both as
+they are: the change is refused, and nobody joins for just the remaining nights.
 
 ## Rules that must always hold
 1. My party gets every night of a trip, or none.
@@ -18,7 +19,8 @@ able to join a party that has set out, for just the nights that are left?
 3. A crew always gets the room in its work plan.
 4. If my trip is altered, it's only in ways that I permitted, and no day is longer than my limit.
 5. Being listed on several applications gets me only one chance in the draw. After every update,
-   nobody is in two parties that hold permits or wait.
+   nobody is in two parties that hold permits or wait. Blank characters and curly apostrophes in my
+   name don't get around that.
 6. If I lose, no trip that I permitted had room when my turn came, and I'm told which night it was.
 7. The same input and seed give the same draw, and an earlier loss never counts against me.
 8. No change of camp turns any of my days around, including my walks in and out.
@@ -74,7 +76,6 @@ able to join a party that has set out, for just the nights that are left?
 - If one update has several mistakes, its date is named first. So a closure that's left over from last
   year is named as having ended, and not as being out of season.
 - A late application's mistake stops the run even if it would have been set aside.
-- A change may replace everyone in a party, which hands its permit or its place to other people.
 - A changed party's permit keeps the defeats of its earlier choices, as they were when it was issued.
 - A waiting party may grow to any size, even one that no camp can hold.
 - If a change has several mistakes, its id is named ahead of its people, and those ahead of its size.

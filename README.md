@@ -277,6 +277,10 @@ draw's own are named first, and then the earliest update's, as "update N", count
 **Run the file before you confirm a change.** If it's refused, take that update out, and the party
 keeps what it had.
 
+**A change that replaces everyone hands the permit to other people,** or the place on the list. The
+program allows it without a warning, even if they lost the draw or never applied. So before you
+record a change, check who stays in the party, or a permit could be sold or passed on.
+
 **A wrong `on` that passes those rules isn't caught,** so check it, above all on a closure.
 - Too early: any date back to the previous update's, or on the first update, to 270 days before the
   season. That covers a wrong day or month, and last year's date once the season is past its 95th
@@ -390,3 +394,7 @@ it has just changed, a waiting party is only tried on the dates that pass throug
 gave up, and it's proved that this misses nothing. So the time grows with the number of parties that
 want each freed night and still can't go. In a season built so that all 10,000 did, 1,000 times over,
 it took 80 seconds. Trips of 60 to 120 nights can make it just as slow.
+
+An update only looks at the permits of its own party, or those at the camp that it closes. With
+100,000 permits and nobody waiting, 20,000 cancellations, changes or late applications take about 2
+seconds, and 2,000 closures about 3. test/many_permits.py times each kind.
