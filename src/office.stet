@@ -277,7 +277,6 @@ fn Office.apply(edit self, update: Update, notice: SetAside?) -> UpdateReport {
     @withdraw_permits(update)
   }
 
-  prove identical(@permits.held, permits_after(past.permits.held, update))
   proof closures_stay_heeded(past.restrictions.updates, update, past.permits.held)
   prove every outcome in @permits.held { heeds_closures(@restrictions.updates, outcome) }
   if update.application is some(party) { @received = proof_only(@received + [party]) }

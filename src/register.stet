@@ -25,11 +25,7 @@ pub fn Register.new(take permits: List<Outcome>) -> Register {
   claim identical(result.held, old permits)
 
   var register = Register {}
-  for at, outcome in take permits {
-    invariant identical(register.held, (old permits)[..at])
-
-    register.add(outcome)
-  }
+  for outcome in take permits { register.add(outcome) }
 
   register
 }

@@ -174,7 +174,6 @@ proof fn resizing_counts(permits: [Outcome], change: Change, held: Outcome) {
 
   changed = permits.map(outcome => changed_outcome(change, outcome))
   if permits.find(held) is some(at) {
-    prove identical(permits, permits[..at] + [held] + permits[at + 1..])
     prove identical(changed, permits[..at] + [changed_outcome(change, held)] + permits[at + 1..])
   }
 }

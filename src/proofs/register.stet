@@ -49,7 +49,6 @@ proof fn picks_all_below(
   decreases end
 
   if end > 0 {
-    prove identical(issued[..end], issued[..end - 1] + [issued[end - 1]])
     if serials.last() is some(last) and last == end - 1 {
       picks_all_below(issued, serials[..serials.size - 1], end - 1, is_wanted)
     } else {
@@ -70,8 +69,6 @@ proof fn withdrawing_filters(before: [Outcome?], after: [Outcome?], update: Upda
   if before.size > 0 {
     end = before.size - 1
     withdrawing_filters(before[..end], after[..end], update)
-    prove identical(before, before[..end] + [before[end]])
-    prove identical(after, after[..end] + [after[end]])
   }
 }
 
@@ -87,7 +84,5 @@ proof fn changing_maps(before: [Outcome?], after: [Outcome?], change: Change) {
   if before.size > 0 {
     end = before.size - 1
     changing_maps(before[..end], after[..end], change)
-    prove identical(before, before[..end] + [before[end]])
-    prove identical(after, after[..end] + [after[end]])
   }
 }
