@@ -88,6 +88,7 @@ pub fn screen_updates(
     notices.push(notice)
   }
 
+  proof listed_are_apart(roster, members(applications, updates))
   Screening { notices }
 }
 
@@ -293,6 +294,15 @@ proof fn lists_changed(without: Roster, now: Roster, parties: [Application], cha
   }
 
   prove any party in changed { party.id == change.id and party.people == change.people }
+}
+
+// Each person's key leads to one id.
+proof fn listed_are_apart(roster: Roster, parties: [Application]) {
+  require roster.lists(parties), have_own_ids(parties)
+
+  claim every a in parties {
+    every b in parties { a == b or not share_a_person(a.people, b.people) }
+  }
 }
 
 proof fn keep_own_ids(before: [Application], update: Update) {
