@@ -2,6 +2,7 @@
 # Times each kind of update with the built program, in a season where all 100,000 parties win. An
 # update mustn't pay for the permits that it has nothing to do with.
 import datetime
+import gc
 import json
 import os
 import subprocess
@@ -9,6 +10,7 @@ import subprocess
 PARTIES, CAMPS, ON = 100_000, 300, "2026-12-01"
 # An update's run is compared with the draw's alone, so that the machine's speed doesn't matter.
 MAX_SLOWDOWN = 8
+gc.disable()  # Collecting takes much of the time that it takes to read such large results.
 
 
 def date(day):
