@@ -282,22 +282,32 @@ test "damaged input is drawn or refused, and never panics" (position: u16, new_b
   expect results.drawn.size + results.set_aside.size == input.applications.size
 }
 
-// Each NAME.json there has updates, and NAME.txt is what the command prints for it.
+// Each NAME.json in these folders is an input, and NAME.txt is what the command prints for it.
+const draw_examples = embed "../examples/draws/"
 const update_examples = embed "../examples/updates/"
+const refusal_examples = embed "../examples/refusals/"
 
-fn update_example(file: Str) -> [u8] {
-  (update_examples.first_where(((name, _)) => name == file) else panic("there's such a file")).1
+fn example_file(file: Str) -> Text {
+  for (name, contents) in draw_examples[..] + update_examples + refusal_examples {
+    if name == file { return contents.utf8_lossy() }
+  }
+
+  panic("there's such a file")
 }
 
-test "updates are reported after the draw" with scenarios {
+test "each example prints what's beside it" with scenarios {
   name = each(
+    "third_choice",
+    "layover_as_json",
     "cancellations",
     "too_late",
     "late_applications",
     "revoked",
+    "revoked_twice",
     "on_the_trail",
     "as_json",
     "smaller_party",
+    "larger_party",
     "changed_while_waiting",
     "change_as_json",
     "dropped_applies_again",
@@ -308,8 +318,21 @@ test "updates are reported after the draw" with scenarios {
   )
   arguments = if name.ends_with("as_json") { "--seed spring --json" } else { "--seed spring" }
   with_tool(() => {
-    expect run_command(arguments, input: update_example("{name}.json"))
-      == CommandResult { stdout: update_example("{name}.txt").utf8_lossy() }
+    expect run_command(arguments, input: example_file("{name}.json"))
+      == CommandResult { stdout: example_file("{name}.txt") }
+  })
+}
+
+test "of an example's mistakes, the first in order is named" with scenarios {
+  name = each(
+    "crew_before_dates",
+    "growth_before_unknown_id",
+    "growth_on_first_night",
+    "person_before_growth",
+  )
+  with_tool(() => {
+    expect run_command("--seed spring", input: example_file("{name}.json"))
+      == CommandResult { exit_code: 1, stderr: example_file("{name}.txt") }
   })
 }
 
@@ -471,9 +494,9 @@ test "a late application's id can't add a line to the report" with scenarios {
 }
 
 test "damaged updates are applied or refused, and never panic" (position: u16, new_byte: u8) {
-  var damaged = copy update_example(
+  var damaged = example_file(
     each("late_applications.json", "revoked.json", "changed_while_waiting.json")
-  )
+  ).into_bytes()
   damaged[Int(position) % damaged.size] = new_byte
   input = json.decode_strict<Input>(damaged) catch _ { return }
   results = permits.draw(input, "spring") catch _ { return }
