@@ -25,7 +25,7 @@ import ./src/turn
 import ./src/turn_rules { Situation }
 import ./src/update
 import ./src/update_rules {
-  Season, are_sound, has_id, heeds_closures, is_held_by_one_of, is_kept, is_notice_of, members,
+  InputSoFar, are_sound, has_id, heeds_closures, is_held_by_one_of, is_kept, is_notice_of, members,
   takes_away, winners,
 }
 
@@ -83,7 +83,7 @@ pub fn draw(input: Input, seed: Str) -> Results fails Problem uses nothing {
   claim if succeeds { input.is_sound_on_paper() }
   claim if fails and input.is_sound_on_paper() {
     any drawn: List<Outcome> {
-      input.may_draw(seed, drawn) and input.season().stops_at_growth(drawn)
+      input.may_draw(seed, drawn) and input.so_far().stops_at_growth(drawn)
     }
   }
 
@@ -185,7 +185,7 @@ pub fn draw(input: Input, seed: Str) -> Results fails Problem uses nothing {
   // Each update takes away just the permits that it should, and says so. Then each party on the
   // list has its turn, in order, so nobody is served while a party ahead of it could be.
   claim if succeeds and result.after_draw is some(after) {
-    input.season().accounts_for(result.drawn, after)
+    input.so_far().accounts_for(result.drawn, after)
   }
 
   // A late application is set aside just when it lists someone whose party holds a permit or waits.
@@ -215,7 +215,7 @@ pub fn draw(input: Input, seed: Str) -> Results fails Problem uses nothing {
   // party that could be stopped to a closed camp.
   claim if succeeds and result.after_draw is some(after) {
     every outcome in after.permits {
-      is_held_by_one_of(input.season().received(), input.trail, outcome)
+      is_held_by_one_of(input.so_far().received(), input.trail, outcome)
         and heeds_closures(input.updates, outcome)
     }
   }
@@ -231,7 +231,7 @@ pub fn draw(input: Input, seed: Str) -> Results fails Problem uses nothing {
 
   // Nobody is left waiting while a trip that they permitted can be booked.
   claim if succeeds and result.after_draw is some(after) {
-    every id in after.waiting { input.season().is_stuck(after.permits, id) }
+    every id in after.waiting { input.so_far().is_stuck(after.permits, id) }
   }
 
   // Each party that entered and hasn't cancelled has one permit or one place on the list, and no
@@ -323,8 +323,13 @@ spec fn Input.situation(self, earlier: [Outcome], party: Application) -> Situati
   Situation { trail: @trail, crew_plans: @crew_plans, earlier, party }
 }
 
-spec fn Input.season(self) -> Season {
-  Season { trail: @trail, crew_plans: @crew_plans, applications: @applications, updates: @updates }
+spec fn Input.so_far(self) -> InputSoFar {
+  InputSoFar {
+    trail: @trail,
+    crew_plans: @crew_plans,
+    applications: @applications,
+    updates: @updates,
+  }
 }
 
 spec fn Input.may_order(self, seed: Str, first_id: Str, second_id: Str) -> Bool {

@@ -20,8 +20,8 @@ import ./turn { Turn }
 import ./turn_rules { Situation, stays_stuck }
 import ./update { Change, Update }
 import ./update_rules {
-  History, Round, Season, Standing, are_sound, changed_outcome, changed_party, has_places, is_kept,
-  outgrows, permits_after, received_after, finds_on_trail, has_id, heeds_closures, ids_of,
+  History, Round, InputSoFar, Standing, are_sound, changed_outcome, changed_party, has_places,
+  is_kept, outgrows, permits_after, received_after, finds_on_trail, has_id, heeds_closures, ids_of,
   is_closed_by, is_held_by_one_of, is_notice_of, is_past, is_sound, joining, members, members_after,
   revokes, standing_after_draw, takes_away, winners,
 }
@@ -69,7 +69,7 @@ pub fn apply_updates(
   notices: [SetAside?],
   applications: ProofOnly<List<Application>>,
 ) -> AfterDraw {
-  spec season = Season { trail, crew_plans, applications, updates }
+  spec input = InputSoFar { trail, crew_plans, applications, updates }
 
   proved require is_draw_of(trail, crew_plans, parties, allocation)
   proved require every party in parties { applications.has(party) }
@@ -80,11 +80,11 @@ pub fn apply_updates(
   }
 
   claim if fails {
-    season.stops_at_growth(allocation.outcomes)
+    input.stops_at_growth(allocation.outcomes)
       and any update in updates { update.change is not none }
   }
 
-  claim if succeeds { season.accounts_for(allocation.outcomes, result) }
+  claim if succeeds { input.accounts_for(allocation.outcomes, result) }
 
   claim if succeeds {
     result.updates.size == updates.size and every at, report in result.updates {
@@ -103,12 +103,12 @@ pub fn apply_updates(
 
   claim if succeeds {
     every outcome in result.permits {
-      is_held_by_one_of(season.received(), trail, outcome) and heeds_closures(updates, outcome)
+      is_held_by_one_of(input.received(), trail, outcome) and heeds_closures(updates, outcome)
     }
   }
 
   claim if succeeds {
-    every id in result.waiting { season.is_stuck(result.permits, id) }
+    every id in result.waiting { input.is_stuck(result.permits, id) }
   }
 
   claim if succeeds {
@@ -128,13 +128,12 @@ pub fn apply_updates(
   var reports = List<UpdateReport>()
   spec var standings: List<Standing> = [office.standing()]
   for at, update in updates {
-    invariant office.is_settled()
-      and identical(office.season(), Season { ..season, updates: updates[..at] })
+    invariant office.is_settled() and identical(office.input_so_far(), input.up_to(at))
     invariant reports.size == at and standings.size == at + 1
     invariant identical(standings[0], standing_after_draw(allocation.outcomes))
     invariant identical(standings[at], office.standing())
     invariant every i, report in reports {
-      Season { ..season, updates: updates[..i + 1] }.is_step(standings[i], report, standings[i + 1])
+      input.up_to(i + 1).is_step(standings[i], report, standings[i + 1])
     }
 
     invariant every id: Text {
@@ -151,7 +150,7 @@ pub fn apply_updates(
     proof members_change(trail, applications, updates[..at], update, notices[at])
     proof one_permit_each(office.standing())
     office.check_growth(update) catch problem {
-      prove Season { ..season, updates: updates[..at] }.is_history(History { standings }, reports)
+      prove input.up_to(at).is_history(History { standings }, reports)
       fail Problem.in_update(at + 1, problem)
     }
 
@@ -161,7 +160,7 @@ pub fn apply_updates(
     spec standings = standings + [office.standing()]
   }
 
-  prove season.is_history(History { standings }, reports)
+  prove input.is_history(History { standings }, reports)
   waiting = office.waiting.map(party => party.id)
   AfterDraw { updates: reports, permits: office.permits.into_list(), waiting }
 }
@@ -179,7 +178,13 @@ fn Office.new(
   proved require every party in parties { applications.has(party) }
 
   claim result.is_settled()
-  claim identical(result.season(), Season { trail, crew_plans, applications, updates: [] })
+  claim identical(result.input_so_far(), InputSoFar {
+    trail,
+    crew_plans,
+    applications,
+    updates: [],
+  })
+
   claim identical(result.standing(), standing_after_draw(allocation.outcomes))
   claim every id: Text { result.standing().places_of(id) == Int(has_id(parties, id)) }
 
@@ -256,7 +261,7 @@ fn Office.apply(edit self, update: Update, notice: SetAside?) -> UpdateReport {
 
   claim @is_settled()
   claim identical(@restrictions.updates, old @restrictions.updates + [update])
-  claim @season().is_step((old self).standing(), result, @standing())
+  claim @input_so_far().is_step((old self).standing(), result, @standing())
   claim result.set_aside.first() == notice and result.set_aside.size <= 1
   claim every outcome in permits_after(old @permits.held, update) { @permits.held.has(outcome) }
   claim every id: Text {
@@ -285,7 +290,7 @@ fn Office.apply(edit self, update: Update, notice: SetAside?) -> UpdateReport {
     @restrictions.updates[..past.restrictions.updates.size],
     past.restrictions.updates,
   )
-  prove identical(@received, @season().received())
+  prove identical(@received, @input_so_far().received())
 
   var late = List<Frozen<Application>>()
   if update.application is some(party) and notice is none {
@@ -393,7 +398,7 @@ fn Office.give_turns(
   freed: Set<Freed>,
   past: ProofOnly<Office>,
 ) -> List<Outcome> {
-  proved require @comes_after(past, freed) and identical(@received, @season().received())
+  proved require @comes_after(past, freed) and identical(@received, @input_so_far().received())
   proved require every party in queue {
     @received.has(party)
       and (newcomers.has(party.id) or changed_id == party.id or past.situation(party).is_stuck())
@@ -402,7 +407,7 @@ fn Office.give_turns(
   claim every party in @waiting { @situation(party).is_stuck() }
   claim identical(@permits.held, old @permits.held + winners(result))
   claim every outcome in result { heeds_closures(@restrictions.updates, outcome) }
-  claim Round { season: @season(), held: old @permits.held, newcomers }.goes(
+  claim Round { input: @input_so_far(), held: old @permits.held, newcomers }.goes(
     (old queue).map(party => party.id),
     result,
     @standing().waiting,
@@ -415,7 +420,7 @@ fn Office.give_turns(
       }.places_of(id)
   }
 
-  spec round = Round { season: @season(), held: @permits.held, newcomers }
+  spec round = Round { input: @input_so_far(), held: @permits.held, newcomers }
   spec ids = queue.map(party => party.id)
   new_ids = Set.of(newcomers)
   @waiting.clear()
@@ -493,8 +498,8 @@ fn Office.issue(edit self, outcome: Outcome, party: ProofOnly<Application>) {
   }
 }
 
-spec fn Office.season(self) -> Season {
-  Season {
+spec fn Office.input_so_far(self) -> InputSoFar {
+  InputSoFar {
     trail: @trail,
     crew_plans: @crew_plans,
     applications: @applications,
@@ -507,12 +512,12 @@ spec fn Office.standing(self) -> Standing {
 }
 
 spec fn Office.situation(self, party: Application) -> Situation {
-  @season().situation(@permits.held, party)
+  @input_so_far().situation(@permits.held, party)
 }
 
 // This holds between updates.
 spec fn Office.is_settled(self) -> Bool {
-  identical(@received, @season().received())
+  identical(@received, @input_so_far().received())
     and (every party in @waiting { @situation(party).is_stuck() })
     and every outcome in @permits.held { heeds_closures(@restrictions.updates, outcome) }
 }

@@ -252,25 +252,32 @@ pub spec fn standing_after_draw(drawn: [Outcome]) -> Standing {
 pub spec data History { standings: List<Standing> }
 
 // The input, with its updates up to some point.
-pub spec data Season {
+pub spec data InputSoFar {
   trail: Trail,
   crew_plans: List<CrewStay>,
   applications: List<Application>,
   updates: List<Update>,
 }
 
-pub spec fn Season.received(self) -> List<Application> { all_received(@applications, @updates) }
+// The same input, with just its first `count` updates.
+pub spec fn InputSoFar.up_to(self, count: Int) -> InputSoFar {
+  require 0 <= count <= @updates.size
 
-pub spec fn Season.situation(self, permits: [Outcome], party: Application) -> Situation {
+  InputSoFar { ..self, updates: @updates[..count] }
+}
+
+pub spec fn InputSoFar.received(self) -> List<Application> { all_received(@applications, @updates) }
+
+pub spec fn InputSoFar.situation(self, permits: [Outcome], party: Application) -> Situation {
   Situation { trail: @trail, crew_plans: @crew_plans, earlier: permits, party, updates: @updates }
 }
 
-pub spec fn Season.is_stuck(self, permits: [Outcome], id: Str) -> Bool {
+pub spec fn InputSoFar.is_stuck(self, permits: [Outcome], id: Str) -> Bool {
   any party in @received() { party.id == id and @situation(permits, party).is_stuck() }
 }
 
 // The outcome is what the draw's rules give that party, and any permit's nights can be booked.
-pub spec fn Season.serves(self, permits: [Outcome], id: Str, outcome: Outcome) -> Bool {
+pub spec fn InputSoFar.serves(self, permits: [Outcome], id: Str, outcome: Outcome) -> Bool {
   opaque
   any party in @received() {
     party.id == id
@@ -282,7 +289,7 @@ pub spec fn Season.serves(self, permits: [Outcome], id: Str, outcome: Outcome) -
 }
 
 // The updates lead from the draw to the permits and the waiting list that are given.
-pub spec fn Season.accounts_for(self, drawn: [Outcome], after: AfterDraw) -> Bool {
+pub spec fn InputSoFar.accounts_for(self, drawn: [Outcome], after: AfterDraw) -> Bool {
   any history: History {
     @is_history(history, after.updates)
       and identical(history.standings[0], standing_after_draw(drawn))
@@ -291,11 +298,11 @@ pub spec fn Season.accounts_for(self, drawn: [Outcome], after: AfterDraw) -> Boo
 }
 
 // The updates lead from the draw to one that makes a party outgrow its permit.
-pub spec fn Season.stops_at_growth(self, drawn: [Outcome]) -> Bool {
+pub spec fn InputSoFar.stops_at_growth(self, drawn: [Outcome]) -> Bool {
   opaque
   any at, update in @updates {
     any history: History, reports: List<UpdateReport> {
-      Season { ..self, updates: @updates[..at] }.is_history(history, reports)
+      @up_to(at).is_history(history, reports)
         and identical(history.standings[0], standing_after_draw(drawn))
         and outgrows(@trail, @crew_plans, history.standings[at].permits, update)
     }
@@ -303,29 +310,30 @@ pub spec fn Season.stops_at_growth(self, drawn: [Outcome]) -> Bool {
 }
 
 // Each update has a true report, and leads from one standing to the next.
-pub spec fn Season.is_history(self, history: History, reports: [UpdateReport]) -> Bool {
+pub spec fn InputSoFar.is_history(self, history: History, reports: [UpdateReport]) -> Bool {
   opaque
   standings = history.standings
   reports.size == @updates.size
     and standings.size == @updates.size + 1
     and every at, report in reports {
-      Season { ..self, updates: @updates[..at + 1] }.is_step(
-        standings[at],
-        report,
-        standings[at + 1],
-      )
+      @up_to(at + 1).is_step(standings[at], report, standings[at + 1])
     }
 }
 
 // The latest update takes away just the permits that it cancels or revokes, and a party only grows
 // by places that can be booked. The revoked go to the head of the list, a late party goes to its
 // end, and then the list has a round of turns.
-pub spec fn Season.is_step(self, before: Standing, report: UpdateReport, after: Standing) -> Bool {
+pub spec fn InputSoFar.is_step(
+  self,
+  before: Standing,
+  report: UpdateReport,
+  after: Standing,
+) -> Bool {
   opaque
   update = @updates.last() else return false
   late = joining(update, report.set_aside)
   round = Round {
-    season: self,
+    input: self,
     held: permits_after(before.permits, update),
     newcomers: report.revoked + late,
   }
@@ -349,7 +357,7 @@ pub spec fn joining(update: Update, set_aside: [SetAside]) -> List<Text> {
   if update.application is some(party) and set_aside.is_empty() { [party.id] } else { [] }
 }
 
-pub spec data Round { season: Season, held: List<Outcome>, newcomers: List<Text> }
+pub spec data Round { input: InputSoFar, held: List<Outcome>, newcomers: List<Text> }
 
 // Each party in the queue has its turn, counting the permits that are held and those won ahead of
 // it. A winner leaves the list, and a party that's stuck keeps its place. `turns` has the outcomes
@@ -359,13 +367,13 @@ pub spec fn Round.goes(self, queue: [Text], turns: [Outcome], waiting: [Text]) -
   id = queue.last() else return turns.is_empty() and waiting.is_empty()
   ahead = queue[..queue.size - 1]
   is_passed_over = not @newcomers.has(id)
-    and @season.is_stuck(@held + winners(turns), id)
+    and @input.is_stuck(@held + winners(turns), id)
     and waiting.last() == id
     and @goes(ahead, turns, waiting[..waiting.size - 1])
   outcome = turns.last() else return is_passed_over
   earlier = turns[..turns.size - 1]
   is_passed_over
-    or @season.serves(@held + winners(earlier), id, outcome)
+    or @input.serves(@held + winners(earlier), id, outcome)
       and if outcome.permit is none {
         @newcomers.has(id)
           and waiting.last() == id

@@ -32,7 +32,7 @@ proof fn passing_over_goes(
   id: Text,
 ) {
   require round.goes(queue, turns, waiting), not round.newcomers.has(id)
-  require round.season.is_stuck(round.held + winners(turns), id)
+  require round.input.is_stuck(round.held + winners(turns), id)
 
   claim round.goes(queue + [id], turns, waiting + [id])
 }
@@ -46,7 +46,7 @@ proof fn a_turn_goes(
   outcome: Outcome,
 ) {
   require round.goes(queue, turns, waiting)
-  require round.season.serves(round.held + winners(turns), id, outcome)
+  require round.input.serves(round.held + winners(turns), id, outcome)
 
   claim if outcome.permit is not none { round.goes(queue + [id], turns + [outcome], waiting) }
   claim if outcome.permit is none and round.newcomers.has(id) {
