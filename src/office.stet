@@ -58,6 +58,16 @@ type Office {
   claim every id, party in @parties { party.id == id and @received.has(party) }
   claim every party in @waiting { @received.has(party) }
 
+// What an update did, before any party had a turn.
+data Impact {
+  revoked: List<Text> = [],
+  on_trail: List<Text> = [],
+  set_aside: List<SetAside> = [],
+  newcomers: List<Text> = [],  // the parties that have just joined the waiting list
+  changed_id: Text? = none,
+  freed: Set<Freed> = Set(),  // the nights where room may have been given up
+}
+
 // `parties` are in the order of the draw, and `notices` are from screening the updates. Fails at
 // the first party that can't grow.
 pub fn apply_updates(
@@ -258,6 +268,7 @@ fn Office.apply(edit self, update: Update, notice: SetAside?) -> UpdateReport {
   proved require @is_settled()
   proved require if @restrictions.updates.last() is some(previous) { previous.on <= update.on }
   proved require @has_one_permit_each() and not outgrows(@trail, @crew_plans, @permits.held, update)
+  proved require update.application is not none or notice is none
 
   claim @is_settled()
   claim identical(@restrictions.updates, old @restrictions.updates + [update])
@@ -275,48 +286,99 @@ fn Office.apply(edit self, update: Update, notice: SetAside?) -> UpdateReport {
 
   spec past = self
   @restrictions.record(update)
-  (revoked, on_trail) = (@permits.holders(update, :revoked), @permits.holders(update, :on_trail))
-  freed = if update.change is some(change) {
-    @change_party(change)
-  } else {
-    @withdraw_permits(update)
-  }
-
-  proof closures_stay_heeded(past.restrictions.updates, update, past.permits.held)
-  prove every outcome in @permits.held { heeds_closures(@restrictions.updates, outcome) }
-  if update.application is some(party) { @received = proof_only(@received + [party]) }
-  prove identical(@received, received_after(past.received, update))
-  prove identical(
-    @restrictions.updates[..past.restrictions.updates.size],
-    past.restrictions.updates,
-  )
-  prove identical(@received, @input_so_far().received())
-
-  var late = List<Frozen<Application>>()
-  if update.application is some(party) and notice is none {
-    kept = Frozen.of(party)
-    @parties[party.id] = kept
-    late.push(kept)
-  }
-
-  newcomers = revoked + late.map(party => party.id)
-  spec waited = past.standing().waiting.filter(id => update.cancel != id)
-  spec late_ids = late.map(party => party.id)
-  @waiting.retain(party => update.cancel != party.id)
-  prove identical(@standing().waiting, waited)
-  prove every party in @waiting {
-    update.change?.id == party.id or past.situation(party).is_stuck()
-  }
-
-  // The list is moved, since copying a long one for every update is slow.
-  var queue = revoked.map(id => @parties[id])
-  queue.append(replace(edit @waiting, []))
-  queue.append(late)
-  prove identical(queue.map(party => party.id), revoked + waited + late_ids)
-  proof places_after_update(update, past.standing(), late_ids)
-  turns = @give_turns(queue, newcomers, update.change?.id, freed, proof_only(past))
-  set_aside: List<SetAside> = if notice is some(repeat) { [repeat] } else { [] }
+  impact = @carry_out(update, notice)
+  proof readies_turns(past, update, impact, self)
+  turns = @give_turns(impact, proof_only(past))
+  Impact { revoked, on_trail, set_aside, .. } = take impact
   UpdateReport { on: update.on, revoked, on_trail, set_aside, turns }
+}
+
+// Makes the update's own changes to the permits and the waiting list.
+fn Office.carry_out(edit self, update: Update, notice: SetAside?) -> Impact {
+  proved require @has_one_permit_each() and not outgrows(@trail, @crew_plans, @permits.held, update)
+  proved require update.application is not none or notice is none
+
+  claim @has_carried_out(old self, update, result)
+  claim result.set_aside.first() == notice and result.set_aside.size <= 1
+
+  match update.kind() {
+    :cancel(id) => @cancel(update, id)
+    :application(party) => @take_in(party, notice)
+    :closure(_) => @close_camp(update)
+    :change(change) => @change_party(change)
+  }
+}
+
+// The party gives up its permit, or leaves the list.
+fn Office.cancel(edit self, update: Update, id: Str) -> Impact {
+  @waiting.retain(party => party.id != id)
+  Impact { freed: @withdraw_permits(update) }
+}
+
+// A late party joins the end of the list, unless it has a notice that it's set aside.
+fn Office.take_in(edit self, party: Application, notice: SetAside?) -> Impact {
+  @received = proof_only(@received + [party])
+  if notice is some(repeat) { return Impact { set_aside: [repeat] } }
+
+  kept = Frozen.of(party)
+  @parties[party.id] = kept
+  @waiting.push(kept)
+  Impact { newcomers: [party.id] }
+}
+
+// The parties whose permits are revoked go to the head of the list.
+fn Office.close_camp(edit self, update: Update) -> Impact {
+  (revoked, on_trail) = (@permits.holders(update, :revoked), @permits.holders(update, :on_trail))
+  freed = @withdraw_permits(update)
+
+  // The list is moved, since copying a long one for every closure is slow.
+  var waiting = revoked.map(id => @parties[id])
+  waiting.append(replace(edit @waiting, []))
+  @waiting = waiting
+  Impact { revoked, on_trail, newcomers: revoked, freed }
+}
+
+// The party keeps its permit's trip, or its place on the list.
+fn Office.change_party(edit self, change: Change) -> Impact {
+  proved require @has_one_permit_each()
+  proved require every outcome in @permits.held {
+    if outcome.application == change.id
+        and change.party_size > outcome.party_size
+        and outcome.permit is some(permit) {
+      every stay in permit.stays {
+        has_places(@trail, @crew_plans, @permits.held, stay, change.party_size - outcome.party_size)
+      }
+    }
+  }
+
+  claim identical(
+    @permits.held,
+    (old @permits.held).map(outcome => changed_outcome(change, outcome)),
+  )
+  claim identical(@received, (old @received).map(party => changed_party(change, party)))
+  claim identical(@standing().waiting, (old self).standing().waiting)
+  claim every party in @waiting { party.id == change.id or (old @waiting).has(party) }
+  claim @frees_only(old @booked, result.freed)
+  claim identical(result, Impact { changed_id: change.id, freed: result.freed })
+
+  Change { id, people, party_size } = change
+  changed = Frozen.of(Application { ..@parties[id].value, people, party_size })
+  @received = proof_only(@received.map(party => changed_party(change, party)))
+  @parties[id] = changed
+  for edit party in @waiting {
+    if party.id == id { party = changed }
+  }
+
+  held = @permits.permit_of(id) else return Impact { changed_id: id }
+  freed = nights_held_by([held], @trail, @booked)
+  if held.permit is some(permit) {
+    release_trip(edit @booked, permit, held.party_size)
+    reserve_trip(edit @booked, @trail, permit, party_size)
+  }
+
+  proof resizing_counts(@permits.held, change, held)
+  @permits.change(change)
+  Impact { changed_id: id, freed }
 }
 
 // Returns the nights that were given up.
@@ -346,84 +408,32 @@ fn Office.withdraw_permits(edit self, update: Update) -> Set<Freed> {
   freed
 }
 
-// Returns the nights of the party's permit, where it may have given up room.
-fn Office.change_party(edit self, change: Change) -> Set<Freed> {
-  proved require @has_one_permit_each()
-  proved require every outcome in @permits.held {
-    if outcome.application == change.id
-        and change.party_size > outcome.party_size
-        and outcome.permit is some(permit) {
-      every stay in permit.stays {
-        has_places(@trail, @crew_plans, @permits.held, stay, change.party_size - outcome.party_size)
-      }
-    }
-  }
-
-  claim identical(
-    @permits.held,
-    (old @permits.held).map(outcome => changed_outcome(change, outcome)),
-  )
-  claim identical(@received, (old @received).map(party => changed_party(change, party)))
-  claim identical(@standing().waiting, (old self).standing().waiting)
-  claim every party in @waiting { party.id == change.id or (old @waiting).has(party) }
-  claim @frees_only(old @booked, result)
-
-  Change { id, people, party_size } = change
-  changed = Frozen.of(Application { ..@parties[id].value, people, party_size })
-  @received = proof_only(@received.map(party => changed_party(change, party)))
-  @parties[id] = changed
-  for edit party in @waiting {
-    if party.id == id { party = changed }
-  }
-
-  held = @permits.permit_of(id) else return Set()
-  freed = nights_held_by([held], @trail, @booked)
-  if held.permit is some(permit) {
-    release_trip(edit @booked, permit, held.party_size)
-    reserve_trip(edit @booked, @trail, permit, party_size)
-  }
-
-  proof resizing_counts(@permits.held, change, held)
-  @permits.change(change)
-  freed
-}
-
 // Room only shrinks during the turns, so one round leaves nobody waiting who could be served.
 // `past` is the office before the update.
-fn Office.give_turns(
-  edit self,
-  take queue: List<Frozen<Application>>,
-  newcomers: [Text],
-  changed_id: Text?,
-  freed: Set<Freed>,
-  past: ProofOnly<Office>,
-) -> List<Outcome> {
-  proved require @comes_after(past, freed) and identical(@received, @input_so_far().received())
-  proved require every party in queue {
-    @received.has(party)
-      and (newcomers.has(party.id) or changed_id == party.id or past.situation(party).is_stuck())
+fn Office.give_turns(edit self, impact: Impact, past: ProofOnly<Office>) -> List<Outcome> {
+  proved require @comes_after(past, impact.freed)
+    and identical(@received, @input_so_far().received())
+  proved require every party in @waiting {
+    impact.touches(party.id) or past.situation(party).is_stuck()
   }
 
   claim every party in @waiting { @situation(party).is_stuck() }
   claim identical(@permits.held, old @permits.held + winners(result))
   claim every outcome in result { heeds_closures(@restrictions.updates, outcome) }
-  claim Round { input: @input_so_far(), held: old @permits.held, newcomers }.goes(
-    (old queue).map(party => party.id),
+  claim Round { input: @input_so_far(), held: old @permits.held, newcomers: impact.newcomers }.goes(
+    (old self).standing().waiting,
     result,
     @standing().waiting,
   )
   claim every id: Text {
-    @standing().places_of(id)
-      == Standing {
-        permits: old @permits.held,
-        waiting: (old queue).map(party => party.id),
-      }.places_of(id)
+    @standing().places_of(id) == (old self).standing().places_of(id)
   }
 
+  Impact { newcomers, changed_id, freed, .. } = impact
   spec round = Round { input: @input_so_far(), held: @permits.held, newcomers }
-  spec ids = queue.map(party => party.id)
+  spec ids = @standing().waiting
+  queue = replace(edit @waiting, [])
   new_ids = Set.of(newcomers)
-  @waiting.clear()
   var turns = List<Outcome>()
   var openings: Openings? = none  // They're found when they're needed, and again after a win.
   for at, party in take queue {
@@ -525,6 +535,24 @@ spec fn Office.is_settled(self) -> Bool {
 spec fn Office.has_one_permit_each(self) -> Bool {
   @permits.held.all_distinct(outcome => outcome.application)
 }
+
+// The update has done its own part since `past`, and nobody has had a turn yet.
+spec fn Office.has_carried_out(self, past: Office, update: Update, impact: Impact) -> Bool {
+  held = past.permits.held
+  waited = past.standing().waiting.filter(id => update.cancel != id)
+  late = joining(update, impact.set_aside)
+  identical(@permits.held, permits_after(held, update))
+    and identical(@received, received_after(past.received, update))
+    and identical(impact.revoked, ids_of(held.filter(outcome => revokes(update, outcome))))
+    and identical(impact.on_trail, ids_of(held.filter(outcome => finds_on_trail(update, outcome))))
+    and identical(impact.newcomers, impact.revoked + late)
+    and identical(@standing().waiting, impact.revoked + waited + late)
+    and (every party in @waiting { impact.touches(party.id) or past.waiting.has(party) })
+    and @frees_only(past.booked, impact.freed)
+}
+
+// The party has just joined the list, or has just changed.
+spec fn Impact.touches(self, id: Text) -> Bool { @newcomers.has(id) or @changed_id == id }
 
 spec fn Office.frees_only(self, before: Ledger, freed: Set<Freed>) -> Bool {
   every camp: Text, night: Date {

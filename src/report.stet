@@ -41,14 +41,13 @@ fn after_draw_lines(after: AfterDraw, updates: [Update]) -> List<Text> {
 }
 
 fn describe(update: Update) -> Text {
-  if update.cancel is some(id) { return "{id} cancelled" }
-  if update.application is some(party) { return "{party.id} applied" }
-  if update.change is some(change) {
-    return "{change.id} changed to a party of {change.party_size}"
+  match update.kind() {
+    :cancel(id) => "{id} cancelled"
+    :application(party) => "{party.id} applied"
+    :closure(closure) =>
+      "{closure.camp} closed from {closure.nights.first} to {closure.nights.last}"
+    :change(change) => "{change.id} changed to a party of {change.party_size}"
   }
-
-  closure = update.closure else panic("an update has one of the four")
-  "{closure.camp} closed from {closure.nights.first} to {closure.nights.last}"
 }
 
 fn set_aside_line(repeat: SetAside) -> Text {

@@ -26,6 +26,22 @@ pub data Closure is Json { camp: Text, nights: Nights }
 pub data Change is Json { id: Text, people: People, party_size: Headcount }
   where people.size <= party_size, "more people are listed than the party's size"
 
+// The one field that an update has besides its date, in a form that can be matched.
+pub type Kind =
+  | cancel(id: Str)
+  | application(party: read Application)
+  | closure(read Closure)
+  | change(read Change)
+
+internal fn Update.kind(self) -> Kind {
+  from self
+
+  if @cancel is some(id) { return :cancel(id) }
+  if @application is some(party) { return :application(party) }
+  if @closure is some(closure) { return :closure(closure) }
+  :change(@change else panic("an update has one of the four"))
+}
+
 // What an update does to a permit that's held.
 pub type Effect =
   | untouched

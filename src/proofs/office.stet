@@ -81,6 +81,33 @@ proof fn members_change(
   )
 }
 
+// An update that's carried out in a settled office leaves it as the turns expect to find it.
+proof fn readies_turns(past: Office, update: Update, impact: Impact, now: Office) {
+  require past.is_settled(), now.has_carried_out(past, update, impact)
+  require if past.restrictions.updates.last() is some(previous) { previous.on <= update.on }
+  require identical(now.input_so_far(), InputSoFar {
+    ..past.input_so_far(),
+    updates: past.restrictions.updates + [update],
+  })
+
+  claim now.comes_after(past, impact.freed)
+  claim identical(now.received, now.input_so_far().received())
+  claim every outcome in now.permits.held { heeds_closures(now.restrictions.updates, outcome) }
+  claim every id: Text {
+    now.standing().places_of(id)
+      == if update.cancel == id {
+        0
+      } else {
+        past.standing().places_of(id) + Int(joining(update, impact.set_aside).has(id))
+      }
+  }
+
+  earlier = past.restrictions.updates
+  prove identical(now.restrictions.updates[..earlier.size], earlier)
+  closures_stay_heeded(earlier, update, past.permits.held)
+  places_after_update(update, past.standing(), joining(update, impact.set_aside))
+}
+
 // A revoked party only trades its permit for a place on the list.
 proof fn places_after_update(update: Update, before: Standing, late: [Text]) {
   spec held = permits_after(before.permits, update)
