@@ -429,16 +429,14 @@ fn Office.give_turns(edit self, impact: Impact, past: ProofOnly<Office>) -> List
     @standing().places_of(id) == (old self).standing().places_of(id)
   }
 
-  Impact { newcomers, changed_id, freed, .. } = impact
-  spec round = Round { input: @input_so_far(), held: @permits.held, newcomers }
+  spec round = Round { input: @input_so_far(), held: @permits.held, newcomers: impact.newcomers }
   spec ids = @standing().waiting
-  queue = replace(edit @waiting, [])
-  new_ids = Set.of(newcomers)
-  var turns = List<Outcome>()
-  var openings: Openings? = none  // They're found when they're needed, and again after a win.
+  queue = replace(edit @waiting, [])  // Each party that doesn't win goes back on the list.
+  newcomers = Set.of(impact.newcomers)
+  var turns = List<Outcome>(), openings: Openings? = none
   for at, party in take queue {
-    invariant @comes_after(past, freed)
-    invariant if openings is some(open) { open.has_all(@trail, @booked, @restrictions, freed) }
+    invariant @comes_after(past, impact.freed)
+    invariant @has_all(openings, impact.freed)
     invariant every ahead in @waiting { @situation(ahead).is_stuck() }
     invariant identical(@permits.held, round.held + winners(turns))
     invariant every outcome in turns { heeds_closures(@restrictions.updates, outcome) }
@@ -449,40 +447,83 @@ fn Office.give_turns(edit self, impact: Impact, past: ProofOnly<Office>) -> List
     }
 
     prove identical(ids[..at + 1], ids[..at] + [party.id])
-    turn = Turn(@trail, @neighbors, @booked, @restrictions, party, @crew_plans, @permits.held)
-    prove identical(turn.situation(), @situation(party))
 
     // A party that has lost before is only reported if it wins, so a hopeless turn can be skipped.
-    // But one that has changed its size may fit where no room was freed.
-    is_new = new_ids.has(party.id)
-    if not is_new and changed_id != party.id {
-      if openings is none { openings = Openings.new(turn, freed) }
-      if openings is some(open) and not open.can_serve(turn) {
-        proof is_still_stuck(open, turn, past.situation(party), freed)
-        proof passing_over_goes(round, ids[..at], turns, @standing().waiting, party.id)
-        @waiting.push(party)
-        continue
-      }
-    }
-
-    outcome = choose_trip(turn)
-    prove if outcome.permit is none { @situation(party).is_stuck() }
-    prove heeds_closures(@restrictions.updates, outcome)
-    proof a_turn_goes(round, ids[..at], turns, @standing().waiting, party.id, outcome)
-    if outcome.permit is none and not is_new {
+    is_new = newcomers.has(party.id)
+    if not is_new and @is_hopeless(party, impact, edit openings, past) {
       proof passing_over_goes(round, ids[..at], turns, @standing().waiting, party.id)
+      @waiting.push(party)
+      continue
     }
 
-    if outcome.permit is not none or is_new { turns.push(outcome) }
-    if outcome.permit is none {
-      @waiting.push(party)
-    } else {
-      @issue(outcome, proof_only(party))
-      openings = none
-    }
+    spec ahead = @standing().waiting
+    outcome = @give_turn(party)
+    proof a_turn_goes(round, ids[..at], turns, ahead, ids[at], outcome)
+    has_won = outcome.permit is not none
+    if has_won { openings = none }  // The winner may have taken some of them.
+    if has_won or is_new { turns.push(outcome) }
   }
 
   turns
+}
+
+// Whether a party that was already waiting is sure to lose again. The openings are only found once
+// they're needed, and are left there for the next party.
+fn Office.is_hopeless(
+  self,
+  party: Application,
+  impact: Impact,
+  edit openings: Openings?,
+  past: ProofOnly<Office>,
+) -> Bool {
+  proved require @comes_after(past, impact.freed) and @has_all(openings, impact.freed)
+  proved require impact.changed_id == party.id or past.situation(party).is_stuck()
+
+  claim @has_all(openings, impact.freed)
+  claim if result { @situation(party).is_stuck() }
+
+  // A party that has changed its size may fit where no room was freed.
+  if impact.changed_id == party.id { return false }
+
+  turn = @turn_of(party)
+  if openings is none { openings = Openings.new(turn, impact.freed) }
+  open = openings else panic("they were just found")
+  if open.can_serve(turn) { return false }
+  proof is_still_stuck(open, turn, past.situation(party), impact.freed)
+  true
+}
+
+// The party gets a permit, or goes to the end of the list.
+fn Office.give_turn(edit self, take party: Frozen<Application>) -> Outcome {
+  proved require @received.has(party) and identical(@received, @input_so_far().received())
+  proved require every ahead in @waiting { @situation(ahead).is_stuck() }
+
+  claim result.application == party.id
+  claim @input_so_far().serves(old @permits.held, party.id, result)
+  claim heeds_closures(@restrictions.updates, result)
+  claim if result.permit is none {
+    identical(self, Office { ..old self, waiting: old @waiting + [party] })
+  } else {
+    identical(@permits.held, old @permits.held + [result]) and identical(@waiting, old @waiting)
+  }
+
+  claim every camp: Text, night: Date {
+    @booked.people_at(camp, night) >= (old @booked).people_at(camp, night)
+  }
+
+  claim every each in @waiting { @situation(each).is_stuck() }
+
+  outcome = choose_trip(@turn_of(party))
+  if outcome.permit is none { @waiting.push(party) } else { @issue(outcome, proof_only(party)) }
+  outcome
+}
+
+fn Office.turn_of(self, party: Application) -> Turn {
+  from self, party
+
+  claim identical(result.situation(), @situation(party))
+
+  Turn(@trail, @neighbors, @booked, @restrictions, party, @crew_plans, @permits.held)
 }
 
 fn Office.issue(edit self, outcome: Outcome, party: ProofOnly<Application>) {
@@ -553,6 +594,11 @@ spec fn Office.has_carried_out(self, past: Office, update: Update, impact: Impac
 
 // The party has just joined the list, or has just changed.
 spec fn Impact.touches(self, id: Text) -> Bool { @newcomers.has(id) or @changed_id == id }
+
+// The openings, if they've been found, are up to date.
+spec fn Office.has_all(self, openings: Openings?, freed: Set<Freed>) -> Bool {
+  if openings is some(open) { open.has_all(@trail, @booked, @restrictions, freed) }
+}
 
 spec fn Office.frees_only(self, before: Ledger, freed: Set<Freed>) -> Bool {
   every camp: Text, night: Date {

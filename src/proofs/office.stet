@@ -52,6 +52,10 @@ proof fn a_turn_goes(
   claim if outcome.permit is none and round.newcomers.has(id) {
     round.goes(queue + [id], turns + [outcome], waiting + [id])
   }
+
+  claim if outcome.permit is none and not round.newcomers.has(id) {
+    round.goes(queue + [id], turns, waiting + [id])
+  }
 }
 
 proof fn members_change(
