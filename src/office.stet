@@ -312,7 +312,8 @@ fn Office.carry_out(edit self, update: Update, notice: SetAside?) -> Impact {
 // The party gives up its permit, or leaves the list.
 fn Office.cancel(edit self, update: Update, id: Str) -> Impact {
   @waiting.retain(party => party.id != id)
-  Impact { freed: @withdraw_permits(update) }
+  (_, freed) = @withdraw_permits(update)
+  Impact { freed }
 }
 
 // A late party joins the end of the list, unless it has a notice that it's set aside.
@@ -328,8 +329,8 @@ fn Office.take_in(edit self, party: Application, notice: SetAside?) -> Impact {
 
 // The parties whose permits are revoked go to the head of the list.
 fn Office.close_camp(edit self, update: Update) -> Impact {
-  (revoked, on_trail) = (@permits.holders(update, :revoked), @permits.holders(update, :on_trail))
-  freed = @withdraw_permits(update)
+  on_trail = @permits.on_trail(update)
+  (revoked, freed) = @withdraw_permits(update)
 
   // The list is moved, since copying a long one for every closure is slow.
   var waiting = revoked.map(id => @parties[id])
@@ -381,13 +382,17 @@ fn Office.change_party(edit self, change: Change) -> Impact {
   Impact { changed_id: id, freed }
 }
 
-// Returns the nights that were given up.
-fn Office.withdraw_permits(edit self, update: Update) -> Set<Freed> {
+// Returns the ids of the parties that lost their permits, and the nights that those held.
+fn Office.withdraw_permits(edit self, update: Update) -> (List<Text>, Set<Freed>) {
   claim identical(
     @permits.held,
     (old @permits.held).filter(outcome => not takes_away(update, outcome)),
   )
-  claim @frees_only(old @booked, result)
+  claim identical(
+    result.0,
+    ids_of((old @permits.held).filter(outcome => takes_away(update, outcome))),
+  )
+  claim @frees_only(old @booked, result.1)
 
   withdrawn = @permits.withdraw(update)
   prove every camp: Text, night: Date {
@@ -405,7 +410,7 @@ fn Office.withdraw_permits(edit self, update: Update) -> Set<Freed> {
     if outcome.permit is some(permit) { release_trip(edit @booked, permit, outcome.party_size) }
   }
 
-  freed
+  (withdrawn.map(outcome => outcome.application), freed)
 }
 
 // Room only shrinks during the turns, so one round leaves nobody waiting who could be served.

@@ -3,8 +3,8 @@
 part proofs/register
 
 import ./allocation { Outcome }
-import ./update { Change, Effect, Update }
-import ./update_rules { changed_outcome, finds_on_trail, ids_of, revokes, takes_away }
+import ./update { Change, Update }
+import ./update_rules { changed_outcome, finds_on_trail, ids_of, takes_away }
 
 // A permit's serial is its position in `issued`. A withdrawn permit leaves a gap there, and stays
 // in the indexes, so nothing has to move.
@@ -63,39 +63,21 @@ pub fn Register.permit_of(self, id: Str) -> read Outcome? {
   none
 }
 
-// The ids of the parties whose permits the update has this effect on, in order of issue.
-pub fn Register.holders(self, update: Update, effect: Effect) -> List<Text> {
-  proved require effect is :revoked | :on_trail
-
-  claim if effect is :revoked {
-    identical(result, ids_of(@held.filter(outcome => revokes(update, outcome))))
-  }
-
-  claim if effect is :on_trail {
-    identical(result, ids_of(@held.filter(outcome => finds_on_trail(update, outcome))))
-  }
+// The ids of the parties that the update finds on the trail, in order of issue.
+pub fn Register.on_trail(self, update: Update) -> List<Text> {
+  claim identical(result, ids_of(@held.filter(outcome => finds_on_trail(update, outcome))))
 
   serials = @within_reach_of(update)
-  proof picks_all(@issued, serials, outcome => revokes(update, outcome))
   proof picks_all(@issued, serials, outcome => finds_on_trail(update, outcome))
   var ids = List<Text>()
   for at, serial in serials {
-    invariant if effect is :revoked {
-      identical(
-        ids,
-        ids_of(picked(@issued, serials[..at]).filter(outcome => revokes(update, outcome))),
-      )
-    }
-
-    invariant if effect is :on_trail {
-      identical(
-        ids,
-        ids_of(picked(@issued, serials[..at]).filter(outcome => finds_on_trail(update, outcome))),
-      )
-    }
+    invariant identical(
+      ids,
+      ids_of(picked(@issued, serials[..at]).filter(outcome => finds_on_trail(update, outcome))),
+    )
 
     prove identical(serials[..at + 1], serials[..at] + [serial])
-    if @issued[serial] is some(outcome) and update.effect_on(outcome) == effect {
+    if @issued[serial] is some(outcome) and update.effect_on(outcome) is :on_trail {
       ids.push(outcome.application)
     }
   }
@@ -103,7 +85,7 @@ pub fn Register.holders(self, update: Update, effect: Effect) -> List<Text> {
   ids
 }
 
-// Returns the permits that the update cancels or revokes.
+// Returns the permits that the update cancels or revokes, in order of issue.
 pub fn Register.withdraw(edit self, update: Update) -> List<Outcome> {
   claim identical(result, (old @held).filter(outcome => takes_away(update, outcome)))
   claim identical(@held, (old @held).filter(outcome => not takes_away(update, outcome)))
