@@ -311,7 +311,15 @@ fn Office.carry_out(edit self, update: Update, notice: SetAside?) -> Impact {
 
 // The party gives up its permit, or leaves the list.
 fn Office.cancel(edit self, update: Update, id: Str) -> Impact {
+  proved require update.cancel == id
+
+  claim @has_carried_out(old self, update, result) and result.set_aside.is_empty()
+
   @waiting.retain(party => party.id != id)
+  prove identical(
+    @standing().waiting,
+    (old self).standing().waiting.filter(each => update.cancel != each),
+  )
   (_, freed) = @withdraw_permits(update)
   Impact { freed }
 }
@@ -329,6 +337,10 @@ fn Office.take_in(edit self, party: Application, notice: SetAside?) -> Impact {
 
 // The parties whose permits are revoked go to the head of the list.
 fn Office.close_camp(edit self, update: Update) -> Impact {
+  proved require update.closure is not none
+
+  claim @has_carried_out(old self, update, result) and result.set_aside.is_empty()
+
   on_trail = @permits.on_trail(update)
   (revoked, freed) = @withdraw_permits(update)
 
@@ -336,6 +348,7 @@ fn Office.close_camp(edit self, update: Update) -> Impact {
   var waiting = revoked.map(id => @parties[id])
   waiting.append(replace(edit @waiting, []))
   @waiting = waiting
+  prove identical(@standing().waiting, revoked + (old self).standing().waiting)
   Impact { revoked, on_trail, newcomers: revoked, freed }
 }
 
