@@ -7,7 +7,8 @@ import json { Json }
 import time { Date }
 import ./src/allocation { allocate }
 import ./src/application { check_applications }
-import ./src/crews
+import ./src/crews { reserve_crews }
+import ./src/dates { check_dates }
 import ./src/entries { admit }
 import ./src/entry_rules { are_notices_for, entrants, may_go_before }
 import ./src/itinerary
@@ -250,10 +251,14 @@ pub fn draw(input: Input, seed: Str) -> Results fails Problem uses nothing {
     }
   }
 
+  // The draw's own mistakes are named in this order, and ahead of any update's.
   check_applications(input.trail, input.applications)
+  crew_room = reserve_crews(input.trail, input.crew_plans)
+  check_dates(input.trail, input.crew_plans, crew_room)
+
   entries = admit(input.applications)
   parties = draw_order(entries.entered, seed)
-  allocation = allocate(input.trail, input.crew_plans, parties)
+  allocation = allocate(input.trail, input.crew_plans, crew_room, parties)
   prove identical(
     allocation.outcomes.map(outcome => outcome.application),
     parties.map(party => party.id),

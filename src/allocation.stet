@@ -2,14 +2,13 @@
 import json { Json }
 import time { Date }
 import ./application { Application, People }
-import ./crews { CrewStay, reserve_crews }
-import ./dates { check_dates }
+import ./crews { CrewStay }
 import ./itinerary { Itinerary }
 import ./ledger { Headcount, Ledger }
 import ./neighbors { Neighbors }
 import ./planner { Defeat, plan }
 import ./restrictions { Restrictions }
-import ./rules { crew_count, crews_fit, dates_suit_season, hiker_count, stays_at }
+import ./rules { crew_count, hiker_count, stays_at }
 import ./trail { Trail }
 import ./turn { Turn }
 import ./turn_rules { Situation }
@@ -27,34 +26,35 @@ pub data Allocation {
   booked: Ledger,  // the room that the crews and the winners hold
 }
 
-// Reserves the crews' room first, and then returns an outcome for each party, in the same order.
-pub fn allocate(trail: Trail, crew_plans: [CrewStay], parties: [Application]) -> Allocation {
-  claim succeeds == (crews_fit(trail, crew_plans) and dates_suit_season(trail, crew_plans))
-  claim if succeeds { result.outcomes.size == parties.size }
-  claim if succeeds { result.booked.holds_only(crew_plans, result.outcomes) }
-  claim if succeeds {
-    every at, outcome in result.outcomes {
-      Situation {
-        trail,
-        crew_plans,
-        earlier: result.outcomes[..at],
-        party: parties[at],
-      }.is_served_by(outcome)
-    }
+// Returns an outcome for each party, in the same order. `crew_room` holds just the crews.
+pub fn allocate(
+  trail: Trail,
+  crew_plans: [CrewStay],
+  take crew_room: Ledger,
+  parties: [Application],
+) -> Allocation {
+  proved require crew_room.holds_only(crew_plans, []) and crew_room.is_within_capacity(trail)
+
+  claim result.outcomes.size == parties.size
+  claim result.booked.holds_only(crew_plans, result.outcomes)
+  claim every at, outcome in result.outcomes {
+    Situation {
+      trail,
+      crew_plans,
+      earlier: result.outcomes[..at],
+      party: parties[at],
+    }.is_served_by(outcome)
   }
 
-  claim if succeeds {
-    every name, camp in trail.camps {
-      every night: Date {
-        crew_count(crew_plans, name, night) + hiker_count(result.outcomes, name, night)
-          <= camp.capacity_on(night)
-      }
+  claim every name, camp in trail.camps {
+    every night: Date {
+      crew_count(crew_plans, name, night) + hiker_count(result.outcomes, name, night)
+        <= camp.capacity_on(night)
     }
   }
 
   (neighbors, restrictions) = (Neighbors.new(trail), Restrictions.new())
-  var booked = reserve_crews(trail, crew_plans), outcomes = List<Outcome>()
-  check_dates(trail, crew_plans, booked)  // Every other mistake is named ahead of these.
+  var booked = crew_room, outcomes = List<Outcome>()
   for at, party in parties {
     invariant outcomes.size == at
     invariant booked.holds_only(crew_plans, outcomes)

@@ -2,7 +2,7 @@
 // Such a line would hold no room, and the room that it was meant to hold would be given away.
 import ./crews { CrewStay }
 import ./ledger { Ledger }
-import ./problem { Problem, max_days_before_season }
+import ./problem { Problem }
 import ./rules { dates_suit_season, share_a_night, share_a_year }
 import ./trail { Nights, Trail }
 import ./update { Update }
@@ -29,6 +29,9 @@ pub fn check_dates(trail: Trail, plans: [CrewStay], booked: Ledger) {
     }
   }
 }
+
+// How many days before the season's first night an update may be dated.
+pub const max_days_before_season = 270
 
 // An update's date decides who is on the trail, and which nights a closure still reaches.
 pub fn check_update_date(trail: Trail, update: Update) {

@@ -1,10 +1,8 @@
 // The mistakes in a draw's input. Any one of them stops the draw, so that the office can mend it
 // before anyone has won or lost.
 import time { Date }
+import ./dates { max_days_before_season }
 import ./trail { Nights }
-
-// How many days before the season's first night an update may be dated.
-pub const max_days_before_season = 270
 
 pub type Problem =
   | unknown_crew_camp(crew: Text, camp: Text)
