@@ -17,7 +17,7 @@ import ./src/lottery { draw_order }
 import ./src/office { apply_updates }
 import ./src/planner
 import ./src/problem
-import ./src/roster { Screening, screen_updates }
+import ./src/roster { Roster }
 import ./src/rules {
   answers, are_valid, crew_count, crews_fit, dates_suit_season, hiker_count, share_a_person,
 }
@@ -275,26 +275,15 @@ pub fn draw(input: Input, seed: Str) -> Results fails Problem uses nothing {
   prove input.may_draw(seed, allocation.outcomes)
   var after_draw: AfterDraw? = none
   if not input.updates.is_empty() {
-    Screening { notices, mistake } =
-      screen_updates(input.trail, input.applications, entries.entered, input.updates)
-
-    // A change ahead of the screening's mistake may have an earlier one, which only applying it
-    // finds.
-    screened = input.updates[..notices.size]
-    prove if mistake is none { identical(screened, input.updates) }
-    if mistake is none or screened.any(update => update.change is not none) {
-      after_draw = apply_updates(
-        input.trail,
-        input.crew_plans,
-        parties,
-        allocation,
-        screened,
-        notices,
-        proof_only(input.applications),
-      )
-    }
-
-    if mistake is some(found) { fail found }
+    after_draw = apply_updates(
+      input.trail,
+      input.crew_plans,
+      parties,
+      allocation,
+      Roster.new(input.applications, entries.entered),
+      input.updates,
+      proof_only(input.applications),
+    )
   }
 
   Results { drawn: take allocation.outcomes, set_aside: entries.set_aside, after_draw }

@@ -14,7 +14,8 @@ import ./openings { Freed, Openings, is_still_stuck, nights_held_by, was_freed }
 import ./problem { Problem }
 import ./register { Register }
 import ./restrictions { Restrictions }
-import ./rules { answers, crew_count, hiker_count, hikers_in }
+import ./roster { Roster, members_are_apart }
+import ./rules { answers, crew_count, hiker_count, hikers_in, share_a_person }
 import ./trail { Trail }
 import ./turn { Turn }
 import ./turn_rules { Situation, stays_stuck }
@@ -68,15 +69,15 @@ data Impact {
   freed: Set<Freed> = Set(),  // the nights where room may have been given up
 }
 
-// `parties` are in the order of the draw, and `notices` are from screening the updates. Fails at
-// the first party that can't grow.
+// Checks and applies each update in turn, and fails at the first that has a mistake. `parties` are
+// in the order of the draw.
 pub fn apply_updates(
   trail: Trail,
   crew_plans: [CrewStay],
   parties: [Application],
   allocation: Allocation,
+  take roster: Roster,
   updates: [Update],
-  notices: [SetAside?],
   applications: ProofOnly<List<Application>>,
 ) -> AfterDraw {
   spec input = InputSoFar { trail, crew_plans, applications, updates }
@@ -84,12 +85,10 @@ pub fn apply_updates(
   proved require is_draw_of(trail, crew_plans, parties, allocation)
   proved require every party in parties { applications.has(party) }
   proved require every id: Text { has_id(parties, id) == has_id(entrants(applications), id) }
-  proved require are_sound(trail, applications, updates)
-  proved require notices.size == updates.size and every at, update in updates {
-    is_notice_of(update, members(applications, updates[..at]), notices[at])
-  }
+  proved require roster.follows(applications, [])
 
-  claim if fails {
+  claim if succeeds { are_sound(trail, applications, updates) }
+  claim if fails and are_sound(trail, applications, updates) {
     input.stops_at_growth(allocation.outcomes)
       and any update in updates { update.change is not none }
   }
@@ -98,7 +97,18 @@ pub fn apply_updates(
 
   claim if succeeds {
     result.updates.size == updates.size and every at, report in result.updates {
-      report.set_aside.size <= 1 and report.set_aside.first() == notices[at]
+      report.set_aside.size <= 1
+        and is_notice_of(
+          updates[at],
+          members(applications, updates[..at]),
+          report.set_aside.first(),
+        )
+    }
+  }
+
+  claim if succeeds {
+    every a in members(applications, updates) {
+      every b in members(applications, updates) { a == b or not share_a_person(a.people, b.people) }
     }
   }
 
@@ -134,16 +144,25 @@ pub fn apply_updates(
     }
   }
 
+  // Turns take a while, so the roster screens as far ahead as it can, which is to the next change.
+  var notices = List<SetAside?>()
+  roster.screen(trail, updates, edit notices, applications)
   var office = Office.new(trail, crew_plans, parties, allocation, applications)
   var reports = List<UpdateReport>()
   spec var standings: List<Standing> = [office.standing()]
   for at, update in updates {
     invariant office.is_settled() and identical(office.input_so_far(), input.up_to(at))
+    invariant at <= notices.size and roster.has_screened(trail, applications, updates, notices)
     invariant reports.size == at and standings.size == at + 1
     invariant identical(standings[0], standing_after_draw(allocation.outcomes))
     invariant identical(standings[at], office.standing())
     invariant every i, report in reports {
       input.up_to(i + 1).is_step(standings[i], report, standings[i + 1])
+    }
+
+    invariant every i, report in reports {
+      report.set_aside.size <= 1
+        and is_notice_of(updates[i], members(applications, updates[..i]), report.set_aside.first())
     }
 
     invariant every id: Text {
@@ -156,6 +175,7 @@ pub fn apply_updates(
         or any earlier in updates[..at] { takes_away(earlier, outcome) }
     }
 
+    if at == notices.size { roster.screen(trail, updates, edit notices, applications) }
     prove identical(updates[..at + 1], updates[..at] + [update])
     proof members_change(trail, applications, updates[..at], update, notices[at])
     proof one_permit_each(office.standing())
@@ -171,6 +191,7 @@ pub fn apply_updates(
   }
 
   prove input.is_history(History { standings }, reports)
+  proof members_are_apart(roster, applications, updates)
   waiting = office.waiting.map(party => party.id)
   AfterDraw { updates: reports, permits: office.permits.into_list(), waiting }
 }

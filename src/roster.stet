@@ -16,45 +16,24 @@ import ./update_rules {
   members_after,
 }
 
-data Roster {
+pub type Roster {
   today: Date? = none,
-  people: Map<Text, [Person]> = Map(),  // of the parties that are in, by id
-  entered_on: Map<Text, Str> = Map(),   // their ids, by the key of each person on them
-  used_ids: Set<Text>,
+  people: Map<Str, [Person]> = Map(),  // of the parties that are in, by id
+  entered_on: Map<Text, Str> = Map(),  // their ids, by the key of each person on them
+  used_ids: Set<Str>,
 }
 
-pub data Screening {
-  notices: List<SetAside?>,  // one for each update, which is some if it's a set-aside application
-  mistake: Problem? = none,  // that of the update after those, if they aren't all
-}
+// `entered` are those of `applications` that were drawn.
+pub fn Roster.new(applications: [Application], entered: [Application]) -> Roster {
+  from applications, entered
 
-// Stops at the first update that has a mistake. `entered` are those of `applications` that were
-// drawn.
-pub fn screen_updates(
-  trail: Trail,
-  applications: [Application],
-  entered: [Application],
-  updates: [Update],
-) -> Screening {
   proved require identical(entered, entrants(applications)) and are_apart(entered)
   proved require applications.all_distinct(party => party.id)
 
-  claim (result.mistake is none) == are_sound(trail, applications, updates)
-  claim if result.mistake is none { result.notices.size == updates.size }
-  claim result.notices.size <= updates.size
-    and are_sound(trail, applications, updates[..result.notices.size])
-    and every at, notice in result.notices {
-      is_notice_of(updates[at], members(applications, updates[..at]), notice)
-    }
-
-  claim if result.mistake is none {
-    every a in members(applications, updates) {
-      every b in members(applications, updates) { a == b or not share_a_person(a.people, b.people) }
-    }
-  }
+  claim result.follows(applications, [])
 
   prove have_own_ids(entered)
-  var roster = Roster { used_ids: Set.of(applications.map(party => party.id)) }
+  var roster = Roster { used_ids: Set.of(applications.map(party => party.id[..])) }
   for at, party in entered {
     invariant roster.lists(entered[..at])
 
@@ -66,30 +45,41 @@ pub fn screen_updates(
     prove identical(entered[..at + 1], entered[..at] + [party])
   }
 
-  var notices = List<SetAside?>()
-  for at, update in updates {
-    invariant roster.follows(applications, updates[..at])
-    invariant are_sound(trail, applications, updates[..at])
-    invariant notices.size == at
-    invariant every i in 0..at {
-      is_notice_of(updates[i], members(applications, updates[..i]), notices[i])
-    }
+  roster
+}
 
-    notice = roster.record(
-      trail,
-      update,
-      proof_only(applications),
-      proof_only(updates[..at]),
-    ) catch problem {
-      return Screening { notices, mistake: Problem.in_update(at + 1, problem) }
+// Goes on through the updates from the first that has no notice, and fails if one has a mistake.
+// Each gets a notice, which is some if it's an application that's set aside. It pauses after a
+// change, since the earliest mistake may be that the party can't grow.
+pub fn Roster.screen(
+  edit self,
+  trail: Trail,
+  updates: [Update],
+  edit notices: List<SetAside?>,
+  applications: ProofOnly<List<Application>>,
+) {
+  from updates
+
+  proved require @has_screened(trail, applications, updates, notices)
+
+  claim if fails { not are_sound(trail, applications, updates) }
+  claim if succeeds { @has_screened(trail, applications, updates, notices) }
+  claim if succeeds {
+    notices.size > (old notices).size or notices.size == updates.size
+  }
+
+  for at in notices.size..updates.size {
+    invariant notices.size == at and @has_screened(trail, applications, updates, notices)
+
+    update = updates[at]
+    notice = @record(trail, update, applications, proof_only(updates[..at])) catch problem {
+      fail Problem.in_update(at + 1, problem)
     }
 
     prove identical(updates[..at + 1], updates[..at] + [update])
     notices.push(notice)
+    if update.change is not none { return }
   }
-
-  proof listed_are_apart(roster, members(applications, updates))
-  Screening { notices }
 }
 
 fn Roster.record(
@@ -204,7 +194,23 @@ fn Roster.enter(edit self, id: Str, people: [Person]) {
   record_people(edit @entered_on, id, people)
 }
 
-spec fn Roster.follows(self, applications: [Application], updates: [Update]) -> Bool {
+// The updates that have notices are sound, those notices are true, and the roster has got that far.
+pub spec fn Roster.has_screened(
+  self,
+  trail: Trail,
+  applications: [Application],
+  updates: [Update],
+  notices: [SetAside?],
+) -> Bool {
+  notices.size <= updates.size
+    and @follows(applications, updates[..notices.size])
+    and are_sound(trail, applications, updates[..notices.size])
+    and every at, notice in notices {
+      is_notice_of(updates[at], members(applications, updates[..at]), notice)
+    }
+}
+
+pub spec fn Roster.follows(self, applications: [Application], updates: [Update]) -> Bool {
   @today == updates.last()?.on
     and @lists(members(applications, updates))
     and have_own_ids(members(applications, updates))
@@ -297,8 +303,10 @@ proof fn lists_changed(without: Roster, now: Roster, parties: [Application], cha
 }
 
 // Each person's key leads to one id.
-proof fn listed_are_apart(roster: Roster, parties: [Application]) {
-  require roster.lists(parties), have_own_ids(parties)
+pub proof fn members_are_apart(roster: Roster, applications: [Application], updates: [Update]) {
+  spec parties = members(applications, updates)
+
+  require roster.follows(applications, updates)
 
   claim every a in parties {
     every b in parties { a == b or not share_a_person(a.people, b.people) }
