@@ -19,7 +19,7 @@ import ./src/planner
 import ./src/problem
 import ./src/roster { Roster }
 import ./src/rules {
-  answers, are_valid, crew_count, crews_fit, dates_suit_season, hiker_count, share_a_person,
+  answers, are_valid, crews_fit, dates_suit_season, everyone_fits, share_a_person,
 }
 import ./src/trail
 import ./src/turn
@@ -115,14 +115,7 @@ pub fn draw(input: Input, seed: Str) -> Results fails Problem uses nothing {
   }
 
   // No camp exceeds its capacity, with every crew that was planned there counted in full.
-  claim if succeeds {
-    every name, camp in input.trail.camps {
-      every night: Date {
-        crew_count(input.crew_plans, name, night) + hiker_count(result.drawn, name, night)
-          <= camp.capacity_on(night)
-      }
-    }
-  }
+  claim if succeeds { everyone_fits(input.trail, input.crew_plans, result.drawn) }
 
   // A party gets every night of one of its trips or none, at open camps. If the trip is altered,
   // that was permitted, a changed camp is a neighbor, layovers are kept, and no day is over the
@@ -204,12 +197,7 @@ pub fn draw(input: Input, seed: Str) -> Results fails Problem uses nothing {
   // The rest are about the end of any list of updates, and so they hold after every update. No camp
   // is over its capacity.
   claim if succeeds and result.after_draw is some(after) {
-    every name, camp in input.trail.camps {
-      every night: Date {
-        crew_count(input.crew_plans, name, night) + hiker_count(after.permits, name, night)
-          <= camp.capacity_on(night)
-      }
-    }
+    everyone_fits(input.trail, input.crew_plans, after.permits)
   }
 
   // Every permit is whole and permitted, and has its party's latest people and size. None sends a

@@ -8,7 +8,7 @@ import ./ledger { Headcount, Ledger }
 import ./neighbors { Neighbors }
 import ./planner { Defeat, plan }
 import ./restrictions { Restrictions }
-import ./rules { crew_count, hiker_count, stays_at }
+import ./rules { everyone_fits, stays_at }
 import ./trail { Trail }
 import ./turn { Turn }
 import ./turn_rules { Situation }
@@ -46,12 +46,7 @@ pub fn allocate(
     }.is_served_by(outcome)
   }
 
-  claim every name, camp in trail.camps {
-    every night: Date {
-      crew_count(crew_plans, name, night) + hiker_count(result.outcomes, name, night)
-        <= camp.capacity_on(night)
-    }
-  }
+  claim everyone_fits(trail, crew_plans, result.outcomes)
 
   (neighbors, restrictions) = (Neighbors.new(trail), Restrictions.new())
   var booked = crew_room, outcomes = List<Outcome>()

@@ -15,7 +15,7 @@ import ./problem { Problem }
 import ./register { Register }
 import ./restrictions { Restrictions }
 import ./roster { Roster, members_are_apart }
-import ./rules { answers, crew_count, hiker_count, hikers_in, share_a_person }
+import ./rules { answers, everyone_fits, hiker_count, hikers_in, share_a_person }
 import ./trail { Trail }
 import ./turn { Turn }
 import ./turn_rules { Situation, stays_stuck }
@@ -112,14 +112,7 @@ pub fn apply_updates(
     }
   }
 
-  claim if succeeds {
-    every name, camp in trail.camps {
-      every night: Date {
-        crew_count(crew_plans, name, night) + hiker_count(result.permits, name, night)
-          <= camp.capacity_on(night)
-      }
-    }
-  }
+  claim if succeeds { everyone_fits(trail, crew_plans, result.permits) }
 
   claim if succeeds {
     every outcome in result.permits {

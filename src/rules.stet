@@ -27,6 +27,15 @@ pub spec fn crews_fit(trail: Trail, plans: [CrewStay]) -> Bool {
   }
 }
 
+// No camp exceeds its capacity on any night, counting the permits and every planned crew in full.
+pub spec fn everyone_fits(trail: Trail, plans: [CrewStay], outcomes: [Outcome]) -> Bool {
+  every name, camp in trail.camps {
+    every night: Date {
+      crew_count(plans, name, night) + hiker_count(outcomes, name, night) <= camp.capacity_on(night)
+    }
+  }
+}
+
 // Each closure shares a night with the season. Each nightly capacity is for a night of the season,
 // or one when a crew is at that camp. Each crew line has a night in a year that the season touches.
 pub spec fn dates_suit_season(trail: Trail, plans: [CrewStay]) -> Bool {
