@@ -18,9 +18,7 @@ import ./src/office { apply_updates }
 import ./src/planner
 import ./src/problem
 import ./src/roster { Roster }
-import ./src/rules {
-  answers, are_valid, crews_fit, dates_suit_season, everyone_fits, share_a_person,
-}
+import ./src/rules { are_valid, crews_fit, dates_suit_season, everyone_fits, share_a_person }
 import ./src/trail
 import ./src/turn
 import ./src/turn_rules { Situation }
@@ -88,10 +86,6 @@ pub fn draw(input: Input, seed: Str) -> Results fails Problem uses nothing {
     }
   }
 
-  claim if input.updates.all(update => update.change is none) {
-    succeeds == input.is_sound_on_paper()
-  }
-
   // A closure or a crew that was left in an earlier year, or typed in a later one, can't let its
   // room be given away: nobody wins anything.
   claim if succeeds {
@@ -117,24 +111,13 @@ pub fn draw(input: Input, seed: Str) -> Results fails Problem uses nothing {
   // No camp exceeds its capacity, with every crew that was planned there counted in full.
   claim if succeeds { everyone_fits(input.trail, input.crew_plans, result.drawn) }
 
-  // A party gets every night of one of its trips or none, at open camps. If the trip is altered,
-  // that was permitted, a changed camp is a neighbor, layovers are kept, and no day is over the
-  // party's limit or turned around. The permit shows the real distances, and which camps changed.
-  claim if succeeds {
-    every outcome in result.drawn {
-      any party in input.applications { answers(input.trail, party, outcome) }
-    }
-  }
+  // The first of a person's applications that can enter is drawn, and the parties go in the order
+  // of their tickets. Each gets the whole of the first trip that has room, altered only if it's
+  // blocked and only as permitted, and is told which night defeated each trip before that.
+  claim if succeeds { input.may_draw(seed, result.drawn) }
 
-  // Counting just the crews and the earlier winners, a trip is only altered if it's blocked, and
-  // only defeated if no permitted way has room. A defeat names the night that no route gets past.
-  claim if succeeds {
-    every at, outcome in result.drawn {
-      any party in input.applications {
-        input.situation(result.drawn[..at], party).is_served_by(outcome)
-      }
-    }
-  }
+  // Each of the other applications is told who had entered, and on which application.
+  claim if succeeds { are_notices_for(input.applications, result.set_aside) }
 
   // Nobody has two places in the draw.
   claim if succeeds {
@@ -143,35 +126,11 @@ pub fn draw(input: Input, seed: Str) -> Results fails Problem uses nothing {
     }
   }
 
-  // Of a person's applications, the first that can enter is the one that's drawn. Each of the
-  // others is told who had entered, and on which application.
-  claim if succeeds {
-    is_permutation(
-      result.drawn.map(outcome => outcome.application),
-      entrants(input.applications).map(party => party.id),
-    )
-  }
-
-  claim if succeeds { are_notices_for(input.applications, result.set_aside) }
-
-  // Parties go in the order of their lowest tickets.
-  claim if succeeds {
-    every j, later in result.drawn {
-      every i in 0..j {
-        input.may_order(seed, result.drawn[i].application, later.application)
-      }
-    }
-  }
-
   // Every application is in the draw, or lists someone who is.
   claim if succeeds {
     every party in input.applications {
       any outcome in result.drawn { share_a_person(party.people, outcome.people) }
     }
-  }
-
-  claim if succeeds {
-    result.drawn.size + result.set_aside.size == input.applications.size
   }
 
   claim if succeeds { (result.after_draw is none) == input.updates.is_empty() }

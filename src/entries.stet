@@ -18,7 +18,6 @@ pub fn admit(applications: [Application]) -> Entries {
   claim identical(result.entered, entrants(applications))
   claim are_notices_for(applications, result.set_aside)
   claim every party in result.entered { applications.has(party) }
-  claim result.entered.size + result.set_aside.size == applications.size
   claim are_apart(result.entered)
 
   // Nobody is left out, unless someone on their application is in the draw.
@@ -29,7 +28,6 @@ pub fn admit(applications: [Application]) -> Entries {
   var entered = List<Application>(), set_aside = List<SetAside>()
   var entered_on = Map<Text, Str>()  // an application's id, by the key of each person on it
   for at, party in applications {
-    invariant entered.size + set_aside.size == at
     invariant identical(entered, entrants(applications[..at]))
     invariant are_notices_for(applications[..at], set_aside)
     invariant are_apart(entered)

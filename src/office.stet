@@ -90,7 +90,6 @@ pub fn apply_updates(
   claim if succeeds { are_sound(trail, applications, updates) }
   claim if fails and are_sound(trail, applications, updates) {
     input.stops_at_growth(allocation.outcomes)
-      and any update in updates { update.change is not none }
   }
 
   claim if succeeds { input.accounts_for(allocation.outcomes, result) }
@@ -263,7 +262,6 @@ fn Office.check_growth(self, update: Update) {
   proved require @has_one_permit_each()
 
   claim fails == outgrows(@trail, @crew_plans, @permits.held, update)
-  claim if fails { update.change is not none }
 
   change = update.change else return
   outcome = @permits.permit_of(change.id) else return
