@@ -23,10 +23,7 @@ import ./src/trail
 import ./src/turn
 import ./src/turn_rules { Situation }
 import ./src/update
-import ./src/update_rules {
-  InputSoFar, are_sound, has_id, heeds_closures, is_held_by_one_of, is_kept, is_notice_of, members,
-  takes_away, winners,
-}
+import ./src/update_rules { InputSoFar, are_sound, share_nobody }
 
 // The parts of the input.
 pub type Trail = trail.Trail
@@ -75,7 +72,8 @@ pub data Results is Json {
 }
 
 // The same input and seed always give the same results. Fails with a Problem if the input has a
-// mistake.
+// mistake. Just one is named: first in the applications, then in the crews' room, then in the dates
+// of the crews and the camps, and then in the earliest update that has one.
 pub fn draw(input: Input, seed: Str) -> Results fails Problem uses nothing {
   // The input is refused just when it has a mistake. Only one depends on who won: a party that
   // outgrows its permit, which the claim of `accounts_for` below rules out of any results.
@@ -139,42 +137,15 @@ pub fn draw(input: Input, seed: Str) -> Results fails Problem uses nothing {
   // list has its turn, in order, so nobody is served while a party ahead of it could be.
   claim if succeeds and result.after_draw is some(after) {
     input.so_far().accounts_for(result.drawn, after)
+      and input.so_far().has_true_notices(after.updates)
   }
 
-  // A late application is set aside just when it lists someone whose party holds a permit or waits.
-  claim if succeeds and result.after_draw is some(after) {
-    every at, report in after.updates {
-      report.set_aside.size <= 1
-        and is_notice_of(
-          input.updates[at],
-          members(input.applications, input.updates[..at]),
-          report.set_aside.first(),
-        )
-    }
-  }
-
-  // The rest are about the end of any list of updates, and so they hold after every update. No camp
-  // is over its capacity.
+  // The rest are about the end of any list of updates, and so they hold after every update. The
+  // permits fit, keep to the rules, and aren't taken from the draw's winners without cause.
   claim if succeeds and result.after_draw is some(after) {
     everyone_fits(input.trail, input.crew_plans, after.permits)
-  }
-
-  // Every permit is whole and permitted, and has its party's latest people and size. None sends a
-  // party that could be stopped to a closed camp.
-  claim if succeeds and result.after_draw is some(after) {
-    every outcome in after.permits {
-      is_held_by_one_of(input.so_far().received(), input.trail, outcome)
-        and heeds_closures(input.updates, outcome)
-    }
-  }
-
-  // A winner of the draw keeps that very permit, unless it cancels or a closure revokes it. No
-  // change moves its dates or camps, and another party's change doesn't touch it.
-  claim if succeeds and result.after_draw is some(after) {
-    every outcome in winners(result.drawn) {
-      is_kept(after.permits, input.updates, outcome)
-        or any update in input.updates { takes_away(update, outcome) }
-    }
+      and input.so_far().allows(after.permits)
+      and input.so_far().keeps_winners(result.drawn, after.permits)
   }
 
   // Nobody is left waiting while a trip that they permitted can be booked.
@@ -182,23 +153,11 @@ pub fn draw(input: Input, seed: Str) -> Results fails Problem uses nothing {
     every id in after.waiting { input.so_far().is_stuck(after.permits, id) }
   }
 
-  // Each party that entered and hasn't cancelled has one permit or one place on the list, and no
-  // other has either. Nobody is in two of those parties.
+  // Each party that entered and hasn't cancelled has one place, and nobody is in two of them.
   claim if succeeds and result.after_draw is some(after) {
-    every id: Text {
-      after.standing().places_of(id) == Int(has_id(members(input.applications, input.updates), id))
-    }
+    input.so_far().places_each_member(after.standing()) and share_nobody(input.so_far().members())
   }
 
-  claim if succeeds and result.after_draw is not none {
-    every a in members(input.applications, input.updates) {
-      every b in members(input.applications, input.updates) {
-        a == b or not share_a_person(a.people, b.people)
-      }
-    }
-  }
-
-  // The draw's own mistakes are named in this order, and ahead of any update's.
   check_applications(input.trail, input.applications)
   crew_room = reserve_crews(input.trail, input.crew_plans)
   check_dates(input.trail, input.crew_plans, crew_room)
@@ -206,20 +165,8 @@ pub fn draw(input: Input, seed: Str) -> Results fails Problem uses nothing {
   entries = admit(input.applications)
   parties = draw_order(entries.entered, seed)
   allocation = allocate(input.trail, input.crew_plans, crew_room, parties)
-  prove identical(
-    allocation.outcomes.map(outcome => outcome.application),
-    parties.map(party => party.id),
-  )
-  prove every party in parties {
-    any received in input.applications { identical(received, party) }
-  }
+  proof is_fair_draw(input, seed, parties, allocation.outcomes)
 
-  prove every j, later in parties {
-    every i in 0..j { input.may_order(seed, parties[i].id, later.id) }
-  }
-
-  proof permutation_map(parties, entries.entered, party => party.id)
-  prove input.may_draw(seed, allocation.outcomes)
   var after_draw: AfterDraw? = none
   if not input.updates.is_empty() {
     after_draw = apply_updates(
@@ -279,4 +226,30 @@ spec fn Input.may_order(self, seed: Str, first_id: Str, second_id: Str) -> Bool 
       if first.id == first_id and second.id == second_id { may_go_before(seed, first, second) }
     }
   }
+}
+
+// Serving the entrants in the order of the lottery is a draw by the rules.
+proof fn is_fair_draw(input: Input, seed: Str, parties: [Application], drawn: [Outcome]) {
+  require are_valid(input.trail, input.applications)
+  require is_permutation(parties, entrants(input.applications))
+  require every j, later in parties {
+    every i in 0..j { may_go_before(seed, parties[i], later) }
+  }
+
+  require drawn.size == parties.size and every at, outcome in drawn {
+    input.situation(drawn[..at], parties[at]).is_served_by(outcome)
+  }
+
+  claim input.may_draw(seed, drawn)
+
+  prove identical(drawn.map(outcome => outcome.application), parties.map(party => party.id))
+  prove every party in parties {
+    any received in input.applications { identical(received, party) }
+  }
+
+  prove every j, later in parties {
+    every i in 0..j { input.may_order(seed, parties[i].id, later.id) }
+  }
+
+  permutation_map(parties, entrants(input.applications), party => party.id)
 }

@@ -15,7 +15,7 @@ import ./problem { Problem }
 import ./register { Register }
 import ./restrictions { Restrictions }
 import ./roster { Roster, members_are_apart }
-import ./rules { answers, everyone_fits, hiker_count, hikers_in, share_a_person }
+import ./rules { answers, everyone_fits, hiker_count, hikers_in }
 import ./trail { Trail }
 import ./turn { Turn }
 import ./turn_rules { Situation, stays_stuck }
@@ -24,7 +24,7 @@ import ./update_rules {
   History, Round, InputSoFar, Standing, are_sound, changed_outcome, changed_party, has_places,
   is_kept, outgrows, permits_after, received_after, finds_on_trail, has_id, heeds_closures, ids_of,
   is_closed_by, is_held_by_one_of, is_notice_of, is_past, is_sound, joining, members, members_after,
-  revokes, standing_after_draw, takes_away, winners,
+  revokes, share_nobody, standing_after_draw, takes_away, winners,
 }
 
 pub data AfterDraw is Json {
@@ -93,47 +93,14 @@ pub fn apply_updates(
   }
 
   claim if succeeds { input.accounts_for(allocation.outcomes, result) }
-
-  claim if succeeds {
-    result.updates.size == updates.size and every at, report in result.updates {
-      report.set_aside.size <= 1
-        and is_notice_of(
-          updates[at],
-          members(applications, updates[..at]),
-          report.set_aside.first(),
-        )
-    }
-  }
-
-  claim if succeeds {
-    every a in members(applications, updates) {
-      every b in members(applications, updates) { a == b or not share_a_person(a.people, b.people) }
-    }
-  }
-
+  claim if succeeds { input.has_true_notices(result.updates) }
   claim if succeeds { everyone_fits(trail, crew_plans, result.permits) }
-
-  claim if succeeds {
-    every outcome in result.permits {
-      is_held_by_one_of(input.received(), trail, outcome) and heeds_closures(updates, outcome)
-    }
-  }
-
+  claim if succeeds { input.allows(result.permits) }
+  claim if succeeds { input.keeps_winners(allocation.outcomes, result.permits) }
+  claim if succeeds { input.places_each_member(result.standing()) }
+  claim if succeeds { share_nobody(input.members()) }
   claim if succeeds {
     every id in result.waiting { input.is_stuck(result.permits, id) }
-  }
-
-  claim if succeeds {
-    every id: Text {
-      result.standing().places_of(id) == Int(has_id(members(applications, updates), id))
-    }
-  }
-
-  claim if succeeds {
-    every outcome in winners(allocation.outcomes) {
-      is_kept(result.permits, updates, outcome)
-        or any update in updates { takes_away(update, outcome) }
-    }
   }
 
   // Turns take a while, so the roster screens as far ahead as it can, which is to the next change.
@@ -152,20 +119,9 @@ pub fn apply_updates(
       input.up_to(i + 1).is_step(standings[i], report, standings[i + 1])
     }
 
-    invariant every i, report in reports {
-      report.set_aside.size <= 1
-        and is_notice_of(updates[i], members(applications, updates[..i]), report.set_aside.first())
-    }
-
-    invariant every id: Text {
-      office.standing().places_of(id) == Int(has_id(members(applications, updates[..at]), id))
-    }
-
-    // Each of the draw's winners still has its trip, unless an update has taken it away.
-    invariant every outcome in winners(allocation.outcomes) {
-      is_kept(office.permits.held, updates[..at], outcome)
-        or any earlier in updates[..at] { takes_away(earlier, outcome) }
-    }
+    invariant input.has_true_notices(reports)
+    invariant input.up_to(at).places_each_member(office.standing())
+    invariant input.up_to(at).keeps_winners(allocation.outcomes, office.permits.held)
 
     if at == notices.size { roster.screen(trail, updates, edit notices, applications) }
     prove identical(updates[..at + 1], updates[..at] + [update])

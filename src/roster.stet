@@ -13,7 +13,7 @@ import ./trail { Trail }
 import ./update { Change, Update }
 import ./update_rules {
   are_sound, changed_party, has_id, is_notice_of, is_sound, is_used, may_change, members,
-  members_after,
+  members_after, share_nobody,
 }
 
 pub type Roster {
@@ -304,13 +304,9 @@ proof fn lists_changed(without: Roster, now: Roster, parties: [Application], cha
 
 // Each person's key leads to one id.
 pub proof fn members_are_apart(roster: Roster, applications: [Application], updates: [Update]) {
-  spec parties = members(applications, updates)
-
   require roster.follows(applications, updates)
 
-  claim every a in parties {
-    every b in parties { a == b or not share_a_person(a.people, b.people) }
-  }
+  claim share_nobody(members(applications, updates))
 }
 
 proof fn keep_own_ids(before: [Application], update: Update) {

@@ -49,6 +49,12 @@ pub spec fn members_after(before: [Application], update: Update) -> List<Applica
   }
 }
 
+pub spec fn share_nobody(parties: [Application]) -> Bool {
+  every a in parties {
+    every b in parties { a == b or not share_a_person(a.people, b.people) }
+  }
+}
+
 pub spec fn changed_party(change: Change, party: Application) -> Application {
   if party.id != change.id { return party }
   Application { ..party, people: change.people, party_size: change.party_size }
@@ -267,6 +273,37 @@ pub spec fn InputSoFar.up_to(self, count: Int) -> InputSoFar {
 }
 
 pub spec fn InputSoFar.received(self) -> List<Application> { all_received(@applications, @updates) }
+
+pub spec fn InputSoFar.members(self) -> List<Application> { members(@applications, @updates) }
+
+// A late application is set aside just when it lists someone whose party holds a permit or waits.
+pub spec fn InputSoFar.has_true_notices(self, reports: [UpdateReport]) -> Bool {
+  reports.size <= @updates.size and every at, report in reports {
+    report.set_aside.size <= 1
+      and is_notice_of(@updates[at], @up_to(at).members(), report.set_aside.first())
+  }
+}
+
+// Every permit is whole and permitted, and has its party's latest people and size. None sends a
+// party that could be stopped to a closed camp.
+pub spec fn InputSoFar.allows(self, permits: [Outcome]) -> Bool {
+  every outcome in permits {
+    is_held_by_one_of(@received(), @trail, outcome) and heeds_closures(@updates, outcome)
+  }
+}
+
+// A winner of the draw keeps that very permit, unless it cancels or a closure revokes it. No change
+// moves its dates or camps, and another party's change doesn't touch it.
+pub spec fn InputSoFar.keeps_winners(self, drawn: [Outcome], permits: [Outcome]) -> Bool {
+  every outcome in winners(drawn) {
+    is_kept(permits, @updates, outcome) or any update in @updates { takes_away(update, outcome) }
+  }
+}
+
+// Each member has one permit or one place on the list, and no other party has either.
+pub spec fn InputSoFar.places_each_member(self, standing: Standing) -> Bool {
+  every id: Text { standing.places_of(id) == Int(has_id(@members(), id)) }
+}
 
 pub spec fn InputSoFar.situation(self, permits: [Outcome], party: Application) -> Situation {
   Situation { trail: @trail, crew_plans: @crew_plans, earlier: permits, party, updates: @updates }
