@@ -4,7 +4,7 @@
 pub module
 
 import json { Json }
-import time { Date }
+import time
 import ./src/allocation { allocate }
 import ./src/application { check_applications }
 import ./src/crews { reserve_crews }

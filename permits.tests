@@ -1,5 +1,6 @@
 import random
 import tasks
+import time { Date }
 import ./src/model { model_date_mistakes, model_draw }
 import ./src/samples {
   changed_input, crew_at, first_date, july, last_date, misupdated_input, party_of, random_input,

@@ -2,7 +2,7 @@
 import json { Json }
 import time { Date }
 import ./application { Trip }
-import ./rules { are_within, camp_km, camps_of, has_every_night, is_within_limit, reads_true }
+import ./rules { camp_km, camps_of, has_every_night, is_within_limit, reads_true }
 import ./trail { Km, Trail, distance }
 
 // A day's walk, and the night that follows it.

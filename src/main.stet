@@ -50,15 +50,23 @@ fn main() -> u8 {
   0
 }
 
-// The error's own text is meant for a log, and has * for the name of a camp or a trailhead.
+// The error's own text is meant for a log, and has * for the name of a camp or a trailhead. So such
+// an error is written out again, in the same form but with the name.
 fn describe(mistake: json.Error) -> Text {
-  logged = mistake.logged_path()
-  if not (mistake.path.starts_with("trail.") and logged.has('*')) { return "{mistake}" }
+  hides_name = mistake.path.starts_with("trail.") and mistake.logged_path().has('*')
+  if not hides_name { return "{mistake}" }
 
   // The path has the file's escapes, and a long name may be cut off in the middle of one.
   path = json.unquote("\"{mistake.path}\"") else mistake.path
-  line = if logged.cut_text(", line ").1 is some(number) { ", line {number}" } else { "" }
-  "\"{path}{line}\": {mistake.reason}"
+  "\"{path}{line_note(mistake)}\": {mistake.reason}"
+}
+
+// A json.Error has no field for its line. That's only at the end of the logged path, as in
+// "trail.camps.*, line 7", and only if json chose to give it. Since names are hidden there, no name
+// can pass for a line number.
+fn line_note(mistake: json.Error) -> Text {
+  (_, line_number) = mistake.logged_path().cut_text(", line ")
+  if line_number is some(number) { ", line {number}" } else { "" }
 }
 
 fn report_error(exit_code: u8, message: Str) -> u8 {

@@ -21,10 +21,10 @@ import ./turn { Turn }
 import ./turn_rules { Situation, stays_stuck }
 import ./update { Change, Update }
 import ./update_rules {
-  History, Round, InputSoFar, Standing, are_sound, changed_outcome, changed_party, has_places,
-  is_kept, outgrows, permits_after, received_after, finds_on_trail, has_id, heeds_closures, ids_of,
-  is_closed_by, is_held_by_one_of, is_notice_of, is_past, is_sound, joining, members, members_after,
-  revokes, share_nobody, standing_after_draw, takes_away, winners,
+  History, InputSoFar, Round, Standing, are_sound, changed_outcome, changed_party, finds_on_trail,
+  has_id, has_places, heeds_closures, ids_of, is_closed_by, is_held_by_one_of, is_kept,
+  is_notice_of, is_past, is_sound, joining, members, members_after, outgrows, permits_after,
+  received_after, revokes, share_nobody, standing_after_draw, takes_away, winners,
 }
 
 pub data AfterDraw is Json {

@@ -28,12 +28,12 @@ pub fn report(results: Results, updates: [Update] = []) -> Text {
 
 fn after_draw_lines(after: AfterDraw, updates: [Update]) -> List<Text> {
   var lines = List<Text>()
-  for at, changes in after.updates {
-    lines.push("update {at + 1}, {changes.on}: {describe(updates[at])}")
-    for id in changes.revoked { lines.push("{id}: revoked") }
-    for id in changes.on_trail { lines.push("{id}: on the trail") }
-    for repeat in changes.set_aside { lines.push(set_aside_line(repeat)) }
-    for outcome in changes.turns { lines.append(outcome_lines("", outcome)) }
+  for at, reported in after.updates {
+    lines.push("update {at + 1}, {reported.on}: {describe(updates[at])}")
+    for id in reported.revoked { lines.push("{id}: revoked") }
+    for id in reported.on_trail { lines.push("{id}: on the trail") }
+    for repeat in reported.set_aside { lines.push(set_aside_line(repeat)) }
+    for outcome in reported.turns { lines.append(outcome_lines("", outcome)) }
   }
 
   lines.push("now {after.permits.size} with permits, {after.waiting.size} waiting")
@@ -72,8 +72,8 @@ fn outcome_lines(prefix: Str, outcome: Outcome) -> List<Text> {
 fn permit_lines(choice: Int, permit: Itinerary) -> List<Text> {
   var lines: List<Text> = ["  choice {choice}{move_note(permit.days_moved)}, from {permit.start}"]
   for stay in permit.stays {
-    change = if stay.in_place_of is some(asked) { ", in place of {asked}" } else { "" }
-    lines.push("    {stay.night}  {km_text(stay.km_walked)} to {stay.camp}{change}")
+    swap_note = if stay.in_place_of is some(asked) { ", in place of {asked}" } else { "" }
+    lines.push("    {stay.night}  {km_text(stay.km_walked)} to {stay.camp}{swap_note}")
   }
 
   lines.push("    next day    {km_text(permit.km_walked_out)} to {permit.finish}")

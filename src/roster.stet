@@ -6,9 +6,8 @@ import time { Date }
 import ./application { Application, Person, check_places, person_key }
 import ./dates { check_closure, check_update_date }
 import ./entries { SetAside, are_apart, find_repeat, record_people }
-import ./entry_rules { entrants, is_notice_for, is_repeat }
+import ./entry_rules { entrants, is_repeat }
 import ./problem { Problem }
-import ./rules { is_on_trail, share_a_person }
 import ./trail { Trail }
 import ./update { Change, Update }
 import ./update_rules {
