@@ -1,5 +1,5 @@
 // Keeps the permits and the waiting list after the draw, through one update at a time.
-part proofs/office
+part office/kinds, office/turns, proofs/office
 
 import json { Json }
 import time { Date }
@@ -65,8 +65,8 @@ data Impact {
   on_trail: List<Text> = [],
   set_aside: List<SetAside> = [],
   newcomers: List<Text> = [],  // the parties that have just joined the waiting list
-  changed_id: Text? = none,
-  freed: Set<Freed> = Set(),  // the nights where room may have been given up
+  changed_id: Text? = none,    // the party that has just changed
+  freed: Set<Freed> = Set(),   // the nights where room may have been given up
 }
 
 // Checks and applies each update in turn, and fails at the first that has a mistake. `parties` are
@@ -232,6 +232,7 @@ fn Office.check_growth(self, update: Update) {
   }
 }
 
+// Every kind of update goes the same way: it's carried out, and then the list has a round of turns.
 fn Office.apply(edit self, update: Update, notice: SetAside?) -> UpdateReport {
   proved require @is_settled()
   proved require if @restrictions.updates.last() is some(previous) { previous.on <= update.on }
@@ -259,280 +260,6 @@ fn Office.apply(edit self, update: Update, notice: SetAside?) -> UpdateReport {
   turns = @give_turns(impact, proof_only(past))
   Impact { revoked, on_trail, set_aside, .. } = take impact
   UpdateReport { on: update.on, revoked, on_trail, set_aside, turns }
-}
-
-// Makes the update's own changes to the permits and the waiting list.
-fn Office.carry_out(edit self, update: Update, notice: SetAside?) -> Impact {
-  proved require @has_one_permit_each() and not outgrows(@trail, @crew_plans, @permits.held, update)
-  proved require update.application is not none or notice is none
-
-  claim @has_carried_out(old self, update, result)
-  claim result.set_aside.first() == notice and result.set_aside.size <= 1
-
-  match update.kind() {
-    :cancel(id) => @cancel(update, id)
-    :application(party) => @take_in(party, notice)
-    :closure(_) => @close_camp(update)
-    :change(change) => @change_party(change)
-  }
-}
-
-// The party gives up its permit, or leaves the list.
-fn Office.cancel(edit self, update: Update, id: Str) -> Impact {
-  proved require update.cancel == id
-
-  claim @has_carried_out(old self, update, result) and result.set_aside.is_empty()
-
-  @waiting.retain(party => party.id != id)
-  prove identical(
-    @standing().waiting,
-    (old self).standing().waiting.filter(each => update.cancel != each),
-  )
-  (_, freed) = @withdraw_permits(update)
-  Impact { freed }
-}
-
-// A late party joins the end of the list, unless it has a notice that it's set aside.
-fn Office.take_in(edit self, party: Application, notice: SetAside?) -> Impact {
-  @received = proof_only(@received + [party])
-  if notice is some(repeat) { return Impact { set_aside: [repeat] } }
-
-  kept = Frozen.of(party)
-  @parties[party.id] = kept
-  @waiting.push(kept)
-  Impact { newcomers: [party.id] }
-}
-
-// The parties whose permits are revoked go to the head of the list.
-fn Office.close_camp(edit self, update: Update) -> Impact {
-  proved require update.closure is not none
-
-  claim @has_carried_out(old self, update, result) and result.set_aside.is_empty()
-
-  on_trail = @permits.on_trail(update)
-  (revoked, freed) = @withdraw_permits(update)
-
-  // The list is moved, since copying a long one for every closure is slow.
-  var waiting = revoked.map(id => @parties[id])
-  waiting.append(replace(edit @waiting, []))
-  @waiting = waiting
-  prove identical(@standing().waiting, revoked + (old self).standing().waiting)
-  Impact { revoked, on_trail, newcomers: revoked, freed }
-}
-
-// The party keeps its permit's trip, or its place on the list.
-fn Office.change_party(edit self, change: Change) -> Impact {
-  proved require @has_one_permit_each()
-  proved require every outcome in @permits.held {
-    if outcome.application == change.id
-        and change.party_size > outcome.party_size
-        and outcome.permit is some(permit) {
-      every stay in permit.stays {
-        has_places(@trail, @crew_plans, @permits.held, stay, change.party_size - outcome.party_size)
-      }
-    }
-  }
-
-  claim identical(
-    @permits.held,
-    (old @permits.held).map(outcome => changed_outcome(change, outcome)),
-  )
-  claim identical(@received, (old @received).map(party => changed_party(change, party)))
-  claim identical(@standing().waiting, (old self).standing().waiting)
-  claim every party in @waiting { party.id == change.id or (old @waiting).has(party) }
-  claim @frees_only(old @booked, result.freed)
-  claim identical(result, Impact { changed_id: change.id, freed: result.freed })
-
-  Change { id, people, party_size } = change
-  changed = Frozen.of(Application { ..@parties[id].value, people, party_size })
-  @received = proof_only(@received.map(party => changed_party(change, party)))
-  @parties[id] = changed
-  for edit party in @waiting {
-    if party.id == id { party = changed }
-  }
-
-  held = @permits.permit_of(id) else return Impact { changed_id: id }
-  freed = nights_held_by([held], @trail, @booked)
-  if held.permit is some(permit) {
-    release_trip(edit @booked, permit, held.party_size)
-    reserve_trip(edit @booked, @trail, permit, party_size)
-  }
-
-  proof resizing_counts(@permits.held, change, held)
-  @permits.change(change)
-  Impact { changed_id: id, freed }
-}
-
-// Returns the ids of the parties that lost their permits, and the nights that those held.
-fn Office.withdraw_permits(edit self, update: Update) -> (List<Text>, Set<Freed>) {
-  claim identical(
-    @permits.held,
-    (old @permits.held).filter(outcome => not takes_away(update, outcome)),
-  )
-  claim identical(
-    result.0,
-    ids_of((old @permits.held).filter(outcome => takes_away(update, outcome))),
-  )
-  claim @frees_only(old @booked, result.1)
-
-  withdrawn = @permits.withdraw(update)
-  prove every camp: Text, night: Date {
-    hiker_count(old @permits.held, camp, night)
-      == hiker_count(@permits.held, camp, night) + hiker_count(withdrawn, camp, night)
-  }
-
-  freed = nights_held_by(withdrawn, @trail, @booked)
-  for at, outcome in withdrawn {
-    invariant every camp: Text, night: Date {
-      @booked.people_at(camp, night)
-        == (old @booked).people_at(camp, night) - hiker_count(withdrawn[..at], camp, night)
-    }
-
-    if outcome.permit is some(permit) { release_trip(edit @booked, permit, outcome.party_size) }
-  }
-
-  (withdrawn.map(outcome => outcome.application), freed)
-}
-
-// Room only shrinks during the turns, so one round leaves nobody waiting who could be served.
-// `past` is the office before the update.
-fn Office.give_turns(edit self, impact: Impact, past: ProofOnly<Office>) -> List<Outcome> {
-  proved require @comes_after(past, impact.freed)
-    and identical(@received, @input_so_far().received())
-  proved require every party in @waiting {
-    impact.touches(party.id) or past.situation(party).is_stuck()
-  }
-
-  claim every party in @waiting { @situation(party).is_stuck() }
-  claim identical(@permits.held, old @permits.held + winners(result))
-  claim every outcome in result { heeds_closures(@restrictions.updates, outcome) }
-  claim Round { input: @input_so_far(), held: old @permits.held, newcomers: impact.newcomers }.goes(
-    (old self).standing().waiting,
-    result,
-    @standing().waiting,
-  )
-  claim every id: Text {
-    @standing().places_of(id) == (old self).standing().places_of(id)
-  }
-
-  spec round = Round { input: @input_so_far(), held: @permits.held, newcomers: impact.newcomers }
-  spec ids = @standing().waiting
-  queue = replace(edit @waiting, [])  // Each party that doesn't win goes back on the list.
-  newcomers = Set.of(impact.newcomers)
-  var turns = List<Outcome>(), openings: Openings? = none
-  for at, party in take queue {
-    invariant @comes_after(past, impact.freed)
-    invariant @has_all(openings, impact.freed)
-    invariant every ahead in @waiting { @situation(ahead).is_stuck() }
-    invariant identical(@permits.held, round.held + winners(turns))
-    invariant every outcome in turns { heeds_closures(@restrictions.updates, outcome) }
-    invariant round.goes(ids[..at], turns, @standing().waiting)
-    invariant every id: Text {
-      @standing().places_of(id)
-        == Standing { permits: round.held, waiting: ids[..at] }.places_of(id)
-    }
-
-    prove identical(ids[..at + 1], ids[..at] + [party.id])
-
-    // A party that has lost before is only reported if it wins, so a hopeless turn can be skipped.
-    is_new = newcomers.has(party.id)
-    if not is_new and @is_hopeless(party, impact, edit openings, past) {
-      proof passing_over_goes(round, ids[..at], turns, @standing().waiting, party.id)
-      @waiting.push(party)
-      continue
-    }
-
-    spec ahead = @standing().waiting
-    outcome = @give_turn(party)
-    proof a_turn_goes(round, ids[..at], turns, ahead, ids[at], outcome)
-    has_won = outcome.permit is not none
-    if has_won { openings = none }  // The winner may have taken some of them.
-    if has_won or is_new { turns.push(outcome) }
-  }
-
-  turns
-}
-
-// Whether a party that was already waiting is sure to lose again. The openings are only found once
-// they're needed, and are left there for the next party.
-fn Office.is_hopeless(
-  self,
-  party: Application,
-  impact: Impact,
-  edit openings: Openings?,
-  past: ProofOnly<Office>,
-) -> Bool {
-  proved require @comes_after(past, impact.freed) and @has_all(openings, impact.freed)
-  proved require impact.changed_id == party.id or past.situation(party).is_stuck()
-
-  claim @has_all(openings, impact.freed)
-  claim if result { @situation(party).is_stuck() }
-
-  // A party that has changed its size may fit where no room was freed.
-  if impact.changed_id == party.id { return false }
-
-  turn = @turn_of(party)
-  if openings is none { openings = Openings.new(turn, impact.freed) }
-  open = openings else panic("they were just found")
-  if open.can_serve(turn) { return false }
-  proof is_still_stuck(open, turn, past.situation(party), impact.freed)
-  true
-}
-
-// The party gets a permit, or goes to the end of the list.
-fn Office.give_turn(edit self, take party: Frozen<Application>) -> Outcome {
-  proved require @received.has(party) and identical(@received, @input_so_far().received())
-  proved require every ahead in @waiting { @situation(ahead).is_stuck() }
-
-  claim result.application == party.id
-  claim @input_so_far().serves(old @permits.held, party.id, result)
-  claim heeds_closures(@restrictions.updates, result)
-  claim if result.permit is none {
-    identical(self, Office { ..old self, waiting: old @waiting + [party] })
-  } else {
-    identical(@permits.held, old @permits.held + [result]) and identical(@waiting, old @waiting)
-  }
-
-  claim every camp: Text, night: Date {
-    @booked.people_at(camp, night) >= (old @booked).people_at(camp, night)
-  }
-
-  claim every each in @waiting { @situation(each).is_stuck() }
-
-  outcome = choose_trip(@turn_of(party))
-  if outcome.permit is none { @waiting.push(party) } else { @issue(outcome, proof_only(party)) }
-  outcome
-}
-
-fn Office.turn_of(self, party: Application) -> Turn {
-  from self, party
-
-  claim identical(result.situation(), @situation(party))
-
-  Turn(@trail, @neighbors, @booked, @restrictions, party, @crew_plans, @permits.held)
-}
-
-fn Office.issue(edit self, outcome: Outcome, party: ProofOnly<Application>) {
-  proved require @received.has(party) and answers(@trail, party, outcome)
-  proved require outcome.permit is some(permit)
-    and every stay in permit.stays { @situation(party).can_stay(stay.camp, stay.night) }
-  proved require every ahead in @waiting { @situation(ahead).is_stuck() }
-
-  claim identical(@permits.held, old @permits.held + [outcome])
-  claim every camp: Text, night: Date {
-    @booked.people_at(camp, night) >= (old @booked).people_at(camp, night)
-  }
-
-  claim every ahead in @waiting { @situation(ahead).is_stuck() }
-
-  if outcome.permit is some(permit) {
-    reserve_trip(edit @booked, @trail, permit, outcome.party_size)
-  }
-
-  @permits.add(outcome)
-  prove every ahead in @waiting { @situation(ahead).is_stuck() } by {
-    stays_stuck((old self).situation(ahead), @situation(ahead))
-  }
 }
 
 spec fn Office.input_so_far(self) -> InputSoFar {
@@ -563,49 +290,14 @@ spec fn Office.has_one_permit_each(self) -> Bool {
   @permits.held.all_distinct(outcome => outcome.application)
 }
 
-// The update has done its own part since `past`, and nobody has had a turn yet.
-spec fn Office.has_carried_out(self, past: Office, update: Update, impact: Impact) -> Bool {
-  held = past.permits.held
-  waited = past.standing().waiting.filter(id => update.cancel != id)
-  late = joining(update, impact.set_aside)
-  identical(@permits.held, permits_after(held, update))
-    and identical(@received, received_after(past.received, update))
-    and identical(impact.revoked, ids_of(held.filter(outcome => revokes(update, outcome))))
-    and identical(impact.on_trail, ids_of(held.filter(outcome => finds_on_trail(update, outcome))))
-    and identical(impact.newcomers, impact.revoked + late)
-    and identical(@standing().waiting, impact.revoked + waited + late)
-    and (every party in @waiting { impact.touches(party.id) or past.waiting.has(party) })
-    and @frees_only(past.booked, impact.freed)
-}
-
 // The party has just joined the list, or has just changed.
 spec fn Impact.touches(self, id: Text) -> Bool { @newcomers.has(id) or @changed_id == id }
-
-// The openings, if they've been found, are up to date.
-spec fn Office.has_all(self, openings: Openings?, freed: Set<Freed>) -> Bool {
-  if openings is some(open) { open.has_all(@trail, @booked, @restrictions, freed) }
-}
 
 spec fn Office.frees_only(self, before: Ledger, freed: Set<Freed>) -> Bool {
   every camp: Text, night: Date {
     @booked.people_at(camp, night) >= before.people_at(camp, night)
       or was_freed(freed, @trail, before, camp, night)
   }
-}
-
-// No night has become easier to book since `past`, but for those that were freed.
-spec fn Office.comes_after(self, past: Office, freed: Set<Freed>) -> Bool {
-  identical(@trail, past.trail)
-    and identical(@crew_plans, past.crew_plans)
-    and @frees_only(past.booked, freed)
-    and (every night: Date {
-      if is_past(past.restrictions.updates, night) { is_past(@restrictions.updates, night) }
-    })
-    and every camp: Text, night: Date {
-      if is_closed_by(past.restrictions.updates, camp, night) {
-        is_closed_by(@restrictions.updates, camp, night)
-      }
-    }
 }
 
 pub spec fn AfterDraw.standing(self) -> Standing {
