@@ -1,11 +1,11 @@
 import random
 import tasks
 import time { Date }
-import ./src/model { model_date_mistakes, model_draw }
-import ./src/samples {
-  changed_input, crew_at, first_date, july, last_date, misupdated_input, party_of, random_input,
-  redated_input, respelled, sample_trail, trip_from, updated_input,
+import ./src/generators {
+  changed_input, misupdated_input, random_input, redated_input, respelled, updated_input,
 }
+import ./src/model { model_date_mistakes, model_draw }
+import ./src/samples { crew_at, first_date, july, last_date, party_of, sample_trail, trip_from }
 
 fn draw_of(applications: [Application], crew_plans: [CrewStay] = []) -> Results {
   draw(Input { trail: sample_trail(), crew_plans, applications }, "spring")

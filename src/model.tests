@@ -68,7 +68,7 @@ fn repeats_of(party: Application, others: [Application]) -> List<SetAside> {
   })
 }
 
-// It knows just the ways that the random seasons spell a name.
+// It knows just the ways that the random inputs spell a name.
 fn plain_name(person: Str) -> Text {
   var name = person.lower_ascii()
   for space in ["\u{a0}", "\u{2800}", "\u{1d159}"] { name = name.replace(space, " ") }
