@@ -2,7 +2,8 @@ import random
 import tasks
 import time { Date }
 import ./src/generators {
-  changed_input, misupdated_input, random_input, redated_input, respelled, updated_input,
+  changed_input, expect_reached, misupdated_input, random_input, redated_input, respelled,
+  updated_input,
 }
 import ./src/model { model_date_mistakes, model_draw }
 import ./src/samples { crew_at, first_date, july, last_date, party_of, sample_trail, trip_from }
@@ -44,7 +45,7 @@ test "a date that doesn't suit the season is named, and any other is drawn" (inp
   }
 }
 
-test "the redated seasons reach each mistake alone, and dates that only just pass" {
+test "the redated inputs reach each mistake alone, and dates that only just pass" {
   var seen = Set<Text>()
   for input_seed in 0..300 {
     input = redated_input(u32(input_seed))
@@ -66,12 +67,19 @@ test "the redated seasons reach each mistake alone, and dates that only just pas
     }
   }
 
-  expect seen.size == 6
+  expect_reached(seen, [
+    "wrong closure",
+    "wrong capacity",
+    "wrong crew",
+    "a season over the new year",
+    "early crew",
+    "a crew's capacity",
+  ])
 }
 
 type Line = closure | capacity | crew
 
-// Gives a season one more line about July 2 at Alder, in that year.
+// Gives an input one more line about July 2 at Alder, in that year.
 fn with_line(take input: Input, line: Line, year: Int) -> Input {
   night = Date.of(year, 7, 2) else panic("the year is in the calendar")
   nights = Nights { first: night, last: night }
@@ -86,12 +94,12 @@ fn with_line(take input: Input, line: Line, year: Int) -> Input {
 
 test "no year that's typed on a line lets a party have the room that the line takes" {
   (line, year) = (each(Line.all), each(0, 27, 2026, 2027, 2028, 2072, 9999))
-  season = Input {
+  plain = Input {
     trail: sample_trail(),
     applications: [party_of("a", 4, [trip_from(2, ["Alder"])])],
   }
 
-  input = with_line(season, line, year)
+  input = with_line(plain, line, year)
   if year == 2027 {
     expect draw(input, "spring").drawn[0].permit is none
   } else {
@@ -139,7 +147,7 @@ test "the draw agrees with a model that tries everything" (input_seed: u32, seed
   expect draw(input, seed) == model_draw(input, seed)
 }
 
-// The random seasons list their camps by name, which would hide a tie that went by the listing.
+// The random inputs list their camps by name, which would hide a tie that went by the listing.
 test "the order that camps and crews are listed in doesn't matter" (input_seed: u32, seed: Text) {
   input = random_input(input_seed)
   camps = Map.of_pairs(input.trail.camps.map((name, camp) => (copy name, camp)).reversed())
@@ -152,7 +160,11 @@ test "the order that camps and crews are listed in doesn't matter" (input_seed: 
   expect draw(relisted, seed) == draw(input, seed)
 }
 
-test "the model's seasons reach every kind of outcome" {
+fn dates_of(walk: Itinerary) -> Text {
+  ["earlier", "same dates", "later"][walk.days_moved.sign() + 1]
+}
+
+test "the model's inputs reach every kind of outcome" {
   var seen = Set<Text>()
   for input_seed in 0..300 {
     input = random_input(u32(input_seed))
@@ -162,13 +174,27 @@ test "the model's seasons reach every kind of outcome" {
     for outcome in results.drawn {
       for defeat in outcome.defeats { seen.add(defeat.obstacle.name) }
       walk = outcome.permit else continue
-      changes = walk.stays.count(stay => stay.in_place_of is not none)
-      seen.add("moved {walk.days_moved.sign()}, changed {min(changes, 2)}")
+      swaps = walk.stays.count(stay => stay.in_place_of is not none)
+      seen.add("{dates_of(walk)}, {["same camps", "one swap", "several swaps"][min(swaps, 2)]}")
     }
   }
 
-  // That's being set aside, four obstacles, and three kinds of date with three kinds of route.
-  expect seen.size == 1 + 4 + 3 * 3
+  expect_reached(seen, [
+    "set aside",
+    "out_of_season",
+    "closed",
+    "full",
+    "out_of_reach",
+    "earlier, same camps",
+    "earlier, one swap",
+    "earlier, several swaps",
+    "same dates, same camps",
+    "same dates, one swap",
+    "same dates, several swaps",
+    "later, same camps",
+    "later, one swap",
+    "later, several swaps",
+  ])
 }
 
 test "updates agree with a model that gives everyone every turn" (input_seed: u32, seed: Text) {
@@ -194,15 +220,32 @@ test "the model's updates reach every kind of event" {
         } else if not report.revoked.is_empty() {
           seen.add("given a revoked party's room")
         } else if input.updates[at].cancel is not none {
-          is_changed = walk.stays.any(stay => stay.in_place_of is not none)
-          seen.add("given cancelled room, moved {walk.days_moved.sign()}, changed {is_changed}")
+          is_swapped = walk.stays.any(stay => stay.in_place_of is not none)
+          camps = if is_swapped { "other camps" } else { "same camps" }
+          seen.add("given cancelled room, {dates_of(walk)}, {camps}")
         }
       }
     }
   }
 
-  // That's five events, five obstacles, and three kinds of date with two kinds of route.
-  expect seen.size == 5 + 5 + 3 * 2
+  expect_reached(seen, [
+    "several revoked",
+    "on the trail",
+    "set aside",
+    "revoked and granted again",
+    "given a revoked party's room",
+    "out_of_season",
+    "closed",
+    "full",
+    "out_of_reach",
+    "too_late",
+    "given cancelled room, earlier, same camps",
+    "given cancelled room, earlier, other camps",
+    "given cancelled room, same dates, same camps",
+    "given cancelled room, same dates, other camps",
+    "given cancelled room, later, same camps",
+    "given cancelled room, later, other camps",
+  ])
 }
 
 test "the earliest update with a mistake is named, and any others are applied" {
@@ -218,7 +261,18 @@ test "the earliest update with a mistake is named, and any others are applied" {
     expect draw(input, "spring") == expected
   }
 
-  expect seen.size == 10
+  expect_reached(seen, [
+    "date_out_of_order",
+    "date_long_before_season",
+    "date_after_season",
+    "date_after_closure",
+    "nothing_to_cancel",
+    "repeated_id",
+    "unknown_camp",
+    "unknown_trailhead",
+    "unknown_closure_camp",
+    "closure_out_of_season",
+  ])
 }
 
 test "a further update rewrites nothing, and takes only the permits that it names" (
@@ -299,17 +353,28 @@ test "the model's changes reach every kind of event" {
       before = standing_after(input, at)
       turns = (try results.after_draw).updates[at].turns
       if before.permits.first_where(held => held.application == change.id) is some(held) {
-        seen.add(
-          "a permit's size moved {(change.party_size - held.party_size).sign()}, with turns {not turns.is_empty()}"
-        )
+        move = ["shrank", "kept its size", "grew"][(change.party_size - held.party_size).sign() + 1]
+        seen.add("a permit {move}, and {if turns.is_empty() { "nobody" } else { "someone" }} won")
       } else {
-        seen.add("a waiting party won {not turns.is_empty()}")
+        seen.add(
+          if turns.is_empty() { "a waiting party still waits" } else { "a waiting party won" }
+        )
       }
     }
   }
 
-  // That's four mistakes, three moves of which only shrinking gives turns, and a wait's two ends.
-  expect seen.size == 4 + 4 + 2
+  expect_reached(seen, [
+    "nothing_to_change",
+    "person_in_other_party",
+    "too_late_to_grow",
+    "no_room_to_grow",
+    "a permit shrank, and someone won",
+    "a permit shrank, and nobody won",
+    "a permit kept its size, and nobody won",
+    "a permit grew, and nobody won",
+    "a waiting party won",
+    "a waiting party still waits",
+  ])
 }
 
 // The results of the input's first `count` updates, which may be none.

@@ -14,6 +14,14 @@ type Layer = base | updates | mistakes | changes | spellings | dates
 
 fn Layer.rng(self, seed: u32) -> random.Rng { random.new((Int(self) << 32) + seed) }
 
+// For a test of what the inputs reach. A failure lists what was missed, or what wasn't expected.
+pub fn expect_reached(seen: Set<Text>, expected: [Text]) {
+  missed = expected.filter(kind => not seen.has(kind))
+  unexpected = seen.keys().filter(kind => not expected.has(kind))
+  expect missed == []
+  expect unexpected == []
+}
+
 // An input with no updates. Its camps are unsorted, may share a position, and may lie at a
 // trailhead or on either side of one. Its trips may double back or leave the season, and its people
 // often apply twice. The crews always fit, and each closure reaches the season.
