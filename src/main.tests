@@ -2,38 +2,27 @@
 import sha256
 import shlex
 import server/scenarios { CommandResult, run_command }
-import ../permits { Results, Trip }
+import ../permits { Results }
 import ./samples { party_of, sample_trail, trip_from }
-
-const season: [u8] = embed "../examples/season.json"
-const season_report: [u8] = embed "../examples/season.txt"
+import ./tests/example {
+  cancel_line, change_line, closure_line, crew_line, example, late_line, refusal, usual_draw,
+}
 
 fn with_tool(scene: fn()) {
-  scenarios.run(main, autostart: false, files: [("season.json", season.utf8_lossy())], scene)
-}
-
-// Runs the draw on the example, with one piece of its text replaced.
-fn run_changed(original: Str, replacement: Str) -> CommandResult {
-  run_command("--seed spring", input: season.replace(original, replacement))
-}
-
-fn usual_draw() -> CommandResult { CommandResult { stdout: season_report.utf8_lossy() } }
-
-fn refusal(message: Str) -> CommandResult {
-  CommandResult { exit_code: 1, stderr: "permit-draw: {message}\n" }
+  scenarios.run(main, autostart: false, files: [("season.json", example.text)], scene)
 }
 
 test "the example is drawn from a file or from standard input" with scenarios {
   with_tool(() => {
     expect run_command("--seed spring season.json") == usual_draw()
-    expect run_command("--seed spring", input: season) == usual_draw()
+    expect example.run() == usual_draw()
   })
 }
 
 test "--json prints what the library returns" with scenarios {
   with_tool(() => {
     printed = run_command("--seed spring --json season.json").stdout
-    expect json.decode<Results>(printed) == permits.draw(json.decode<Input>(season), "spring")
+    expect json.decode<Results>(printed) == permits.draw(json.decode<Input>(example.text), "spring")
   })
 }
 
@@ -56,43 +45,44 @@ test "the order comes from the very bytes of the seed, or it's refused" (text: T
 
 test "a mistake in the input exits with 1, and says where it is" with scenarios {
   with_tool(() => {
-    expect run_changed(`"size": 5`, `"size": 7`)
+    expect example.replacing(`"size": 5`, `"size": 7`).run()
       == refusal(`crew "Bridge repair": "Cedar Pass" has too little room on 2027-07-09`)
-    expect run_changed(`["Dipper Lake"]`, `["Diper Lake"]`)
+    expect example.replacing(`["Dipper Lake"]`, `["Diper Lake"]`).run()
       == refusal(`application "A-2": there's no camp "Diper Lake"`)
-    expect run_changed(`"camp": "Cedar Pass"`, `"camp": "Cedar"`)
+    expect example.replacing(`"camp": "Cedar Pass"`, `"camp": "Cedar"`).run()
       == refusal(`crew "Bridge repair": there's no camp "Cedar"`)
-    expect run_changed(`"North Gate":`, `"North":`)
+    expect example.replacing(`"North Gate":`, `"North":`).run()
       == refusal(`application "A-1": there's no trailhead "North Gate"`)
-    expect run_changed(`"A-4"`, `"A-2"`) == refusal(`two applications have the id "A-2"`)
-    expect run_changed(`["Dipper Lake"]`, "[]")
+    expect example.replacing(`"A-4"`, `"A-2"`).run()
+      == refusal(`two applications have the id "A-2"`)
+    expect example.replacing(`["Dipper Lake"]`, "[]").run()
       == refusal(`"applications[1].trips[0].camps": a trip needs at least one night`)
-    expect run_changed(`"party_size": 4`, `"party_size": 1`)
+    expect example.replacing(`"party_size": 4`, `"party_size": 1`).run()
       == refusal(`"applications[0]": more people are listed than the party's size`)
-    expect run_changed(`"ann"`, `" "`)
+    expect example.replacing(`"ann"`, `" "`).run()
       == refusal(`"applications[0].people[0]": a person can't be blank`)
-    expect run_changed(`"ann"`, `"\u200b"`)
+    expect example.replacing(`"ann"`, `"\u200b"`).run()
       == refusal(`"applications[0].people[0]": a person can't be blank`)
-    expect run_changed(`"ann"`, `"\u2800"`)
+    expect example.replacing(`"ann"`, `"\u2800"`).run()
       == refusal(`"applications[0].people[0]": a person can't be blank`)
-    expect run_changed(`"2027-07-10", "camps"`, `"9999-12-31", "camps"`)
+    expect example.replacing(`"2027-07-10", "camps"`, `"9999-12-31", "camps"`).run()
       == refusal(`"applications[0].trips[0]": the trip ends after the year 9999`)
-    expect run_changed(`"Birch Creek": {`, `"Alder Flat": {`)
+    expect example.replacing(`"Birch Creek": {`, `"Alder Flat": {`).run()
       == refusal(`"trail.camps.Alder Flat, line 7": appears twice`)
-    expect run_changed("closures", "closure") == refusal(
+    expect example.replacing("closures", "closure").run() == refusal(
       `"trail.camps.Dipper Lake.closure": line 9: closure isn't allowed here. Did you mean closures?`
     )
   })
 }
 
 test "a mistake in a camp names the camp, in a file that's all on one line" with scenarios {
-  one_line = season.replace("\n", " ")
-  backward = `"km": 19.5, "closures": [{"first": "2027-07-20", "last": "2027-07-10"}]`
-  twice = `"camps": {"Cedar Pass": {"km": 23, "capacity": 2},`
+  one_line = example.on_one_line()
+  backward = `"closures": [{"first": "2027-07-20", "last": "2027-07-10"}]`
+  twice = `"Cedar Pass": {"km": 23, "capacity": 2}`
   with_tool(() => {
-    expect run_command("--seed spring", input: one_line.replace(`"km": 19.5`, backward))
+    expect one_line.adding(`"km": 19.5,`, [backward]).run()
       == refusal(`"trail.camps.Birch Creek.closures[0]": the first night is after the last`)
-    expect run_command("--seed spring", input: one_line.replace(`"camps": {`, twice))
+    expect one_line.adding(`"camps": {`, [twice]).run()
       == refusal(`"trail.camps.Cedar Pass": appears twice`)
   })
 }
@@ -144,11 +134,8 @@ test "whatever is wrong with a camp or a trailhead, the message says which, and 
   mistakes.push(("trailheads", "1, {key}: 1", ""))
   with_tool(() => {
     for (part, value, field) in mistakes {
-      opening = "\"{part}\": \{"
-      input = season.replace("\n", " ").replace(opening, "{opening}{key}: {value},")
-      reason = json_reason(input)
-      expect run_command("--seed spring", input: input)
-        == refusal("\"trail.{part}.{name}{field}\": {reason}")
+      edited = example.on_one_line().adding("\"{part}\": \{", ["{key}: {value}"])
+      expect edited.run() == refusal("\"trail.{part}.{name}{field}\": {json_reason(edited.text)}")
     }
   })
 }
@@ -158,55 +145,47 @@ fn json_reason(input: [u8]) -> Text {
   panic("the input has a mistake")
 }
 
-// Runs the draw on the example, with more crew lines and more nightly capacities for Birch Creek.
-fn run_with(crew_lines: [Text], capacities: Str = "") -> CommandResult {
-  input = season
-    .replace(`"crew_plans": [`, `"crew_plans": [` + crew_lines.map(line => "{line},").join(""))
-    .replace(`"nightly_capacity": {`, `"nightly_capacity": {` + capacities)
-  run_command("--seed spring", input: input)
-}
-
-fn crew_line(crew: Str, size: Int, camp: Str, first: Str, last: Str) -> Text {
-  nights = json.object().put("first", first).put("last", last).finish()
-  "\{\"crew\": \"{crew}\", \"size\": {size}, \"camp\": \"{camp}\", \"nights\": {nights}}"
-}
-
 test "a closure has to share a night with the season" with scenarios {
   with_tool(() => {
-    expect run_changed(`"2027-07-01", "last": "2027-07-10"`, `"2026-07-01", "last": "2026-07-10"`)
-      == refusal(`camp "Dipper Lake": the closure from 2026-07-01 has no night in the season`)
+    expect example.replacing(
+      `"2027-07-01", "last": "2027-07-10"`,
+      `"2026-07-01", "last": "2026-07-10"`,
+    ).run() == refusal(`camp "Dipper Lake": the closure from 2026-07-01 has no night in the season`)
     autumn = `{"first": "2027-09-16", "last": "2027-10-31"}`
-    expect run_changed(`"km": 11,`, `"km": 11, "closures": [` + autumn + "],")
+    expect example.adding(`"km": 11,`, [`"closures": [` + autumn + "]"]).run()
       == refusal(`camp "Alder Flat": the closure from 2027-09-16 has no night in the season`)
     winters =
       `{"first": "2026-11-01", "last": "2027-07-01"}, {"first": "2027-09-15", "last": "2028-05-31"}`
-    expect run_changed(`"km": 11,`, `"km": 11, "closures": [` + winters + "],") == usual_draw()
+    expect example.adding(`"km": 11,`, [`"closures": [` + winters + "]"]).run() == usual_draw()
   })
 }
 
 test "a nightly capacity outside the season has to be for a crew at that camp" with scenarios {
   with_tool(() => {
-    june = `"2027-06-30": 8,`
-    expect run_with([crew_line("Saws", 2, "Alder Flat", "2027-06-28", "2027-06-30")], june)
-      == refusal(
-        `camp "Birch Creek": the capacity for 2027-06-30 is outside the season, with no crew there`
-      )
-    expect run_with([crew_line("Saws", 8, "Birch Creek", "2027-06-30", "2027-06-30")], june)
-      == usual_draw()
+    june = example.adding(`"nightly_capacity": {`, [`"2027-06-30": 8`])
+    elsewhere = crew_line("Saws", 2, "Alder Flat", "2027-06-28", "2027-06-30")
+    expect june.adding(`"crew_plans": [`, [elsewhere]).run() == refusal(
+      `camp "Birch Creek": the capacity for 2027-06-30 is outside the season, with no crew there`
+    )
+    there = crew_line("Saws", 8, "Birch Creek", "2027-06-30", "2027-06-30")
+    expect june.adding(`"crew_plans": [`, [there]).run() == usual_draw()
   })
 }
 
 test "a crew line has to have a night in a year of the season" with scenarios {
   with_tool(() => {
-    expect run_changed(`"2027-07-09", "last": "2027-07-11"`, `"2026-07-09", "last": "2026-07-11"`)
+    expect example.replacing(
+      `"2027-07-09", "last": "2027-07-11"`,
+      `"2026-07-09", "last": "2026-07-11"`,
+    ).run()
       == refusal(
         `crew "Bridge repair": the stay from 2026-07-09 has no night in any year of the season`
       )
-    run = run_with([
+    run = example.adding(`"crew_plans": [`, [
       crew_line("Snow", 2, "Alder Flat", "2026-12-20", "2027-01-01"),
       crew_line("Roof", 2, "Alder Flat", "2027-12-31", "2028-01-10"),
       crew_line("Warden", 1, "Dipper Lake", "2027-07-12", "2027-07-12"),
-    ])
+    ]).run()
     stdout = """
       1. A-3, party of 3: unsuccessful
         choice 1, defeated by 2027-07-12: Birch Creek has too little room
@@ -231,30 +210,30 @@ test "a repeated crew line takes its room again" with scenarios {
   with_tool(() => {
     bridge = `{"crew": "Bridge repair", "size": 5,`
     saws = crew_line("Saws", 2, "Cedar Pass", "2027-07-09", "2027-07-11")
-    expect run_changed(bridge, saws + `, {"crew": "Saws", "size": 2,`) == usual_draw()
+    expect example.replacing(bridge, saws + `, {"crew": "Saws", "size": 2,`).run() == usual_draw()
 
     // One such line leaves room for A-1 at Cedar Pass.
-    once = run_changed(bridge, `{"crew": "Saws", "size": 2,`)
+    once = example.replacing(bridge, `{"crew": "Saws", "size": 2,`).run()
     expect once.exit_code == 0 and not once.stdout.contains("in place of Cedar Pass")
   })
 }
 
 test "an empty party or application, or a negative distance, is refused" with scenarios {
   with_tool(() => {
-    expect run_changed(`"size": 5`, `"size": 0`)
+    expect example.replacing(`"size": 5`, `"size": 0`).run()
       == refusal(`"crew_plans[0].size": must be at least 1`)
-    expect run_changed(`["cy"]`, "[]")
+    expect example.replacing(`["cy"]`, "[]").run()
       == refusal(`"applications[1].people": an application needs at least one person`)
-    expect run_changed(`"max_daily_km": 16`, `"max_daily_km": -0.001`)
+    expect example.replacing(`"max_daily_km": 16`, `"max_daily_km": -0.001`).run()
       == refusal(`"applications[1].max_daily_km": must be at least 0`)
-    no_trips = `{"id": "A-0", "people": ["hal"], "party_size": 1, "max_daily_km": 9, "trips": []},`
-    expect run_changed(`"applications": [`, `"applications": [` + no_trips)
+    no_trips = `{"id": "A-0", "people": ["hal"], "party_size": 1, "max_daily_km": 9, "trips": []}`
+    expect example.adding(`"applications": [`, [no_trips]).run()
       == refusal(`"applications[0].trips": an application needs at least one trip`)
   })
 }
 
 test "an application that leaves out its losses has none" {
-  expect json.decode_strict<Input>(season).applications.map(party => party.earlier_losses)
+  expect json.decode_strict<Input>(example.text).applications.map(party => party.earlier_losses)
     == [2, 0, 0, 0]
 }
 
@@ -269,13 +248,13 @@ test "a missing file or seed exits with 2" with scenarios {
 
 test "a name can't add a line to the report" with scenarios {
   with_tool(() => {
-    printed = run_changed(`"A-4"`, `"A-4\n4. A-5"`).stdout
-    expect printed.lines().size == season_report.utf8_lossy().lines().size
+    printed = example.replacing(`"A-4"`, `"A-4\n4. A-5"`).run().stdout
+    expect printed.lines().size == usual_draw().stdout.lines().size
   })
 }
 
 test "damaged input is drawn or refused, and never panics" (position: u16, new_byte: u8) {
-  var damaged = copy season
+  var damaged = copy example.text.bytes
   damaged[Int(position) % damaged.size] = new_byte
   input = json.decode_strict<Input>(damaged) catch _ { return }
   results = permits.draw(input, "spring") catch _ { return }
@@ -336,62 +315,43 @@ test "of an example's mistakes, the first in order is named" with scenarios {
   })
 }
 
-// Runs the draw on the example, with these updates.
-fn run_updates(updates: [Text], options: Str = "") -> CommandResult {
-  input = season.replace(`"crew_plans":`, `"updates": [` + updates.join(",") + `], "crew_plans":`)
-  run_command("--seed spring {options}", input: input)
-}
-
-fn cancel_line(on: Str, id: Str) -> Text { json.object().put("on", on).put("cancel", id).finish() }
-
-fn late_line(on: Str, id: Str, camp: Str) -> Text {
-  trip = Trip { ..trip_from(20, [camp]), start: "South Gate", finish: "South Gate" }
-  json.object().put("on", on).put("application", party_of(id, 1, [trip])).finish()
-}
-
-fn closure_line(on: Str, camp: Str, first: Str, last: Str) -> Text {
-  nights = json.object().put("first", first).put("last", last)
-  closure = json.object().put("camp", camp).object("nights", nights)
-  json.object().put("on", on).object("closure", closure).finish()
-}
-
-fn change_line(on: Str, id: Str, people: List<Text>, party_size: Int) -> Text {
-  change = json.object().put("id", id).put("people", people).put("party_size", party_size)
-  json.object().put("on", on).object("change", change).finish()
-}
-
 test "an empty list of updates changes nothing that's printed" with scenarios {
   with_tool(() => {
-    expect run_updates([]) == usual_draw()
-    expect run_updates([], "--json") == run_command("--seed spring --json season.json")
-    expect not run_updates([], "--json").stdout.contains("after_draw")
+    expect example.with_updates([]).run() == usual_draw()
+    expect example.with_updates([]).run("--json") == run_command("--seed spring --json season.json")
+    expect not example.with_updates([]).run("--json").stdout.contains("after_draw")
   })
 }
 
 test "the earliest mistake in an update stops the run, and says which update" with scenarios {
   with_tool(() => {
     first = cancel_line("2027-06-01", "A-1")
-    expect run_updates([first, cancel_line("2027-06-02", "A-1")])
+    expect example.with_updates([first, cancel_line("2027-06-02", "A-1")]).run()
       == refusal(`update 2: application "A-1" neither holds a permit nor is waiting`)
-    expect run_updates([
+    expect example.with_updates([
       first,
       late_line("2027-06-03", "L-1", "Alder Flat"),
       cancel_line("2027-06-02", "A-2"),
       cancel_line("2027-06-04", "Z"),
-    ]) == refusal("update 3: 2027-06-02 is before the previous update's date, 2027-06-03")
-    expect run_updates([cancel_line("2027-09-16", "A-1")])
+    ]).run() == refusal("update 3: 2027-06-02 is before the previous update's date, 2027-06-03")
+    expect example.with_updates([cancel_line("2027-09-16", "A-1")]).run()
       == refusal("update 1: 2027-09-16 is after the season's last night")
-    expect run_updates([first, late_line("2027-06-01", "A-4", "Alder Flat")])
+    expect example.with_updates([first, late_line("2027-06-01", "A-4", "Alder Flat")]).run()
       == refusal(`update 2: two applications have the id "A-4"`)
-    expect run_updates([late_line("2027-06-01", "L-1", "Fir")])
+    expect example.with_updates([late_line("2027-06-01", "L-1", "Fir")]).run()
       == refusal(`update 1: application "L-1": there's no camp "Fir"`)
-    expect run_updates([closure_line("2027-06-01", "Fir", "2027-07-01", "2027-07-02")])
+    expect example.with_updates([closure_line("2027-06-01", "Fir", "2027-07-01", "2027-07-02")])
+        .run()
       == refusal(`update 1: there's no camp "Fir" to close`)
-    expect run_updates([closure_line("2027-06-01", "Alder Flat", "2027-06-01", "2027-06-30")])
+    expect example.with_updates([
+      closure_line("2027-06-01", "Alder Flat", "2027-06-01", "2027-06-30"),
+    ]).run()
       == refusal(
         `update 1: camp "Alder Flat": the closure from 2027-06-01 has no night in the season`
       )
-    expect run_updates([closure_line("2027-06-01", "Alder Flat", "2026-07-01", "2026-07-02")])
+    expect example.with_updates([
+      closure_line("2027-06-01", "Alder Flat", "2026-07-01", "2026-07-02"),
+    ]).run()
       == refusal(
         `update 1: camp "Alder Flat": the closure from 2026-07-01 to 2026-07-02 `
           + "ended before the update's date, 2027-06-01"
@@ -402,10 +362,11 @@ test "the earliest mistake in an update stops the run, and says which update" wi
 test "a closure that ended before its update's date is refused" with scenarios {
   on = each("2027-07-12", "2027-08-01")
   with_tool(() => {
-    expect run_updates([closure_line(on, "Birch Creek", "2027-07-10", "2027-07-11")]) == refusal(
-      `update 1: camp "Birch Creek": the closure from 2027-07-10 to 2027-07-11 `
-        + "ended before the update's date, {on}"
-    )
+    expect example.with_updates([closure_line(on, "Birch Creek", "2027-07-10", "2027-07-11")]).run()
+      == refusal(
+        `update 1: camp "Birch Creek": the closure from 2027-07-10 to 2027-07-11 `
+          + "ended before the update's date, {on}"
+      )
   })
 }
 
@@ -418,7 +379,7 @@ test "an update more than 270 days before the season is refused" with scenarios 
     change_line(on, "A-1", ["ann"], 1),
   )
   with_tool(() => {
-    expect run_updates([update])
+    expect example.with_updates([update]).run()
       == refusal("update 1: {on} is more than 270 days before the season's first night")
   })
 }
@@ -438,7 +399,7 @@ test "an update of no kind, or of several, is malformed" with scenarios {
       late.trim_suffix("}") + closure.replace(`{"on":"2027-06-01"`, ""),
     ]
     for update in malformed {
-      expect run_updates([update]) == refusal(
+      expect example.with_updates([update]).run() == refusal(
         `"updates[0]": an update needs exactly one of cancel, application, closure and change`
       )
     }
@@ -447,16 +408,16 @@ test "an update of no kind, or of several, is malformed" with scenarios {
 
 test "a change's mistake stops the run, and says what's wrong" with scenarios {
   with_tool(() => {
-    expect run_updates([
+    expect example.with_updates([
       cancel_line("2027-06-01", "A-1"),
       change_line("2027-06-02", "A-1", ["bo"], 1),
-    ]) == refusal(`update 2: application "A-1" neither holds a permit nor is waiting`)
-    expect run_updates([change_line("2027-06-01", "A-1", ["ann", "Cy"], 4)])
+    ]).run() == refusal(`update 2: application "A-1" neither holds a permit nor is waiting`)
+    expect example.with_updates([change_line("2027-06-01", "A-1", ["ann", "Cy"], 4)]).run()
       == refusal(`update 1: application "A-1" can't list "Cy", who is on application "A-2"`)
-    expect run_updates([change_line("2027-06-01", "A-1", ["ann"], 5)]) == refusal(
+    expect example.with_updates([change_line("2027-06-01", "A-1", ["ann"], 5)]).run() == refusal(
       `update 1: application "A-1" can't grow, as "Birch Creek" has too little room on 2027-07-11`
     )
-    expect run_updates([change_line("2027-07-10", "A-1", ["ann"], 5)])
+    expect example.with_updates([change_line("2027-07-10", "A-1", ["ann"], 5)]).run()
       == refusal(`update 1: application "A-1" can't grow, as 2027-07-10 can no longer be booked`)
   })
 }
@@ -464,13 +425,13 @@ test "a change's mistake stops the run, and says what's wrong" with scenarios {
 test "a change needs all three fields, in the form that they have in an application"
     with scenarios {
   with_tool(() => {
-    expect run_updates([change_line("2027-06-01", "A-1", ["bo", "flo", "gus"], 2)])
+    expect example.with_updates([change_line("2027-06-01", "A-1", ["bo", "flo", "gus"], 2)]).run()
       == refusal(`"updates[0].change": more people are listed than the party's size`)
-    expect run_updates([change_line("2027-06-01", "A-1", [], 2)])
+    expect example.with_updates([change_line("2027-06-01", "A-1", [], 2)]).run()
       == refusal(`"updates[0].change.people": an application needs at least one person`)
-    expect run_updates([change_line("2027-06-01", "A-1", [" "], 2)])
+    expect example.with_updates([change_line("2027-06-01", "A-1", [" "], 2)]).run()
       == refusal(`"updates[0].change.people[0]": a person can't be blank`)
-    expect run_updates([change_line("2027-06-01", "A-1", ["bo"], 0)])
+    expect example.with_updates([change_line("2027-06-01", "A-1", ["bo"], 0)]).run()
       == refusal(`"updates[0].change.party_size": must be at least 1`)
 
     whole = change_line("2027-06-01", "A-1", ["bo"], 2)
@@ -479,7 +440,7 @@ test "a change needs all three fields, in the form that they have in an applicat
       ("people", `"people":["bo"],`),
       ("party_size", `,"party_size":2`),
     ] {
-      expect run_updates([whole.replace(text, "")])
+      expect example.with_updates([whole.replace(text, "")]).run()
         == refusal("\"updates[0].change.{field}\": is needed")
     }
   })
@@ -487,9 +448,12 @@ test "a change needs all three fields, in the form that they have in an applicat
 
 test "a late application's id can't add a line to the report" with scenarios {
   with_tool(() => {
-    expect run_updates([late_line("2027-06-01", "L\nA-1: revoked", "Alder Flat")]).stdout
+    expect example.with_updates([late_line("2027-06-01", "L\nA-1: revoked", "Alder Flat")])
+        .run().stdout
         .lines().size
-      == run_updates([late_line("2027-06-01", "L", "Alder Flat")]).stdout.lines().size
+      == example.with_updates([late_line("2027-06-01", "L", "Alder Flat")])
+        .run().stdout
+        .lines().size
   })
 }
 
