@@ -2,25 +2,16 @@
 # Draws a large, oversubscribed season with the built program, and audits what it prints.
 # The number of applications can be given as an argument.
 import collections
-import datetime
 import hashlib
-import json
-import os
 import random
-import subprocess
 import sys
+
+from support import Calendar, draw
 
 APPLICATIONS = int(sys.argv[1]) if len(sys.argv) > 1 else 20_000
 CAMPS, NIGHTS, SEED = 300, 150, "large"
+calendar = Calendar("2027-05-01")
 rng = random.Random(1)
-
-
-def date(day):
-    return str(datetime.date(2027, 5, 1) + datetime.timedelta(day))
-
-
-def nights(first, count):
-    return {"first": date(first), "last": date(first + count - 1)}
 
 
 def make_trip():
@@ -29,7 +20,7 @@ def make_trip():
     camps = [f"camp {at + 2 * day}" for day in range(length)]
     return {
         "start": f"gate {at}",
-        "first_night": date(rng.randrange(NIGHTS - length)),
+        "first_night": calendar.date(rng.randrange(NIGHTS - length)),
         "camps": camps,
         "finish": f"gate {at + 2 * length}",
         "days_earlier": rng.randint(0, 7),
@@ -48,8 +39,8 @@ camps = {
     f"camp {n}": {
         "km": 7 * n + rng.randint(1, 5),
         "capacity": 6,
-        "nightly_capacity": {date(day): rng.randint(4, 10) for day in range(NIGHTS)},
-        "closures": [nights(rng.randrange(NIGHTS), 5)],
+        "nightly_capacity": {calendar.date(day): rng.randint(4, 10) for day in range(NIGHTS)},
+        "closures": [calendar.nights(rng.randrange(NIGHTS), 5)],
     }
     for n in range(CAMPS)
 }
@@ -66,25 +57,22 @@ applications = {
     }
     for n in range(APPLICATIONS)
 }
-with open("large.json", "w") as file:
-    json.dump({
-        "trail": {"season": nights(0, NIGHTS), "trailheads": gates, "camps": camps},
-        "crew_plans": [
-            {"crew": "saws", "size": 4, "camp": camp, "nights": nights(day, 7)}
-            for camp, day in crew_days.items()
-        ],
-        "applications": list(applications.values()),
-    }, file)
-
-command = [os.environ["PROGRAM"], "--seed", SEED, "--json", "large.json"]
-results = json.loads(subprocess.run(command, check=True, stdout=subprocess.PIPE).stdout)
+source = {
+    "trail": {"season": calendar.nights(0, NIGHTS), "trailheads": gates, "camps": camps},
+    "crew_plans": [
+        {"crew": "saws", "size": 4, "camp": camp, "nights": calendar.nights(day, 7)}
+        for camp, day in crew_days.items()
+    ],
+    "applications": list(applications.values()),
+}
+results = draw(source, SEED, file="large.json").results
 
 listed = [each["application"] for each in results["drawn"] + results["set_aside"]]
 assert sorted(listed) == sorted(applications), "every application is answered once"
 
 people = collections.Counter()
 for camp, first in crew_days.items():
-    people.update({(camp, date(day)): 4 for day in range(first, first + 7)})
+    people.update({(camp, calendar.date(day)): 4 for day in range(first, first + 7)})
 
 entered, tickets, granted = set(), [], 0
 for outcome in results["drawn"]:

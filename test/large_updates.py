@@ -2,20 +2,14 @@
 # Applies 2,000 updates to crowded seasons of 10,000 applications with the built program, and audits
 # the state after each one by replaying what it prints.
 import collections
-import datetime
-import json
-import os
 import random
-import subprocess
-import time
+
+from support import Calendar, draw
 
 APPLICATIONS, UPDATES, NIGHTS, CAPACITY = 10_000, 2_000, 100, 12
 TIME_LIMIT = 60  # seconds, where giving every party every turn would take many minutes
+calendar = Calendar("2027-06-01")
 rng = random.Random(1)
-
-
-def date(day):
-    return str(datetime.date(2027, 6, 1) + datetime.timedelta(day))
 
 
 def make_trip(camps, days):
@@ -23,7 +17,7 @@ def make_trip(camps, days):
     at = rng.randrange(camps - length + 1)
     return {
         "start": f"gate {at}",
-        "first_night": date(rng.randrange(NIGHTS - length + 1)),
+        "first_night": calendar.date(rng.randrange(NIGHTS - length + 1)),
         "camps": [f"camp {at + day}" for day in range(length)],
         "finish": f"gate {at + length}",
         "days_earlier": rng.randint(0, days),
@@ -42,27 +36,20 @@ def make_application(id, camps, days):
     }
 
 
-def draw(season):
-    command = [os.environ["PROGRAM"], "--seed", "large", "--json"]
-    source = json.dumps(season).encode()
-    run = subprocess.run(command, input=source, check=True, stdout=subprocess.PIPE, timeout=TIME_LIMIT)
-    return json.loads(run.stdout)
-
-
 def make_updates(drawn, camps, days):
     # The earliest parties in the draw mostly won, and their cancellations are the most work.
     cancels = [outcome["application"] for outcome in drawn[:UPDATES]]
     rng.shuffle(cancels)
     for number in range(UPDATES):
         today = 100 * number // UPDATES - 50
-        on, kind = date(today), rng.random()
+        on, kind = calendar.date(today), rng.random()
         if kind < 0.7:
             yield {"on": on, "cancel": cancels.pop()}
         elif kind < 0.95:
             yield {"on": on, "application": make_application(f"late {number}", camps, days)}
         else:
             first = max(today, 0) + rng.choice([0, rng.randrange(50)])
-            nights = {"first": date(first), "last": date(first + rng.randrange(4))}
+            nights = calendar.nights(first, 1 + rng.randrange(4))
             yield {"on": on, "closure": {"camp": f"camp {rng.randrange(camps)}", "nights": nights}}
 
 
@@ -96,7 +83,7 @@ def mix_in_changes(updates, drawn):
     return (growth + updates)[:UPDATES]
 
 
-def audit(season, results):
+def audit(source, results):
     permits, waiting, people, closed = {}, [], collections.Counter(), set()
     changes = {}
 
@@ -122,7 +109,7 @@ def audit(season, results):
     entered_on = {person: id for id, person in person_of.items()}
     after = results["after_draw"]
     assert len(after["updates"]) == UPDATES
-    for update, report in zip(season["updates"], after["updates"]):
+    for update, report in zip(source["updates"], after["updates"]):
         on, revoked, on_trail, set_aside, late = update["on"], [], [], [], []
         if "cancel" in update:
             id = update["cancel"]
@@ -145,7 +132,8 @@ def audit(season, results):
         else:
             camp, nights = update["closure"]["camp"], update["closure"]["nights"]
             first = max(on, nights["first"])
-            closing = {(camp, date(day)) for day in range(NIGHTS) if first <= date(day) <= nights["last"]}
+            dates = map(calendar.date, range(NIGHTS))
+            closing = {(camp, date) for date in dates if first <= date <= nights["last"]}
             closed |= closing
             for id, outcome in permits.items():
                 stays = outcome["permit"]["stays"]
@@ -177,9 +165,9 @@ def audit(season, results):
 
 # The second trail is short and its parties will take almost any date, so each wants most nights.
 for camps, days, has_changes in [(30, 5, False), (8, NIGHTS, False), (30, 5, True)]:
-    season = {
+    source = {
         "trail": {
-            "season": {"first": date(0), "last": date(NIGHTS - 1)},
+            "season": calendar.nights(0, NIGHTS),
             "trailheads": {f"gate {n}": 7 * n for n in range(camps + 1)},
             "camps": {
                 f"camp {n}": {"km": 7 * n + rng.randint(1, 5), "capacity": CAPACITY}
@@ -188,12 +176,11 @@ for camps, days, has_changes in [(30, 5, False), (8, NIGHTS, False), (30, 5, Tru
         },
         "applications": [make_application(str(n), camps, days) for n in range(APPLICATIONS)],
     }
-    before = draw(season)
-    season["updates"] = list(make_updates(before["drawn"], camps, days))
+    before = draw(source, "large", TIME_LIMIT).results
+    source["updates"] = list(make_updates(before["drawn"], camps, days))
     if has_changes:
-        season["updates"] = mix_in_changes(season["updates"], before["drawn"])
-    start = time.monotonic()
-    results = draw(season)
-    print(f"{camps} camps, changes {has_changes}: {time.monotonic() - start:.1f} s")
+        source["updates"] = mix_in_changes(source["updates"], before["drawn"])
+    results, seconds = draw(source, "large", TIME_LIMIT)
+    print(f"{camps} camps, changes {has_changes}: {seconds:.1f} s")
     assert {key: results[key] for key in before} == before, "the draw isn't rewritten"
-    audit(season, results)
+    audit(source, results)

@@ -37,7 +37,7 @@ def run_both(seed, source):
 
 
 # Each of these changes a piece of the example, and may leave a problem in it.
-SEASON = (LIBRARY / "examples/season.json").read_text()
+EXAMPLE = (LIBRARY / "examples/season.json").read_text()
 CHANGES = [
     ("", "", None),
     ('"days_later": 2', '"days_earlier": 2', None),
@@ -71,7 +71,7 @@ def compare(source, original, replacement, problem, seeds=SEEDS):
 
 
 for change in CHANGES:
-    compare(SEASON, *change)
+    compare(EXAMPLE, *change)
 
 for example in (LIBRARY / "examples/updates").glob("*.json"):
     compare(example.read_text(), "", "", None)

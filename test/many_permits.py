@@ -1,55 +1,41 @@
 #!/usr/bin/env python3
 # Times each kind of update with the built program, in a season where all 100,000 parties win. An
 # update mustn't pay for the permits that it has nothing to do with.
-import datetime
 import gc
-import json
-import os
-import subprocess
+
+from support import Calendar, draw
 
 PARTIES, CAMPS, ON = 100_000, 300, "2026-12-01"
 # An update's run is compared with the draw's alone, so that the machine's speed doesn't matter.
 MAX_SLOWDOWN = 8
+TIME_LIMIT = 300  # seconds
+calendar = Calendar("2027-01-01")
 gc.disable()  # Collecting takes much of the time that it takes to read such large results.
-
-
-def date(day):
-    return str(datetime.date(2027, 1, 1) + datetime.timedelta(day))
 
 
 def make_application(i):
     camps = [f"C{(i + day) % CAMPS}" for day in range(4)]
-    trip = {"start": "T", "first_night": date(i // CAMPS % 140), "camps": camps, "finish": "T"}
+    first_night = calendar.date(i // CAMPS % 140)
+    trip = {"start": "T", "first_night": first_night, "camps": camps, "finish": "T"}
     return {"id": f"A{i}", "people": [f"p{i}"], "party_size": 2, "max_daily_km": 20, "trips": [trip]}
 
 
-SEASON = {
+SOURCE = {
     "trail": {
-        "season": {"first": "2027-01-01", "last": "2027-05-30"},
+        "season": calendar.nights(0, 150),
         "trailheads": {"T": 0},
         "camps": {f"C{n}": {"km": n, "capacity": 24} for n in range(CAMPS)},
     },
     "applications": [make_application(i) for i in range(PARTIES)],
 }
 
-
-def draw(updates):
-    command = [os.environ["PROGRAM"], "--seed", "spring", "--json"]
-    source = json.dumps({**SEASON, "updates": updates}).encode()
-    start = os.times()
-    run = subprocess.run(command, input=source, check=True, stdout=subprocess.PIPE, timeout=300)
-    end = os.times()
-    seconds = end.children_user + end.children_system - start.children_user - start.children_system
-    return json.loads(run.stdout), seconds
-
-
-before, draw_seconds = draw([])
+before, draw_seconds = draw(SOURCE, "spring", TIME_LIMIT)
 DRAWN = before["drawn"]
 assert all("permit" in outcome for outcome in DRAWN)
 
 
 def quickly(kind, updates):
-    results, seconds = draw(updates)
+    results, seconds = draw({**SOURCE, "updates": updates}, "spring", TIME_LIMIT)
     print(f"{len(updates)} {kind}: {seconds:.1f} s, and the draw alone {draw_seconds:.1f} s")
     assert seconds <= MAX_SLOWDOWN * draw_seconds, f"{kind} are slow"
     assert results["drawn"] == DRAWN and results["after_draw"]["waiting"] == []
@@ -74,7 +60,7 @@ assert after["permits"][:PARTIES] == DRAWN and len(after["permits"]) == PARTIES 
 
 # No trip reaches the season's last week, so these revoke nothing.
 closures = [
-    {"camp": f"C{n}", "nights": {"first": date(day), "last": date(day)}}
+    {"camp": f"C{n}", "nights": calendar.nights(day, 1)}
     for day in range(143, 150)
     for n in range(CAMPS)
 ]
