@@ -10,15 +10,18 @@
    nobody is in two parties that hold permits or wait. Blank characters and curly apostrophes in my
    name don't get around that.
 5. If I lose, no trip that I permitted had room when my turn came, and I'm told which night it was.
-   While such a trip can be booked, I'm never left waiting, and nobody behind me on the list is served.
+   While such a trip can be booked, I'm never left waiting, and nobody behind me on the list is
+   served.
 6. An earlier loss never counts against me.
 7. The same input and seed give the same results, from the command or from the library. A further
    update never rewrites the draw or an earlier update.
 8. The input is refused just when it has a mistake. That includes a closure, a nightly capacity or a
-   crew line whose dates don't suit the season, and a mistake in an update, as README.md defines them.
+   crew line whose dates don't suit the season, and a mistake in an update, as README.md defines
+   them.
 9. I keep my permit unless I cancel or a closure revokes it. Only my own change alters it, and then
    only its people and size, never its dates or camps. A change never costs me my place on the list.
-10. No update books a night on or before its own date, or at a camp that's been closed for that night.
+10. No update books a night on or before its own date, or at a camp that's been closed for that
+    night.
 
 ## Other rules
 These are the rules that neither SPEC.md nor README.md gives.
@@ -49,17 +52,20 @@ These are the rules that neither SPEC.md nor README.md gives.
 - A party may cancel after it has set out. Its remaining nights are then given to others.
 - A party that has set out may shrink or swap people. Nobody can be added for just the nights that
   are left.
-- A party that's on the trail keeps its room on all of its nights, and is listed again by each closure
-  that affects it.
-- A revoked party starts again from its favorite trip. If it wins, its new permit is the latest issued.
-- An id is used up even if its application was set aside or cancelled. One that was set aside doesn't
-  come back when the party that it clashed with cancels or drops the person.
-- A changed party's permit keeps the defeats of its earlier choices, as they were when it was issued.
+- A party that's on the trail keeps its room on all of its nights, and is listed again by each
+  closure that affects it.
+- A revoked party starts again from its favorite trip. If it wins, its new permit is the latest
+  issued.
+- An id is used up even if its application was set aside or cancelled. One that was set aside
+  doesn't come back when the party that it clashed with cancels or drops the person.
+- A changed party's permit keeps the defeats of its earlier choices, as they were when it was
+  issued.
 - A waiting party may grow to any size, even one that no camp can hold.
 
 ### Refusals
-- If one update has several mistakes, its date is named first. So a closure that's left over from last
-  year is named as having ended, and not as being out of season.
-- If a change has several mistakes, its id is named ahead of its people, and those ahead of its size.
+- If one update has several mistakes, its date is named first. So a closure that's left over from
+  last year is named as having ended, and not as being out of season.
+- If a change has several mistakes, its id is named ahead of its people, and those ahead of its
+  size.
 - A late application's mistake stops the run even if it would have been set aside.
 - A message about a malformed camp or trailhead gives just the first 100 bytes of its name.
