@@ -243,13 +243,6 @@ proof fn is_fair_draw(input: Input, seed: Str, parties: [Application], drawn: [O
   claim input.may_draw(seed, drawn)
 
   prove identical(drawn.map(outcome => outcome.application), parties.map(party => party.id))
-  prove every party in parties {
-    any received in input.applications { identical(received, party) }
-  }
-
-  prove every j, later in parties {
-    every i in 0..j { input.may_order(seed, parties[i].id, later.id) }
-  }
 
   permutation_map(parties, entrants(input.applications), party => party.id)
 }

@@ -51,8 +51,10 @@ pub fn allocate(
   (neighbors, restrictions) = (Neighbors.new(trail), Restrictions.new())
   var booked = crew_room, outcomes = List<Outcome>()
   for at, party in parties {
-    invariant outcomes.size == at
+    // The ledger agrees with the outcomes so far, so each turn is judged by the room that they
+    // left.
     invariant booked.holds_only(crew_plans, outcomes)
+    invariant outcomes.size == at
     invariant every place, outcome in outcomes {
       Situation {
         trail,

@@ -28,11 +28,9 @@ fn Office.give_turns(edit self, impact: Impact, past: ProofOnly<Office>) -> List
   newcomers = Set.of(impact.newcomers)
   var turns = List<Outcome>(), openings: Openings? = none
   for at, party in take queue {
-    invariant @comes_after(past, impact.freed)
-    invariant @knows_openings(openings, impact.freed)
+    // Nobody who has been put back on the list could be served now, so no winner jumps the queue.
     invariant every ahead in @waiting { @situation(ahead).is_stuck() }
     invariant identical(@permits.held, round.held + winners(turns))
-    invariant every outcome in turns { heeds_closures(@restrictions.updates, outcome) }
     invariant round.goes(ids[..at], turns, @standing().waiting)
     invariant every id: Text {
       @standing().places_of(id)

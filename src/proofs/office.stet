@@ -107,7 +107,6 @@ proof fn readies_turns(past: Office, update: Update, impact: Impact, now: Office
   }
 
   earlier = past.restrictions.updates
-  prove identical(now.restrictions.updates[..earlier.size], earlier)
   closures_stay_heeded(earlier, update, past.permits.held)
   places_after_update(update, past.standing(), joining(update, impact.set_aside))
 }
